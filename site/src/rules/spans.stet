@@ -1,0 +1,48 @@
+// The planner counts time in whole minutes on the wall clock, so a lecture at nine stays at nine
+// when the clocks change.
+import json { Json }
+
+pub const minutes_a_day = 1440
+
+// Days and minutes are both counted from the start of 1970. They stop at the year 2200, so that a
+// damaged file can't send the planner through millions of days.
+const day_limit = 84_006
+
+pub type Day = Int where 0 <= it < day_limit
+pub type Minute = Int where 0 <= it <= day_limit * minutes_a_day
+
+// Minutes since midnight. The midnight that ends the day is 1440.
+pub type ClockTime = Int where 0 <= it <= minutes_a_day
+
+// Monday is 0.
+pub type Weekday = Int where 0 <= it < 7
+
+pub fn day_of(minute: Int) -> Int { minute.floor_div(minutes_a_day) }
+pub fn clock_time_of(minute: Int) -> ClockTime { minute.floor_mod(minutes_a_day) }
+pub fn midnight(day: Int) -> Int { day * minutes_a_day }
+
+// The first day of 1970 was a Thursday.
+pub fn weekday_of(day: Int) -> Weekday { (day + 3).floor_mod(7) }
+
+// The minutes from `start` up to, but not including, `end`.
+pub data Span is Json { start: Minute, end: Minute } where start < end
+
+pub fn whole_day(day: Int) -> Span { Span { start: midnight(day), end: midnight(day + 1) } }
+
+pub fn Span.lasting(start: Int, minutes: Int) -> Span { Span { start, end: start + minutes } }
+pub fn Span.minutes(self) -> Int { @end - @start }
+pub fn Span.has(self, minute: Int) -> Bool { @start <= minute < @end }
+pub fn Span.contains(self, other: Span) -> Bool { @start <= other.start and other.end <= @end }
+pub fn Span.overlaps(self, other: Span) -> Bool { @start < other.end and other.start < @end }
+
+// Returns how much of the span is still to come.
+pub fn Span.minutes_from(self, now: Minute) -> Int { max(0, @end - max(@start, now)) }
+
+// A part of any day, such as from 9:00 to 10:30.
+pub data Hours is Json { from: ClockTime, to: ClockTime } where from < to
+
+pub fn Hours.has(self, time: ClockTime) -> Bool { @from <= time < @to }
+
+pub fn Hours.on(self, day: Int) -> Span {
+  Span { start: midnight(day) + @from, end: midnight(day) + @to }
+}

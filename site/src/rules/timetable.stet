@@ -1,0 +1,115 @@
+// The fixed shape of the student's week: when she's willing to study, and her appointments.
+import json { Json }
+import ./spans { Day, Hours, Minute, Span, Weekday, clock_time_of, day_of, midnight, weekday_of }
+
+pub type Repeat = once(Day) | weekly(List<Weekday>)
+
+pub data Appointment is Json { title: Text, hours: Hours, repeat: Repeat }
+
+pub fn Appointment.is_on(self, day: Int) -> Bool {
+  match @repeat {
+    :once(only_day) => day == only_day
+    :weekly(weekdays) => weekdays.has(weekday_of(day))
+  }
+}
+
+// `study_hours` begins with Monday, and has none for a day off.
+pub data Timetable is Json { study_hours: [Hours?; 7], appointments: List<Appointment> = [] }
+
+pub fn Timetable.usual() -> Timetable {
+  Timetable { study_hours: [some(Hours { from: 9 * 60, to: 18 * 60 }); 7] }
+}
+
+pub fn Timetable.study_span(self, day: Int) -> Span? { (try @study_hours[weekday_of(day)]).on(day) }
+
+pub fn Timetable.is_study_time(self, span: Span) -> Bool {
+  @study_span(day_of(span.start)) is some(study) and study.contains(span)
+}
+
+// Returns an appointment that's in the way of a span, which lies within one day.
+pub fn Timetable.clash(self, span: Span) -> Appointment? {
+  day = day_of(span.start)
+  @appointments.first_where(it => it.is_on(day) and it.hours.on(day).overlaps(span))
+}
+
+// This defines free time: a minute of her study hours with no appointment, that isn't `taken`.
+pub fn Timetable.is_free(self, minute: Int, taken: [Span]) -> Bool {
+  (day, time) = (day_of(minute), clock_time_of(minute))
+  study = @study_hours[weekday_of(day)] else return false
+  study.has(time)
+    and not @appointments.any(it => it.is_on(day) and it.hours.has(time))
+    and not taken.any(span => span.has(minute))
+}
+
+// Counts the free minutes one at a time. The claims measure the real code against this.
+pub spec fn Timetable.count_free(self, from: Minute, until: Minute, taken: [Span]) -> Int {
+  decreases until
+
+  if until <= from { return 0 }
+  @count_free(from, until - 1, taken) + if @is_free(until - 1, taken) { 1 } else { 0 }
+}
+
+// Returns the stretches of free time between two minutes, in order. None runs past midnight.
+pub fn Timetable.gaps(self, from: Minute, until: Minute, taken: [Span]) -> List<Span> {
+  claim result.sum(gap => gap.minutes()) == @count_free(from, until, taken)
+  claim every gap in result { from <= gap.start < gap.end <= until }
+  claim every gap in result {
+    every minute in gap.start..gap.end { @is_free(minute, taken) }
+  }
+
+  var gaps = List<Span>(), start = from
+  while start < until {
+    invariant from <= start <= max(from, until)
+    invariant gaps.sum(gap => gap.minutes()) == @count_free(from, start, taken)
+
+    end = min(@next_edge(start, taken), until)
+    prove every minute in start..=end {
+      @count_free(from, minute, taken)
+        == @count_free(from, start, taken) + if @is_free(start, taken) { minute - start } else { 0 }
+    }
+
+    if @is_free(start, taken) { gaps.push(Span { start, end }) }
+    start = end
+  }
+
+  gaps
+}
+
+// Returns the next minute at which anything begins or ends.
+fn Timetable.next_edge(self, after: Minute, taken: [Span]) -> Int {
+  claim result > after
+  claim every minute in after..result { @is_free(minute, taken) == @is_free(after, taken) }
+
+  day = day_of(after)
+  var edge = midnight(day + 1)
+  if @study_span(day) is some(study) { edge = nearer_edge(study, after, edge) }
+  for i, appointment in @appointments {
+    invariant after < edge <= midnight(day + 1)
+    invariant if @study_span(day) is some(study) { has_no_edge(study, after, edge) }
+    invariant every it in @appointments[..i] {
+      if it.is_on(day) { has_no_edge(it.hours.on(day), after, edge) }
+    }
+
+    if appointment.is_on(day) { edge = nearer_edge(appointment.hours.on(day), after, edge) }
+  }
+
+  spec fixed_edge = edge
+  for i, span in taken {
+    invariant after < edge <= fixed_edge
+    invariant every it in taken[..i] { has_no_edge(it, after, edge) }
+
+    edge = nearer_edge(span, after, edge)
+  }
+
+  prove every minute in after..edge { day_of(minute) == day }
+  edge
+}
+
+spec fn has_no_edge(span: Span, after: Int, before: Int) -> Bool {
+  not (after < span.start < before) and not (after < span.end < before)
+}
+
+fn nearer_edge(span: Span, after: Int, edge: Int) -> Int {
+  if span.start > after { return min(span.start, edge) }
+  if span.end > after { min(span.end, edge) } else { edge }
+}
