@@ -1,5 +1,8 @@
 // Times and records for the tests of the rules. Their week begins on Monday, March 1, 2027.
+import ./planner { Placement, Planner }
 import ./spans { Hours, Minute, Span, midnight }
+import ./timetable { Appointment, Timetable }
+import ./work { Assignment }
 
 pub const monday = 20_878
 pub const tuesday = monday + 1
@@ -11,3 +14,25 @@ fn clock(digits: Int) -> Int { digits / 100 * 60 + digits % 100 }
 pub fn at(day: Int, digits: Int) -> Minute { midnight(day) + clock(digits) }
 pub fn hours(from: Int, to: Int) -> Hours { Hours { from: clock(from), to: clock(to) } }
 pub fn span(day: Int, from: Int, to: Int) -> Span { hours(from, to).on(day) }
+
+// She studies from nine to six, and has a lecture from ten to twelve on Mondays.
+pub fn lecture_week() -> Planner {
+  lecture = Appointment { title: "Lecture", hours: hours(1000, 1200), repeat: :weekly([0]) }
+  Planner(timetable: Timetable { ..Timetable.usual(), appointments: [lecture] })
+}
+
+pub fn homework(title: Str, estimate: Int, due: Minute, shortest_sitting: Int = 30) -> Assignment {
+  Assignment { title, estimate, due, shortest_sitting }
+}
+
+pub const dawn = at(monday, 600)
+
+pub fn pin(edit planner: Planner, assignment: Int, when: Span) -> ignorable Int {
+  planner.place(Placement { assignment, span: when }, dawn)
+}
+
+// Returns an assignment's done, planned and unplanned minutes.
+pub fn split(planner: Planner, id: Int) -> (Int, Int, Int) {
+  progress = planner.progress(id)
+  (progress.done, progress.planned, progress.unplanned)
+}

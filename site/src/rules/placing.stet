@@ -1,0 +1,73 @@
+// Putting sessions on the calendar by hand, and taking them off.
+part of planner
+
+// A new session, or with `moving`, a new time for one that's already planned.
+pub data Placement { assignment: Int, span: Span, moving: Int? = none }
+
+// Returns why a session can't go there, or none if it can.
+pub fn Planner.refusal(self, placement: Placement, now: Minute) -> Refusal? {
+  span = placement.span
+  assignment = @assignments.get(placement.assignment) else return :gone
+  own_minutes = @minutes_moved(placement) else return :gone
+  available = @unplanned(placement.assignment) + own_minutes
+
+  if span.start < now { return :in_the_past }
+  if span.end > assignment.due { return :after_deadline }
+  if day_of(span.start) != day_of(span.end - 1) { return :past_midnight }
+  if @timetable.clash(span) is some(appointment) { return :clash(appointment.title) }
+  for id, other in @sessions {
+    if id != placement.moving and not other.is_tentative(now) and other.span.overlaps(span) {
+      return :clash(@assignments[other.assignment].title)
+    }
+  }
+
+  if span.minutes() > available { return :too_long(available) }
+
+  // A short session is allowed if it finishes the assignment, or is only being moved.
+  is_excused = span.minutes() == available or span.minutes() == own_minutes
+  if span.minutes() < assignment.shortest_sitting and not is_excused {
+    return :too_short(assignment.shortest_sitting)
+  }
+
+  none
+}
+
+// Returns none if the session to move is no longer planned.
+fn Planner.minutes_moved(self, placement: Placement) -> Int? {
+  id = placement.moving else return 0
+  session = try @sessions.get(id)
+  if not session.is_planned() or session.assignment != placement.assignment { return none }
+  session.span.minutes()
+}
+
+// Pins a session there, and returns its id. Tentative sessions in its way go back to the list.
+pub fn Planner.place(edit self, placement: Placement, now: Minute) -> ignorable Int {
+  claim if fails { identical(self, old self) }
+  claim if succeeds {
+    @sessions[result].span == placement.span and @sessions[result].is_pinned
+  }
+
+  if @refusal(placement, now) is some(refusal) { fail refusal }
+  id = placement.moving else @next_id
+  @next_id += 1
+  @remove_session(id)
+  @release(session => session.span.overlaps(placement.span))
+  @sessions[id] = Session {
+    assignment: placement.assignment,
+    span: placement.span,
+    is_pinned: true,
+  }
+
+  id
+}
+
+// Whatever the session accounted for goes back to the list.
+pub fn Planner.remove_session(edit self, id: Int) { @sessions.swap_remove(id) }
+
+fn Planner.release(edit self, is_unwanted: pure fn(Session) -> Bool) {
+  spec before = @sessions.values()
+  @sessions.retain((_, session) => not is_unwanted(session))
+  prove every id: Int {
+    @sessions.values().sum(it => it.share_of(id)) <= before.sum(it => it.share_of(id))
+  }
+}

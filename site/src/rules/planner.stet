@@ -1,0 +1,84 @@
+// All that the student has planned. Only this module can change a Planner, and each change is
+// proved to keep the claims on its type. A saved one is tested against them as it's read.
+import json { Json }
+import ./spans { Minute, Span, day_of }
+import ./timetable { Timetable }
+import ./work { Assignment, Progress, Session }
+
+part placing
+
+pub type Planner {
+  pub readonly timetable: Timetable,
+  pub readonly assignments: Map<Int, Assignment> = Map(),
+  pub readonly sessions: Map<Int, Session> = Map(),
+  next_id: Size = 1,
+}
+  // No assignment has more minutes done and planned than its estimate.
+  claim every id, assignment in @assignments {
+    @sessions.values().sum(it => it.share_of(id)) <= assignment.estimate - assignment.credited
+  }
+  // Every session belongs to an assignment, and none is planned past its deadline.
+  claim every _, session in @sessions {
+    @assignments.get(session.assignment) is some(assignment)
+      and (not session.is_planned() or session.span.end <= assignment.due)
+  }
+  // No two sessions overlap.
+  // allow(slow-guard): A term has a few hundred sessions.
+  claim every i, one in @sessions {
+    every j, other in @sessions { i == j or not one.span.overlaps(other.span) }
+  }
+  claim every id, _ in @assignments { id < @next_id }
+  claim every id, _ in @sessions { id < @next_id }
+
+pub Planner is Json
+
+// Why a change can't be made.
+pub type Refusal =
+  | gone
+  | in_the_past
+  | past_midnight
+  | after_deadline
+  | clash(title: Text)
+  | too_short(shortest: Int)
+  | too_long(available: Int)
+
+pub fn Planner.new(take timetable: Timetable = Timetable.usual()) -> Planner {
+  Planner { timetable }
+}
+
+pub fn Planner.add_assignment(edit self, assignment: Assignment) -> ignorable Int {
+  id = @next_id
+  @assignments[id] = assignment
+  @next_id += 1
+  id
+}
+
+pub fn Planner.unplanned(self, id: Int) -> Int {
+  assignment = @assignments[id]
+  assignment.estimate - assignment.credited - @sessions.values().sum(it => it.share_of(id))
+}
+
+pub fn Planner.progress(self, id: Int) -> Progress {
+  require @assignments.has(id)
+  claim result.done + result.planned + result.unplanned == @assignments[id].estimate
+  claim result.done >= 0 and result.planned >= 0 and result.unplanned >= 0
+
+  var done = @assignments[id].credited, planned = 0
+  sessions = @sessions.values()
+  for i, session in sessions {
+    invariant done + planned == @assignments[id].credited + sessions[..i].sum(it => it.share_of(id))
+
+    if session.assignment != id { continue }
+    match session.worked {
+      some(minutes) => done += minutes
+      none => planned += session.span.minutes()
+    }
+  }
+
+  Progress { done, planned, unplanned: @unplanned(id) }
+}
+
+// Returns the assignments' ids, soonest deadline first. In a tie, the older one comes first.
+pub fn Planner.by_deadline(self) -> List<Int> {
+  @assignments.keys().sorted_by(id => (@assignments[id].due, id))
+}

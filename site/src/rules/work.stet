@@ -1,0 +1,41 @@
+// Assignments, and the sessions that they're cut into.
+import json { Json }
+import ./spans { Minute, Span, day_of, minutes_a_day }
+
+pub const max_estimate_hours = 1000
+
+pub type Estimate = Int where 1 <= it <= max_estimate_hours * 60
+pub type Sitting = Int where 1 <= it <= minutes_a_day
+pub type Color = blue | green | amber | violet | teal | pink
+
+// `credited` is the work that was done outside any session on the calendar.
+pub data Assignment is Json {
+  title: Text,
+  estimate: Estimate,
+  due: Minute,
+  shortest_sitting: Sitting,
+  credited: Int = 0,
+  color: Color = :blue,
+} where 0 <= credited <= estimate
+
+// A session is pinned if the student placed it, and penciled in if the page did. `worked` is none
+// until she marks it, and is 0 if she missed it.
+pub data Session is Json { assignment: Int, span: Span, is_pinned: Bool, worked: Int? = none }
+  where day_of(span.start) == day_of(span.end - 1) and 0 <= (worked else 0) <= span.minutes()
+
+pub fn Session.is_planned(self) -> Bool { @worked is none }
+
+// Whether the page may still take this session back, to make room for something else.
+pub fn Session.is_tentative(self, now: Minute) -> Bool {
+  @is_planned() and not @is_pinned and @span.start >= now
+}
+
+// Returns how much of an assignment's estimate this session accounts for.
+pub fn Session.share_of(self, assignment: Int) -> Int {
+  if @assignment == assignment { @worked else @span.minutes() } else { 0 }
+}
+
+// Where an assignment's minutes are.
+pub data Progress { done: Int, planned: Int, unplanned: Int }
+
+pub fn Progress.remaining(self) -> Int { @planned + @unplanned }
