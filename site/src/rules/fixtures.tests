@@ -25,6 +25,12 @@ pub fn homework(title: Str, estimate: Int, due: Minute, shortest_sitting: Int = 
   Assignment { title, estimate, due, shortest_sitting }
 }
 
+pub fn with_essay() -> (Planner, Int) {
+  var planner = lecture_week()
+  essay = planner.add_assignment(homework("Essay", 200, at(tuesday, 1200), shortest_sitting: 60))
+  (planner, essay)
+}
+
 pub const dawn = at(monday, 600)
 
 pub fn pin(edit planner: Planner, assignment: Int, when: Span) -> ignorable Int {

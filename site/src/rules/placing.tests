@@ -1,10 +1,4 @@
-import ./fixtures { at, dawn, homework, lecture_week, monday, pin, span, split, tuesday }
-
-fn with_essay() -> (Planner, Int) {
-  var planner = lecture_week()
-  essay = planner.add_assignment(homework("Essay", 200, at(tuesday, 1200), shortest_sitting: 60))
-  (planner, essay)
-}
+import ./fixtures { at, dawn, monday, pin, span, split, tuesday, with_essay }
 
 test "an assignment is split into sessions, and only the last may be short" {
   var (planner, essay) = with_essay()

@@ -2,10 +2,10 @@
 // proved to keep the claims on its type. A saved one is tested against them as it's read.
 import json { Json }
 import ./spans { Minute, Span, day_of }
-import ./timetable { Timetable }
+import ./timetable { Appointment, Timetable }
 import ./work { Assignment, Progress, Session }
 
-part placing
+part editing, marking, placing
 
 pub type Planner {
   pub readonly timetable: Timetable,
@@ -41,6 +41,7 @@ pub type Refusal =
   | clash(title: Text)
   | too_short(shortest: Int)
   | too_long(available: Int)
+  | estimate_too_low(least: Int)
 
 pub fn Planner.new(take timetable: Timetable = Timetable.usual()) -> Planner {
   Planner { timetable }
@@ -55,8 +56,10 @@ pub fn Planner.add_assignment(edit self, assignment: Assignment) -> ignorable In
 
 pub fn Planner.unplanned(self, id: Int) -> Int {
   assignment = @assignments[id]
-  assignment.estimate - assignment.credited - @sessions.values().sum(it => it.share_of(id))
+  assignment.estimate - assignment.credited - @in_sessions(id)
 }
+
+fn Planner.in_sessions(self, id: Int) -> Int { @sessions.values().sum(it => it.share_of(id)) }
 
 pub fn Planner.progress(self, id: Int) -> Progress {
   require @assignments.has(id)
