@@ -85,3 +85,10 @@ pub fn Planner.progress(self, id: Int) -> Progress {
 pub fn Planner.by_deadline(self) -> List<Int> {
   @assignments.keys().sorted_by(id => (@assignments[id].due, id))
 }
+
+pub fn Planner.is_finished(self, id: Int) -> Bool { @progress(id).remaining() == 0 }
+
+// Returns the times of the sessions that filling has to work around.
+pub fn Planner.fixed_spans(self, now: Minute) -> List<Span> {
+  @sessions.values().filter(it => it.span.end > now and not it.is_tentative(now)).map(it => it.span)
+}

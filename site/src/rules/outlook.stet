@@ -1,0 +1,76 @@
+// For each deadline, the work that remains against the free time that remains.
+import ./planner { Planner }
+import ./spans { Minute }
+
+// `titles` names the unfinished assignments that are due then. `work` includes whatever is due
+// earlier, since that needs the same hours.
+pub data Outlook { key due: Minute, titles: List<Text>, work: Int, free: Int, missing: Int }
+
+// Returns an outlook for each deadline that has unfinished work, soonest first.
+pub fn outlooks(planner: Planner, now: Minute) -> List<Outlook> {
+  claim every it in result { it == outlook_for(planner, it.due, now) }
+  claim every id, assignment in planner.assignments {
+    planner.is_finished(id) or result.any(it => it.due == assignment.due)
+  }
+
+  var found = List<Outlook>()
+  ids = planner.by_deadline()
+  for i, id in ids {
+    invariant every seen in ids[..i] {
+      planner.is_finished(seen) or found.any(it => it.due == planner.assignments[seen].due)
+    }
+
+    due = planner.assignments[id].due
+    if not planner.is_finished(id) and not found.any(it => it.due == due) {
+      found.push(outlook_for(planner, due, now))
+    }
+  }
+
+  found
+}
+
+fn outlook_for(planner: Planner, due: Minute, now: Minute) -> Outlook {
+  // The shortage is exactly the minutes that need a place, less the minutes that are free for them.
+  spec open = planner.timetable.count_free(now, due, planner.fixed_spans(now))
+  claim result.missing == max(0, loose_minutes(planner, due, now) - open)
+  claim result.due == due and result.missing == max(0, result.work - result.free)
+  claim every id, assignment in planner.assignments {
+    if assignment.due == due and not planner.is_finished(id) { result.titles.has(assignment.title) }
+  }
+
+  unfinished = planner.assignments.keys()
+    .filter(id => planner.assignments[id].due == due and not planner.is_finished(id))
+  gaps = planner.timetable.gaps(now, due, planner.fixed_spans(now))
+
+  // A fixed session is both work to do and time to do it in, even outside her study hours.
+  fixed = planned_ahead(planner, due, now, is_tentative: false)
+  work = loose_minutes(planner, due, now) + fixed
+  free = gaps.sum(gap => gap.minutes()) + fixed
+  titles = unfinished.map(id => planner.assignments[id].title)
+  Outlook { due, titles, work, free, missing: max(0, work - free) }
+}
+
+// Returns the work that has no fixed place yet. Penciled work counts, since filling can move it.
+fn loose_minutes(planner: Planner, due: Minute, now: Minute) -> Int {
+  unplanned = planner.assignments.keys().sum(id => {
+    if counts_toward(planner.assignments[id].due, due, now) { planner.unplanned(id) } else { 0 }
+  })
+
+  unplanned + planned_ahead(planner, due, now, is_tentative: true)
+}
+
+// Planned minutes that have gone by are taken to have been worked, until she says otherwise.
+fn planned_ahead(planner: Planner, due: Minute, now: Minute, is_tentative: Bool) -> Int {
+  sessions = planner.sessions.values().filter(it => {
+    it.is_planned()
+      and it.is_tentative(now) == is_tentative
+      and counts_toward(planner.assignments[it.assignment].due, due, now)
+  })
+
+  sessions.sum(it => it.span.minutes_from(now))
+}
+
+// Overdue work can't be planned, so it takes no time from the deadlines after it.
+fn counts_toward(own_deadline: Minute, deadline: Minute, now: Minute) -> Bool {
+  own_deadline == deadline or now < own_deadline < deadline
+}
