@@ -1,11 +1,12 @@
 // All that the student has planned. Only this module can change a Planner, and each change is
 // proved to keep the claims on its type. A saved one is tested against them as it's read.
 import json { Json }
+import ./cutting
 import ./spans { Minute, Span, day_of }
 import ./timetable { Appointment, Timetable }
 import ./work { Assignment, Progress, Session }
 
-part editing, marking, placing
+part editing, filling, marking, placing
 
 pub type Planner {
   pub readonly timetable: Timetable,

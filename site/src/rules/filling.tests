@@ -1,0 +1,69 @@
+import ./fixtures {
+  at, dawn, homework, hours, lecture_week, monday, pin, span, split, tuesday, with_essay,
+}
+
+fn times(planner: Planner, id: Int) -> List<Span> {
+  own = planner.sessions.values().filter(it => it.assignment == id)
+  own.map(it => it.span).sorted_by(it => it.start)
+}
+
+test "the soonest deadline goes first, in sittings of up to two hours with breaks" {
+  var (planner, essay) = with_essay()
+  lab = planner.add_assignment(homework("Lab", 90, at(monday, 1800)))
+  planner.fill(dawn)
+  expect times(planner, lab) == [span(monday, 900, 1000), span(monday, 1200, 1230)]
+  expect times(planner, essay) == [span(monday, 1245, 1445), span(monday, 1500, 1620)]
+}
+
+test "breaks are given up when a later deadline needs the minutes" {
+  var (planner, essay) = with_essay()
+  lab = planner.add_assignment(homework("Lab", 393, at(tuesday, 1100)))
+  planner.fill(at(monday, 907))
+  expect times(planner, lab) == [span(monday, 907, 1000), span(monday, 1200, 1740)]
+
+  // The last twenty minutes of Monday are too few for a sitting of the essay.
+  expect times(planner, essay) == [span(tuesday, 900, 1200)]
+}
+
+test "it works around her sessions, and stops at the deadline" {
+  var (planner, essay) = with_essay()
+  pin(edit planner, essay, span(monday, 1300, 1400))
+  lab = planner.add_assignment(homework("Lab", 300, at(monday, 1500)))
+  planner.fill(dawn)
+  expect times(planner, lab)
+    == [span(monday, 900, 1000), span(monday, 1200, 1300), span(monday, 1400, 1500)]
+  expect split(planner, lab) == (0, 180, 120)
+  expect times(planner, essay)[0] == span(monday, 1300, 1400)
+}
+
+test "urgent work takes the place of what was only penciled in" {
+  var (planner, essay) = with_essay()
+  planner.fill(dawn)
+  quiz = planner.add_assignment(homework("Quiz", 60, at(monday, 1000)))
+  planner.fill(dawn)
+  expect times(planner, quiz) == [span(monday, 900, 1000)]
+  expect split(planner, essay) == (0, 200, 0)
+}
+
+test "a penciled session gives way to hers, to new study hours and to a lower estimate" {
+  var (planner, essay) = with_essay()
+  planner.fill(dawn)
+  quiz = planner.add_assignment(homework("Quiz", 30, at(tuesday, 1000)))
+  pin(edit planner, quiz, span(monday, 930, 1000))
+  expect times(planner, essay) == [span(monday, 1200, 1320), span(monday, 1345, 1445)]
+
+  var timetable = copy planner.timetable
+  timetable.study_hours[0] = hours(1300, 1800)
+  planner.set_timetable(timetable, dawn)
+  expect split(planner, essay) == (0, 60, 140) and split(planner, quiz) == (0, 30, 0)
+
+  planner.edit_assignment(essay, Assignment { ..planner.assignments[essay], estimate: 50 }, dawn)
+  expect split(planner, essay) == (0, 0, 50)
+}
+
+test "overdue work isn't planned" {
+  var planner = lecture_week()
+  planner.add_assignment(homework("Quiz", 60, at(monday, 500)))
+  planner.fill(dawn)
+  expect planner.sessions.is_empty()
+}
