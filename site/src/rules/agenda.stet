@@ -1,6 +1,6 @@
 // What the calendar draws for a day, and where.
 import ./planner { Planner }
-import ./spans { Hours, Span, clock_time_of, day_of, minutes_a_day }
+import ./spans { Hours, Minute, Span, clock_time_of, day_of, midnight, minutes_a_day }
 
 pub type Entry = appointment(index: Int) | session(id: Int)
 
@@ -45,6 +45,12 @@ fn in_lanes(group: [Block]) -> List<Block> {
   }
 
   placed.map(it => Block { ..it, lanes })
+}
+
+// Returns the study time that's left on a day with nothing in it, not even in pencil.
+pub fn open_minutes(planner: Planner, day: Int, now: Minute) -> Int {
+  taken = planner.sessions.values().map(it => it.span)
+  planner.timetable.gaps(max(now, midnight(day)), midnight(day + 1), taken).sum(it => it.minutes())
 }
 
 // Returns the hours to draw on these days. They take in every block, and an hour on each side of

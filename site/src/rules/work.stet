@@ -35,6 +35,29 @@ pub fn Session.share_of(self, assignment: Int) -> Int {
   if @assignment == assignment { @worked else @span.minutes() } else { 0 }
 }
 
+pub table Status | label: Str {
+  pinned         | "placed by you"
+  penciled       | "penciled in"
+  unmarked       | "not marked yet"
+  done           | "done"
+  partly_done    | "partly done"
+  missed         | "missed"
+}
+
+pub fn Session.status(self, now: Minute) -> Status {
+  if @worked is some(minutes) {
+    return if minutes == 0 {
+      :missed
+    } else if minutes < @span.minutes() {
+      :partly_done
+    } else {
+      :done
+    }
+  }
+
+  if @span.end <= now { :unmarked } else if @is_pinned { :pinned } else { :penciled }
+}
+
 // Where an assignment's minutes are.
 pub data Progress { done: Int, planned: Int, unplanned: Int }
 

@@ -1,0 +1,41 @@
+.block {
+  position: relative;
+  display: flex;
+  flex-direction: column;
+  align-items: stretch;
+  justify-content: start;
+  gap: 0;
+  width: 100%;
+  height: 100%;
+  min-height: 0;
+  overflow: hidden;
+  padding: 3px 5px;
+  border: 1px solid transparent;
+  border-radius: 6px;
+  line-height: 1.2;
+  text-align: left;
+}
+button.block:hover { filter: brightness(0.96); }
+
+strong, small { flex: none; overflow: hidden; color: inherit; text-overflow: ellipsis; white-space: nowrap; }
+strong { font-size: 0.72rem; font-weight: 600; }
+small { font-size: 0.66rem; }
+small :global(svg) { display: inline; width: 0.7rem; height: 0.7rem; margin-right: 2px; vertical-align: -2px; }
+
+@container (height < 2.1rem) {
+  .block { justify-content: center; padding-block: 0; line-height: 1; }
+  small { display: none; }
+}
+@container (height > 3.4rem) {
+  strong { max-height: 2.4em; white-space: normal; }
+}
+
+.appointment { background: light-dark(#e7e3da, #3b3834); color: light-dark(#544e45, #cfc9bf); }
+
+.session { border-color: var(--tint); background: var(--wash); color: var(--deep); }
+.session[data-status="pinned"] { border-color: var(--ink); background: var(--ink); color: var(--paper); }
+.session[data-status="penciled"] { border: 1px dashed var(--ink); }
+.session[data-status="unmarked"] { border-color: var(--ink); box-shadow: inset 0 0 0 1px var(--ink); }
+.session[data-status="partly_done"] { background: linear-gradient(var(--wash) 50%, var(--paper) 50%); }
+.session[data-status="missed"] { border-color: var(--rule); background: var(--paper); color: var(--muted-foreground); }
+.session[data-status="missed"] strong { text-decoration: line-through; }

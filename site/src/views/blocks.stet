@@ -1,0 +1,50 @@
+// The appointments and sessions on the calendar.
+import icons { Icon }
+import ../rules/spans { Span }
+import ../rules/timetable { Appointment }
+import ../rules/work { Session, Status }
+import ../state/clock
+import ../state/store
+import ../wording
+
+pub view AppointmentBlock(appointment: Appointment, span: Span) {
+  <button
+    class="plain block appointment"
+    aria-label="{appointment.title}, {wording.when(span, clock.today)}"
+  >
+    <strong>{appointment.title}</strong>
+    <small>{wording.range(span)}</small>
+  </button>
+}
+
+pub view SessionBlock(id: Int) {
+  session = store.planner.sessions.get(id) else return
+  assignment = store.planner.assignments[session.assignment]
+  status = session.status(clock.now)
+
+  <button
+    id="session-{id}"
+    class="plain block session"
+    data-color={assignment.color}
+    data-status={status}
+    aria-label="{assignment.title}, {wording.when(session.span, clock.today)}, {status.label}"
+  >
+    <strong>{assignment.title}</strong>
+    <small><StatusIcon status={status}/>{caption(session, status)}</small>
+  </button>
+}
+
+view StatusIcon(status: Status) {
+  match status {
+    :pinned | :penciled => {}
+    :unmarked => <Icon name={icons.circle_question_mark}/>
+    :done => <Icon name={icons.check}/>
+    :partly_done => <Icon name={icons.contrast}/>
+    :missed => <Icon name={icons.x}/>
+  }
+}
+
+fn caption(session: Session, status: Status) -> Text {
+  worked = session.worked else return wording.range(session.span)
+  if status is :missed { "missed" } else { "{wording.length(worked)} done" }
+}

@@ -1,0 +1,68 @@
+.calendar {
+  --gutter: 2.9rem;
+  container-type: inline-size;
+  display: flex;
+  flex: 1;
+  flex-direction: column;
+  overflow: clip;
+  border: 1px solid var(--rule);
+  border-radius: 14px;
+  background: var(--paper);
+  box-shadow: 0 1px 3px #0000000d;
+  user-select: none;
+  -webkit-user-select: none;
+}
+
+header { display: flex; align-items: center; gap: 2px; padding: 0.55rem 0.6rem 0.3rem 1rem; }
+h2 { margin: 0 auto 0 0; font-size: 1.15rem; }
+
+.legend { display: flex; gap: 0.9rem; margin: 0 0.9rem; padding: 0; color: var(--muted-foreground); font-size: 0.75rem; }
+.legend li { display: flex; align-items: center; gap: 0.35rem; margin: 0; }
+.legend i { width: 0.8rem; height: 0.8rem; border-radius: 3px; }
+.legend .pinned { background: var(--ink); }
+.legend .penciled { border: 1px dashed var(--ink); background: var(--wash); }
+@container (width < 36rem) { .legend { display: none; } }
+
+.headings, #days { display: grid; grid-auto-columns: minmax(0, 1fr); grid-auto-flow: column; }
+.headings { padding-left: var(--gutter); }
+.heading { padding-bottom: 0.35rem; color: var(--muted-foreground); text-align: center; }
+.heading h3 { margin: 0; color: inherit; font: 0.82rem var(--font-sans); }
+.heading b { display: inline-block; min-width: 1.5rem; border-radius: 1rem; color: var(--foreground); line-height: 1.5rem; }
+.heading.today b { background: var(--foreground); color: var(--paper); }
+.heading small { display: block; font-size: 0.7rem; }
+
+.grid { position: relative; isolation: isolate; flex: 1; min-height: 29rem; }
+.ruler { position: absolute; inset: 0; z-index: 1; display: grid; grid-auto-rows: minmax(0, 1fr); pointer-events: none; }
+.ruler div { border-top: 1px solid color-mix(in srgb, var(--rule) 70%, transparent); }
+.ruler span { display: block; width: var(--gutter); padding: 1px 0.4rem 0 0; color: var(--muted-foreground); font-size: 0.68rem; text-align: right; }
+
+#days { position: absolute; inset: 0 0 0 var(--gutter); }
+.day { position: relative; border-left: 1px solid var(--rule); background: repeating-linear-gradient(135deg, var(--desk) 0 6px, var(--rule) 6px 7px); }
+.slot { position: absolute; }
+.study-hours { background: var(--paper); }
+.entry { z-index: 2; container-type: size; min-height: 0.6rem; padding: 1px 3px 1px 2px; }
+
+.now, .due { position: absolute; inset-inline: 0; z-index: 3; pointer-events: none; }
+.now { border-top: 2px solid var(--primary-text); }
+.now::before { content: ""; position: absolute; top: -5px; left: -4px; width: 8px; height: 8px; border-radius: 50%; background: var(--primary-text); }
+
+.due { --flag: var(--foreground); margin-top: -2px; border-top: 2px solid var(--flag); }
+.due.short { --flag: var(--alarm); }
+.due > span {
+  position: absolute;
+  right: 0;
+  bottom: 0;
+  max-width: 100%;
+  overflow: hidden;
+  padding: 0 0.3rem;
+  border-radius: 5px 0 0 0;
+  background: var(--flag);
+  color: var(--paper);
+  font-size: 0.66rem;
+  font-weight: 600;
+  line-height: 1rem;
+  text-overflow: ellipsis;
+  white-space: nowrap;
+}
+.due.early > span { top: 0; bottom: auto; border-radius: 0 0 0 5px; }
+.due :global(svg) { display: inline; width: 0.6rem; height: 0.6rem; margin-right: 0.2rem; vertical-align: -1px; }

@@ -1,0 +1,123 @@
+// The days, side by side.
+import icons { Icon }
+import locale
+import ../rules/agenda
+import ../rules/spans { Span, clock_time_of, day_of, midnight }
+import ../state/clock
+import ../state/store
+import ../state/week
+import ../wording
+import ./blocks { AppointmentBlock, SessionBlock }
+
+pub view Calendar() {
+  <section class="calendar" aria-label="Calendar">
+    <Navigation/>
+    <div class="headings">
+      for day in week.days { <DayHeading day={day}/> }
+    </div>
+    <div class="grid">
+      <div class="ruler" aria-hidden="true">
+        for hour in week.hours.from / 60..week.hours.to / 60 {
+          <div><span>{wording.clock(hour * 60)}</span></div>
+        }
+      </div>
+      <div id="days">
+        for day in week.days { <DayColumn day={day}/> }
+      </div>
+    </div>
+  </section>
+}
+
+view Navigation() {
+  first = wording.date_of(week.days[0])
+  last = wording.date_of(week.days[week.days.size - 1])
+
+  <header>
+    <h2>"{locale.date(first, :month_and_day)} – {locale.date(last)}"</h2>
+    <ul class="legend" data-color="blue" aria-label="Legend">
+      <li><i class="pinned"></i>"Placed by you"</li>
+      <li><i class="penciled"></i>"Penciled in"</li>
+    </ul>
+    <button class="ghost icon small" aria-label="Earlier days" on.click={week.turn(-1)}>
+      <Icon name={icons.chevron_left}/>
+    </button>
+    <button class="small" on.click={week.show_today()}>"Today"</button>
+    <button class="ghost icon small" aria-label="Later days" on.click={week.turn(1)}>
+      <Icon name={icons.chevron_right}/>
+    </button>
+  </header>
+}
+
+view DayHeading(day: Int) {
+  live open = agenda.open_minutes(store.planner, day, clock.now)
+
+  <div class="heading" class.today={day == clock.today}>
+    <h3>"{wording.weekday(day)} " <b>"{wording.date_of(day).day}"</b></h3>
+    <small>
+      if day < clock.today { "past" } else { "{wording.length(@open)} open" }
+    </small>
+  </div>
+}
+
+view DayColumn(day: Int) {
+  live shown = week.hours.on(day)
+
+  <div class="day" role="group" aria-label={locale.date(wording.date_of(day), :full)}>
+    if store.planner.timetable.study_span(day) is some(study) and study.end > clock.now {
+      <Slot span={Span { ..study, start: max(study.start, clock.now) }} class="study-hours"></Slot>
+    }
+    for block in agenda.blocks_on(store.planner, day) {
+      <Slot span={block.span} lane={block.lane} lanes={block.lanes} class="entry">
+        match block.entry {
+          :appointment(index) => <AppointmentBlock
+            appointment={store.planner.timetable.appointments[index]}
+            span={block.span}
+          />
+          :session(id) => <SessionBlock id={id}/>
+        }
+      </Slot>
+    }
+    for outlook in store.outlooks {
+      if day_of(outlook.due) == day {
+        <div
+          class="due"
+          class.short={outlook.missing > 0}
+          class.early={outlook.due < @shown.start + 30}
+          style.top="{percent_down(outlook.due)}%"
+        >
+          <span>
+            <Icon name={icons.flag}/>
+            <span class="sr-only">"Due: "</span>
+            {locale.list(outlook.titles)}
+          </span>
+        </div>
+      }
+    }
+    if @shown.has(clock.now) {
+      <div class="now" style.top="{percent_down(clock.now)}%"></div>
+    }
+  </div>
+}
+
+// A box that covers a span of its day.
+view Slot(span: Span, lane: Int = 0, lanes: Int = 1, children: view(), ...div) {
+  <div
+    class="slot"
+    style.top="{percent_down(span.start)}%"
+    style.height="{percent_of_day(span.minutes())}%"
+    style.left="{100.0 * F64(lane) / F64(lanes)}%"
+    style.width="{100.0 / F64(lanes)}%"
+    ...
+  >
+    children()
+  </div>
+}
+
+fn percent_of_day(minutes: Int) -> F64 {
+  100.0 * F64(minutes) / F64(week.hours.to - week.hours.from)
+}
+
+// A deadline in the night is drawn at the nearest edge.
+fn percent_down(minute: Int) -> F64 {
+  percent_of_day(clock_time_of(minute) - week.hours.from).clamp(0.0, 100.0)
+}

@@ -1,0 +1,54 @@
+import test_tabs { css, open_blank_tab, wait }
+import ./pages { open_with_session, sessions }
+
+with test_tabs
+
+test "each day shows its blocks, its deadlines and its open time" {
+  tab = open_with_session()
+  expect tab.texts(css(".heading"))[..2] == ["Mon 1 5h 30m open", "Tue 2 9h open"]
+  expect tab.texts(css(".day:first-child .block")) == ["Lecture 10am–12pm", "Essay 1–2:30pm"]
+  expect tab.has_text(css(".day:nth-child(2) .due"), "Essay")
+}
+
+test "blocks, deadlines and the present are drawn at their times" {
+  tab = open_with_session()
+  days = tab.bounding_box(css("#days"))
+  hour = days.height / 11.0
+  expect tab.texts(css(".ruler span"))[0] == "8am" and tab.count(css(".ruler span")) == 11
+  for (selector, hours_down) in [
+    (".now", 1.0), (".appointment", 2.0), (".due", 4.0), (".session", 5.0),
+  ] {
+    expect (tab.bounding_box(css(selector)).y - days.y - hours_down * hour).abs() < 3.0
+  }
+
+  expect (tab.bounding_box(css(".session")).height - 1.5 * hour).abs() < 3.0
+}
+
+test "the next week has the lecture again, and not the session" {
+  tab = open_with_session()
+  tab.click("Later days")
+  expect tab.is_visible("Mar 8 – Mar 14, 2027")
+  expect tab.texts(css(".block")) == ["Lecture 10am–12pm"]
+  tab.click("Today")
+  expect sessions(tab) == ["Essay 1–2:30pm"]
+}
+
+test "the calendar moves on at midnight" {
+  tab = open_with_session()
+  wait(15h)
+  expect tab.is_visible("Mar 2 – Mar 8, 2027")
+}
+
+test "today is the reader's own" {
+  tab = open_blank_tab()
+  tab.set_time_zone("Pacific/Honolulu")
+  tab.visit("/")
+  expect tab.texts(css(".today h3")) == ["Sun 28"]
+}
+
+test "a reader with a 24-hour clock sees one" {
+  tab = open_blank_tab()
+  tab.set_language("en-GB")
+  tab.visit("/")
+  expect tab.texts(css(".appointment"))[1] == "Lunch 12:30–13:30"
+}

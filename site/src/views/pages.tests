@@ -1,0 +1,24 @@
+// What the page tests share. Their clock starts on Monday, March 1, 2027, at nine.
+import json
+import test_tabs { BrowserTab, css, open_blank_tab }
+import ../rules/fixtures { monday, pin, span, with_essay }
+import ../rules/planner { Planner }
+
+pub fn open_with(planner: Planner) -> BrowserTab {
+  tab = open_blank_tab()
+  tab.store(:local, "planner", json.encode(planner))
+  tab.visit("/")
+  tab
+}
+
+// She has a lecture from ten to twelve today, and an essay of 3h 20m that's due tomorrow at noon.
+pub fn open_with_essay() -> BrowserTab { open_with(with_essay().0) }
+
+// The same, with a session today from one to half past two.
+pub fn open_with_session() -> BrowserTab {
+  var (planner, essay) = with_essay()
+  pin(edit planner, essay, span(monday, 1300, 1430))
+  open_with(planner)
+}
+
+pub fn sessions(tab: BrowserTab) -> List<Text> { tab.texts(css(".session")) }

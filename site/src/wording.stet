@@ -1,0 +1,55 @@
+// How the page writes times and lengths of time.
+import locale
+import time
+import ./rules/spans { Span, clock_time_of, day_of, weekday_of }
+
+pub fn length(minutes: Int) -> Text {
+  if minutes < 60 { return "{minutes}m" }
+  if minutes % 60 == 0 { "{minutes / 60}h" } else { "{minutes / 60}h {minutes % 60}m" }
+}
+
+expect [0, 59, 60, 135].map(it => length(it)) == ["0m", "59m", "1h", "2h 15m"]
+
+pub fn date_of(day: Int) -> time.Date { time.Date.from_day_number(day) }
+
+pub fn time_of(minute: Int) -> time.TimeOfDay {
+  time.TimeOfDay.from_ms_since_midnight(clock_time_of(minute) * 1m.ms())
+}
+
+// Writes "2:30pm", or "14:30" if the reader does. The locale's own form is too wide for a block.
+pub fn clock(minute: Int) -> Text {
+  of_day = time_of(minute)
+  minutes = ":{of_day.minute.zero_pad(2)}"
+  if locale.time(time_of(13 * 60)).contains("13") { return "{of_day.hour}{minutes}" }
+
+  hour = (of_day.hour + 11) % 12 + 1
+  half = if of_day.hour < 12 { "am" } else { "pm" }
+  if of_day.minute == 0 { "{hour}{half}" } else { "{hour}{minutes}{half}" }
+}
+
+pub fn range(span: Span) -> Text {
+  (from, to) = (clock(span.start), clock(span.end))
+  is_same_half = span.start / (12 * 60) == span.end / (12 * 60)
+  if is_same_half { "{from.replace("am", "").replace("pm", "")}–{to}" } else { "{from}–{to}" }
+}
+
+pub fn weekday(day: Int) -> Text { locale.weekday_name(weekday_of(day) + 1, short: true) }
+
+// Names a day as it would be in the middle of a sentence.
+pub fn day_name(day: Int, today: Int) -> Text {
+  match day - today {
+    -1 => "yesterday"
+    0 => "today"
+    1 => "tomorrow"
+    -180..=180 => "{weekday(day)}, {locale.date(date_of(day), :month_and_day)}"
+    else => locale.date(date_of(day))
+  }
+}
+
+pub fn moment(minute: Int, today: Int) -> Text {
+  "{day_name(day_of(minute), today)} at {clock(minute)}"
+}
+
+pub fn when(span: Span, today: Int) -> Text {
+  "{day_name(day_of(span.start), today)}, {range(span)}"
+}
