@@ -1,6 +1,7 @@
 // For each deadline, the work that remains against the free time that remains.
 import ./planner { Planner }
 import ./spans { Minute }
+import ./work { Assignment }
 
 // `titles` names the unfinished assignments that are due then. `work` includes whatever is due
 // earlier, since that needs the same hours.
@@ -73,4 +74,15 @@ fn planned_ahead(planner: Planner, due: Minute, now: Minute, is_tentative: Bool)
 // Overdue work can't be planned, so it takes no time from the deadlines after it.
 fn counts_toward(own_deadline: Minute, deadline: Minute, now: Minute) -> Bool {
   own_deadline == deadline or now < own_deadline < deadline
+}
+
+// Returns the assignments that have enough free minutes, but that filling can't finish planning
+// because the gaps are too short. Each comes with the minutes that would be left out.
+pub fn stranded(planner: Planner, now: Minute) -> List<(Assignment, Int)> {
+  var filled = copy planner
+  filled.fill(now)
+  left_over = filled.by_deadline().map(id => (filled.assignments[id], filled.unplanned(id)))
+  left_over.filter(((assignment, minutes)) => {
+    minutes > 0 and outlook_for(planner, assignment.due, now).missing == 0
+  })
 }

@@ -1,15 +1,16 @@
 .block {
   position: relative;
   display: flex;
-  flex-direction: column;
+  /* A caption that has no room wraps to a second column, out of sight. */
+  flex-flow: column wrap;
   align-items: stretch;
   justify-content: start;
-  gap: 0;
+  gap: 0 1rem;
   width: 100%;
   height: 100%;
   min-height: 0;
   overflow: hidden;
-  padding: 3px 5px;
+  padding: clamp(0px, 50cqh - 8px, 3px) 5px 0;
   border: 1px solid transparent;
   border-radius: 6px;
   line-height: 1.2;
@@ -17,18 +18,12 @@
 }
 button.block:hover { filter: brightness(0.96); }
 
-strong, small { flex: none; overflow: hidden; color: inherit; text-overflow: ellipsis; white-space: nowrap; }
+strong, small { flex: none; width: 100%; overflow: hidden; color: inherit; text-overflow: ellipsis; white-space: nowrap; }
 strong { font-size: 0.72rem; font-weight: 600; }
 small { font-size: 0.66rem; }
 small :global(svg) { display: inline; width: 0.7rem; height: 0.7rem; margin-right: 2px; vertical-align: -2px; }
 
-@container (height < 2.1rem) {
-  .block { justify-content: center; padding-block: 0; line-height: 1; }
-  small { display: none; }
-}
-@container (height > 3.4rem) {
-  strong { max-height: 2.4em; white-space: normal; }
-}
+.tall strong { max-height: 2.4em; white-space: normal; }
 
 .appointment { background: light-dark(#e7e3da, #3b3834); color: light-dark(#544e45, #cfc9bf); }
 

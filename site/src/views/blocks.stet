@@ -7,9 +7,13 @@ import ../state/clock
 import ../state/store
 import ../wording
 
+// A block this long has room for two lines of title.
+const tall_minutes = 90
+
 pub view AppointmentBlock(appointment: Appointment, span: Span) {
   <button
     class="plain block appointment"
+    class.tall={span.minutes() >= tall_minutes}
     aria-label="{appointment.title}, {wording.when(span, clock.today)}"
   >
     <strong>{appointment.title}</strong>
@@ -25,6 +29,7 @@ pub view SessionBlock(id: Int) {
   <button
     id="session-{id}"
     class="plain block session"
+    class.tall={session.span.minutes() >= tall_minutes}
     data-color={assignment.color}
     data-status={status}
     aria-label="{assignment.title}, {wording.when(session.span, clock.today)}, {status.label}"

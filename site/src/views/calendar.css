@@ -1,6 +1,5 @@
 .calendar {
   --gutter: 2.9rem;
-  container-type: inline-size;
   display: flex;
   flex: 1;
   flex-direction: column;
@@ -21,7 +20,7 @@ h2 { margin: 0 auto 0 0; font-size: 1.15rem; }
 .legend i { width: 0.8rem; height: 0.8rem; border-radius: 3px; }
 .legend .pinned { background: var(--ink); }
 .legend .penciled { border: 1px dashed var(--ink); background: var(--wash); }
-@container (width < 36rem) { .legend { display: none; } }
+@media (max-width: 900px) { .legend { display: none; } }
 
 .headings, #days { display: grid; grid-auto-columns: minmax(0, 1fr); grid-auto-flow: column; }
 .headings { padding-left: var(--gutter); }

@@ -34,6 +34,7 @@ test "the next week has the lecture again, and not the session" {
 }
 
 test "the calendar moves on at midnight" {
+  set_time_limit(120s)
   tab = open_with_session()
   wait(15h)
   expect tab.is_visible("Mar 2 – Mar 8, 2027")

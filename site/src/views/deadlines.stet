@@ -1,0 +1,86 @@
+// Each deadline's work against its free time, and the warnings that follow from them.
+import icons { Icon }
+import locale
+import ../rules/outlook { Outlook }
+import ../state/clock
+import ../state/store
+import ../wording
+
+pub view Deadlines() {
+  <section class="deadlines" aria-label="Deadlines">
+    <h2>"Deadlines"</h2>
+    if store.outlooks.is_empty() {
+      <p class="hint">"Nothing is due. Your free hours are your own."</p>
+    } else {
+      <p class="hint">"Each counts all the work due by then."</p>
+    }
+    <ol>
+      for outlook in store.outlooks { <Deadline outlook={outlook}/> }
+    </ol>
+  </section>
+}
+
+view Deadline(outlook: Outlook) {
+  scale = max(max(outlook.work, outlook.free), 1)
+
+  <li class="deadline" class.short={outlook.missing > 0}>
+    <header>
+      <h3>{locale.list(outlook.titles)}</h3>
+      <strong class="verdict">
+        if outlook.missing > 0 {
+          "{wording.length(outlook.missing)} short"
+        } else {
+          "{wording.length(outlook.free - outlook.work)} spare"
+        }
+      </strong>
+    </header>
+    <p class="date">{wording.moment(outlook.due, clock.today)}</p>
+    <Measure label="Work" minutes={outlook.work} scale={scale} class="work"/>
+    <Measure label="Free" minutes={outlook.free} scale={scale} class="free"/>
+  </li>
+}
+
+view Measure(label: Str, minutes: Int, scale: Int, ...p) {
+  <p class="measure" ...>
+    <span>"{label} "</span>
+    <i style.width="{100.0 * F64(minutes) / F64(scale)}%"></i>
+    <b>{wording.length(minutes)}</b>
+  </p>
+}
+
+// This isn't a live region, since its minutes can change as each one passes.
+pub view Warnings() {
+  live stranded = outlook.stranded(store.planner, clock.now)
+
+  <div class="warnings">
+    for short in store.outlooks.filter(it => it.missing > 0) {
+      <p class="shortage"><Icon name={icons.triangle_alert}/><Shortage outlook={short}/></p>
+    }
+    for i, (assignment, minutes) in @stranded key i {
+      <p class="stranded">
+        <Icon name={icons.scissors}/>
+        <span>
+          <b>
+            "Filling can't place {minutes.with_noun("minute", "minutes")} of {assignment.title}. "
+          </b>
+          "There's time, but in gaps too short for its {wording.length(assignment.shortest_sitting)} sittings."
+        </span>
+      </p>
+    }
+  </div>
+}
+
+view Shortage(outlook: Outlook) {
+  names = locale.list(outlook.titles)
+  due = wording.moment(outlook.due, clock.today)
+  missing = outlook.missing.with_noun("minute", "minutes")
+
+  <span>
+    <b>"{missing} short for {names}, due {due}. "</b>
+    if outlook.due <= clock.now {
+      "That has passed, so move the deadline or finish the work."
+    } else {
+      "You have {wording.length(outlook.work)} of work and {wording.length(outlook.free)} free."
+    }
+  </span>
+}
