@@ -1,10 +1,15 @@
 // A planner that cuts assignments into sessions between appointments.
+import widgets/dialog
+import widgets/toasts
+import widgets/tooltips
 import ./views/assignments { Assignments }
 import ./views/calendar { Calendar }
 import ./views/deadlines { Deadlines, Warnings }
+import ./views/top_bar { TopBar }
 
 view Page() {
   <div class="app">
+    <TopBar/>
     <main>
       <aside><Assignments/></aside>
       <div class="middle">
@@ -13,5 +18,8 @@ view Page() {
       </div>
       <aside><Deadlines/></aside>
     </main>
+    <dialog.ConfirmDialog/>
+    <toasts.ToastList/>
+    <tooltips.Tooltips/>
   </div>
 }

@@ -29,8 +29,11 @@ pub fn clock(minute: Int) -> Text {
 
 pub fn range(span: Span) -> Text {
   (from, to) = (clock(span.start), clock(span.end))
-  is_same_half = span.start / (12 * 60) == span.end / (12 * 60)
-  if is_same_half { "{from.replace("am", "").replace("pm", "")}–{to}" } else { "{from}–{to}" }
+  if span.minutes() < 12 * 60 {
+    "{from.replace("am", "").replace("pm", "")}–{to}"
+  } else {
+    "{from}–{to}"
+  }
 }
 
 pub fn weekday(day: Int) -> Text { locale.weekday_name(weekday_of(day) + 1, short: true) }

@@ -93,3 +93,13 @@ pub fn Planner.is_finished(self, id: Int) -> Bool { @progress(id).remaining() ==
 pub fn Planner.fixed_spans(self, now: Minute) -> List<Span> {
   @sessions.values().filter(it => it.span.end > now and not it.is_tentative(now)).map(it => it.span)
 }
+
+pub fn Planner.total_unplanned(self) -> Int { @assignments.keys().sum(id => @unplanned(id)) }
+
+pub fn Planner.sessions_in_order(self) -> List<Session> {
+  @sessions.values().sorted_by(it => it.span.start)
+}
+
+pub fn Planner.has_same_sessions(self, other: Planner) -> Bool {
+  @sessions_in_order() == other.sessions_in_order()
+}

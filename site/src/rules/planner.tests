@@ -133,7 +133,7 @@ test "filling changes no warning, and filling again changes no session" (steps: 
   planner.fill(now)
   expect outlooks(planner, now) == before
 
-  once = planner.sessions.values().sorted_by(it => it.span.start)
+  once = planner.sessions_in_order()
   planner.fill(now)
-  expect planner.sessions.values().sorted_by(it => it.span.start) == once
+  expect planner.sessions_in_order() == once
 }

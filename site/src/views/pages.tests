@@ -3,10 +3,11 @@ import json
 import test_tabs { BrowserTab, css, open_blank_tab }
 import ../rules/fixtures { monday, pin, span, with_essay }
 import ../rules/planner { Planner }
+import ../state/store { Saved }
 
 pub fn open_with(planner: Planner) -> BrowserTab {
   tab = open_blank_tab()
-  tab.store(:local, "planner", json.encode(planner))
+  tab.store(:local, "planner", json.encode(Saved { planner }))
   tab.visit("/")
   tab
 }
