@@ -28,3 +28,9 @@ body { background: var(--desk); }
 [data-color="violet"] { --hue: 303; }
 [data-color="teal"] { --hue: 205; }
 [data-color="pink"] { --hue: 355; }
+
+h1, h2 { font-family: var(--font-heading); }
+
+dialog h2 { font-size: 1.35rem; overflow-wrap: anywhere; }
+dialog footer { display: flex; flex-wrap: wrap; justify-content: end; gap: 0.4rem; }
+dialog footer .apart { margin-right: auto; color: var(--alarm); }

@@ -5,6 +5,8 @@ import widgets/tooltips
 import ./views/assignments { Assignments }
 import ./views/calendar { Calendar }
 import ./views/deadlines { Deadlines, Warnings }
+import ./views/marks { CheckIn }
+import ./views/open_dialog { OpenDialog }
 import ./views/top_bar { TopBar }
 
 view Page() {
@@ -14,10 +16,12 @@ view Page() {
       <aside><Assignments/></aside>
       <div class="middle">
         <Warnings/>
+        <CheckIn/>
         <Calendar/>
       </div>
       <aside><Deadlines/></aside>
     </main>
+    <OpenDialog/>
     <dialog.ConfirmDialog/>
     <toasts.ToastList/>
     <tooltips.Tooltips/>

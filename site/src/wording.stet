@@ -1,6 +1,7 @@
 // How the page writes times and lengths of time.
 import locale
 import time
+import ./rules/planner { Refusal }
 import ./rules/spans { Span, clock_time_of, day_of, weekday_of }
 
 pub fn length(minutes: Int) -> Text {
@@ -55,4 +56,19 @@ pub fn moment(minute: Int, today: Int) -> Text {
 
 pub fn when(span: Span, today: Int) -> Text {
   "{day_name(day_of(span.start), today)}, {range(span)}"
+}
+
+pub fn reason(refusal: Refusal) -> Text {
+  match refusal {
+    :gone => "That has since been changed or removed."
+    :in_the_past => "That time has passed."
+    :past_midnight => "A session has to end by midnight."
+    :after_deadline => "That's after the deadline."
+    :clash(title) => "That overlaps {title}."
+    :too_short(shortest) => "The shortest useful sitting is {length(shortest)}."
+    :too_long(0) => "All of this assignment is already done or planned."
+    :too_long(available) => "That can't be more than {length(available)}."
+    :estimate_too_low(least) =>
+      "The estimate has to cover the {length(least)} that you've done or placed."
+  }
 }

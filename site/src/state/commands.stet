@@ -1,6 +1,6 @@
 // The changes that the student can ask for, and what she's told about each.
 import widgets/toasts
-import ../rules/planner { Planner }
+import ../rules/planner { Planner, Refusal }
 import ../wording
 import ./store
 
@@ -27,3 +27,31 @@ pub fn fill() {
 pub fn clear_tentative() { store.change((it, now) => it.clear_tentative(now)) }
 
 pub fn start_afresh() { store.replace_with(Planner()) }
+
+pub fn mark(id: Int, worked: Int) {
+  session = copy (store.planner.sessions.get(id) else return report(:gone))
+  store.change((it, now) => it.mark(id, worked, now)) catch refusal { return report(refusal) }
+
+  title = store.planner.assignments[session.assignment].title
+  returned = session.share_of(session.assignment) - worked
+  if returned > 0 {
+    toasts.show("{wording.length(returned)} of {title} went back to the list.")
+  } else if store.planner.sessions.has(id) {
+    toasts.show("{wording.length(worked)} of {title} done.", kind: :success)
+  } else {
+    toasts.show("Done ahead of time, so that slot is free again.", kind: :success)
+  }
+}
+
+pub fn remove_session(id: Int) {
+  session = copy (store.planner.sessions.get(id) else return)
+  store.change((it, _) => it.remove_session(id))
+
+  title = store.planner.assignments[session.assignment].title
+  returned = session.share_of(session.assignment)
+  if returned > 0 {
+    toasts.show("{wording.length(returned)} of {title} went back to the list.")
+  }
+}
+
+pub fn report(refusal: Refusal) { toasts.show(wording.reason(refusal)) }

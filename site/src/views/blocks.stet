@@ -4,6 +4,7 @@ import ../rules/spans { Span }
 import ../rules/timetable { Appointment }
 import ../rules/work { Session, Status }
 import ../state/clock
+import ../state/dialogs
 import ../state/store
 import ../wording
 
@@ -33,6 +34,7 @@ pub view SessionBlock(id: Int) {
     data-color={assignment.color}
     data-status={status}
     aria-label="{assignment.title}, {wording.when(session.span, clock.today)}, {status.label}"
+    on.click={dialogs.open(:session(id))}
   >
     <strong>{assignment.title}</strong>
     <small><StatusIcon status={status}/>{caption(session, status)}</small>

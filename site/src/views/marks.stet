@@ -1,0 +1,78 @@
+// Asking how a session went.
+import icons { Icon }
+import ../state/clock
+import ../state/commands
+import ../state/dialogs
+import ../state/store
+import ../wording
+
+// Asks about the oldest session that's over and hasn't been marked.
+pub view CheckIn() {
+  waiting = store.planner.unmarked(clock.now)
+  id = waiting.first() else return
+  session = store.planner.sessions[id]
+  assignment = store.planner.assignments[session.assignment]
+
+  <section class="check-in" aria-label="Check in" data-color={assignment.color}>
+    <p>
+      <b>"How did {assignment.title} go {wording.when(session.span, clock.today)}? "</b>
+      <small>
+        "Until you say, the deadlines count it as done."
+        if waiting.size > 1 { " {waiting.size - 1} more to mark." }
+      </small>
+    </p>
+    <MarkButtons minutes={session.span.minutes()} on.mark={commands.mark(id, value)}/>
+  </section>
+}
+
+view MarkButtons(minutes: Int, on.mark: Int) {
+  // The second half of a double click would mark whichever session came next.
+  fn mark(worked: Int, event: PointerEvent) {
+    if event.click_count < 2 { on.mark(worked) }
+  }
+
+  <div class="marks">
+    <button on.click={mark(minutes, event)}><Icon name={icons.check}/>"Done"</button>
+    <button on.click={mark(minutes / 2, event)}><Icon name={icons.contrast}/>"Half done"</button>
+    <button on.click={mark(0, event)}><Icon name={icons.x}/>"Missed"</button>
+  </div>
+}
+
+pub view SessionDetails(id: Int) {
+  var worked: Int? = store.planner.sessions.get(id)?.worked
+
+  fn mark(minutes: Int) {
+    commands.mark(id, minutes)
+    dialogs.close()
+  }
+
+  fn remove() {
+    commands.remove_session(id)
+    dialogs.close()
+  }
+
+  session = store.planner.sessions.get(id) else return
+  assignment = store.planner.assignments[session.assignment]
+  minutes = session.span.minutes()
+
+  <div class="stack details" data-color={assignment.color}>
+    <hgroup>
+      <h2 id="dialog-title" tabindex="-1" autofocus>{assignment.title}</h2>
+      <p>
+        "{wording.length(minutes)} · {wording.when(session.span, clock.today)} · {session.status(clock.now).label}"
+      </p>
+    </hgroup>
+    <MarkButtons minutes={minutes} on.mark={mark(value)}/>
+    <form class="exactly" on.submit={mark(@worked else return)}>
+      <label>
+        "Or the minutes you worked"
+        <input type="number" min="0" max={minutes} required value={edit @worked}/>
+      </label>
+      <button>"Record"</button>
+    </form>
+    <footer>
+      <button class="ghost apart" on.click={remove()}>"Remove"</button>
+      <button on.click={dialogs.close()}>"Close"</button>
+    </footer>
+  </div>
+}

@@ -1,0 +1,68 @@
+import test_tabs { BrowserTab, css, open_tab, role }
+import ../rules/fixtures { monday, pin, span, with_essay }
+import ./pages { open_with, open_with_session, sessions, shares, warnings }
+
+with test_tabs
+
+fn open_after_two_sessions() -> BrowserTab {
+  var (planner, essay) = with_essay()
+  pin(edit planner, essay, span(monday, 600, 715))
+  pin(edit planner, essay, span(monday, 730, 830))
+  open_with(planner)
+}
+
+test "she's asked about each session that's over, and unworked minutes return to the list" {
+  tab = open_after_two_sessions()
+  expect tab.is_visible("How did Essay go today, 6–7:15am?")
+  expect tab.has_text(css(".check-in"), "1 more to mark.")
+  tab.click("Half done")
+  expect tab.is_visible("38m of Essay went back to the list.")
+  expect shares(tab) == ["37m done 1h planned 1h 43m unplanned"]
+  tab.click("Missed")
+  expect shares(tab) == ["37m done 0m planned 2h 43m unplanned"]
+  expect sessions(tab) == ["Essay 37m done", "Essay missed"]
+  expect tab.texts(css(".measure")) == ["Work 2h 43m", "Free 10h"]
+  expect tab.count(css(".check-in")) == 0
+}
+
+test "a double click marks only one session" {
+  tab = open_after_two_sessions()
+  tab.double_click("Done")
+  expect shares(tab) == ["1h 15m done 1h planned 1h 5m unplanned"]
+}
+
+test "a wrong mark can be put right, to the minute" {
+  tab = open_after_two_sessions()
+  tab.click("Missed")
+  tab.click("Essay, today, 6–7:15am, missed")
+  tab.type("Or the minutes you worked", "76")
+  tab.click("Record")
+  expect tab.count(role(:dialog)) == 1
+  tab.type("Or the minutes you worked", "70")
+  tab.click("Record")
+  expect shares(tab) == ["1h 10m done 1h planned 1h 10m unplanned"]
+}
+
+test "a session that's done early leaves the calendar" {
+  tab = open_with_session()
+  tab.click(css(".session"))
+  tab.click("Done")
+  expect sessions(tab).is_empty() and shares(tab) == ["1h 30m done 0m planned 1h 50m unplanned"]
+}
+
+test "a session's dialog closes when another tab removes it" {
+  first = open_with_session()
+  second = open_tab("/")
+  first.click(css(".session"))
+  second.click(css(".session"))
+  second.click("Remove")
+  expect first.count(role(:dialog)) == 0
+    and shares(first) == ["0m done 0m planned 3h 20m unplanned"]
+}
+
+test "in the example, missing last night's session brings a warning" {
+  tab = open_tab("/")
+  expect warnings(tab).is_empty()
+  tab.click("Missed")
+  expect tab.is_visible("30 minutes short for History essay, due Wed, Mar 3 at 12pm.")
+}
