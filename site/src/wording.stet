@@ -1,8 +1,7 @@
 // How the page writes times and lengths of time.
 import locale
-import time
 import ./rules/planner { Refusal }
-import ./rules/spans { Span, clock_time_of, day_of, weekday_of }
+import ./rules/spans { Span, date_of, day_of, time_of, weekday_of }
 
 pub fn length(minutes: Int) -> Text {
   if minutes < 60 { return "{minutes}m" }
@@ -10,12 +9,6 @@ pub fn length(minutes: Int) -> Text {
 }
 
 expect [0, 59, 60, 135].map(it => length(it)) == ["0m", "59m", "1h", "2h 15m"]
-
-pub fn date_of(day: Int) -> time.Date { time.Date.from_day_number(day) }
-
-pub fn time_of(minute: Int) -> time.TimeOfDay {
-  time.TimeOfDay.from_ms_since_midnight(clock_time_of(minute) * 1m.ms())
-}
 
 // Writes "2:30pm", or "14:30" if the reader does. The locale's own form is too wide for a block.
 pub fn clock(minute: Int) -> Text {

@@ -1,6 +1,7 @@
 // The planner counts time in whole minutes on the wall clock, so a lecture at nine stays at nine
 // when the clocks change.
 import json { Json }
+import time
 
 pub const minutes_a_day = 1440
 
@@ -23,6 +24,14 @@ pub fn midnight(day: Int) -> Int { day * minutes_a_day }
 
 // The first day of 1970 was a Thursday.
 pub fn weekday_of(day: Int) -> Weekday { (day + 3).floor_mod(7) }
+
+pub fn date_of(day: Int) -> time.Date { time.Date.from_day_number(day) }
+
+pub fn time_of(minute: Int) -> time.TimeOfDay {
+  time.TimeOfDay.from_ms_since_midnight(clock_time_of(minute) * 1m.ms())
+}
+
+pub fn clock_time_from(of_day: time.TimeOfDay) -> ClockTime { of_day.hour * 60 + of_day.minute }
 
 // The minutes from `start` up to, but not including, `end`.
 pub data Span is Json { start: Minute, end: Minute } where start < end

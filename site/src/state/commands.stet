@@ -1,6 +1,9 @@
 // The changes that the student can ask for, and what she's told about each.
+import locale
 import widgets/toasts
 import ../rules/planner { Planner, Refusal }
+import ../rules/spans { Minute }
+import ../rules/work { Assignment }
 import ../wording
 import ./store
 
@@ -55,3 +58,39 @@ pub fn remove_session(id: Int) {
 }
 
 pub fn report(refusal: Refusal) { toasts.show(wording.reason(refusal)) }
+
+pub fn save_assignment(id: Int?, assignment: Assignment) {
+  existing = id else return store.change((it, _) => it.add_assignment(assignment))
+  change_with_notice((it, now) => it.edit_assignment(existing, assignment, now))
+}
+
+pub fn remove_assignment(id: Int) {
+  store.change((it, _) => it.remove_assignment(id))
+  toasts.show("Deleted, with its sessions. Undo brings it back.")
+}
+
+pub fn finish(id: Int) {
+  store.change((it, _) => it.finish(id)) catch refusal { return report(refusal) }
+  toasts.show("{store.planner.assignments[id].title} is finished.", kind: :success)
+}
+
+// Makes a change that may push sessions off the calendar, and tells her if it does.
+fn change_with_notice<E>(make: pure fn(edit Planner, Minute) fails E) fails E {
+  before = copy store.planner
+  store.change(make)
+
+  displaced = before.sessions.keys()
+    .filter(id => not store.planner.sessions.has(id))
+    .map(id => before.sessions[id])
+  var returned = List<Text>()
+  for id, assignment in before.assignments {
+    minutes = displaced.sum(it => it.share_of(id))
+    if minutes > 0 {
+      returned.push("{wording.length(minutes)} of {assignment.title}")
+    }
+  }
+
+  if not returned.is_empty() {
+    toasts.show("{locale.list(returned)} went back to the list.")
+  }
+}

@@ -16,9 +16,10 @@ ul { display: grid; gap: 0.55rem; margin: 0; padding: 0; outline: none; list-sty
 .finished { background: none; box-shadow: none; }
 .finished h3 { text-decoration: line-through; }
 
-.title { display: flex; align-items: center; gap: 0.4rem; }
-h3 { min-width: 0; margin: 0; color: var(--deep); font: 650 0.92rem / 1.25 var(--font-sans); overflow-wrap: anywhere; }
-.estimate { margin-right: auto; color: var(--muted-foreground); font-size: 0.75rem; white-space: nowrap; }
+.title { display: flex; align-items: center; margin: -0.25rem -0.45rem 0 0; }
+.title button { color: var(--muted-foreground); }
+h3 { flex: 1; min-width: 0; margin: 0; color: var(--deep); font: 650 0.92rem / 1.25 var(--font-sans); overflow-wrap: anywhere; }
+.estimate { color: var(--foreground); font-weight: 600; }
 .facts { color: var(--muted-foreground); font-size: 0.75rem; }
 
 .bar { display: flex; height: 8px; margin: 0.5rem 0 0.4rem; overflow: hidden; border-radius: 4px; background: var(--wash); box-shadow: inset 0 0 0 1px var(--tint); }

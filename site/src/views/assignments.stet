@@ -1,6 +1,9 @@
 // The to-do list.
+import icons { Icon }
 import ../rules/work { Progress }
 import ../state/clock
+import ../state/commands
+import ../state/dialogs
 import ../state/store
 import ../wording
 
@@ -10,6 +13,9 @@ pub view Assignments() {
   <section class="assignments" id="assignments" aria-label="Assignments">
     <header>
       <h2>"Assignments"</h2>
+      <button class="small" aria-label="Add assignment" on.click={dialogs.open(:assignment(none))}>
+        <Icon name={icons.plus}/>"Add"
+      </button>
     </header>
     if @ids.is_empty() {
       <p class="hint">"Add what you have to do, with a guess at how long it will take."</p>
@@ -27,11 +33,37 @@ view Card(id: Int) {
   <li class="assignment" class.finished={progress.remaining() == 0} data-color={assignment.color}>
     <div class="title">
       <h3>{assignment.title}</h3>
-      <span class="estimate">{wording.length(assignment.estimate)}</span>
+      <CardButtons id={id} title={assignment.title} progress={progress}/>
     </div>
     <p class="facts">"Due {wording.moment(assignment.due, clock.today)}"</p>
+    <p class="facts">
+      <span class="estimate">{wording.length(assignment.estimate)}</span>
+      ", in sittings of {wording.length(assignment.shortest_sitting)} or more"
+    </p>
     <Shares progress={progress}/>
   </li>
+}
+
+view CardButtons(id: Int, title: Str, progress: Progress) {
+  if progress.remaining() > 0 {
+    // The second half of a double click would finish the card that moves up into this place.
+    <button
+      class="ghost icon small"
+      aria-label="Finish {title}"
+      data-tip="Mark it all as done"
+      on.click={if event.click_count < 2 { commands.finish(id) }}
+    >
+      <Icon name={icons.check}/>
+    </button>
+  }
+  <button
+    class="ghost icon small"
+    aria-label="Edit {title}"
+    data-tip="Edit"
+    on.click={dialogs.open(:assignment(id))}
+  >
+    <Icon name={icons.pencil}/>
+  </button>
 }
 
 view Shares(progress: Progress) {

@@ -2,7 +2,7 @@
 import icons { Icon }
 import locale
 import ../rules/agenda
-import ../rules/spans { Span, clock_time_of, day_of, midnight }
+import ../rules/spans { Span, clock_time_of, date_of, day_of, midnight }
 import ../state/clock
 import ../state/store
 import ../state/week
@@ -29,8 +29,8 @@ pub view Calendar() {
 }
 
 view Navigation() {
-  first = wording.date_of(week.days[0])
-  last = wording.date_of(week.days[week.days.size - 1])
+  first = date_of(week.days[0])
+  last = date_of(week.days[week.days.size - 1])
 
   <header>
     <h2>"{locale.date(first, :month_and_day)} – {locale.date(last)}"</h2>
@@ -52,7 +52,7 @@ view DayHeading(day: Int) {
   live open = agenda.open_minutes(store.planner, day, clock.now)
 
   <div class="heading" class.today={day == clock.today}>
-    <h3>"{wording.weekday(day)} " <b>"{wording.date_of(day).day}"</b></h3>
+    <h3>"{wording.weekday(day)} " <b>"{date_of(day).day}"</b></h3>
     <small>
       if day < clock.today { "past" } else { "{wording.length(@open)} open" }
     </small>
@@ -62,7 +62,7 @@ view DayHeading(day: Int) {
 view DayColumn(day: Int) {
   live shown = week.hours.on(day)
 
-  <div class="day" role="group" aria-label={locale.date(wording.date_of(day), :full)}>
+  <div class="day" role="group" aria-label={locale.date(date_of(day), :full)}>
     if store.planner.timetable.study_span(day) is some(study) and study.end > clock.now {
       <Slot span={Span { ..study, start: max(study.start, clock.now) }} class="study-hours"></Slot>
     }

@@ -1,14 +1,23 @@
 // Draws whichever dialog is open.
-import widgets/dialog { Dialog }
+import widgets/dialog { AlertDialog, Dialog }
 import ../state/dialogs
+import ./assignment_form { AssignmentForm }
 import ./marks { SessionDetails }
 
 pub view OpenDialog() {
   subject = dialogs.subject else return
 
-  <Dialog aria-labelledby="dialog-title" on.close={dialogs.close()}>
-    match subject {
-      :session(id) => <SessionDetails id={id}/>
-    }
-  </Dialog>
+  match subject {
+    :session(id) => <Panel><SessionDetails id={id}/></Panel>
+    :assignment(id) => <FormPanel><AssignmentForm id={id}/></FormPanel>
+  }
+}
+
+view Panel(children: view()) {
+  <Dialog aria-labelledby="dialog-title" on.close={dialogs.close()}>children()</Dialog>
+}
+
+// A stray click outside a form doesn't close it, which would lose what's been typed.
+view FormPanel(children: view()) {
+  <AlertDialog aria-labelledby="dialog-title" on.close={dialogs.close()}>children()</AlertDialog>
 }

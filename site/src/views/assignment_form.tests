@@ -1,0 +1,71 @@
+import test_tabs { css, open_tab }
+import ./pages { open_with_essay, open_with_session, sessions, shares }
+
+with test_tabs
+
+test "a new assignment takes its place by deadline, and warns at once if it can't fit" {
+  tab = open_with_essay()
+  tab.click("Add assignment")
+  tab.type("Title", " Quiz ")
+  tab.type("Estimate, hours", "")
+  tab.type("Estimate, minutes", "97")
+  tab.type("Due on", "2027-03-01")
+  tab.type("Due at", "12:30")
+  tab.click("Save")
+  expect tab.texts(css(".assignment h3")) == ["Quiz", "Essay"]
+  expect tab.is_visible("7 minutes short for Quiz, due today at 12:30pm.")
+}
+
+test "each mistake is explained, and nothing is saved" {
+  tab = open_with_essay()
+  for (field, typed, message) in [
+    ("Title", "  ", "Give it a title."),
+    ("Estimate, hours", "0", "Give an estimate from 1 minute to 1000 hours."),
+    ("Shortest useful sitting, minutes", "", "Give a shortest sitting from 1 minute to 24 hours."),
+    ("Due on", "", "Choose a date."),
+    ("Due on", "2027-02-28", "That deadline has already passed."),
+    ("Due on", "9027-03-01", "Choose a date within 5 years of today."),
+    ("Due at", "", "Choose a time."),
+    ("Done off the calendar, hours", "3", "You've done more than the estimate, so raise that too."),
+  ] {
+    tab.click("Add assignment")
+    expect tab.value("Title") == "" and tab.count(css("dialog .alert")) == 0
+    tab.type("Title", "Quiz")
+    tab.type(field, typed)
+    tab.click("Save")
+    expect tab.is_visible(message)
+    tab.click("Cancel")
+  }
+
+  expect shares(tab).size == 1
+}
+
+test "an estimate has to cover her sessions, but an earlier deadline returns them" {
+  tab = open_with_session()
+  tab.click("Edit Essay")
+  tab.type("Estimate, hours", "1")
+  tab.click("Save")
+  expect tab.is_visible("The estimate has to cover the 1h 30m that you've done or placed.")
+  tab.type("Due on", "2027-03-01")
+  tab.click("Save")
+  expect tab.is_visible("1h 30m of Essay went back to the list.")
+  expect shares(tab) == ["0m done 0m planned 1h 20m unplanned"]
+}
+
+test "finishing clears an assignment's plans and its deadline" {
+  tab = open_with_session()
+  tab.click("Finish Essay")
+  expect shares(tab) == ["3h 20m done 0m planned 0m unplanned"]
+  expect tab.count(css(".session, .deadline, .due")) == 0
+}
+
+test "deleting closes the form in every tab, and can be undone" {
+  tab = open_with_session()
+  other = open_tab("/")
+  other.click("Edit Essay")
+  tab.click("Edit Essay")
+  tab.click("Delete")
+  expect sessions(tab).is_empty() and other.count(css("dialog")) == 0
+  tab.click("Undo")
+  expect sessions(tab) == ["Essay 1–2:30pm"]
+}

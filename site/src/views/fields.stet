@@ -1,0 +1,29 @@
+// Pieces that the forms share.
+import ../rules/drafts { LengthDraft }
+import ../state/dialogs
+
+pub view LengthField(label: Str, edit length: LengthDraft) {
+  <fieldset>
+    <legend>{label}</legend>
+    <div class="length">
+      <div class="input">
+        <input inputmode="numeric" aria-label="{label}, hours" value={edit @length.hours}/>
+        <span>"h"</span>
+      </div>
+      <div class="input">
+        <input inputmode="numeric" aria-label="{label}, minutes" value={edit @length.minutes}/>
+        <span>"min"</span>
+      </div>
+    </div>
+  </fieldset>
+}
+
+// The end of a form: why it wasn't saved, any buttons of its own, and Cancel and Save.
+pub view FormEnd(children: view()) {
+  if dialogs.problem is some(message) { <p class="alert danger" role="alert">{message}</p> }
+  <footer>
+    children()
+    <button type="button" on.click={dialogs.close()}>"Cancel"</button>
+    <button class="primary">"Save"</button>
+  </footer>
+}
