@@ -1,7 +1,11 @@
 // What's typed in a form, and how it's checked and turned into a record.
 import time { Date, TimeOfDay }
 import unicode
-import ./spans { Minute, clock_time_from, date_of, day_of, midnight, time_of }
+import ./spans {
+  Hours, Minute, clock_time_from, clock_time_of, date_of, day_of, midnight, minutes_a_day, time_of,
+  weekday_of,
+}
+import ./timetable { Appointment }
 import ./work { Assignment, Color, Estimate, Sitting, max_estimate_hours }
 
 // Further off than this, a date is much more likely to be a slip in typing the year.
@@ -64,6 +68,76 @@ pub fn AssignmentDraft.read(self, now: Minute, present_due: Minute?) -> Assignme
   }
 
   Assignment { title, estimate, due, shortest_sitting, credited, color: @color }
+}
+
+pub data HoursDraft { from: TimeOfDay?, to: TimeOfDay? }
+
+fn HoursDraft.new(hours: Hours) -> HoursDraft {
+  HoursDraft { from: time_of(hours.from), to: time_of(hours.to) }
+}
+
+fn HoursDraft.read(self) -> Hours {
+  from = clock_time_from(@from else refuse("Choose a time to start."))
+  typed_end = clock_time_from(@to else refuse("Choose a time to end."))
+  to = if typed_end == 0 { minutes_a_day } else { typed_end }
+  if to <= from {
+    refuse("The end has to be after the start, and no later than midnight.")
+  }
+
+  Hours { from, to }
+}
+
+pub data AppointmentDraft {
+  title: Text,
+  hours: HoursDraft,
+  is_weekly: Bool,
+  is_on: List<Bool>,
+  date: Date?,
+}
+
+// A new appointment lasts for an hour from `start`.
+pub fn AppointmentDraft.new(existing: Appointment?, start: Minute) -> AppointmentDraft {
+  (day, from) = (day_of(start), clock_time_of(start))
+  hours = Hours { from, to: min(from + 60, minutes_a_day) }
+  appointment = existing else Appointment { title: "", hours, repeat: :once(day) }
+  monday = day - weekday_of(day)
+  AppointmentDraft {
+    title: appointment.title,
+    hours: HoursDraft(appointment.hours),
+    is_weekly: appointment.repeat is :weekly(_),
+    is_on: List.filled_by(7, weekday => appointment.is_on(monday + weekday)),
+    date: date_of(day),
+  }
+}
+
+pub fn AppointmentDraft.read(self, now: Minute) -> Appointment {
+  (title, hours) = (read_title(@title), @hours.read())
+  if not @is_weekly {
+    return Appointment { title, hours, repeat: :once(read_day(@date, now)) }
+  }
+
+  var weekdays = List<spans.Weekday>()
+  for weekday in 0..7 {
+    if @is_on[weekday] { weekdays.push(weekday) }
+  }
+
+  if weekdays.is_empty() { refuse("Choose at least one day.") }
+  Appointment { title, hours, repeat: :weekly(weekdays) }
+}
+
+pub data StudyDayDraft { is_on: Bool, hours: HoursDraft }
+
+pub fn StudyDayDraft.new(hours: Hours?) -> StudyDayDraft {
+  StudyDayDraft { is_on: hours is not none, hours: HoursDraft(hours else timetable.usual_hours) }
+}
+
+pub fn read_study_hours(days: [StudyDayDraft]) -> [Hours?; 7] {
+  var study_hours: [Hours?; 7] = [none; 7]
+  for weekday, day in days {
+    if day.is_on { study_hours[weekday] = day.hours.read() }
+  }
+
+  study_hours
 }
 
 fn read_title(typed: Str) -> Text {

@@ -2,6 +2,8 @@
 import json { Json }
 import ./spans { Day, Hours, Minute, Span, Weekday, clock_time_of, day_of, midnight, weekday_of }
 
+pub const usual_hours = Hours { from: 9 * 60, to: 18 * 60 }
+
 pub type Repeat = once(Day) | weekly(List<Weekday>)
 
 pub data Appointment is Json { title: Text, hours: Hours, repeat: Repeat }
@@ -16,9 +18,7 @@ pub fn Appointment.is_on(self, day: Int) -> Bool {
 // `study_hours` begins with Monday, and has none for a day off.
 pub data Timetable is Json { study_hours: [Hours?; 7], appointments: List<Appointment> = [] }
 
-pub fn Timetable.usual() -> Timetable {
-  Timetable { study_hours: [some(Hours { from: 9 * 60, to: 18 * 60 }); 7] }
-}
+pub fn Timetable.usual() -> Timetable { Timetable { study_hours: [some(usual_hours); 7] } }
 
 pub fn Timetable.study_span(self, day: Int) -> Span? { (try @study_hours[weekday_of(day)]).on(day) }
 

@@ -2,7 +2,8 @@
 import locale
 import widgets/toasts
 import ../rules/planner { Planner, Refusal }
-import ../rules/spans { Minute }
+import ../rules/spans { Hours, Minute }
+import ../rules/timetable { Appointment, Timetable }
 import ../rules/work { Assignment }
 import ../wording
 import ./store
@@ -72,6 +73,14 @@ pub fn remove_assignment(id: Int) {
 pub fn finish(id: Int) {
   store.change((it, _) => it.finish(id)) catch refusal { return report(refusal) }
   toasts.show("{store.planner.assignments[id].title} is finished.", kind: :success)
+}
+
+pub fn replace_appointment(before: Appointment?, after: Appointment?) {
+  change_with_notice((it, now) => it.replace_appointment(before, after, now))
+}
+
+pub fn set_study_hours(study_hours: [Hours?; 7]) {
+  change_with_notice((it, now) => it.set_timetable(Timetable { ..it.timetable, study_hours }, now))
 }
 
 // Makes a change that may push sessions off the calendar, and tells her if it does.

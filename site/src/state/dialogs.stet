@@ -1,10 +1,15 @@
 // Which dialog is open.
 import ../rules/drafts { Mistake }
 import ../rules/planner { Refusal }
+import ../rules/timetable { Appointment }
 import ../wording
 import ./store
 
-pub type Subject = session(id: Int) | assignment(id: Int?)
+pub type Subject =
+  | session(id: Int)
+  | assignment(id: Int?)
+  | appointment(existing: Appointment?, start: Int)
+  | study_hours
 
 pub var subject: Subject? = none
 

@@ -16,6 +16,7 @@ pub view AppointmentBlock(appointment: Appointment, span: Span) {
     class="plain block appointment"
     class.tall={span.minutes() >= tall_minutes}
     aria-label="{appointment.title}, {wording.when(span, clock.today)}"
+    on.click={dialogs.open(:appointment(appointment, span.start))}
   >
     <strong>{appointment.title}</strong>
     <small>{wording.range(span)}</small>

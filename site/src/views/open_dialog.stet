@@ -3,6 +3,7 @@ import widgets/dialog { AlertDialog, Dialog }
 import ../state/dialogs
 import ./assignment_form { AssignmentForm }
 import ./marks { SessionDetails }
+import ./timetable_forms { AppointmentForm, StudyHoursForm }
 
 pub view OpenDialog() {
   subject = dialogs.subject else return
@@ -10,6 +11,10 @@ pub view OpenDialog() {
   match subject {
     :session(id) => <Panel><SessionDetails id={id}/></Panel>
     :assignment(id) => <FormPanel><AssignmentForm id={id}/></FormPanel>
+    :appointment(existing, start) => <FormPanel>
+      <AppointmentForm existing={existing} start={start}/>
+    </FormPanel>
+    :study_hours => <FormPanel><StudyHoursForm/></FormPanel>
   }
 }
 

@@ -2,7 +2,9 @@
 import icons { Icon }
 import widgets/dialog
 import widgets/menus { Menu, MenuItem }
+import ../state/clock
 import ../state/commands
+import ../state/dialogs
 import ../state/store
 
 pub view TopBar() {
@@ -10,25 +12,9 @@ pub view TopBar() {
     <h1><img src="/icon.svg" alt="" width="26" height="26"/>"Tasks Into Free Hours"</h1>
     if store.is_example { <ExampleNote/> }
     <div class="tools">
-      <button
-        class="ghost icon"
-        aria-label="Undo"
-        data-tip="Undo"
-        disabled={not store.can_undo}
-        on.click={store.undo()}
-      >
-        <Icon name={icons.undo_2}/>
-      </button>
-      <button
-        class="ghost icon"
-        aria-label="Redo"
-        data-tip="Redo"
-        disabled={not store.can_redo}
-        on.click={store.redo()}
-      >
-        <Icon name={icons.redo_2}/>
-      </button>
+      <UndoButtons/>
       <MoreMenu/>
+      <TimetableButtons/>
       <button
         class="primary"
         data-tip="Pencil in the unplanned work, soonest deadline first"
@@ -46,6 +32,40 @@ view ExampleNote() {
     <span>"This week is an example. "</span>
     <button class="link" on.click={ask_to_start_afresh()}>"Start my own"</button>
   </p>
+}
+
+view UndoButtons() {
+  <button
+    class="ghost icon"
+    aria-label="Undo"
+    data-tip="Undo"
+    disabled={not store.can_undo}
+    on.click={store.undo()}
+  >
+    <Icon name={icons.undo_2}/>
+  </button>
+  <button
+    class="ghost icon"
+    aria-label="Redo"
+    data-tip="Redo"
+    disabled={not store.can_redo}
+    on.click={store.redo()}
+  >
+    <Icon name={icons.redo_2}/>
+  </button>
+}
+
+view TimetableButtons() {
+  <button class="ghost" aria-label="Study hours" on.click={dialogs.open(:study_hours)}>
+    <Icon name={icons.clock}/><span class="wide-only">"Study hours"</span>
+  </button>
+  <button
+    class="ghost"
+    aria-label="Add appointment"
+    on.click={dialogs.open(:appointment(none, clock.now.ceil_div(60) * 60))}
+  >
+    <Icon name={icons.calendar_plus}/><span class="wide-only">"Add appointment"</span>
+  </button>
 }
 
 view MoreMenu() {

@@ -1,0 +1,88 @@
+// Editing appointments and study hours.
+import locale
+import ../rules/drafts { AppointmentDraft, HoursDraft, StudyDayDraft }
+import ../rules/timetable { Appointment }
+import ../state/clock
+import ../state/commands
+import ../state/dialogs
+import ../state/store
+import ./fields { FormEnd }
+
+// `start` is where on the calendar the form was opened.
+pub view AppointmentForm(existing: Appointment?, start: Int) {
+  var draft = AppointmentDraft(existing, start)
+
+  fn save() {
+    dialogs.submit(() => commands.replace_appointment(existing, @draft.read(clock.now)))
+  }
+
+  fn delete() {
+    dialogs.submit(() => commands.replace_appointment(existing, none))
+  }
+
+  <form on.submit={save()}>
+    <h2 id="dialog-title">
+      if existing is none { "New appointment" } else { "Edit appointment" }
+    </h2>
+    <label>"Title" <input autofocus maxlength="80" value={edit @draft.title}/></label>
+    <div class="pair">
+      <label>"From" <input type="time" value={edit @draft.hours.from}/></label>
+      <label>"Until" <input type="time" value={edit @draft.hours.to}/></label>
+    </div>
+    <label>
+      <input type="checkbox" role="switch" checked={edit @draft.is_weekly}/>"Every week"
+    </label>
+    if @draft.is_weekly {
+      <div class="weekdays" role="group" aria-label="Days of the week">
+        for weekday in 0..7 {
+          <label>
+            <input type="checkbox" checked={edit @draft.is_on[weekday]}/>
+            {locale.weekday_name(weekday + 1, short: true)}
+          </label>
+        }
+      </div>
+    } else {
+      <label>"Date" <input type="date" value={edit @draft.date}/></label>
+    }
+    <FormEnd>
+      if existing is some(appointment) {
+        <button type="button" class="ghost apart" on.click={delete()}>
+          if appointment.repeat is :weekly(_) { "Delete every week" } else { "Delete" }
+        </button>
+      }
+    </FormEnd>
+  </form>
+}
+
+pub view StudyHoursForm() {
+  var days = store.planner.timetable.study_hours.map(hours => StudyDayDraft(hours))
+
+  <form on.submit={dialogs.submit(() => commands.set_study_hours(drafts.read_study_hours(@days)))}>
+    <hgroup>
+      <h2 id="dialog-title">"Study hours"</h2>
+      <p>"Your free time is these hours, less your appointments."</p>
+    </hgroup>
+    <div class="study-days">
+      for weekday in 0..7 {
+        <StudyDay name={locale.weekday_name(weekday + 1, short: true)} day={edit @days[weekday]}/>
+      }
+    </div>
+    <FormEnd></FormEnd>
+  </form>
+}
+
+view StudyDay(name: Str, edit day: StudyDayDraft) {
+  <label><input type="checkbox" checked={edit @day.is_on}/>{name}</label>
+  <input
+    type="time"
+    aria-label="{name}, from"
+    disabled={not @day.is_on}
+    value={edit @day.hours.from}
+  />
+  <input
+    type="time"
+    aria-label="{name}, until"
+    disabled={not @day.is_on}
+    value={edit @day.hours.to}
+  />
+}
