@@ -53,6 +53,11 @@ fn cut(need: Need, gaps: [Span], pace: Pace) -> Cut {
   made
 }
 
+// Returns a comfortable length for a sitting in this much room, or failing that, any useful one.
+pub fn best_length(left: Int, room: Int, shortest: Sitting) -> Int? {
+  sitting_length(left, room, shortest, :easy) else sitting_length(left, room, shortest, :packed)
+}
+
 // Returns how long the next sitting should be, or none if there's no useful one in this room.
 fn sitting_length(left: Int, room: Int, shortest: Sitting, pace: Pace) -> Int? {
   claim if result is some(minutes) { 0 < minutes <= min(left, room) }
