@@ -2,15 +2,22 @@
 import widgets/dialog
 import widgets/toasts
 import widgets/tooltips
+import ./state/gesture
 import ./views/assignments { Assignments }
 import ./views/calendar { Calendar }
 import ./views/deadlines { Deadlines, Warnings }
+import ./views/drag_feedback { DragLabel }
 import ./views/marks { CheckIn }
 import ./views/open_dialog { OpenDialog }
 import ./views/top_bar { TopBar }
 
 view Page() {
-  <div class="app">
+  <div
+    class="app"
+    class.dragging={gesture.held is not none}
+    on.keydown.escape={gesture.cancel()}
+    on.touchmove={if gesture.held is not none { event.prevent_default() }}
+  >
     <TopBar/>
     <main>
       <aside><Assignments/></aside>
@@ -21,6 +28,7 @@ view Page() {
       </div>
       <aside><Deadlines/></aside>
     </main>
+    <DragLabel/>
     <OpenDialog/>
     <dialog.ConfirmDialog/>
     <toasts.ToastList/>

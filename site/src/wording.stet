@@ -60,7 +60,7 @@ pub fn reason(refusal: Refusal) -> Text {
     :clash(title) => "That overlaps {title}."
     :too_short(shortest) => "The shortest useful sitting is {length(shortest)}."
     :too_long(0) => "All of this assignment is already done or planned."
-    :too_long(available) => "That can't be more than {length(available)}."
+    :too_long(available) => "The estimate leaves only {length(available)} for this session."
     :estimate_too_low(least) =>
       "The estimate has to cover the {length(least)} that you've done or placed."
   }

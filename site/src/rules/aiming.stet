@@ -2,11 +2,19 @@
 import ./cutting
 import ./planner { Placement, Planner }
 import ./spans { Minute, Span, day_of, whole_day }
+import ./work { Assignment }
 
 pub const snap_minutes = 15
 
 // `grip` is how many minutes from its start a session was picked up.
 pub type Held = assignment(id: Int) | session(id: Int, grip: Int) | end_of_session(id: Int)
+
+pub fn Held.assignment_in(self, planner: Planner) -> Assignment? {
+  planner.assignments.get(match self {
+    :assignment(id) => id
+    :session(id, _) | :end_of_session(id) => (try planner.sessions.get(id)).assignment
+  })
+}
 
 // Returns the placement that a drop at this minute asks for, which the planner may still refuse.
 pub fn aim(planner: Planner, held: Held, minute: Minute, now: Minute) -> Placement? {

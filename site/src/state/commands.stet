@@ -1,7 +1,7 @@
 // The changes that the student can ask for, and what she's told about each.
 import locale
 import widgets/toasts
-import ../rules/planner { Planner, Refusal }
+import ../rules/planner { Placement, Planner, Refusal }
 import ../rules/spans { Hours, Minute }
 import ../rules/timetable { Appointment, Timetable }
 import ../rules/work { Assignment }
@@ -31,6 +31,8 @@ pub fn fill() {
 pub fn clear_tentative() { store.change((it, now) => it.clear_tentative(now)) }
 
 pub fn start_afresh() { store.replace_with(Planner()) }
+
+pub fn place(placement: Placement) { change_with_notice((it, now) => it.place(placement, now)) }
 
 pub fn mark(id: Int, worked: Int) {
   session = copy (store.planner.sessions.get(id) else return report(:gone))

@@ -5,6 +5,9 @@ ul { display: grid; gap: 0.55rem; margin: 0; padding: 0; outline: none; list-sty
 .hint { margin-bottom: 0.6rem; color: var(--muted-foreground); font-size: 0.8rem; }
 
 .assignment {
+  cursor: grab;
+  user-select: none;
+  -webkit-user-select: none;
   min-width: 0;
   margin: 0;
   padding: 0.65rem 0.8rem;

@@ -4,6 +4,7 @@ import ../rules/work { Progress }
 import ../state/clock
 import ../state/commands
 import ../state/dialogs
+import ../state/gesture
 import ../state/store
 import ../wording
 
@@ -19,6 +20,8 @@ pub view Assignments() {
     </header>
     if @ids.is_empty() {
       <p class="hint">"Add what you have to do, with a guess at how long it will take."</p>
+    } else {
+      <p class="hint">"Drag one into a gap to plan a session."</p>
     }
     <ul tabindex="-1">
       for id in @ids { <Card id={id}/> }
@@ -30,7 +33,12 @@ view Card(id: Int) {
   assignment = store.planner.assignments.get(id) else return
   progress = store.planner.progress(id)
 
-  <li class="assignment" class.finished={progress.remaining() == 0} data-color={assignment.color}>
+  <li
+    class="assignment"
+    class.finished={progress.remaining() == 0}
+    data-color={assignment.color}
+    on.pointerdown={gesture.begin(:assignment(id), event)}
+  >
     <div class="title">
       <h3>{assignment.title}</h3>
       <CardButtons id={id} title={assignment.title} progress={progress}/>

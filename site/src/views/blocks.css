@@ -34,3 +34,9 @@ small :global(svg) { display: inline; width: 0.7rem; height: 0.7rem; margin-righ
 .session[data-status="partly_done"] { background: linear-gradient(var(--wash) 50%, var(--paper) 50%); }
 .session[data-status="missed"] { border-color: var(--rule); background: var(--paper); color: var(--muted-foreground); }
 .session[data-status="missed"] strong { text-decoration: line-through; }
+
+.session.movable { cursor: grab; }
+.session.held { opacity: 0.35; }
+.stretch { position: absolute; inset: auto 0 0; height: min(10px, 35%); cursor: ns-resize; }
+.stretch::after { content: ""; position: absolute; inset: auto 38% 2px; height: 2px; border-radius: 1px; background: currentColor; opacity: 0.35; }
+.session:hover .stretch::after { opacity: 0.9; }

@@ -1,17 +1,19 @@
 // The appointments and sessions on the calendar.
 import icons { Icon }
 import ../rules/spans { Span }
-import ../rules/timetable { Appointment }
 import ../rules/work { Session, Status }
 import ../state/clock
 import ../state/dialogs
+import ../state/gesture
 import ../state/store
 import ../wording
 
 // A block this long has room for two lines of title.
 const tall_minutes = 90
 
-pub view AppointmentBlock(appointment: Appointment, span: Span) {
+pub view AppointmentBlock(index: Int, span: Span) {
+  appointment = store.planner.timetable.appointments.get(index) else return
+
   <button
     class="plain block appointment"
     class.tall={span.minutes() >= tall_minutes}
@@ -35,11 +37,29 @@ pub view SessionBlock(id: Int) {
     data-color={assignment.color}
     data-status={status}
     aria-label="{assignment.title}, {wording.when(session.span, clock.today)}, {status.label}"
+    class.movable={session.is_planned()}
+    class.held={gesture.placement is some(placement) and placement.moving == id}
     on.click={dialogs.open(:session(id))}
+    on.pointerdown={pick_up(id, session, event)}
   >
     <strong>{assignment.title}</strong>
     <small><StatusIcon status={status}/>{caption(session, status)}</small>
+    if session.is_planned() and session.span.start >= clock.now {
+      <span class="stretch" on.pointerdown={pick_up_end(id, event)}></span>
+    }
   </button>
+}
+
+fn pick_up(id: Int, session: Session, event: PointerEvent) {
+  if not session.is_planned() { return }
+  minutes = session.span.minutes()
+  grip = (F64(minutes) * event.y / event.height).to_int_clamped(0, minutes)
+  gesture.begin(:session(id, grip), event)
+}
+
+fn pick_up_end(id: Int, event: PointerEvent) {
+  event.stop_propagation()
+  gesture.begin(:end_of_session(id), event)
 }
 
 view StatusIcon(status: Status) {

@@ -45,23 +45,25 @@ h2 { margin: 0 auto 0 0; font-size: 1.15rem; }
 .now { border-top: 2px solid var(--primary-text); }
 .now::before { content: ""; position: absolute; top: -5px; left: -4px; width: 8px; height: 8px; border-radius: 50%; background: var(--primary-text); }
 
-.due { --flag: var(--foreground); margin-top: -2px; border-top: 2px solid var(--flag); }
-.due.short { --flag: var(--alarm); }
-.due > span {
-  position: absolute;
-  right: 0;
-  bottom: 0;
-  max-width: 100%;
+.due, .flag { --flag: var(--foreground); }
+.short { --flag: var(--alarm); }
+.due { margin-top: -1px; border-top: 1px solid var(--flag); }
+.due span { position: absolute; top: -0.5rem; right: 0; display: grid; place-items: center; width: 0.95rem; height: 0.95rem; border-radius: 50%; background: var(--flag); color: var(--paper); }
+.due :global(svg), .flag :global(svg) { width: 0.58rem; height: 0.58rem; }
+.flag :global(svg) { display: inline; margin-right: 0.15rem; vertical-align: -1px; }
+.flag {
+  position: relative;
   overflow: hidden;
-  padding: 0 0.3rem;
-  border-radius: 5px 0 0 0;
+  margin: 2px 2px 0;
+  padding: 0 0.2rem;
+  border-radius: 5px;
   background: var(--flag);
   color: var(--paper);
-  font-size: 0.66rem;
-  font-weight: 600;
-  line-height: 1rem;
+  font-size: 0.68rem;
+  line-height: 1.1rem;
   text-overflow: ellipsis;
   white-space: nowrap;
 }
-.due.early > span { top: 0; bottom: auto; border-radius: 0 0 0 5px; }
-.due :global(svg) { display: inline; width: 0.6rem; height: 0.6rem; margin-right: 0.2rem; vertical-align: -1px; }
+
+.aim { z-index: 5; padding: 1px 3px 1px 2px; pointer-events: none; }
+.too-late { position: absolute; inset: 0; z-index: 2; background: color-mix(in srgb, var(--desk) 72%, transparent); }

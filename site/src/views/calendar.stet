@@ -2,12 +2,15 @@
 import icons { Icon }
 import locale
 import ../rules/agenda
+import ../rules/outlook { Outlook }
 import ../rules/spans { Span, clock_time_of, date_of, day_of, midnight }
 import ../state/clock
+import ../state/gesture
 import ../state/store
 import ../state/week
 import ../wording
 import ./blocks { AppointmentBlock, SessionBlock }
+import ./drag_feedback { Landing }
 
 pub view Calendar() {
   <section class="calendar" aria-label="Calendar">
@@ -56,47 +59,58 @@ view DayHeading(day: Int) {
     <small>
       if day < clock.today { "past" } else { "{wording.length(@open)} open" }
     </small>
+    for outlook in due_on(day) {
+      names = locale.list(outlook.titles)
+      <p
+        class="flag"
+        class.short={outlook.missing > 0}
+        data-tip="{names}, due at {wording.clock(outlook.due)}"
+      >
+        <Icon name={icons.flag}/><span class="sr-only">"Due: "</span>{names}
+      </p>
+    }
   </div>
 }
 
 view DayColumn(day: Int) {
-  live shown = week.hours.on(day)
-
   <div class="day" role="group" aria-label={locale.date(date_of(day), :full)}>
     if store.planner.timetable.study_span(day) is some(study) and study.end > clock.now {
       <Slot span={Span { ..study, start: max(study.start, clock.now) }} class="study-hours"></Slot>
     }
-    for block in agenda.blocks_on(store.planner, day) {
-      <Slot span={block.span} lane={block.lane} lanes={block.lanes} class="entry">
-        match block.entry {
-          :appointment(index) => <AppointmentBlock
-            appointment={store.planner.timetable.appointments[index]}
-            span={block.span}
-          />
-          :session(id) => <SessionBlock id={id}/>
-        }
-      </Slot>
-    }
-    for outlook in store.outlooks {
-      if day_of(outlook.due) == day {
-        <div
-          class="due"
-          class.short={outlook.missing > 0}
-          class.early={outlook.due < @shown.start + 30}
-          style.top="{percent_down(outlook.due)}%"
-        >
-          <span>
-            <Icon name={icons.flag}/>
-            <span class="sr-only">"Due: "</span>
-            {locale.list(outlook.titles)}
-          </span>
-        </div>
-      }
-    }
-    if @shown.has(clock.now) {
+    for block in agenda.blocks_on(store.planner, day) { <Entry block={block}/> }
+    for outlook in due_on(day) { <DeadlineLine outlook={outlook}/> }
+    if week.hours.on(day).has(clock.now) {
       <div class="now" style.top="{percent_down(clock.now)}%"></div>
     }
+    <DragOverlay day={day}/>
   </div>
+}
+
+fn due_on(day: Int) -> List<Outlook> { store.outlooks.filter(it => day_of(it.due) == day) }
+
+view Entry(block: agenda.Block) {
+  <Slot span={block.span} lane={block.lane} lanes={block.lanes} class="entry">
+    match block.entry {
+      :appointment(index) => <AppointmentBlock index={index} span={block.span}/>
+      :session(id) => <SessionBlock id={id}/>
+    }
+  </Slot>
+}
+
+view DeadlineLine(outlook: Outlook) {
+  <div class="due" class.short={outlook.missing > 0} style.top="{percent_down(outlook.due)}%">
+    <span><Icon name={icons.flag}/></span>
+  </div>
+}
+
+// Fades the time after the dragged work's deadline, and shows where it would land.
+view DragOverlay(day: Int) {
+  if gesture.assignment is some(assignment) and day_of(assignment.due) <= day {
+    <div class="too-late" style.top="{percent_down(max(assignment.due, midnight(day)))}%"></div>
+  }
+  if gesture.placement is some(placement) and day_of(placement.span.start) == day {
+    <Slot span={placement.span} class="aim"><Landing span={placement.span}/></Slot>
+  }
 }
 
 // A box that covers a span of its day.

@@ -5,9 +5,9 @@ with test_tabs
 
 test "each day shows its blocks, its deadlines and its open time" {
   tab = open_with_session()
-  expect tab.texts(css(".heading"))[..2] == ["Mon 1 5h 30m open", "Tue 2 9h open"]
+  expect tab.texts(css(".heading"))[..2] == ["Mon 1 5h 30m open", "Tue 2 9h open Due: Essay"]
   expect tab.texts(css(".day:first-child .block")) == ["Lecture 10–12pm", "Essay 1–2:30pm"]
-  expect tab.has_text(css(".day:nth-child(2) .due"), "Essay")
+  expect tab.count(css(".day:nth-child(2) .due")) == 1
 }
 
 test "blocks, deadlines and the present are drawn at their times" {

@@ -1,0 +1,112 @@
+import test_tabs { BrowserTab, css, open_tab, wait }
+import ./pages { open_with_essay, open_with_session, sessions, shares }
+
+with test_tabs
+
+// The calendar shows seven days from today, and the eleven hours from eight.
+fn place_of(tab: BrowserTab, day: Int, hour: F64) -> (F64, F64) {
+  box = tab.bounding_box(css("#days"))
+  (box.width * (F64(day) + 0.5) / 7.0, box.height * (hour - 8.0) / 11.0)
+}
+
+fn move_to(tab: BrowserTab, day: Int, hour: F64) {
+  (x, y) = place_of(tab, day, hour)
+  tab.point_at(css("#days"), x, y)
+}
+
+fn carry(tab: BrowserTab, selector: Str, day: Int, hour: F64) {
+  tab.hover(css(selector))
+  tab.pointer_down()
+  move_to(tab, day, hour)
+}
+
+fn drag(tab: BrowserTab, selector: Str, day: Int, hour: F64) {
+  carry(tab, selector, day, hour)
+  tab.pointer_up()
+}
+
+test "dragging an assignment into gaps splits it into sessions, until none of it is left" {
+  tab = open_with_essay()
+  carry(tab, ".assignment h3", 0, 9.5)
+  expect tab.texts(css(".landing")) == ["9–10am"] and tab.texts(css(".drag-label")) == ["Essay 1h"]
+  tab.pointer_up()
+  drag(tab, ".assignment h3", 0, 14.1)
+  drag(tab, ".assignment h3", 1, 11.9)
+  drag(tab, ".assignment h3", 0, 16.1)
+  expect sessions(tab) == ["Essay 9–10am", "Essay 2–3:20pm", "Essay 11–12pm"]
+  expect shares(tab) == ["0m done 3h 20m planned 0m unplanned"]
+  expect tab.is_visible("All of this assignment is already done or planned.")
+}
+
+test "a drop that breaks a rule says why, and plans nothing" {
+  tab = open_with_essay()
+  for (day, hour, reason) in [
+    (0, 8.5, "That time has passed."),
+    (0, 11.0, "That overlaps Lecture."),
+    (1, 12.1, "That's after the deadline."),
+  ] {
+    carry(tab, ".assignment h3", day, hour)
+    expect tab.texts(css(".drag-label.refused")) == ["Essay {reason}"]
+    tab.pointer_up()
+  }
+
+  expect sessions(tab).is_empty()
+}
+
+test "a session can be moved, stretched and dragged back to the list" {
+  tab = open_with_session()
+  drag(tab, ".session", 1, 9.75)
+  expect tab.is_visible("Essay, tomorrow, 9–10:30am, placed by you")
+  drag(tab, ".stretch", 3, 11.25)
+  expect sessions(tab) == ["Essay 9–11:15am"]
+  tab.drag(css(".session"), css(".assignment"))
+  expect shares(tab) == ["0m done 0m planned 3h 20m unplanned"]
+}
+
+test "a short drag isn't also a click" {
+  tab = open_with_session()
+  drag(tab, ".session", 0, 14.0)
+  expect sessions(tab) == ["Essay 1:15–2:45pm"] and tab.count(css("dialog")) == 0
+}
+
+test "a penciled session that she moves is hers, and filling leaves it there" {
+  tab = open_with_session()
+  tab.click("Fill the rest")
+  drag(tab, "[data-status=penciled]", 1, 9.1)
+  tab.click("Fill the rest")
+  expect tab.is_visible("Essay, tomorrow, 9–10:50am, placed by you")
+}
+
+test "Escape, or a drop off the calendar, changes nothing" {
+  tab = open_with_session()
+  carry(tab, ".session", 0, 16.0)
+  tab.press("escape")
+  expect tab.count(css(".landing, .drag-label")) == 0
+  tab.pointer_up()
+  tab.drag(css(".session"), css(".deadline"))
+  expect sessions(tab) == ["Essay 1–2:30pm"] and tab.is_disabled("Undo")
+}
+
+test "a session that another tab removes during a drag stays removed" {
+  tab = open_with_session()
+  carry(tab, ".session", 0, 16.0)
+  other = open_tab("/")
+  other.click("Finish Essay")
+  move_to(tab, 0, 16.5)
+  tab.pointer_up()
+  expect sessions(tab).is_empty()
+}
+
+test "a finger lifts a session by resting on it, and an interruption puts it back" {
+  tab = open_with_session()
+  (x, y) = place_of(tab, 0, 17.9)
+  for is_interrupted in [true, false] {
+    expect sessions(tab) == ["Essay 1–2:30pm"]
+    tab.finger_down(css(".session"), 20.0, 20.0)
+    wait(1s)
+    tab.finger_move(css("#days"), x, y)
+    if is_interrupted { tab.cancel_touch() } else { tab.finger_up() }
+  }
+
+  expect sessions(tab) == ["Essay 4:30–6pm"]
+}
