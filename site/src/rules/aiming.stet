@@ -25,6 +25,15 @@ pub fn aim(planner: Planner, held: Held, minute: Minute, now: Minute) -> Placeme
   }
 }
 
+// Returns the next sitting that filling would choose, or else a starting point for her to edit.
+pub fn suggest(planner: Planner, id: Int, now: Minute) -> Placement {
+  need = planner.need(id)
+  gaps = planner.timetable.gaps(now, need.due, planner.sessions.values().map(it => it.span))
+  proposed = cutting.propose([need], gaps).first().map(((_, span)) => span)
+  fallback = Span.lasting(snap(now + snap_minutes), need.shortest)
+  Placement { assignment: id, span: proposed else fallback }
+}
+
 // A new session is cut to suit the gap that it's over.
 fn aim_new(planner: Planner, id: Int, minute: Minute, now: Minute) -> Placement? {
   shortest = (try planner.assignments.get(id)).shortest_sitting

@@ -2,8 +2,8 @@
 import time { Date, TimeOfDay }
 import unicode
 import ./spans {
-  Hours, Minute, clock_time_from, clock_time_of, date_of, day_of, midnight, minutes_a_day, time_of,
-  weekday_of,
+  Hours, Minute, Span, clock_time_from, clock_time_of, date_of, day_of, midnight, minutes_a_day,
+  time_of, weekday_of,
 }
 import ./timetable { Appointment }
 import ./work { Assignment, Color, Estimate, Sitting, max_estimate_hours }
@@ -68,6 +68,21 @@ pub fn AssignmentDraft.read(self, now: Minute, present_due: Minute?) -> Assignme
   }
 
   Assignment { title, estimate, due, shortest_sitting, credited, color: @color }
+}
+
+pub data SessionDraft { date: Date?, start: TimeOfDay?, length: LengthDraft }
+
+pub fn SessionDraft.new(span: Span) -> SessionDraft {
+  SessionDraft {
+    date: date_of(day_of(span.start)),
+    start: time_of(span.start),
+    length: LengthDraft.from(span.minutes()),
+  }
+}
+
+pub fn SessionDraft.read(self, now: Minute) -> Span {
+  if @length.total() == 0 { refuse("Give it a length.") }
+  Span.lasting(read_minute(@date, @start, now), @length.total())
 }
 
 pub data HoursDraft { from: TimeOfDay?, to: TimeOfDay? }

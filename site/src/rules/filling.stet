@@ -21,7 +21,7 @@ pub fn Planner.fill(edit self, now: Minute) {
 
   @clear_tentative(now)
   spec kept = @sessions
-  needs = @needs()
+  needs = @by_deadline().map(id => @need(id)).filter(it => it.minutes > 0)
   last = needs.last() else return
   gaps = @timetable.gaps(now, last.due, @fixed_spans(now))
   for (assignment, span) in cutting.propose(needs, gaps) {
@@ -43,16 +43,14 @@ spec fn Planner.is_well_placed(self, session: Session, now: Minute) -> Bool {
 
 pub fn Planner.clear_tentative(edit self, now: Minute) { @release(it => it.is_tentative(now)) }
 
-fn Planner.needs(self) -> List<cutting.Need> {
-  @by_deadline().filter(id => @unplanned(id) > 0).map(id => {
-    assignment = @assignments[id]
-    cutting.Need {
-      assignment: id,
-      minutes: @unplanned(id),
-      shortest: assignment.shortest_sitting,
-      due: assignment.due,
-    }
-  })
+pub fn Planner.need(self, id: Int) -> cutting.Need {
+  assignment = @assignments[id]
+  cutting.Need {
+    assignment: id,
+    minutes: @unplanned(id),
+    shortest: assignment.shortest_sitting,
+    due: assignment.due,
+  }
 }
 
 fn Planner.pencil_in(edit self, placement: Placement, now: Minute) {

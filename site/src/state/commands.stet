@@ -2,11 +2,12 @@
 import locale
 import widgets/toasts
 import ../rules/planner { Placement, Planner, Refusal }
-import ../rules/spans { Hours, Minute }
+import ../rules/spans { Hours, Minute, day_of }
 import ../rules/timetable { Appointment, Timetable }
 import ../rules/work { Assignment }
 import ../wording
 import ./store
+import ./week
 
 pub fn fill() {
   before = copy store.planner
@@ -32,7 +33,10 @@ pub fn clear_tentative() { store.change((it, now) => it.clear_tentative(now)) }
 
 pub fn start_afresh() { store.replace_with(Planner()) }
 
-pub fn place(placement: Placement) { change_with_notice((it, now) => it.place(placement, now)) }
+pub fn place(placement: Placement) {
+  change_with_notice((it, now) => it.place(placement, now))
+  week.show(day_of(placement.span.start))
+}
 
 pub fn mark(id: Int, worked: Int) {
   session = copy (store.planner.sessions.get(id) else return report(:gone))

@@ -1,6 +1,6 @@
 // Which dialog is open.
 import ../rules/drafts { Mistake }
-import ../rules/planner { Refusal }
+import ../rules/planner { Placement, Refusal }
 import ../rules/timetable { Appointment }
 import ../wording
 import ./store
@@ -9,6 +9,7 @@ pub type Subject =
   | session(id: Int)
   | assignment(id: Int?)
   | appointment(existing: Appointment?, start: Int)
+  | placement(Placement)
   | study_hours
 
 pub var subject: Subject? = none
@@ -36,6 +37,7 @@ pub fn submit(save: fn() fails Mistake | Refusal) {
 live is_subject_gone = match @subject {
   some(:session(id)) => not store.planner.sessions.has(id)
   some(:assignment(some(id))) => not store.planner.assignments.has(id)
+  some(:placement(placement)) => not store.planner.assignments.has(placement.assignment)
   else => false
 }
 

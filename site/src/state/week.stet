@@ -11,4 +11,5 @@ pub live days = List.filled_by(day_count, i => clock.today + @days_ahead + i)
 pub live hours = agenda.hours_to_show(store.planner, @days)
 
 pub fn turn(pages: Int) { @days_ahead += pages * day_count }
+pub fn show(day: Int) { turn((day - @days[0]).floor_div(day_count)) }
 pub fn show_today() { @days_ahead = 0 }

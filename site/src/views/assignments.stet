@@ -1,5 +1,6 @@
 // The to-do list.
 import icons { Icon }
+import ../rules/aiming
 import ../rules/work { Progress }
 import ../state/clock
 import ../state/commands
@@ -53,6 +54,16 @@ view Card(id: Int) {
 }
 
 view CardButtons(id: Int, title: Str, progress: Progress) {
+  if progress.unplanned > 0 {
+    <button
+      class="ghost icon small"
+      aria-label="Plan {title}"
+      data-tip="Plan a session"
+      on.click={dialogs.open(:placement(aiming.suggest(store.planner, id, clock.now)))}
+    >
+      <Icon name={icons.calendar_clock}/>
+    </button>
+  }
   if progress.remaining() > 0 {
     // The second half of a double click would finish the card that moves up into this place.
     <button

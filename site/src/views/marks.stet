@@ -1,5 +1,6 @@
 // Asking how a session went.
 import icons { Icon }
+import ../rules/planner { Placement }
 import ../state/clock
 import ../state/commands
 import ../state/dialogs
@@ -72,6 +73,10 @@ pub view SessionDetails(id: Int) {
     </form>
     <footer>
       <button class="ghost apart" on.click={remove()}>"Remove"</button>
+      if session.is_planned() {
+        as_it_is = Placement { assignment: session.assignment, span: session.span, moving: id }
+        <button on.click={dialogs.open(:placement(as_it_is))}>"Reschedule"</button>
+      }
       <button on.click={dialogs.close()}>"Close"</button>
     </footer>
   </div>

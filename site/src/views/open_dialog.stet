@@ -3,6 +3,7 @@ import widgets/dialog { AlertDialog, Dialog }
 import ../state/dialogs
 import ./assignment_form { AssignmentForm }
 import ./marks { SessionDetails }
+import ./session_form { SessionForm }
 import ./timetable_forms { AppointmentForm, StudyHoursForm }
 
 pub view OpenDialog() {
@@ -14,6 +15,7 @@ pub view OpenDialog() {
     :appointment(existing, start) => <FormPanel>
       <AppointmentForm existing={existing} start={start}/>
     </FormPanel>
+    :placement(suggested) => <FormPanel><SessionForm suggested={suggested}/></FormPanel>
     :study_hours => <FormPanel><StudyHoursForm/></FormPanel>
   }
 }
