@@ -3,6 +3,7 @@ import widgets/dialog
 import widgets/toasts
 import widgets/tooltips
 import ./state/gesture
+import ./state/keys
 import ./views/assignments { Assignments }
 import ./views/calendar { Calendar }
 import ./views/deadlines { Deadlines, Warnings }
@@ -15,7 +16,7 @@ view Page() {
   <div
     class="app"
     class.dragging={gesture.held is not none}
-    on.keydown.escape={gesture.cancel()}
+    on.keydown={keys.press(event)}
     on.touchmove={if gesture.held is not none { event.prevent_default() }}
   >
     <TopBar/>

@@ -11,6 +11,7 @@ pub type Subject =
   | appointment(existing: Appointment?, start: Int)
   | placement(Placement)
   | study_hours
+  | help
 
 pub var subject: Subject? = none
 

@@ -5,6 +5,7 @@ import ../rules/work { Session, Status }
 import ../state/clock
 import ../state/dialogs
 import ../state/gesture
+import ../state/keys
 import ../state/store
 import ../wording
 
@@ -40,6 +41,7 @@ pub view SessionBlock(id: Int) {
     class.movable={session.is_planned()}
     class.held={gesture.placement is some(placement) and placement.moving == id}
     on.click={dialogs.open(:session(id))}
+    on.keydown={keys.press_on_session(id, event)}
     on.pointerdown={pick_up(id, session, event)}
   >
     <strong>{assignment.title}</strong>

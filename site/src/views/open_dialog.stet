@@ -2,6 +2,7 @@
 import widgets/dialog { AlertDialog, Dialog }
 import ../state/dialogs
 import ./assignment_form { AssignmentForm }
+import ./help { Help }
 import ./marks { SessionDetails }
 import ./session_form { SessionForm }
 import ./timetable_forms { AppointmentForm, StudyHoursForm }
@@ -16,6 +17,7 @@ pub view OpenDialog() {
       <AppointmentForm existing={existing} start={start}/>
     </FormPanel>
     :placement(suggested) => <FormPanel><SessionForm suggested={suggested}/></FormPanel>
+    :help => <Panel><Help/></Panel>
     :study_hours => <FormPanel><StudyHoursForm/></FormPanel>
   }
 }

@@ -73,6 +73,7 @@ view MoreMenu() {
     view label() { <Icon name={icons.ellipsis}/> }
     <MenuItem on.click={commands.clear_tentative()}>"Erase penciled sessions"</MenuItem>
     <MenuItem on.click={ask_to_start_afresh()}>"Start afresh"</MenuItem>
+    <MenuItem on.click={dialogs.open(:help)}>"Help and shortcuts"</MenuItem>
   </Menu>
 }
 

@@ -1,0 +1,24 @@
+// How to use the page.
+import widgets/shortcuts
+import ../state/dialogs
+import ../state/keys
+
+pub view Help() {
+  <div class="stack">
+    <h2 id="dialog-title">"How it works"</h2>
+    <p>
+      <b>"Drag an assignment into a gap. "</b>
+      "On a touch screen, rest your finger on it first. Drag a session to move it, pull its bottom edge to stretch it, or drag it back to the list."
+    </p>
+    <p>
+      <b>"Fill the rest "</b>
+      "pencils in what's left, soonest deadline first. It may rearrange its own sessions, but never yours."
+    </p>
+    <p>
+      <b>"Click a session "</b>
+      "to say how it went. While one has the focus, the arrow keys move it, Shift with Up or Down stretches it, and Delete removes it."
+    </p>
+    <shortcuts.Sheet commands={keys.all}/>
+    <footer><button on.click={dialogs.close()}>"Close"</button></footer>
+  </div>
+}
