@@ -1,5 +1,5 @@
 // For each deadline, the work that remains against the free time that remains.
-import ./planner { Planner }
+import ./planner { Placement, Planner }
 import ./spans { Minute }
 import ./work { Assignment }
 
@@ -84,5 +84,14 @@ pub fn stranded(planner: Planner, now: Minute) -> List<(Assignment, Int)> {
   left_over = filled.by_deadline().map(id => (filled.assignments[id], filled.unplanned(id)))
   left_over.filter(((assignment, minutes)) => {
     minutes > 0 and outlook_for(planner, assignment.due, now).missing == 0
+  })
+}
+
+// Returns the first deadline that a placement would leave short, or shorter than it is.
+pub fn squeezed_by(planner: Planner, placement: Placement, now: Minute) -> Outlook? {
+  var placed = copy planner
+  placed.place(placement, now) catch _ { return none }
+  outlooks(placed, now).first_where(it => {
+    it.missing > 0 and it.missing > outlook_for(planner, it.due, now).missing
   })
 }

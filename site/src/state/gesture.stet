@@ -3,6 +3,7 @@ import browser
 import page
 import extra/sortable/dragging
 import ../rules/aiming { Held }
+import ../rules/outlook
 import ../rules/planner { Placement }
 import ../rules/spans { Minute, day_of, midnight }
 import ./clock
@@ -32,6 +33,12 @@ pub live placement: Placement? = if @held is some(held) and @target is :calendar
 
 pub live refusal = if @placement is some(placement) {
   store.planner.refusal(placement, clock.now)
+} else {
+  none
+}
+
+pub live squeezed = if @placement is some(placement) {
+  outlook.squeezed_by(store.planner, placement, clock.now)
 } else {
   none
 }

@@ -48,12 +48,17 @@ view Measure(label: Str, minutes: Int, scale: Int, ...p) {
   </p>
 }
 
-// This isn't a live region, since its minutes can change as each one passes.
 pub view Warnings() {
   live stranded = outlook.stranded(store.planner, clock.now)
+  live shortages = store.outlooks.filter(it => it.missing > 0)
+  live short_titles = @shortages.flat_map(it => it.titles)
 
+  // This announcement leaves out the minutes, which can change as each one passes.
+  <p class="sr-only" role="alert">
+    if not @shortages.is_empty() { "There isn't enough time for {locale.list(@short_titles)}." }
+  </p>
   <div class="warnings">
-    for short in store.outlooks.filter(it => it.missing > 0) {
+    for short in @shortages {
       <p class="shortage"><Icon name={icons.triangle_alert}/><Shortage outlook={short}/></p>
     }
     for i, (assignment, minutes) in @stranded key i {

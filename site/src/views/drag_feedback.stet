@@ -1,4 +1,5 @@
 // What shows during a drag.
+import locale
 import ../rules/spans { Span }
 import ../state/gesture
 import ../wording
@@ -32,7 +33,10 @@ pub view DragLabel() {
 
 fn outcome() -> Text {
   if gesture.refusal is some(refusal) { return wording.reason(refusal) }
-  if gesture.placement is some(placement) { return wording.length(placement.span.minutes()) }
   if gesture.held is some(:session(_, _)) and gesture.target is :list { return "Back to the list" }
-  "Drop it in a gap"
+  placement = gesture.placement else return "Drop it in a gap"
+  length = wording.length(placement.span.minutes())
+  squeezed = gesture.squeezed else return length
+  missing = squeezed.missing.with_noun("minute", "minutes")
+  "{length}, which leaves {locale.list(squeezed.titles)} {missing} short"
 }

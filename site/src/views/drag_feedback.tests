@@ -1,5 +1,6 @@
 import test_tabs { BrowserTab, css, open_tab, wait }
-import ./pages { open_with_essay, open_with_session, sessions, shares }
+import ../rules/fixtures { at, homework, monday, with_essay }
+import ./pages { open_with, open_with_essay, open_with_session, sessions, shares }
 
 with test_tabs
 
@@ -109,4 +110,16 @@ test "a finger lifts a session by resting on it, and an interruption puts it bac
   }
 
   expect sessions(tab) == ["Essay 4:30–6pm"]
+}
+
+test "a drag warns before the drop if it would squeeze another deadline" {
+  var (planner, _) = with_essay()
+  planner.add_assignment(homework("Lab", 390, at(monday, 1800)))
+  tab = open_with(planner)
+  carry(tab, ".assignment:last-child h3", 1, 9.5)
+  expect tab.texts(css(".drag-label")) == ["Essay 2h"]
+  move_to(tab, 0, 16.5)
+  expect tab.texts(css(".drag-label")) == ["Essay 2h, which leaves Lab 90 minutes short"]
+  tab.pointer_up()
+  expect tab.is_visible("90 minutes short for Lab, due today at 6pm.")
 }
