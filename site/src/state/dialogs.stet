@@ -11,6 +11,7 @@ pub type Subject =
   | appointment(existing: Appointment?, start: Int)
   | placement(Placement)
   | study_hours
+  | files
   | help
 
 pub var subject: Subject? = none

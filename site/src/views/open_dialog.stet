@@ -2,6 +2,7 @@
 import widgets/dialog { AlertDialog, Dialog }
 import ../state/dialogs
 import ./assignment_form { AssignmentForm }
+import ./files { FileCommands }
 import ./help { Help }
 import ./marks { SessionDetails }
 import ./session_form { SessionForm }
@@ -17,6 +18,7 @@ pub view OpenDialog() {
       <AppointmentForm existing={existing} start={start}/>
     </FormPanel>
     :placement(suggested) => <FormPanel><SessionForm suggested={suggested}/></FormPanel>
+    :files => <Panel><FileCommands/></Panel>
     :help => <Panel><Help/></Panel>
     :study_hours => <FormPanel><StudyHoursForm/></FormPanel>
   }

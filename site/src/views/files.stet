@@ -1,0 +1,52 @@
+// Taking the planner out of this browser, and bringing it back.
+import browser
+import json
+import widgets/toasts
+import ../rules/calendar_file
+import ../rules/planner { Planner }
+import ../state/clock
+import ../state/dialogs
+import ../state/store
+
+pub view FileCommands() {
+  var failed_reads = 0
+
+  action restore(file: File) {
+    skip if running
+
+    if await Files.read_text(file) is some(text)
+        and json.try_decode<Planner>(text) is some(backup) {
+      store.replace_with(backup)
+      toasts.show("Restored. Undo brings back what you had.", kind: :success)
+      dialogs.close()
+    } else {
+      @failed_reads += 1
+    }
+  }
+
+  <div class="stack">
+    <hgroup>
+      <h2 id="dialog-title">"Export and backup"</h2>
+      <p>"Your planner is kept only in this browser."</p>
+    </hgroup>
+    <button on.click={export_sessions()}>"Download sessions for your calendar"</button>
+    <button on.click={export_backup()}>"Download a backup"</button>
+    <label>
+      "Replace everything with a backup"
+      <input type="file" key={@failed_reads} on.change={for file in event.files { restore(file) }}/>
+    </label>
+    if @failed_reads > 0 {
+      <p class="alert danger" role="alert">"That isn't a backup of this planner."</p>
+    }
+    <footer><button on.click={dialogs.close()}>"Close"</button></footer>
+  </div>
+}
+
+fn export_sessions() {
+  text = calendar_file.write(store.planner, clock.now, Clock.now().ms() / 1m.ms())
+  Files.download(File([text], "free-hours.ics", type: "text/calendar"))
+}
+
+fn export_backup() {
+  Files.download(File([json.encode(store.planner)], "free-hours.json"))
+}
