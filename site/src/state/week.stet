@@ -3,13 +3,23 @@ import ../rules/agenda
 import ./clock
 import ./store
 
-const day_count = 7
-
+var day_count = days_that_fit()
 var days_ahead = 0
 
-pub live days = List.filled_by(day_count, i => clock.today + @days_ahead + i)
+pub live days = List.filled_by(@day_count, i => clock.today + @days_ahead + i)
 pub live hours = agenda.hours_to_show(store.planner, @days)
 
-pub fn turn(pages: Int) { @days_ahead += pages * day_count }
-pub fn show(day: Int) { turn((day - @days[0]).floor_div(day_count)) }
+pub fn turn(pages: Int) { @days_ahead += pages * @day_count }
+pub fn show(day: Int) { turn((day - @days[0]).floor_div(@day_count)) }
 pub fn show_today() { @days_ahead = 0 }
+
+fn days_that_fit() -> Int {
+  if Window.size().0 <= 700 { 3 } else { 7 }
+}
+
+task follow_window {
+  loop {
+    await Window.wait_for(["resize"])
+    @day_count = days_that_fit()
+  }
+}

@@ -1,3 +1,4 @@
+.assignments { min-height: 100%; }
 header { display: flex; align-items: center; justify-content: space-between; min-height: 2.4rem; }
 h2 { margin: 0; font-size: 1.15rem; }
 p { margin: 0; }
@@ -20,7 +21,7 @@ ul { display: grid; gap: 0.55rem; margin: 0; padding: 0; outline: none; list-sty
 .finished h3 { text-decoration: line-through; }
 
 .title { display: flex; align-items: center; margin: -0.25rem -0.45rem 0 0; }
-.title button { color: var(--muted-foreground); }
+.title button { width: 1.6rem; min-width: 0; color: var(--muted-foreground); }
 h3 { flex: 1; min-width: 0; margin: 0; color: var(--deep); font: 650 0.92rem / 1.25 var(--font-sans); overflow-wrap: anywhere; }
 .estimate { color: var(--foreground); font-weight: 600; }
 .facts { color: var(--muted-foreground); font-size: 0.75rem; }
@@ -34,3 +35,7 @@ h3 { flex: 1; min-width: 0; margin: 0; color: var(--deep); font: 650 0.92rem / 1
 .shares b { display: block; color: var(--foreground); font-size: 0.8rem; font-weight: 600; }
 .shares p:nth-child(2) { text-align: center; }
 .shares p:last-child { text-align: right; }
+
+@media (max-width: 1149.9px) {
+  ul { grid-auto-columns: 16rem; grid-auto-flow: column; overflow-x: auto; scrollbar-width: thin; }
+}

@@ -40,3 +40,11 @@ small :global(svg) { display: inline; width: 0.7rem; height: 0.7rem; margin-righ
 .stretch { position: absolute; inset: auto 0 0; height: min(10px, 35%); cursor: ns-resize; }
 .stretch::after { content: ""; position: absolute; inset: auto 38% 2px; height: 2px; border-radius: 1px; background: currentColor; opacity: 0.35; }
 .session:hover .stretch::after { opacity: 0.9; }
+
+@media (prefers-reduced-motion: no-preference) {
+  .session[data-status="penciled"] { animation: pencil-in 0.45s ease-out; }
+}
+@keyframes pencil-in {
+  from { clip-path: inset(0 0 100% 0); }
+  to { clip-path: inset(0); }
+}

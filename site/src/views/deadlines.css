@@ -1,6 +1,6 @@
 h2 { margin: 0; font-size: 1.15rem; line-height: 2.4rem; }
 p { margin: 0; }
-ol { margin: 0; padding: 0; list-style: none; }
+ol { display: grid; grid-template-columns: repeat(auto-fill, minmax(min(15rem, 100%), 1fr)); column-gap: 2rem; margin: 0; padding: 0; list-style: none; }
 .hint { margin-bottom: 0.6rem; color: var(--muted-foreground); font-size: 0.8rem; }
 
 .deadline { margin: 0; padding: 0.7rem 0; border-top: 1px solid var(--rule); }
