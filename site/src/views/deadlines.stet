@@ -68,7 +68,7 @@ pub view Warnings() {
           <b>
             "Filling can't place {minutes.with_noun("minute", "minutes")} of {assignment.title}. "
           </b>
-          "There's time, but in gaps too short for its {wording.length(assignment.shortest_sitting)} sittings."
+          "There's time, but the gaps left for it are too short for {wording.length(assignment.shortest_sitting)} sittings."
         </span>
       </p>
     }

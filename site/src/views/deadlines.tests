@@ -50,7 +50,7 @@ test "gaps that are too short to use get a warning of their own" {
   var planner = lecture_week()
   planner.add_assignment(homework("Mural", 150, at(monday, 1400), shortest_sitting: 90))
   expect warnings(open_with(planner)) == [
-    "Filling can't place 30 minutes of Mural. There's time, but in gaps too short for its 1h 30m sittings.",
+    "Filling can't place 30 minutes of Mural. There's time, but the gaps left for it are too short for 1h 30m sittings.",
   ]
 }
 

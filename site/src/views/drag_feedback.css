@@ -16,4 +16,5 @@
 .track { position: fixed; inset-inline: 0 0.5rem; z-index: 20; display: flex; translate: 0 calc(-100% - 1.2rem); pointer-events: none; }
 .drag-label { flex: none; max-width: 15rem; padding: 0.3rem 0.6rem; border-radius: 8px; background: var(--ink); box-shadow: 0 6px 18px #0004; color: var(--paper); font-size: 0.78rem; line-height: 1.3; }
 .drag-label b { display: block; }
+.drag-label.costly { background: var(--caution); }
 .drag-label.refused { background: var(--alarm); }

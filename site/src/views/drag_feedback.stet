@@ -23,6 +23,7 @@ pub view DragLabel() {
     <div style.width="{max(gesture.pointer.x, 0.0)}px"></div>
     <div
       class="drag-label"
+      class.costly={gesture.squeezed is not none}
       class.refused={gesture.refusal is not none}
       data-color={assignment.color}
     >

@@ -12,7 +12,7 @@ pub view LengthField(label: Str, edit length: LengthDraft) {
       </div>
       <div class="input">
         <input inputmode="numeric" aria-label="{label}, minutes" value={edit @length.minutes}/>
-        <span>"min"</span>
+        <span>"m"</span>
       </div>
     </div>
   </fieldset>

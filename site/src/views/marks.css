@@ -18,4 +18,5 @@
 
 .details h2 { outline: none; color: var(--deep); }
 .details .marks button { flex: 1; min-height: 3rem; background: var(--wash); white-space: nowrap; }
+.exactly button { align-self: end; }
 .exactly { display: grid; grid-template-columns: 1fr auto; align-items: end; gap: 0.5rem; }
