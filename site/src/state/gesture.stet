@@ -71,8 +71,7 @@ fn follow() {
 
 fn minute_under_pointer() -> Minute? {
   (across, down) = try place_in("#days")
-  minutes_shown = week.hours.to - week.hours.from
-  time = week.hours.from + (down * F64(minutes_shown)).to_int_clamped(0, minutes_shown)
+  time = week.time_at(down)
 
   // A stretch stays in its own day, wherever the pointer strays.
   if @held is some(:end_of_session(id)) {

@@ -13,6 +13,12 @@ pub fn turn(pages: Int) { @days_ahead += pages * @day_count }
 pub fn show(day: Int) { turn((day - @days[0]).floor_div(@day_count)) }
 pub fn show_today() { @days_ahead = 0 }
 
+// Returns the time of day at a fraction of the way down the calendar.
+pub fn time_at(down: F64) -> Int {
+  minutes_shown = @hours.to - @hours.from
+  @hours.from + (down * F64(minutes_shown)).to_int_clamped(0, minutes_shown - 1)
+}
+
 fn days_that_fit() -> Int {
   if Window.size().0 <= 700 { 3 } else { 7 }
 }

@@ -38,7 +38,7 @@ h2 { margin: 0 auto 0 0; font-size: 1.15rem; }
 #days { position: absolute; inset: 0 0 0 var(--gutter); }
 .day { position: relative; border-left: 1px solid var(--rule); background: repeating-linear-gradient(135deg, var(--desk) 0 6px, var(--rule) 6px 7px); }
 .slot { position: absolute; }
-.study-hours { background: var(--paper); }
+.study-hours { background: var(--paper); pointer-events: none; }
 .entry { z-index: 2; container-type: size; min-height: 0.6rem; padding: 1px 3px 1px 2px; }
 
 .now, .due { position: absolute; inset-inline: 0; z-index: 3; pointer-events: none; }

@@ -5,6 +5,7 @@ import ../rules/agenda
 import ../rules/outlook { Outlook }
 import ../rules/spans { Span, clock_time_of, date_of, day_of, midnight }
 import ../state/clock
+import ../state/dialogs
 import ../state/gesture
 import ../state/store
 import ../state/week
@@ -73,7 +74,12 @@ view DayHeading(day: Int) {
 }
 
 view DayColumn(day: Int) {
-  <div class="day" role="group" aria-label={locale.date(date_of(day), :full)}>
+  <div
+    class="day"
+    role="group"
+    aria-label={locale.date(date_of(day), :full)}
+    on.dblclick={add_appointment(day, event)}
+  >
     if store.planner.timetable.study_span(day) is some(study) and study.end > clock.now {
       <Slot span={Span { ..study, start: max(study.start, clock.now) }} class="study-hours"></Slot>
     }
@@ -84,6 +90,12 @@ view DayColumn(day: Int) {
     }
     <DragOverlay day={day}/>
   </div>
+}
+
+fn add_appointment(day: Int, event: PointerEvent) {
+  if not event.target_is_self { return }
+  half_hour = week.time_at(event.y / event.height) / 30 * 30
+  dialogs.open(:appointment(none, midnight(day) + half_hour))
 }
 
 fn due_on(day: Int) -> List<Outlook> { store.outlooks.filter(it => day_of(it.due) == day) }

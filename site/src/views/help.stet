@@ -18,6 +18,7 @@ pub view Help() {
       <b>"Click a session "</b>
       "to say how it went. While one has the focus, the arrow keys move it, Shift with Up or Down stretches it, and Delete removes it."
     </p>
+    <p><b>"Double-click an empty spot "</b>"to add an appointment there."</p>
     <shortcuts.Sheet commands={keys.all}/>
     <footer><button on.click={dialogs.close()}>"Close"</button></footer>
   </div>

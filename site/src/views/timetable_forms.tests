@@ -41,3 +41,12 @@ test "shorter study hours and a day off bring a warning" {
   tab.click("Save")
   expect tab.is_visible("20 minutes short for Essay, due tomorrow at 12pm.")
 }
+
+test "a double click on an empty spot starts an appointment there" {
+  tab = open_with_essay()
+  wednesday = css(".day:nth-child(3)")
+  tab.point_at(wednesday, 30.0, tab.bounding_box(wednesday).height * 6.7 / 11.0)
+  tab.double_click(wednesday)
+  expect (tab.value("Date"), tab.value("From"), tab.value("Until"))
+    == ("2027-03-03", "14:30", "15:30")
+}
