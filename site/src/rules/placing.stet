@@ -47,6 +47,13 @@ pub fn Planner.place(edit self, placement: Placement, now: Minute) -> ignorable 
     @sessions[result].span == placement.span and @sessions[result].is_pinned
   }
 
+  // Placing one session never costs her another that she placed or marked.
+  claim every other, session in old @sessions {
+    if other != placement.moving and (session.is_pinned or session.worked is not none) {
+      @sessions.get(other) == session
+    }
+  }
+
   if @refusal(placement, now) is some(refusal) { fail refusal }
   id = placement.moving else @next_id
   @next_id += 1

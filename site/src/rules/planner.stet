@@ -66,11 +66,14 @@ pub fn Planner.progress(self, id: Int) -> Progress {
   require @assignments.has(id)
   claim result.done + result.planned + result.unplanned == @assignments[id].estimate
   claim result.done >= 0 and result.planned >= 0 and result.unplanned >= 0
+  claim result.planned
+    == @sessions.values().sum(it => if it.is_planned() { it.share_of(id) } else { 0 })
 
   var done = @assignments[id].credited, planned = 0
   sessions = @sessions.values()
   for i, session in sessions {
     invariant done + planned == @assignments[id].credited + sessions[..i].sum(it => it.share_of(id))
+    invariant planned == sessions[..i].sum(it => if it.is_planned() { it.share_of(id) } else { 0 })
 
     if session.assignment != id { continue }
     match session.worked {
