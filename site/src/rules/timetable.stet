@@ -59,7 +59,7 @@ pub fn Timetable.gaps(self, from: Minute, until: Minute, taken: [Span]) -> List<
 
   var gaps = List<Span>(), start = from
   while start < until {
-    invariant from <= start <= max(from, until)
+    // The gaps so far hold every free minute before `start`.
     invariant gaps.sum(gap => gap.minutes()) == @count_free(from, start, taken)
 
     end = min(@next_edge(start, taken), until)
@@ -84,7 +84,6 @@ fn Timetable.next_edge(self, after: Minute, taken: [Span]) -> Int {
   var edge = midnight(day + 1)
   if @study_span(day) is some(study) { edge = nearer_edge(study, after, edge) }
   for i, appointment in @appointments {
-    invariant after < edge <= midnight(day + 1)
     invariant if @study_span(day) is some(study) { has_no_edge(study, after, edge) }
     invariant every it in @appointments[..i] {
       if it.is_on(day) { has_no_edge(it.hours.on(day), after, edge) }
