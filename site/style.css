@@ -31,7 +31,7 @@ body { background: var(--desk); }
 
 h1, h2 { font-family: var(--font-heading); }
 
-dialog h2 { font-size: 1.35rem; overflow-wrap: anywhere; }
+dialog h2 { outline: none; font-size: 1.35rem; overflow-wrap: anywhere; }
 dialog footer { display: flex; flex-wrap: wrap; justify-content: end; gap: 0.4rem; }
 dialog footer .apart { margin-right: auto; color: var(--alarm); }
 dialog .pair { display: grid; grid-template-columns: repeat(2, minmax(0, 1fr)); align-items: end; gap: 1rem; }

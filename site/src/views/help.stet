@@ -5,7 +5,7 @@ import ../state/keys
 
 pub view Help() {
   <div class="stack">
-    <h2 id="dialog-title">"How it works"</h2>
+    <h2 id="dialog-title" tabindex="-1" autofocus>"How it works"</h2>
     <p>
       <b>"Drag an assignment into a gap. "</b>
       "On a touch screen, rest your finger on it first. Drag a session to move it, pull its bottom edge to stretch it, or drag it back to the list."

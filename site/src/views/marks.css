@@ -16,7 +16,7 @@
 .marks button { flex: auto; border: 1px solid var(--tint); background: var(--paper); color: var(--deep); }
 .marks button:hover { border-color: var(--ink); }
 
-.details h2 { outline: none; color: var(--deep); }
+.details h2 { color: var(--deep); }
 .details .marks button { flex: 1; min-height: 3rem; background: var(--wash); white-space: nowrap; }
 .exactly button { align-self: end; }
 .exactly { display: grid; grid-template-columns: 1fr auto; align-items: end; gap: 0.5rem; }
