@@ -1,5 +1,6 @@
 import test_tabs { css, open_tab }
-import ./pages { open_with_essay, open_with_session, sessions, shares }
+import ../rules/fixtures { dawn, homework, lecture_week }
+import ./pages { open_with, open_with_essay, open_with_session, sessions, shares }
 
 with test_tabs
 
@@ -68,4 +69,14 @@ test "deleting closes the form in every tab, and can be undone" {
   expect sessions(tab).is_empty() and other.count(css("dialog")) == 0
   tab.click("Undo")
   expect sessions(tab) == ["Essay 1–2:30pm"]
+}
+
+test "an overdue assignment can be edited without moving its deadline" {
+  var planner = lecture_week()
+  planner.add_assignment(homework("Quiz", 45, dawn))
+  tab = open_with(planner)
+  tab.click("Edit Quiz")
+  tab.type("Done off the calendar, minutes", "20")
+  tab.click("Save")
+  expect tab.is_visible("25 minutes short for Quiz, due today at 6am.")
 }

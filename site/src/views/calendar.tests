@@ -1,5 +1,7 @@
 import test_tabs { css, open_blank_tab, wait }
-import ./pages { open_with_session, sessions }
+import ../rules/fixtures { at, dawn, homework, hours, monday, with_essay }
+import ../rules/timetable { Appointment }
+import ./pages { open_with, open_with_session, sessions }
 
 with test_tabs
 
@@ -52,4 +54,23 @@ test "a reader with a 24-hour clock sees one" {
   tab.set_language("en-GB")
   tab.visit("/")
   expect tab.texts(css(".appointment"))[1] == "Lunch 12:30–13:30"
+}
+
+test "appointments that overlap don't hide each other" {
+  var (planner, _) = with_essay()
+  planner.replace_appointment(
+    none,
+    Appointment { title: "Call", hours: hours(1100, 1300), repeat: :once(monday) },
+    dawn,
+  )
+  boxes = open_with(planner).bounding_boxes(css(".appointment"))
+  expect boxes.size == 2 and not boxes[0].overlaps(boxes[1])
+}
+
+test "only a deadline that's short is flagged in red" {
+  var (planner, _) = with_essay()
+  planner.add_assignment(homework("Lab", 420, at(monday, 1800)))
+  tab = open_with(planner)
+  expect tab.texts(css(".flag.short")) == ["Due: Essay"]
+  expect tab.count(css(".due")) == 2 and tab.count(css(".due.short")) == 1
 }

@@ -123,3 +123,10 @@ test "a drag warns before the drop if it would squeeze another deadline" {
   tab.pointer_up()
   expect tab.is_visible("90 minutes short for Lab, due today at 6pm.")
 }
+
+test "during a drag, the calendar is faded from the deadline on" {
+  tab = open_with_essay()
+  carry(tab, ".assignment h3", 0, 14.0)
+  faded = tab.bounding_boxes(css(".too-late"))
+  expect faded.size == 6 and (faded[0].y - tab.bounding_box(css(".due")).y).abs() < 2.0
+}

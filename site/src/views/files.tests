@@ -1,4 +1,4 @@
-import test_tabs { BrowserTab, open_tab }
+import test_tabs { BrowserTab, css, open_tab }
 import ./pages { open_with_session, sessions, shares }
 
 with test_tabs
@@ -32,4 +32,13 @@ test "a backup restores in another browser, and any other file is refused" {
   expect sessions(phone) == ["Essay 1–2:30pm"]
   phone.click("Undo")
   expect shares(phone).size == 4
+}
+
+test "the calendar file leaves out a session that she'll miss" {
+  tab = open_with_session()
+  tab.click(css(".session"))
+  tab.click("Missed")
+  open_files(tab)
+  tab.click("Download sessions for your calendar")
+  expect not tab.downloads()[0].text().contains("SUMMARY:Essay")
 }

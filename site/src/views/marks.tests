@@ -66,3 +66,11 @@ test "in the example, missing last night's session brings a warning" {
   tab.click("Missed")
   expect tab.is_visible("30 minutes short for History essay, due Wed, Mar 3 at 12pm.")
 }
+
+test "an assignment's bar is divided as its minutes are" {
+  tab = open_after_two_sessions()
+  tab.click("Done")
+  whole = tab.bounding_box(css(".bar")).width
+  expect tab.bounding_boxes(css(".bar i")).map(it => (200.0 * it.width / whole).round())
+    == [75.0, 60.0, 65.0]
+}
