@@ -1,6 +1,7 @@
 // Taking the planner out of this browser, and bringing it back.
 import browser
 import json
+import uploads
 import widgets/toasts
 import ../rules/calendar_file
 import ../rules/planner { Planner }
@@ -9,7 +10,7 @@ import ../state/dialogs
 import ../state/store
 
 pub view FileCommands() {
-  var failed_reads = 0
+  var was_refused = false
 
   action restore(file: File) {
     skip if running
@@ -20,7 +21,7 @@ pub view FileCommands() {
       toasts.show("Restored. Undo brings back what you had.", kind: :success)
       dialogs.close()
     } else {
-      @failed_reads += 1
+      @was_refused = true
     }
   }
 
@@ -31,11 +32,10 @@ pub view FileCommands() {
     </hgroup>
     <button on.click={export_sessions()}>"Download sessions for your calendar"</button>
     <button on.click={export_backup()}>"Download a backup"</button>
-    <label>
+    <uploads.FileButton multiple={false} on.files={for file in value { restore(file) }}>
       "Replace everything with a backup"
-      <input type="file" key={@failed_reads} on.change={for file in event.files { restore(file) }}/>
-    </label>
-    if @failed_reads > 0 {
+    </uploads.FileButton>
+    if @was_refused {
       <p class="alert danger" role="alert">"That isn't a backup of this planner."</p>
     }
     <footer><button on.click={dialogs.close()}>"Close"</button></footer>
