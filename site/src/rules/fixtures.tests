@@ -21,6 +21,12 @@ pub fn lecture_week() -> Planner {
   Planner(timetable: Timetable { ..Timetable.usual(), appointments: [lecture] })
 }
 
+// She studies from nine to six, and has an appointment at each of these days and hours.
+pub fn week_with(booked: [(Int, Hours)]) -> Planner {
+  appointments = booked.map(((day, when)) => Appointment { title: "Visit", hours: when, repeat: :once(day) })
+  Planner(timetable: Timetable { ..Timetable.usual(), appointments })
+}
+
 pub fn homework(title: Str, estimate: Int, due: Minute, shortest_sitting: Int = 30) -> Assignment {
   Assignment { title, estimate, due, shortest_sitting }
 }

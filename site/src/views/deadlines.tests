@@ -1,5 +1,8 @@
-import test_tabs { css, wait }
-import ../rules/fixtures { at, homework, lecture_week, monday, with_essay }
+import test_tabs { BrowserTab, css, open_tab, wait }
+import ../rules/fixtures {
+  at, homework, hours, lecture_week, monday, tuesday, week_with, with_essay,
+}
+import ../rules/planner { Planner }
 import ./pages { open_with, open_with_essay, open_with_session, shares, warnings }
 
 with test_tabs
@@ -52,6 +55,92 @@ test "gaps that are too short to use get a warning of their own" {
   expect warnings(open_with(planner)) == [
     "Filling can't place 30 minutes of Mural. There's time, but the gaps left for it are too short for 1h 30m sittings.",
   ]
+}
+
+// Presses Fill the rest, and expects just these warnings both before and after.
+fn fill_with_warnings(tab: BrowserTab, expected: List<Text>) {
+  expect warnings(tab) == expected
+  tab.click("Fill the rest")
+  expect warnings(tab) == expected
+}
+
+// The essay is due today, which has three gaps of an hour each.
+fn essay_in_three_gaps(estimate: Int, shortest_sitting: Int) -> Planner {
+  var planner = week_with([(monday, hours(1000, 1300)), (monday, hours(1400, 1700))])
+  planner.add_assignment(homework("Essay", estimate, at(monday, 1800), shortest_sitting))
+  planner
+}
+
+// The lab needs more than all of today, which leaves the essay two gaps of an hour tomorrow.
+fn essay_after_long_lab(estimate: Int, shortest_sitting: Int) -> Planner {
+  var planner = week_with([(tuesday, hours(1000, 1700))])
+  planner.add_assignment(homework("Lab", 600, at(monday, 1800)))
+  planner.add_assignment(homework("Essay", estimate, at(tuesday, 1800), shortest_sitting))
+  planner
+}
+
+test "in the example, a small shortage doesn't hide the hours that can't be placed" {
+  tab = open_tab("/")
+  tab.click("Missed")
+  tab.click("Edit History essay")
+  tab.type("Shortest useful sitting, minutes", "90")
+  tab.click("Save")
+  fill_with_warnings(tab, [
+    "30 minutes short for History essay, due Wed, Mar 3 at 12pm. You have 9h 30m of work and 9h free.",
+    "Filling can't place 150 minutes of History essay. Time is short, and some gaps are too short for 1h 30m sittings.",
+  ])
+  expect shares(tab)[0] == "0m done 7h planned 2h 30m unplanned"
+}
+
+test "a shortage and short gaps each get their warning" {
+  tab = open_with(essay_in_three_gaps(190, shortest_sitting: 90))
+  fill_with_warnings(tab, [
+    "10 minutes short for Essay, due today at 6pm. You have 3h 10m of work and 3h free.",
+    "Filling can't place 190 minutes of Essay. Time is short, and some gaps are too short for 1h 30m sittings.",
+  ])
+  expect shares(tab) == ["0m done 0m planned 3h 10m unplanned"]
+}
+
+test "with just enough minutes in short gaps, the warning says that there's time" {
+  fill_with_warnings(open_with(essay_in_three_gaps(180, shortest_sitting: 90)), [
+    "Filling can't place 180 minutes of Essay. There's time, but the gaps left for it are too short for 1h 30m sittings.",
+  ])
+}
+
+test "a shortage that covers all that's left out is the only warning" {
+  tab = open_with(essay_in_three_gaps(190, shortest_sitting: 60))
+  fill_with_warnings(tab, [
+    "10 minutes short for Essay, due today at 6pm. You have 3h 10m of work and 3h free.",
+  ])
+  expect shares(tab) == ["0m done 3h planned 10m unplanned"]
+}
+
+test "overdue work brings no warning about gaps, for itself or for later work" {
+  var planner = essay_in_three_gaps(190, shortest_sitting: 60)
+  planner.add_assignment(homework("Quiz", 45, at(monday, 600)))
+  fill_with_warnings(open_with(planner), [
+    "45 minutes short for Quiz, due today at 6am. That has passed, so move the deadline or finish the work.",
+    "10 minutes short for Essay, due today at 6pm. You have 3h 10m of work and 3h free.",
+  ])
+}
+
+test "of two short deadlines, only the one whose gaps go unused is warned of them" {
+  tab = open_with(essay_after_long_lab(120, shortest_sitting: 120))
+  fill_with_warnings(tab, [
+    "60 minutes short for Lab, due today at 6pm. You have 10h of work and 9h free.",
+    "60 minutes short for Essay, due tomorrow at 6pm. You have 12h of work and 11h free.",
+    "Filling can't place 120 minutes of Essay. Time is short, and some gaps are too short for 2h sittings.",
+  ])
+  expect shares(tab) == ["0m done 9h planned 1h unplanned", "0m done 0m planned 2h unplanned"]
+}
+
+test "a shortage that's shared with earlier work isn't blamed on the gaps" {
+  tab = open_with(essay_after_long_lab(150, shortest_sitting: 60))
+  fill_with_warnings(tab, [
+    "60 minutes short for Lab, due today at 6pm. You have 10h of work and 9h free.",
+    "90 minutes short for Essay, due tomorrow at 6pm. You have 12h 30m of work and 11h free.",
+  ])
+  expect shares(tab) == ["0m done 9h planned 1h unplanned", "0m done 2h planned 30m unplanned"]
 }
 
 test "with no assignments, both lists say what to do" {
