@@ -23,7 +23,8 @@ pub fn lecture_week() -> Planner {
 
 // She studies from nine to six, and has an appointment at each of these days and hours.
 pub fn week_with(booked: [(Int, Hours)]) -> Planner {
-  appointments = booked.map(((day, when)) => Appointment { title: "Visit", hours: when, repeat: :once(day) })
+  appointments =
+    booked.map(((day, when)) => Appointment { title: "Visit", hours: when, repeat: :once(day) })
   Planner(timetable: Timetable { ..Timetable.usual(), appointments })
 }
 

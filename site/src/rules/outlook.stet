@@ -79,11 +79,54 @@ fn counts_toward(own_deadline: Minute, deadline: Minute, now: Minute) -> Bool {
 // Returns the assignments that have enough free minutes, but that filling can't finish planning
 // because the gaps are too short. Each comes with the minutes that would be left out.
 pub fn stranded(planner: Planner, now: Minute) -> List<(Assignment, Int)> {
-  var filled = copy planner
-  filled.fill(now)
+  spec after = after_filling(planner, now)
+
+  // Whatever filling leaves out is either covered by its deadline's shortage, or named in full.
+  claim every id, assignment in planner.assignments {
+    left_out(after, id, now) == 0
+      or left_out_by(after, assignment.due, now)
+        <= outlook_for(planner, assignment.due, now).missing
+      or result.has((assignment, left_out(after, id, now)))
+  }
+
+  // The gaps are never blamed for overdue work, or for what a lack of time explains.
+  claim every (assignment, minutes) in result {
+    minutes > 0
+      and assignment.due > now
+      and left_out_by(after, assignment.due, now)
+        > outlook_for(planner, assignment.due, now).missing
+  }
+
+  // A warning gives all of its assignment's minutes that are left out.
+  claim every named in result {
+    any id, assignment in planner.assignments { named == (assignment, left_out(after, id, now)) }
+  }
+
+  filled = after_filling(planner, now)
   left_over = filled.by_deadline().map(id => (filled.assignments[id], filled.unplanned(id)))
   left_over.filter(((assignment, minutes)) => {
     minutes > 0 and outlook_for(planner, assignment.due, now).missing == 0
+  })
+}
+
+fn after_filling(planner: Planner, now: Minute) -> Planner {
+  claim identical(result.assignments, planner.assignments)
+
+  var filled = planner
+  filled.fill(now)
+  filled
+}
+
+// An assignment's minutes that have no place, unless it's overdue.
+spec fn left_out(planner: Planner, id: Int, now: Minute) -> Int {
+  assignment = planner.assignments[id]
+  if assignment.due <= now { return 0 }
+  assignment.estimate - assignment.credited - planner.sessions.values().sum(it => it.share_of(id))
+}
+
+spec fn left_out_by(planner: Planner, due: Minute, now: Minute) -> Int {
+  planner.assignments.keys().sum(id => {
+    if planner.assignments[id].due <= due { left_out(planner, id, now) } else { 0 }
   })
 }
 

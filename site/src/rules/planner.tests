@@ -1,6 +1,6 @@
 // Uses a planner at random for a few days, and compares it with a count of one minute at a time.
 import ./fixtures { dawn, homework, lecture_week, monday }
-import ./outlook { outlooks }
+import ./outlook { outlooks, stranded }
 import ./spans { Hours, weekday_of }
 
 type Pick = Int where 0 <= it < 8
@@ -121,17 +121,40 @@ test "if any sitting will do, filling leaves out exactly the worst shortage" (st
     planner.edit_assignment(id, Assignment { ..planner.assignments[id], shortest_sitting: 1 }, now)
   }
 
+  expect stranded(planner, now).is_empty()
   worst = outlooks(planner, now).filter(it => it.due > now).map(it => it.missing).max() else 0
   planner.fill(now)
   ahead = planner.assignments.keys().filter(id => planner.assignments[id].due > now)
   expect ahead.sum(id => planner.unplanned(id)) == worst
 }
 
+test "what filling leaves out is either exactly the shortage, or has a warning of its own" (
+  steps: List<Step>,
+) {
+  var (planner, now) = after_steps(steps)
+  shortages = Map.of(outlooks(planner, now), it => (it.due, it.missing))
+  warned = stranded(planner, now)
+  planner.fill(now)
+
+  ahead = planner.by_deadline().filter(id => planner.assignments[id].due > now)
+  var unexplained = List<(Assignment, Int)>()
+  for id in ahead {
+    (assignment, minutes) = (planner.assignments[id], planner.progress(id).unplanned)
+    due_by_then = ahead.filter(other => planner.assignments[other].due <= assignment.due)
+    total = due_by_then.sum(other => planner.progress(other).unplanned)
+    if minutes > 0 and total != shortages[assignment.due] {
+      unexplained.push((assignment, minutes))
+    }
+  }
+
+  expect warned == unexplained
+}
+
 test "filling changes no warning, and filling again changes no session" (steps: List<Step>) {
   var (planner, now) = after_steps(steps)
-  before = outlooks(planner, now)
+  before = (outlooks(planner, now), stranded(planner, now))
   planner.fill(now)
-  expect outlooks(planner, now) == before
+  expect (outlooks(planner, now), stranded(planner, now)) == before
 
   once = planner.sessions_in_order()
   planner.fill(now)
