@@ -19,6 +19,14 @@ A first visit shows an example week. Press **Missed** there to see a shortage wa
 
 Every change can be undone. The **⋯** menu has help, a backup, and an export for your calendar.
 
+## When each warning appears
+
+**A shortage warning** ("30 minutes short for…") appears when a deadline has more work than free time. Overdue work gets one too, for its unplanned minutes.
+
+**A warning about gaps** ("Filling can't place 150 minutes of…") appears for an assignment when filling would leave some of it out, and all that filling would leave out of the work due by its deadline comes to more than that deadline's shortage. No shortage counts as zero. Overdue work doesn't get this warning, and isn't in that total.
+
+It gives all of the assignment's minutes that would be left out, as its card shows them afterward, so don't add the shortage to them. It goes on "Time is short" if the deadline has a shortage, and "There's time" if it hasn't. Both warnings read the same before and after filling.
+
 ## The rules that it keeps
 
 The proofs are about site/src/rules, and cover every call that returns. That nothing panics is only tested.
@@ -29,6 +37,8 @@ The proofs are about site/src/rules, and cover every call that returns. That not
 
 **A shortage warning names the deadline and the exact minutes missing.** It's proved that each unfinished assignment is named with its deadline, and that the shortage equals the work still to be placed, less a minute-by-minute count of the free time. Which work and which sessions count toward a deadline is only tested, against a separate model on random weeks.
 
+**A shortage never hides work that filling can't place.** It's proved that if filling would leave out part of an assignment that isn't overdue, either its deadline's shortage is at least all that's left out of the work due by then, or a warning about gaps names the assignment and its minutes. It's also proved that there's no such warning for overdue work, or where the shortage is that large. That a shortage is never more than what's left out is only tested, on random weeks, as is that the warnings read the same after filling, and agree with the cards then.
+
 All that the page draws is only tested, as are dragging, the forms, Undo, saving and the files.
 
 ## What I decided where the brief is silent
@@ -38,7 +48,7 @@ All that the page draws is only tested, as are dragging, the forms, Undo, saving
 - **A session that has gone by** counts toward the deadlines as worked until you mark it, and the page asks you to. On its card it's still planned.
 - **A session that you mark before it starts** leaves the calendar if you did any of it. If it's missed, it keeps that time blocked until you remove it.
 - **A session is shorter than the shortest sitting** only if it took the last unplanned minutes, or you raised the limit afterward. No session or appointment crosses midnight.
-- **Filling** prefers sittings of up to two hours with breaks, and gives those up when a deadline needs the minutes. It takes the earliest gaps and doesn't search, so you may find a fit that it misses. If short gaps would leave work out, a second kind of warning says how much.
+- **Filling** prefers sittings of up to two hours with breaks, and gives those up when a deadline needs the minutes. It takes the earliest gaps and doesn't search, so you may find a fit that it misses. If short gaps would leave out more than a shortage says, the warning about gaps says how much.
 - **A new appointment or an earlier deadline** sends the planned sessions in its way back to the list, even yours, and says so.
 - **Times are on the wall clock.** If your study hours cover the hour when the clocks change, that night's free time is off by an hour. Dates have to be within five years of today.
 - **Undo** goes back 100 steps, and starts over after a reload or a change in another tab.

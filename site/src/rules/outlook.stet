@@ -76,8 +76,8 @@ fn counts_toward(own_deadline: Minute, deadline: Minute, now: Minute) -> Bool {
   own_deadline == deadline or now < own_deadline < deadline
 }
 
-// Returns the assignments that have enough free minutes, but that filling can't finish planning
-// because the gaps are too short. Each comes with the minutes that would be left out.
+// Returns the assignments that filling can't finish planning, where short gaps leave out more than
+// the deadline's shortage says. Each comes with all of its minutes that would be left out.
 pub fn stranded(planner: Planner, now: Minute) -> List<(Assignment, Int)> {
   spec after = after_filling(planner, now)
 
@@ -102,11 +102,41 @@ pub fn stranded(planner: Planner, now: Minute) -> List<(Assignment, Int)> {
     any id, assignment in planner.assignments { named == (assignment, left_out(after, id, now)) }
   }
 
-  filled = after_filling(planner, now)
-  left_over = filled.by_deadline().map(id => (filled.assignments[id], filled.unplanned(id)))
+  left_over = unplanned_work(after_filling(planner, now), now)
   left_over.filter(((assignment, minutes)) => {
-    minutes > 0 and outlook_for(planner, assignment.due, now).missing == 0
+    due = assignment.due
+    minutes > 0 and minutes_due_by(left_over, due) > outlook_for(planner, due, now).missing
   })
+}
+
+// Pairs each assignment with its unplanned minutes, soonest deadline first. Overdue work has none
+// here, since no gap could take it.
+fn unplanned_work(planner: Planner, now: Minute) -> List<(Assignment, Int)> {
+  claim every id, assignment in planner.assignments {
+    result.has((assignment, left_out(planner, id, now)))
+  }
+
+  claim every pair in result {
+    any id, assignment in planner.assignments { pair == (assignment, left_out(planner, id, now)) }
+  }
+
+  claim every due: Minute {
+    result.sum(((assignment, minutes)) => if assignment.due <= due { minutes } else { 0 })
+      == left_out_by(planner, due, now)
+  }
+
+  ids = planner.by_deadline()
+  pairs = ids.map(id => {
+    assignment = planner.assignments[id]
+    (assignment, if assignment.due > now { planner.unplanned(id) } else { 0 })
+  })
+
+  prove pairs == ids.map(id => (planner.assignments[id], left_out(planner, id, now)))
+  pairs
+}
+
+fn minutes_due_by(work: [(Assignment, Int)], due: Minute) -> Int {
+  work.sum(((assignment, minutes)) => if assignment.due <= due { minutes } else { 0 })
 }
 
 fn after_filling(planner: Planner, now: Minute) -> Planner {

@@ -62,13 +62,18 @@ pub view Warnings() {
       <p class="shortage"><Icon name={icons.triangle_alert}/><Shortage outlook={short}/></p>
     }
     for i, (assignment, minutes) in @stranded key i {
+      sitting = wording.length(assignment.shortest_sitting)
       <p class="stranded">
         <Icon name={icons.scissors}/>
         <span>
           <b>
             "Filling can't place {minutes.with_noun("minute", "minutes")} of {assignment.title}. "
           </b>
-          "There's time, but the gaps left for it are too short for {wording.length(assignment.shortest_sitting)} sittings."
+          if @shortages.any(it => it.due == assignment.due) {
+            "Time is short, and some gaps are too short for {sitting} sittings."
+          } else {
+            "There's time, but the gaps left for it are too short for {sitting} sittings."
+          }
         </span>
       </p>
     }

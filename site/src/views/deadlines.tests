@@ -22,8 +22,12 @@ test "each deadline shows its work against its free time" {
   expect tab.texts(css(".deadline h3")) == ["Lab", "Essay"]
   expect tab.texts(css(".measure")) == ["Work 6h 50m", "Free 7h", "Work 10h 10m", "Free 10h"]
   expect tab.texts(css(".verdict")) == ["10m spare", "10m short"]
-  expect warnings(tab)
-    == ["10 minutes short for Essay, due tomorrow at 12pm. You have 10h 10m of work and 10h free."]
+
+  // The lab leaves ten minutes of today, which are too few for a sitting of the essay.
+  expect warnings(tab) == [
+    "10 minutes short for Essay, due tomorrow at 12pm. You have 10h 10m of work and 10h free.",
+    "Filling can't place 20 minutes of Essay. Time is short, and some gaps are too short for 1h sittings.",
+  ]
 }
 
 test "the two bars are drawn to one scale" {
@@ -37,8 +41,12 @@ test "a warning appears by itself as the hours run out" {
   wait(8h + 40m)
   expect tab.count(css(".shortage")) == 0 and tab.texts(css(".verdict")) == ["0m spare"]
   wait(1m)
-  expect warnings(tab)
-    == ["1 minute short for Essay, due tomorrow at 12pm. You have 3h 20m of work and 3h 19m free."]
+
+  // The last 19 minutes of today are free, but too few for a sitting.
+  expect warnings(tab) == [
+    "1 minute short for Essay, due tomorrow at 12pm. You have 3h 20m of work and 3h 19m free.",
+    "Filling can't place 20 minutes of Essay. Time is short, and some gaps are too short for 1h sittings.",
+  ]
 }
 
 test "an overdue assignment says so" {
