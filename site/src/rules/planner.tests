@@ -1,25 +1,56 @@
-// Uses a planner at random for a few days, and compares it with a count of one minute at a time.
-import ./fixtures { dawn, homework, lecture_week, monday }
+// Uses a planner at random for over a week, and compares it with a count of one minute at a time.
+import ./fixtures { dawn, homework, hours, lecture_week, monday }
 import ./outlook { outlooks, stranded }
-import ./spans { Hours, weekday_of }
+import ./spans { Hours, Weekday }
 
 type Pick = Int where 0 <= it < 8
-type Tick = Int where 0 <= it < 60
 type Length = Int where 1 <= it <= 12
+type DayNumber = Int where 0 <= it < 10
+type Tick = Int where 0 <= it <= 28
+type When { day: DayNumber, tick: Tick }
+type StudyDay = usual | off | from_midnight | until_midnight | all_day | brief
+type Week = [StudyDay; 7]
 
 type Step =
-  | add(Length, Tick, Length)
-  | revise(Pick, Length, Tick)
-  | place(Pick, Tick, Length)
-  | move(Pick, Tick)
+  | add(Length, When, Length)
+  | revise(Pick, Length, When, Length)
+  | delete(Pick)
+  | place(Pick, When, Length)
+  | place_before_midnight(Pick, DayNumber, Length)
+  | move(Pick, When)
+  | remove(Pick)
   | mark(Pick, Pick)
-  | book(Pick, Pick, Length)
+  | book(When, Length)
+  | book_weekly(Weekday, Weekday, Tick, Length)
+  | cancel(Pick)
+  | study(Weekday, StudyDay)
   | finish(Pick)
   | pass_time(Length)
+  | pass_day
   | fill
 
-// The odd multiples keep times from lining up with the hours.
-fn time_at(tick: Tick) -> Minute { dawn + tick * 53 }
+fn hours_of(day: StudyDay) -> Hours? {
+  match day {
+    :usual => hours(900, 1800)
+    :off => none
+    :from_midnight => hours(0, 215)
+    :until_midnight => hours(2140, 2400)
+    :all_day => hours(0, 2400)
+    :brief => hours(1307, 1400)
+  }
+}
+
+// The odd multiples keep times from lining up with the hours. The last tick is midnight.
+fn time_at(when: When) -> Minute { (monday + when.day) * 1440 + min(when.tick * 53, 1440) }
+
+fn hours_at(tick: Tick, size: Length) -> Hours {
+  from = min(tick * 53, 1439)
+  Hours { from, to: min(from + size * 19, 1440) }
+}
+
+fn work_of(size: Length, due: When, sitting: Length) -> Assignment {
+  homework("Work", size * size * 23, time_at(due), shortest_sitting: sitting * 13)
+}
 
 fn pick(ids: [Int], choice: Pick) -> Int {
   if ids.is_empty() { fail Refusal.gone }
@@ -27,46 +58,67 @@ fn pick(ids: [Int], choice: Pick) -> Int {
 }
 
 fn take_step(edit planner: Planner, edit now: Minute, step: Step) {
+  (assignments, sessions) = (planner.assignments.keys(), planner.sessions.keys())
   match step {
-    :add(size, due, sitting) => planner.add_assignment(
-      homework("Work", size * 47, time_at(due), shortest_sitting: sitting * 13)
-    )
-    :revise(which, size, due) => {
-      planner.edit_assignment(
-        pick(planner.assignments.keys(), which),
-        homework("Work", size * 47, time_at(due)),
-        now,
-      )
+    :add(size, due, sitting) => planner.add_assignment(work_of(size, due, sitting))
+    :revise(which, size, due, sitting) => {
+      planner.edit_assignment(pick(assignments, which), work_of(size, due, sitting), now)
     }
+    :delete(which) => planner.remove_assignment(pick(assignments, which))
     :place(which, start, size) => {
-      assignment = pick(planner.assignments.keys(), which)
-      planner.place(Placement { assignment, span: Span.lasting(time_at(start), size * 17) }, now)
+      span = Span.lasting(time_at(start), size * 17)
+      planner.place(Placement { assignment: pick(assignments, which), span }, now)
+    }
+    :place_before_midnight(which, day, size) => {
+      span = Span.lasting((monday + day + 1) * 1440 - size * 17, size * 17)
+      planner.place(Placement { assignment: pick(assignments, which), span }, now)
     }
     :move(which, start) => {
-      id = pick(planner.sessions.keys(), which)
+      id = pick(sessions, which)
       session = planner.sessions[id]
       span = Span.lasting(time_at(start), session.span.minutes())
       planner.place(Placement { assignment: session.assignment, span, moving: id }, now)
     }
-    :mark(which, worked) => planner.mark(pick(planner.sessions.keys(), which), worked * 15, now)
-    :book(day, hour, size) => {
-      hours = Hours { from: 480 + hour * 70, to: 480 + hour * 70 + size * 19 }
-      planner.replace_appointment(
-        none,
-        Appointment { title: "Visit", hours, repeat: :once(monday + day % 3) },
-        now,
-      )
+    :remove(which) => planner.remove_session(pick(sessions, which))
+    :mark(which, worked) => planner.mark(pick(sessions, which), worked * 15, now)
+    :book(start, size) => {
+      repeat = timetable.Repeat.once(monday + start.day)
+      visit = Appointment { title: "Visit", hours: hours_at(start.tick, size), repeat }
+      planner.replace_appointment(none, visit, now)
     }
-    :finish(which) => planner.finish(pick(planner.assignments.keys(), which))
+    :book_weekly(one, other, tick, size) => {
+      club = Appointment {
+        title: "Club",
+        hours: hours_at(tick, size),
+        repeat: :weekly([one, other]),
+      }
+
+      planner.replace_appointment(none, club, now)
+    }
+    :cancel(which) => {
+      canceled = copy (planner.timetable.appointments.get(which) else fail Refusal.gone)
+      planner.replace_appointment(canceled, none, now)
+    }
+    :study(weekday, day) => {
+      var changed = copy planner.timetable
+      changed.study_hours[weekday] = hours_of(day)
+      planner.set_timetable(changed, now)
+    }
+    :finish(which) => planner.finish(pick(assignments, which))
     :pass_time(size) => now += size * 31
+    :pass_day => now += 1440
     :fill => planner.fill(now)
   }
 }
 
-fn after_steps(steps: [Step]) -> (Planner, Minute) {
+fn after_steps(week: Week, steps: [Step]) -> (Planner, Minute) {
   var planner = lecture_week(), now: Minute = dawn
-  planner.add_assignment(homework("Essay", 500, time_at(58)))
-  planner.add_assignment(homework("Lab", 300, time_at(33)))
+  for weekday, day in week { take_step(edit planner, edit now, :study(weekday, day)) }
+  planner.add_assignment(homework("Essay", 500, time_at(When { day: 2, tick: 10 })))
+  planner.add_assignment(homework("Lab", 300, time_at(When { day: 1, tick: 13 })))
+  planner.add_assignment(
+    homework("Project", 1900, time_at(When { day: 9, tick: 28 }), shortest_sitting: 70)
+  )
   for step in steps {
     // A refusal is a fair answer to a random step.
     take_step(edit planner, edit now, step) catch Refusal(_) { continue }
@@ -75,22 +127,34 @@ fn after_steps(steps: [Step]) -> (Planner, Minute) {
   (planner, now)
 }
 
+fn is_booked(planner: Planner, minute: Int) -> Bool {
+  (day, time) = (minute / 1440, minute % 1440)
+  planner.timetable.appointments.any(it => {
+    is_today = match it.repeat {
+      :once(only_day) => only_day == day
+      :weekly(weekdays) => weekdays.any(weekday => weekday == (day - monday) % 7)
+    }
+
+    is_today and it.hours.from <= time < it.hours.to
+  })
+}
+
+// Whether she would study in this minute, if it had no session.
+fn is_for_study(planner: Planner, minute: Int) -> Bool {
+  study = planner.timetable.study_hours[(minute / 1440 - monday) % 7] else return false
+  study.from <= minute % 1440 < study.to and not is_booked(planner, minute)
+}
+
 // Whether work that's due by `due` could be done in this minute.
 fn is_usable(planner: Planner, minute: Int, due: Int, now: Int) -> Bool {
-  if planner.sessions.values().first_where(it => it.span.start <= minute < it.span.end)
-      is some(session) {
+  for _, session in planner.sessions {
+    if not (session.span.start <= minute < session.span.end) { continue }
     if session.worked is not none { return false }
     if planner.assignments[session.assignment].due <= due { return true }
     if session.is_pinned or session.span.start < now { return false }
   }
 
-  (day, time) = (minute / 1440, minute % 1440)
-  is_booked = planner.timetable.appointments.any(it => {
-    is_today = it.repeat == :once(day) or (it.title == "Lecture" and weekday_of(day) == 0)
-    is_today and it.hours.from <= time < it.hours.to
-  })
-
-  540 <= time < 1080 and not is_booked
+  is_for_study(planner, minute)
 }
 
 fn work_left(planner: Planner, id: Int, now: Int) -> Int {
@@ -99,9 +163,9 @@ fn work_left(planner: Planner, id: Int, now: Int) -> Int {
   planner.assignments[id].estimate - planner.assignments[id].credited - behind_her
 }
 
-test "each deadline's figures match a count of every minute" (steps: List<Step>) {
+test "each deadline's figures match a count of every minute" (week: Week, steps: List<Step>) {
   set_time_limit(120s)
-  (planner, now) = after_steps(steps)
+  (planner, now) = after_steps(week, steps)
   for outlook in outlooks(planner, now).filter(it => it.due > now) {
     due_by_then =
       planner.assignments.keys().filter(id => now < planner.assignments[id].due <= outlook.due)
@@ -115,8 +179,11 @@ test "each deadline's figures match a count of every minute" (steps: List<Step>)
   }
 }
 
-test "if any sitting will do, filling leaves out exactly the worst shortage" (steps: List<Step>) {
-  var (planner, now) = after_steps(steps)
+test "if any sitting will do, filling leaves out exactly the worst shortage" (
+  week: Week,
+  steps: List<Step>,
+) {
+  var (planner, now) = after_steps(week, steps)
   for id in planner.assignments.keys() {
     planner.edit_assignment(id, Assignment { ..planner.assignments[id], shortest_sitting: 1 }, now)
   }
@@ -129,9 +196,10 @@ test "if any sitting will do, filling leaves out exactly the worst shortage" (st
 }
 
 test "what filling leaves out is either exactly the shortage, or has a warning of its own" (
+  week: Week,
   steps: List<Step>,
 ) {
-  var (planner, now) = after_steps(steps)
+  var (planner, now) = after_steps(week, steps)
   shortages = Map.of(outlooks(planner, now), it => (it.due, it.missing))
   warned = stranded(planner, now)
   planner.fill(now)
@@ -150,8 +218,11 @@ test "what filling leaves out is either exactly the shortage, or has a warning o
   expect warned == unexplained
 }
 
-test "filling changes no warning, and filling again changes no session" (steps: List<Step>) {
-  var (planner, now) = after_steps(steps)
+test "filling changes no warning, and filling again changes no session" (
+  week: Week,
+  steps: List<Step>,
+) {
+  var (planner, now) = after_steps(week, steps)
   before = (outlooks(planner, now), stranded(planner, now))
   planner.fill(now)
   expect (outlooks(planner, now), stranded(planner, now)) == before
@@ -159,4 +230,18 @@ test "filling changes no warning, and filling again changes no session" (steps: 
   once = planner.sessions_in_order()
   planner.fill(now)
   expect planner.sessions_in_order() == once
+}
+
+test "no session to come is during an appointment, or penciled in outside her study hours" (
+  week: Week,
+  steps: List<Step>,
+) {
+  (planner, now) = after_steps(week, steps)
+  for _, session in planner.sessions {
+    if session.worked is not none { continue }
+    is_hers = session.is_pinned or session.span.start < now
+    for minute in max(now, session.span.start)..session.span.end {
+      expect if is_hers { not is_booked(planner, minute) } else { is_for_study(planner, minute) }
+    }
+  }
 }
