@@ -28,8 +28,9 @@ pub fn aim(planner: Planner, held: Held, minute: Minute, now: Minute) -> Placeme
 // Returns the next sitting that filling would choose, or else a starting point for her to edit.
 pub fn suggest(planner: Planner, id: Int, now: Minute) -> Placement {
   need = planner.need(id)
-  gaps = planner.timetable.gaps(now, need.due, planner.sessions.values().map(it => it.span))
-  proposed = cutting.propose([need], gaps).first().map(((_, span)) => span)
+  taken = planner.sessions.values().map(it => it.span)
+  var room = cutting.Room(planner.timetable.gaps(now, need.due, taken))
+  proposed = room.give(need, []).first()
   fallback = Span.lasting(snap(now + snap_minutes), need.shortest)
   Placement { assignment: id, span: proposed else fallback }
 }

@@ -14,18 +14,44 @@ type Pace = easy | packed
 // What one assignment took, the gaps that it left, and the minutes that found no place.
 type Cut { sittings: List<Span> = [], gaps: List<Span> = [], unplaced: Int }
 
-// Each assignment in turn takes the earliest gaps. It goes at an easy pace, unless that would cost
-// it or a later one any minutes.
-pub fn propose(needs: [Need], take gaps: List<Span>) -> List<(Int, Span)> {
-  var proposed = List<(Int, Span)>()
-  for i, need in needs {
-    (easy, packed) = (cut(need, gaps, :easy), cut(need, gaps, :packed))
-    chosen = if is_as_good(easy, packed, needs[i + 1..]) { easy } else { packed }
-    for sitting in chosen.sittings { proposed.push((need.assignment, sitting)) }
-    gaps = chosen.gaps
+// The time that a filling has yet to give out. `spaced` is what's `open`, less the breaks so far.
+pub type Room { open: List<Span>, spaced: List<Span> }
+
+pub fn Room.new(gaps: [Span]) -> Room { Room { open: gaps, spaced: gaps } }
+
+// Gives an assignment the earliest gaps, and returns its sittings. It goes at an easy pace, unless
+// that would cost it or a later one any minutes.
+pub fn Room.give(edit self, need: Need, later: [Need]) -> List<Span> {
+  (easy, packed) = (cut(need, @spaced, :easy), cut(need, @spaced, :packed))
+  chosen = if is_as_good(easy, packed, later) { easy } else { packed }
+  open = without(@open, chosen.sittings)
+  if chosen.unplaced == 0 or open.all(it => min(it.end, need.due) - it.start < need.shortest) {
+    self = Room { open, spaced: chosen.gaps }
+    return chosen.sittings
   }
 
-  proposed
+  // Work would be left out for the sake of an earlier assignment's break.
+  sittings = cut(need, @open, :packed).sittings
+  self = Room { open: without(@open, sittings), spaced: without(@spaced, sittings) }
+  sittings
+}
+
+// Returns what's left of the gaps once the sittings have been taken out.
+fn without(take gaps: List<Span>, sittings: [Span]) -> List<Span> {
+  for sitting in sittings { gaps = around(gaps, sitting) }
+  gaps
+}
+
+fn around(gaps: [Span], sitting: Span) -> List<Span> {
+  var left = List<Span>()
+  for gap in gaps {
+    if gap.start < sitting.start { left.push(Span { ..gap, end: min(gap.end, sitting.start) }) }
+    if sitting.end < gap.end {
+      left.push(Span { ..gap, start: max(gap.start, sitting.end) })
+    }
+  }
+
+  left
 }
 
 fn is_as_good(one: Cut, other: Cut, later: [Need]) -> Bool {

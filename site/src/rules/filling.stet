@@ -23,13 +23,19 @@ pub fn Planner.fill(edit self, now: Minute) {
   spec kept = @sessions
   needs = @by_deadline().map(id => @need(id)).filter(it => it.minutes > 0)
   last = needs.last() else return
-  gaps = @timetable.gaps(now, last.due, @fixed_spans(now))
-  for (assignment, span) in cutting.propose(needs, gaps) {
+  var room = cutting.Room(@timetable.gaps(now, last.due, @fixed_spans(now)))
+  for i, need in needs {
     invariant identical(@assignments, old @assignments) and identical(@timetable, old @timetable)
     invariant every id, session in kept { @sessions.get(id) == session }
     invariant every id, session in @sessions { kept.has(id) or @is_well_placed(session, now) }
 
-    @pencil_in(Placement { assignment, span }, now)
+    for span in room.give(need, needs[i + 1..]) {
+      invariant identical(@assignments, old @assignments) and identical(@timetable, old @timetable)
+      invariant every id, session in kept { @sessions.get(id) == session }
+      invariant every id, session in @sessions { kept.has(id) or @is_well_placed(session, now) }
+
+      @pencil_in(Placement { assignment: need.assignment, span }, now)
+    }
   }
 }
 

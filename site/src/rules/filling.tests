@@ -1,6 +1,7 @@
 import ./fixtures {
-  at, dawn, homework, hours, lecture_week, monday, pin, span, split, tuesday, with_essay,
+  at, dawn, homework, hours, lecture_week, monday, pin, span, split, tuesday, week_with, with_essay,
 }
+import ./outlook { stranded }
 
 fn times(planner: Planner, id: Int) -> List<Span> {
   own = planner.sessions.values().filter(it => it.assignment == id)
@@ -23,6 +24,27 @@ test "breaks are given up when a later deadline needs the minutes" {
 
   // The last twenty minutes of Monday are too few for a sitting of the essay.
   expect times(planner, essay) == [span(tuesday, 900, 1200)]
+}
+
+test "work isn't left out for the sake of an earlier assignment's break" {
+  var planner = week_with([(monday, hours(940, 1040)), (monday, hours(1100, 1130))])
+  quiz = planner.add_assignment(homework("Quiz", 10, at(monday, 1100)))
+  notes = planner.add_assignment(homework("Notes", 15, at(monday, 1100), shortest_sitting: 10))
+  lab = planner.add_assignment(homework("Lab", 120, at(monday, 1300), shortest_sitting: 25))
+  expect stranded(planner, dawn).is_empty()
+  planner.fill(dawn)
+  expect times(planner, quiz) == [span(monday, 900, 910)]
+  expect times(planner, notes) == [span(monday, 1045, 1100)]
+  expect times(planner, lab) == [span(monday, 910, 940), span(monday, 1130, 1300)]
+}
+
+test "a break that's as long as a sitting goes to work that has no other place" {
+  var planner = week_with([(monday, hours(1155, 1225))])
+  planner.add_assignment(homework("Essay", 120, at(monday, 1130)))
+  planner.add_assignment(homework("Lab", 45, at(monday, 1230)))
+  quiz = planner.add_assignment(homework("Quiz", 95, at(monday, 1230), shortest_sitting: 15))
+  planner.fill(dawn)
+  expect times(planner, quiz) == [span(monday, 1100, 1115)]
 }
 
 test "it works around her sessions, and stops at the deadline" {

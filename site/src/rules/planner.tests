@@ -1,5 +1,6 @@
 // Uses a planner at random for over a week, and compares it with a count of one minute at a time.
-import ./fixtures { dawn, homework, hours, lecture_week, monday }
+import random
+import ./fixtures { at, dawn, homework, hours, lecture_week, monday, week_with }
 import ./outlook { outlooks, stranded }
 import ./spans { Hours, Weekday }
 
@@ -243,5 +244,71 @@ test "no session to come is during an appointment, or penciled in outside her st
     for minute in max(now, session.span.start)..session.span.end {
       expect if is_hers { not is_booked(planner, minute) } else { is_for_study(planner, minute) }
     }
+  }
+}
+
+// Returns the longest stretch of one day that filling could have given to this assignment. Time
+// that's penciled in for less urgent work counts, since this work has the first call on it.
+fn longest_gap_for(planner: Planner, id: Int, now: Int) -> Int {
+  due = planner.assignments[id].due
+  in_the_way = planner.sessions.values().filter(it => {
+    is_less_urgent = (planner.assignments[it.assignment].due, it.assignment) > (due, id)
+    it.is_pinned or it.worked is not none or it.span.start < now or not is_less_urgent
+  })
+
+  var longest = 0, run = 0
+  for minute in now..due {
+    if minute % 1440 == 0 { run = 0 }
+    is_open = is_for_study(planner, minute)
+      and not in_the_way.any(it => it.span.start <= minute < it.span.end)
+    run = if is_open { run + 1 } else { 0 }
+    longest = max(longest, run)
+  }
+
+  longest
+}
+
+fn expect_a_fair_filling(take planner: Planner, now: Minute) {
+  planner.fill(now)
+  for id, assignment in planner.assignments {
+    left = planner.progress(id).unplanned
+    if left > 0 {
+      expect longest_gap_for(planner, id, now) < assignment.shortest_sitting
+    }
+
+    added = planner.sessions_in_order().filter(it => it.assignment == id and it.is_tentative(now))
+    for i, session in added {
+      is_last = left == 0 and i == added.size - 1
+      expect session.span.minutes() >= assignment.shortest_sitting or is_last
+    }
+  }
+}
+
+test "filling keeps to the shortest sittings, and leaves out only what has no gap that long" (
+  week: Week,
+  steps: List<Step>,
+) {
+  (planner, now) = after_steps(week, steps)
+  expect_a_fair_filling(planner, now)
+}
+
+// Random steps seldom make a day so nearly full that a break decides what fits.
+test "filling does the same on a crowded day" (seed: u32) {
+  set_time_limit(120s)
+  var dice = random.new(seed)
+  for _ in 0..20 {
+    var booked = List<(Int, Hours)>()
+    for _ in 0..dice.below(6) {
+      from = 540 + dice.below(500)
+      booked.push((monday, Hours { from, to: from + 1 + dice.below(40) }))
+    }
+
+    var planner = week_with(booked)
+    for _ in 0..2 + dice.below(4) {
+      due = at(monday, 1800) - dice.below(200)
+      planner.add_assignment(homework("Work", 1 + dice.below(250), due, 1 + dice.below(90)))
+    }
+
+    expect_a_fair_filling(planner, dawn)
   }
 }
