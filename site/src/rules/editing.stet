@@ -3,6 +3,14 @@ part of planner
 
 pub fn Planner.edit_assignment(edit self, id: Int, edited: Assignment, now: Minute) {
   claim if fails { identical(self, old self) } else { @assignments[id] == edited }
+  claim @adds_no_session_to(old self) and @changes_only(id, old self)
+
+  // A session of hers goes only if it's still planned, and would end after the new deadline.
+  claim every other, session in old @sessions {
+    if session.is_hers(now) and (session.worked is not none or session.span.end <= edited.due) {
+      @sessions.get(other) == session
+    }
+  }
 
   before = @assignments.get(id) else fail Refusal.gone
   var trimmed = self
@@ -22,19 +30,46 @@ pub fn Planner.edit_assignment(edit self, id: Int, edited: Assignment, now: Minu
 }
 
 pub fn Planner.remove_assignment(edit self, id: Int) {
+  claim not @assignments.has(id)
+  claim @adds_no_session_to(old self) and @changes_only(id, old self)
+
   @release(it => it.assignment == id)
   @assignments.swap_remove(id)
 }
 
 // An appointment displaces any planned session. New study hours displace only tentative ones.
 pub fn Planner.set_timetable(edit self, timetable: Timetable, now: Minute) {
+  claim identical(@timetable, timetable) and @has_made_way(old self, now)
+
   @timetable = timetable
-  @release(it => it.is_planned() and clashes_from(now, it.span, timetable))
-  @release(it => it.is_tentative(now) and not timetable.is_study_time(it.span))
+  @release(it => has_to_go(it, timetable, now))
+}
+
+fn has_to_go(session: Session, timetable: Timetable, now: Minute) -> Bool {
+  claim result == not may_stay(session, timetable, now)
+
+  (session.is_planned() and clashes_from(now, session.span, timetable))
+    or (session.is_tentative(now) and not timetable.is_study_time(session.span))
 }
 
 fn clashes_from(now: Minute, span: Span, timetable: Timetable) -> Bool {
   span.end > now and timetable.clash(Span { ..span, start: max(span.start, now) }) is not none
+}
+
+// A session stays unless it's in an appointment's way, or only penciled in outside her study hours.
+spec fn may_stay(session: Session, timetable: Timetable, now: Minute) -> Bool {
+  span = session.span
+  is_in_hours = every minute in span.start..span.end { timetable.is_in_hours(minute) }
+  not is_in_the_way(session, timetable, now) and (session.is_hers(now) or is_in_hours)
+}
+
+spec fn Planner.has_made_way(self, before: Planner, now: Minute) -> Bool {
+  @is_clear_from(now)
+    and @adds_no_session_to(before)
+    and identical(@assignments, before.assignments)
+    and every id, session in before.sessions {
+      @sessions.has(id) == may_stay(session, @timetable, now)
+    }
 }
 
 // With no `before` this adds an appointment, and with no `after` it removes one.
@@ -44,6 +79,8 @@ pub fn Planner.replace_appointment(
   after: Appointment?,
   now: Minute,
 ) {
+  claim if fails { identical(self, old self) } else { @has_made_way(old self, now) }
+
   var timetable = copy @timetable
   if before is some(outdated) {
     timetable.appointments.remove(timetable.appointments.find(outdated) else fail Refusal.gone)

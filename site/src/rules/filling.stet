@@ -47,7 +47,18 @@ spec fn Planner.is_well_placed(self, session: Session, now: Minute) -> Bool {
     and @timetable.clash(session.span) is none
 }
 
-pub fn Planner.clear_tentative(edit self, now: Minute) { @release(it => it.is_tentative(now)) }
+pub fn Planner.clear_tentative(edit self, now: Minute) {
+  claim identical(@assignments, old @assignments) and identical(@timetable, old @timetable)
+  claim every id, session in old @sessions {
+    not session.is_hers(now) or @sessions.get(id) == session
+  }
+
+  claim every id, session in @sessions {
+    session.is_hers(now) and (old @sessions).get(id) == session
+  }
+
+  @release(it => it.is_tentative(now))
+}
 
 pub fn Planner.need(self, id: Int) -> cutting.Need {
   assignment = @assignments[id]
@@ -61,6 +72,9 @@ pub fn Planner.need(self, id: Int) -> cutting.Need {
 
 fn Planner.pencil_in(edit self, placement: Placement, now: Minute) {
   require placement.moving is none
+  claim identical(@assignments, old @assignments) and identical(@timetable, old @timetable)
+  claim every id, session in old @sessions { @sessions.get(id) == session }
+  claim every id, session in @sessions { (old @sessions).has(id) or @is_well_placed(session, now) }
 
   span = placement.span
   is_free = @timetable.is_study_time(span) and not @sessions.any((_, it) => it.span.overlaps(span))

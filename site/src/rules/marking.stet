@@ -10,6 +10,20 @@ pub fn Planner.mark(edit self, id: Int, worked: Int, now: Minute) {
       == (old self).unplanned(was.assignment) + (was.worked else was.span.minutes()) - worked
   }
 
+  claim every other: Int {
+    other == id or @sessions.get(other) == (old @sessions).get(other)
+  }
+
+  claim if (old @sessions).get(id) is some(was) { @changes_only(was.assignment, old self) }
+  claim if succeeds and @sessions.get(id) is some(marked) {
+    marked.worked == worked and marked.span == (old @sessions)[id].span
+  }
+
+  // A planned session can always be marked, with anything from none of its minutes to all of them.
+  claim if (old @sessions).get(id) is some(was) and was.worked is none {
+    succeeds == (0 <= worked <= was.span.end - was.span.start)
+  }
+
   session = @sessions.get(id) else fail Refusal.gone
   owner = session.assignment
   available = min(session.span.minutes(), @unplanned(owner) + session.share_of(owner))
@@ -30,6 +44,14 @@ pub fn Planner.finish(edit self, id: Int) {
   claim if succeeds { @unplanned(id) == 0 }
   claim if succeeds {
     every _, it in @sessions { it.assignment != id or not it.is_planned() }
+  }
+
+  claim succeeds == (old @assignments).has(id)
+  claim @adds_no_session_to(old self) and @changes_only(id, old self)
+
+  // The sessions that she has marked stay on the calendar.
+  claim every other, session in old @sessions {
+    session.worked is none or @sessions.get(other) == session
   }
 
   if not @assignments.has(id) { fail Refusal.gone }

@@ -4,8 +4,34 @@ part of planner
 // A new session, or with `moving`, a new time for one that's already planned.
 pub data Placement { assignment: Int, span: Span, moving: Int? = none }
 
+// The rules for where a session may go, and how long it may be.
+spec fn Planner.allows(self, placement: Placement, now: Minute) -> Bool {
+  assignment = @assignments.get(placement.assignment) else return false
+  var length_before = 0
+  if placement.moving is some(id) {
+    moved = @sessions.get(id) else return false
+    if moved.assignment != placement.assignment or moved.worked is not none { return false }
+    length_before = moved.span.end - moved.span.start
+  }
+
+  span = placement.span
+  length = span.end - span.start
+  left = @left_to_plan(placement.assignment) + length_before - length
+  now <= span.start
+    and span.end <= assignment.due
+    and span.is_in_one_day()
+    and (every minute in span.start..span.end { not @timetable.is_booked(minute) })
+    and (every id, other in @sessions {
+      id == placement.moving or not other.is_hers(now) or other.span.is_apart_from(span)
+    })
+    and left >= 0
+    and (length >= assignment.shortest_sitting or left == 0 or length == length_before)
+}
+
 // Returns why a session can't go there, or none if it can.
 pub fn Planner.refusal(self, placement: Placement, now: Minute) -> Refusal? {
+  claim (result is none) == @allows(placement, now)
+
   span = placement.span
   assignment = @assignments.get(placement.assignment) else return :gone
   own_minutes = @minutes_moved(placement) else return :gone
@@ -43,16 +69,31 @@ fn Planner.minutes_moved(self, placement: Placement) -> Int? {
 // Pins a session there, and returns its id. Tentative sessions in its way go back to the list.
 pub fn Planner.place(edit self, placement: Placement, now: Minute) -> ignorable Int {
   claim if fails { identical(self, old self) }
+  claim succeeds == (old self).allows(placement, now)
   claim if succeeds {
-    @sessions[result].span == placement.span and @sessions[result].is_pinned
+    @sessions.get(result)
+      == Session { assignment: placement.assignment, span: placement.span, is_pinned: true }
   }
 
-  // Placing one session never costs her another that she placed or marked.
+  claim if succeeds {
+    result == placement.moving or not (old @sessions).has(result)
+  }
+
+  claim if succeeds and placement.moving is some(moved) { result == moved }
+
+  // Placing one session never costs her another, unless that was only penciled in and in its way.
   claim every other, session in old @sessions {
-    if other != placement.moving and (session.is_pinned or session.worked is not none) {
+    if other != placement.moving
+        and (session.is_hers(now) or session.span.is_apart_from(placement.span)) {
       @sessions.get(other) == session
     }
   }
+
+  claim if succeeds {
+    every other, session in @sessions { other == result or (old @sessions).get(other) == session }
+  }
+
+  claim identical(@assignments, old @assignments) and identical(@timetable, old @timetable)
 
   if @refusal(placement, now) is some(refusal) { fail refusal }
   id = placement.moving else @next_id
@@ -69,7 +110,16 @@ pub fn Planner.place(edit self, placement: Placement, now: Minute) -> ignorable 
 }
 
 // Whatever the session accounted for goes back to the list.
-pub fn Planner.remove_session(edit self, id: Int) { @sessions.swap_remove(id) }
+pub fn Planner.remove_session(edit self, id: Int) {
+  claim not @sessions.has(id)
+  claim every other: Int {
+    other == id or @sessions.get(other) == (old @sessions).get(other)
+  }
+
+  claim identical(@assignments, old @assignments)
+
+  @sessions.swap_remove(id)
+}
 
 fn Planner.release(edit self, is_unwanted: pure fn(Session) -> Bool) {
   spec before = @sessions.values()

@@ -30,6 +30,12 @@ pub type Planner {
   }
   claim every id, _ in @assignments { id < @next_id }
   claim every id, _ in @sessions { id < @next_id }
+  // No change puts a session over an appointment. A new timetable clears its own way, from now on.
+  claim every method except [set_timetable, replace_appointment] {
+    every now: Minute {
+      if (old self).is_clear_from(now) { @is_clear_from(now) }
+    }
+  }
 
 pub Planner is Json
 
@@ -44,15 +50,50 @@ pub type Refusal =
   | too_long(available: Int)
   | estimate_too_low(least: Int)
 
+// Whether what's still to come of each planned session is clear of appointments. This depends on
+// the time, so it can't be a claim on the type.
+pub spec fn Planner.is_clear_from(self, now: Minute) -> Bool {
+  every _, session in @sessions { not is_in_the_way(session, @timetable, now) }
+}
+
+spec fn is_in_the_way(session: Session, timetable: Timetable, now: Minute) -> Bool {
+  session.worked is none
+    and any minute in max(now, session.span.start)..session.span.end { timetable.is_booked(minute) }
+}
+
+spec fn Planner.adds_no_session_to(self, before: Planner) -> Bool {
+  every id, session in @sessions { before.sessions.get(id) == session }
+}
+
+// Every other assignment is as it was, and so are its sessions.
+spec fn Planner.changes_only(self, assignment: Int, before: Planner) -> Bool {
+  (every id: Int {
+    id == assignment or @assignments.get(id) == before.assignments.get(id)
+  })
+    and every id, session in before.sessions {
+      session.assignment == assignment or @sessions.get(id) == session
+    }
+}
+
 pub fn Planner.new(take timetable: Timetable = Timetable.usual()) -> Planner {
   Planner { timetable }
 }
 
 pub fn Planner.add_assignment(edit self, assignment: Assignment) -> ignorable Int {
+  claim @assignments.get(result) == assignment
+  claim every id, other in old @assignments { id != result and @assignments.get(id) == other }
+  claim identical(@sessions, old @sessions) and identical(@timetable, old @timetable)
+
   id = @next_id
   @assignments[id] = assignment
   @next_id += 1
   id
+}
+
+// An assignment's minutes that are neither done nor planned.
+pub spec fn Planner.left_to_plan(self, id: Int) -> Int {
+  assignment = @assignments.get(id) else return 0
+  assignment.estimate - assignment.credited - @sessions.values().sum(it => it.share_of(id))
 }
 
 pub fn Planner.unplanned(self, id: Int) -> Int {
@@ -66,6 +107,7 @@ pub fn Planner.progress(self, id: Int) -> Progress {
   require @assignments.has(id)
   claim result.done + result.planned + result.unplanned == @assignments[id].estimate
   claim result.done >= 0 and result.planned >= 0 and result.unplanned >= 0
+  claim result.unplanned == @left_to_plan(id)
   claim result.planned
     == @sessions.values().sum(it => if it.is_planned() { it.share_of(id) } else { 0 })
 

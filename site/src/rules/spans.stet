@@ -44,6 +44,14 @@ pub fn Span.has(self, minute: Int) -> Bool { @start <= minute < @end }
 pub fn Span.contains(self, other: Span) -> Bool { @start <= other.start and other.end <= @end }
 pub fn Span.overlaps(self, other: Span) -> Bool { @start < other.end and other.start < @end }
 
+pub spec fn Span.is_in_one_day(self) -> Bool {
+  @start.floor_div(1440) == (@end - 1).floor_div(1440)
+}
+
+pub spec fn Span.is_apart_from(self, other: Span) -> Bool {
+  @end <= other.start or other.end <= @start
+}
+
 // Returns how much of the span is still to come.
 pub fn Span.minutes_from(self, now: Minute) -> Int { max(0, @end - max(@start, now)) }
 

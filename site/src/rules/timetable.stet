@@ -20,20 +20,55 @@ pub data Timetable is Json { study_hours: [Hours?; 7], appointments: List<Appoin
 
 pub fn Timetable.usual() -> Timetable { Timetable { study_hours: [some(usual_hours); 7] } }
 
+// These two say what a timetable means. They share nothing with the code that's held to them.
+pub spec fn Timetable.is_in_hours(self, minute: Int) -> Bool {
+  @study_hours[(minute.floor_div(1440) + 3).floor_mod(7)] is some(study)
+    and study.from <= minute.floor_mod(1440) < study.to
+}
+
+pub spec fn Timetable.is_booked(self, minute: Int) -> Bool {
+  any appointment in @appointments { appointment.is_during(minute) }
+}
+
+spec fn Appointment.is_during(self, minute: Int) -> Bool {
+  day = minute.floor_div(1440)
+  is_that_day = match @repeat {
+    :once(only_day) => only_day == day
+    :weekly(weekdays) => any weekday in weekdays { weekday == (day + 3).floor_mod(7) }
+  }
+
+  is_that_day and @hours.from <= minute.floor_mod(1440) < @hours.to
+}
+
 pub fn Timetable.study_span(self, day: Int) -> Span? { (try @study_hours[weekday_of(day)]).on(day) }
 
 pub fn Timetable.is_study_time(self, span: Span) -> Bool {
+  claim result
+    == (span.is_in_one_day() and every minute in span.start..span.end { @is_in_hours(minute) })
+
   @study_span(day_of(span.start)) is some(study) and study.contains(span)
 }
 
 // Returns an appointment that's in the way of a span, which lies within one day.
 pub fn Timetable.clash(self, span: Span) -> Appointment? {
+  claim if span.is_in_one_day() {
+    (result is none) == every minute in span.start..span.end { not @is_booked(minute) }
+  }
+
   day = day_of(span.start)
+  prove every it in @appointments {
+    first = max(span.start, day * 1440 + it.hours.from)
+    if it.is_on(day) and first < day * 1440 + it.hours.to { @is_booked(first) }
+  }
+
   @appointments.first_where(it => it.is_on(day) and it.hours.on(day).overlaps(span))
 }
 
-// This defines free time: a minute of her study hours with no appointment, that isn't `taken`.
+// Free time is a minute of her study hours with no appointment, that isn't `taken`.
 pub fn Timetable.is_free(self, minute: Int, taken: [Span]) -> Bool {
+  spec is_taken = any span in taken { span.start <= minute < span.end }
+  claim result == (@is_in_hours(minute) and not @is_booked(minute) and not is_taken)
+
   (day, time) = (day_of(minute), clock_time_of(minute))
   study = @study_hours[weekday_of(day)] else return false
   study.has(time)

@@ -25,6 +25,11 @@ pub data Session is Json { assignment: Int, span: Span, is_pinned: Bool, worked:
 
 pub fn Session.is_planned(self) -> Bool { @worked is none }
 
+// Whether she has placed, begun or marked this session. The claims go by this, and not by the code.
+pub spec fn Session.is_hers(self, now: Minute) -> Bool {
+  @is_pinned or @span.start < now or @worked is not none
+}
+
 // Whether the page may still take this session back, to make room for something else.
 pub fn Session.is_tentative(self, now: Minute) -> Bool {
   @is_planned() and not @is_pinned and @span.start >= now
@@ -32,6 +37,10 @@ pub fn Session.is_tentative(self, now: Minute) -> Bool {
 
 // Returns how much of an assignment's estimate this session accounts for.
 pub fn Session.share_of(self, assignment: Int) -> Int {
+  // The claims about minutes all rely on this one.
+  claim if @assignment != assignment { result == 0 }
+  claim if @assignment == assignment { result == (@worked else (@span.end - @span.start)) }
+
   if @assignment == assignment { @worked else @span.minutes() } else { 0 }
 }
 
