@@ -1,11 +1,65 @@
 // For each deadline, the work that remains against the free time that remains.
 import ./planner { Placement, Planner }
-import ./spans { Minute }
-import ./work { Assignment }
+import ./spans { Minute, Span }
+import ./work { Assignment, Session }
+
+part proofs/outlook
 
 // `titles` names the unfinished assignments that are due then. `work` includes whatever is due
 // earlier, since that needs the same hours.
 pub data Outlook { key due: Minute, titles: List<Text>, work: Int, free: Int, missing: Int }
+
+// The spec functions from here to `outlooks` say what the figures mean. They mustn't call the code
+// that works the figures out, or a slip there would change both.
+
+// All that she has yet to do of the work that's due by a deadline.
+spec fn work_due_by(planner: Planner, due: Minute, now: Minute) -> Int {
+  planner.assignments.keys()
+    .sum(id => if is_due_by(planner, id, due, now) { still_to_do(planner, id, now) } else { 0 })
+}
+
+// Overdue work counts only toward its own deadline.
+spec fn is_due_by(planner: Planner, id: Int, due: Minute, now: Minute) -> Bool {
+  assignment = planner.assignments.get(id) else return false
+  if assignment.due <= now { assignment.due == due } else { assignment.due <= due }
+}
+
+spec fn still_to_do(planner: Planner, id: Int, now: Minute) -> Int {
+  assignment = planner.assignments.get(id) else return 0
+  assignment.estimate
+    - assignment.credited
+    - planner.sessions.values().sum(it => behind_her(it, id, now))
+}
+
+// What she has marked as worked, or else the part of the session that has gone by.
+spec fn behind_her(session: Session, id: Int, now: Minute) -> Int {
+  if session.assignment != id { return 0 }
+  session.worked else max(0, min(now, session.span.end) - session.span.start)
+}
+
+// The minutes before a deadline in which its work could be done, counted one at a time.
+spec fn time_before(planner: Planner, due: Minute, now: Minute) -> Int {
+  range_list(now, due).count(minute => {
+    is_vacant(planner, minute, now) or any session in planner.sessions.values() {
+      is_set_aside(planner, session, due, now) and session.span.start <= minute < session.span.end
+    }
+  })
+}
+
+spec fn is_vacant(planner: Planner, minute: Int, now: Minute) -> Bool {
+  planner.timetable.is_in_hours(minute)
+    and not planner.timetable.is_booked(minute)
+    and not any session in planner.sessions.values() {
+      session.is_hers(now) and session.span.start <= minute < session.span.end
+    }
+}
+
+// Whether this is a session of hers that's planned for the work due by a deadline.
+spec fn is_set_aside(planner: Planner, session: Session, due: Minute, now: Minute) -> Bool {
+  session.is_hers(now)
+    and session.worked is none
+    and is_due_by(planner, session.assignment, due, now)
+}
 
 // Returns an outlook for each deadline that has unfinished work, soonest first.
 pub fn outlooks(planner: Planner, now: Minute) -> List<Outlook> {
@@ -14,11 +68,24 @@ pub fn outlooks(planner: Planner, now: Minute) -> List<Outlook> {
     planner.is_finished(id) or result.any(it => it.due == assignment.due)
   }
 
+  claim every it in result {
+    any id, assignment in planner.assignments {
+      assignment.due == it.due and not planner.is_finished(id)
+    }
+  }
+
+  claim every i in 1..result.size { result[i - 1].due < result[i].due }
+
   var found = List<Outlook>()
   ids = planner.by_deadline()
   for i, id in ids {
     invariant every seen in ids[..i] {
       planner.is_finished(seen) or found.any(it => it.due == planner.assignments[seen].due)
+    }
+
+    invariant every k in 1..found.size { found[k - 1].due < found[k].due }
+    invariant every it in found {
+      every k in i..ids.size { it.due <= planner.assignments[ids[k]].due }
     }
 
     due = planner.assignments[id].due
@@ -31,17 +98,26 @@ pub fn outlooks(planner: Planner, now: Minute) -> List<Outlook> {
 }
 
 fn outlook_for(planner: Planner, due: Minute, now: Minute) -> Outlook {
-  // The shortage is exactly the minutes that need a place, less the minutes that are free for them.
-  spec open = planner.timetable.count_free(now, due, planner.fixed_spans(now))
-  claim result.missing == max(0, loose_minutes(planner, due, now) - open)
+  claim result.work == work_due_by(planner, due, now)
+  claim result.free == time_before(planner, due, now)
   claim result.due == due and result.missing == max(0, result.work - result.free)
   claim every id, assignment in planner.assignments {
     if assignment.due == due and not planner.is_finished(id) { result.titles.has(assignment.title) }
   }
 
+  claim every title in result.titles {
+    any id, assignment in planner.assignments {
+      assignment.title == title and assignment.due == due and not planner.is_finished(id)
+    }
+  }
+
+  proof work_is_unplanned_or_ahead(planner, due, now)
+  proof time_is_vacant_or_set_aside(planner, due, now)
   unfinished = planner.assignments.keys()
     .filter(id => planner.assignments[id].due == due and not planner.is_finished(id))
-  gaps = planner.timetable.gaps(now, due, planner.fixed_spans(now))
+  taken = planner.fixed_spans(now)
+  gaps = planner.timetable.gaps(now, due, taken)
+  proof free_is_vacant(planner, taken, due, now)
 
   // A fixed session is both work to do and time to do it in, even outside her study hours.
   fixed = planned_ahead(planner, due, now, is_tentative: false)
@@ -53,6 +129,8 @@ fn outlook_for(planner: Planner, due: Minute, now: Minute) -> Outlook {
 
 // Returns the work that has no fixed place yet. Penciled work counts, since filling can move it.
 fn loose_minutes(planner: Planner, due: Minute, now: Minute) -> Int {
+  claim result == unplanned_by(planner, due, now) + ahead_by(planner, due, now, false)
+
   unplanned = planner.assignments.keys().sum(id => {
     if counts_toward(planner.assignments[id].due, due, now) { planner.unplanned(id) } else { 0 }
   })
@@ -62,6 +140,8 @@ fn loose_minutes(planner: Planner, due: Minute, now: Minute) -> Int {
 
 // Planned minutes that have gone by are taken to have been worked, until she says otherwise.
 fn planned_ahead(planner: Planner, due: Minute, now: Minute, is_tentative: Bool) -> Int {
+  claim result == ahead_by(planner, due, now, not is_tentative)
+
   sessions = planner.sessions.values().filter(it => {
     it.is_planned()
       and it.is_tentative(now) == is_tentative

@@ -96,7 +96,15 @@ pub spec fn Planner.left_to_plan(self, id: Int) -> Int {
   assignment.estimate - assignment.credited - @sessions.values().sum(it => it.share_of(id))
 }
 
+spec fn Planner.minutes_done(self, id: Int) -> Int {
+  assignment = @assignments.get(id) else return 0
+  assignment.credited
+    + @sessions.values().sum(it => if it.assignment == id { it.worked else 0 } else { 0 })
+}
+
 pub fn Planner.unplanned(self, id: Int) -> Int {
+  claim result == @left_to_plan(id)
+
   assignment = @assignments[id]
   assignment.estimate - assignment.credited - @in_sessions(id)
 }
@@ -107,7 +115,7 @@ pub fn Planner.progress(self, id: Int) -> Progress {
   require @assignments.has(id)
   claim result.done + result.planned + result.unplanned == @assignments[id].estimate
   claim result.done >= 0 and result.planned >= 0 and result.unplanned >= 0
-  claim result.unplanned == @left_to_plan(id)
+  claim result.done == @minutes_done(id) and result.unplanned == @left_to_plan(id)
   claim result.planned
     == @sessions.values().sum(it => if it.is_planned() { it.share_of(id) } else { 0 })
 
@@ -127,15 +135,39 @@ pub fn Planner.progress(self, id: Int) -> Progress {
   Progress { done, planned, unplanned: @unplanned(id) }
 }
 
-// Returns the assignments' ids, soonest deadline first. In a tie, the older one comes first.
+// Deadline order. In a tie, the older assignment comes first.
+pub spec fn Planner.is_more_urgent(self, id: Int, other: Int) -> Bool {
+  due = @assignments.get(id)?.due else return false
+  other_due = @assignments.get(other)?.due else return false
+  due < other_due or (due == other_due and id < other)
+}
+
+// Returns the assignments' ids, most urgent first.
 pub fn Planner.by_deadline(self) -> List<Int> {
+  claim is_permutation(result, @assignments.keys())
+  claim every later in 0..result.size {
+    every sooner in 0..later { @is_more_urgent(result[sooner], result[later]) }
+  }
+
   @assignments.keys().sorted_by(id => (@assignments[id].due, id))
 }
 
-pub fn Planner.is_finished(self, id: Int) -> Bool { @progress(id).remaining() == 0 }
+pub fn Planner.is_finished(self, id: Int) -> Bool {
+  claim result == (@minutes_done(id) == @assignments[id].estimate)
+
+  @progress(id).remaining() == 0
+}
 
 // Returns the times of the sessions that filling has to work around.
 pub fn Planner.fixed_spans(self, now: Minute) -> List<Span> {
+  claim every span in result {
+    any session in @sessions.values() { session.is_hers(now) and session.span == span }
+  }
+
+  claim every session in @sessions.values() {
+    if session.is_hers(now) and session.span.end > now { result.has(session.span) }
+  }
+
   @sessions.values().filter(it => it.span.end > now and not it.is_tentative(now)).map(it => it.span)
 }
 
