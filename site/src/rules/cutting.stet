@@ -1,27 +1,56 @@
 // Cuts work into sittings that fit the gaps. This only proposes, and the planner checks each one.
-import ./spans { Minute, Span }
+import ./spans { Minute, Span, are_in_order, total_length }
 import ./work { Sitting }
 
 const longest_easy_sitting = 120
 const quarter_hour = 15
 
-pub data Need { assignment: Int, minutes: Int, shortest: Sitting, due: Minute }
+pub data Need { assignment: Int, minutes: Size, shortest: Sitting, due: Minute }
+
+// Whether these sittings are on time and no more than is needed. Only the last may be short, and
+// only if it finishes the work.
+pub spec fn Need.accepts(self, sittings: [Span]) -> Bool {
+  total_length(sittings) <= @minutes and every i, sitting in sittings {
+    is_the_end = i == sittings.size - 1 and total_length(sittings) == @minutes
+    sitting.end <= @due and (sitting.end - sitting.start >= @shortest or is_the_end)
+  }
+}
+
+pub spec fn Need.could_use(self, span: Span) -> Bool {
+  span.end <= @due and span.end - span.start >= @shortest
+}
 
 // An easy pace starts on the quarter hour, and has a break after each sitting. A packed one uses
 // every minute.
 type Pace = easy | packed
 
 // What one assignment took, the gaps that it left, and the minutes that found no place.
-type Cut { sittings: List<Span> = [], gaps: List<Span> = [], unplaced: Int }
+type Cut { sittings: List<Span> = [], gaps: List<Span> = [], unplaced: Size }
 
 // The time that a filling has yet to give out. `spaced` is what's `open`, less the breaks so far.
 pub type Room { open: List<Span>, spaced: List<Span> }
+  claim are_in_order(@open) and are_in_order(@spaced)
+  claim every gap in @spaced { gap.fits_in(@open) }
 
-pub fn Room.new(gaps: [Span]) -> Room { Room { open: gaps, spaced: gaps } }
+pub spec fn Room.has(self, span: Span) -> Bool { span.fits_in(@open) }
+
+pub fn Room.new(gaps: [Span]) -> Room {
+  proved require are_in_order(gaps)
+  claim every span: Span { result.has(span) == span.fits_in(gaps) }
+
+  Room { open: gaps, spaced: gaps }
+}
 
 // Gives an assignment the earliest gaps, and returns its sittings. It goes at an easy pace, unless
 // that would cost it or a later one any minutes.
 pub fn Room.give(edit self, need: Need, later: [Need]) -> List<Span> {
+  claim need.accepts(result) and are_in_order(result)
+  claim every sitting in result { (old self).has(sitting) }
+  claim every span: Span { @has(span) == ((old self).has(span) and span.avoids(result)) }
+  claim if total_length(result) < need.minutes {
+    every span: Span { not (@has(span) and need.could_use(span)) }
+  }
+
   (easy, packed) = (cut(need, @spaced, :easy), cut(need, @spaced, :packed))
   chosen = if is_as_good(easy, packed, later) { easy } else { packed }
   open = without(@open, chosen.sittings)
@@ -37,14 +66,40 @@ pub fn Room.give(edit self, need: Need, later: [Need]) -> List<Span> {
 }
 
 // Returns what's left of the gaps once the sittings have been taken out.
-fn without(take gaps: List<Span>, sittings: [Span]) -> List<Span> {
-  for sitting in sittings { gaps = around(gaps, sitting) }
-  gaps
+fn without(gaps: [Span], sittings: [Span]) -> List<Span> {
+  proved require are_in_order(gaps)
+  claim are_in_order(result)
+  claim every span: Span {
+    span.fits_in(result) == (span.fits_in(gaps) and span.avoids(sittings))
+  }
+
+  var left: List<Span> = gaps
+  for i, sitting in sittings {
+    invariant are_in_order(left)
+    invariant every span: Span {
+      span.fits_in(left) == (span.fits_in(gaps) and span.avoids(sittings[..i]))
+    }
+
+    left = around(left, sitting)
+  }
+
+  left
 }
 
 fn around(gaps: [Span], sitting: Span) -> List<Span> {
+  proved require are_in_order(gaps)
+  claim are_in_order(result)
+  claim every span: Span {
+    span.fits_in(result) == (span.fits_in(gaps) and span.is_apart_from(sitting))
+  }
+
   var left = List<Span>()
-  for gap in gaps {
+  for i, gap in gaps {
+    invariant are_in_order(left) and come_before(left, gaps, i)
+    invariant every span: Span {
+      span.fits_in(left) == (span.fits_in(gaps[..i]) and span.is_apart_from(sitting))
+    }
+
     if gap.start < sitting.start { left.push(Span { ..gap, end: min(gap.end, sitting.start) }) }
     if sitting.end < gap.end {
       left.push(Span { ..gap, start: max(gap.start, sitting.end) })
@@ -54,17 +109,48 @@ fn around(gaps: [Span], sitting: Span) -> List<Span> {
   left
 }
 
-fn is_as_good(one: Cut, other: Cut, later: [Need]) -> Bool {
-  if one.unplaced > other.unplaced { return false }
-  next = later.first() else return true
-  is_as_good(cut(next, one.gaps, :packed), cut(next, other.gaps, :packed), later[1..])
+spec fn come_before(spans: [Span], gaps: [Span], first: Size) -> Bool {
+  every span in spans {
+    every i in first..gaps.size { span.end <= gaps[i].start }
+  }
+}
+
+fn is_as_good(take one: Cut, take other: Cut, later: [Need]) -> Bool {
+  for next in later {
+    if one.unplaced > other.unplaced { return false }
+    (one, other) = (cut(next, one.gaps, :packed), cut(next, other.gaps, :packed))
+  }
+
+  one.unplaced <= other.unplaced
 }
 
 fn cut(need: Need, gaps: [Span], pace: Pace) -> Cut {
+  claim result.accounts_for(need)
+  claim if are_in_order(gaps) { result.divides(gaps) }
+  claim if pace is :packed and result.unplaced > 0 { result.uses_up(gaps, need) }
+
   var made = Cut { unplaced: need.minutes }
-  for gap in gaps {
+  for i, gap in gaps {
+    invariant made.accounts_for(need)
+    invariant if are_in_order(gaps) {
+      made.divides(gaps) and come_before(made.sittings, gaps, i) and come_before(made.gaps, gaps, i)
+    }
+
+    invariant if pace is :packed and made.unplaced > 0 { made.uses_up(gaps[..i], need) }
+
     var from: Int = gap.start
     loop {
+      invariant gap.start <= from <= gap.end + quarter_hour and made.accounts_for(need)
+      invariant if are_in_order(gaps) {
+        made.divides(gaps)
+          and come_before(made.gaps, gaps, i)
+          and every it in made.sittings { it.end <= min(from, gap.end) }
+      }
+
+      invariant if pace is :packed and made.unplaced > 0 {
+        made.uses_up(gaps[..i], need) and (from == gap.start or made.fills(gap, need))
+      }
+
       start = if pace is :easy { from.ceil_div(quarter_hour) * quarter_hour } else { from }
       room = min(gap.end, need.due) - start
       minutes = sitting_length(made.unplaced, room, need.shortest, pace) else break
@@ -79,6 +165,30 @@ fn cut(need: Need, gaps: [Span], pace: Pace) -> Cut {
   made
 }
 
+spec fn Cut.accounts_for(self, need: Need) -> Bool {
+  need.accepts(@sittings) and @unplaced == need.minutes - total_length(@sittings)
+}
+
+// The sittings and the gaps that are left all come out of these gaps, and none overlaps another.
+spec fn Cut.divides(self, whole: [Span]) -> Bool {
+  are_in_order(@sittings)
+    and are_in_order(@gaps)
+    and (every sitting in @sittings { sitting.fits_in(whole) })
+    and every gap in @gaps { gap.fits_in(whole) and gap.avoids(@sittings) }
+}
+
+spec fn Cut.uses_up(self, whole: [Span], need: Need) -> Bool {
+  every gap in whole {
+    min(gap.end, need.due) - gap.start < need.shortest or @fills(gap, need)
+  }
+}
+
+spec fn Cut.fills(self, gap: Span, need: Need) -> Bool {
+  any sitting in @sittings {
+    sitting.start == gap.start and sitting.end == min(gap.end, need.due)
+  }
+}
+
 // Returns a comfortable length for a sitting in this much room, or failing that, any useful one.
 pub fn best_length(left: Int, room: Int, shortest: Sitting) -> Int? {
   sitting_length(left, room, shortest, :easy) else sitting_length(left, room, shortest, :packed)
@@ -88,6 +198,7 @@ pub fn best_length(left: Int, room: Int, shortest: Sitting) -> Int? {
 fn sitting_length(left: Int, room: Int, shortest: Sitting, pace: Pace) -> Int? {
   claim if result is some(minutes) { 0 < minutes <= min(left, room) }
   claim if result is some(minutes) { minutes >= shortest or minutes == left }
+  claim if pace is :packed and left > 0 and room >= shortest { result == min(left, room) }
 
   if left <= 0 or room < min(left, shortest) { return none }
   if pace is :packed { return min(left, room) }

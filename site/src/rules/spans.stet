@@ -52,6 +52,23 @@ pub spec fn Span.is_apart_from(self, other: Span) -> Bool {
   @end <= other.start or other.end <= @start
 }
 
+pub spec fn Span.avoids(self, others: [Span]) -> Bool {
+  every other in others { @is_apart_from(other) }
+}
+
+pub spec fn Span.fits_in(self, gaps: [Span]) -> Bool {
+  any gap in gaps { gap.start <= @start and @end <= gap.end }
+}
+
+// Each span ends before the next begins.
+pub spec fn are_in_order(spans: [Span]) -> Bool {
+  every later in 0..spans.size {
+    every earlier in 0..later { spans[earlier].end <= spans[later].start }
+  }
+}
+
+pub spec fn total_length(spans: [Span]) -> Int { spans.sum(it => it.end - it.start) }
+
 // Returns how much of the span is still to come.
 pub fn Span.minutes_from(self, now: Minute) -> Int { max(0, @end - max(@start, now)) }
 

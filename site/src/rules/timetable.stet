@@ -1,6 +1,8 @@
 // The fixed shape of the student's week: when she's willing to study, and her appointments.
 import json { Json }
-import ./spans { Day, Hours, Minute, Span, Weekday, clock_time_of, day_of, midnight, weekday_of }
+import ./spans {
+  Day, Hours, Minute, Span, Weekday, are_in_order, clock_time_of, day_of, midnight, weekday_of,
+}
 
 pub const usual_hours = Hours { from: 9 * 60, to: 18 * 60 }
 
@@ -84,6 +86,10 @@ pub spec fn Timetable.count_free(self, from: Minute, until: Minute, taken: [Span
   @count_free(from, until - 1, taken) + if @is_free(until - 1, taken) { 1 } else { 0 }
 }
 
+pub spec fn Timetable.is_all_free(self, span: Span, taken: [Span]) -> Bool {
+  span.is_in_one_day() and every minute in span.start..span.end { @is_free(minute, taken) }
+}
+
 // Returns the stretches of free time between two minutes, in order. None runs past midnight.
 pub fn Timetable.gaps(self, from: Minute, until: Minute, taken: [Span]) -> List<Span> {
   claim result.sum(gap => gap.minutes()) == @count_free(from, until, taken)
@@ -92,10 +98,25 @@ pub fn Timetable.gaps(self, from: Minute, until: Minute, taken: [Span]) -> List<
     every minute in gap.start..gap.end { @is_free(minute, taken) }
   }
 
+  claim are_in_order(result) and every gap in result { gap.is_in_one_day() }
+
+  // Free time is split only at midnight, so a long stretch is never mistaken for two short ones.
+  claim every span: Span {
+    if from <= span.start and span.end <= until and @is_all_free(span, taken) {
+      span.fits_in(result)
+    }
+  }
+
   var gaps = List<Span>(), start = from
   while start < until {
     // The gaps so far hold every free minute before `start`.
     invariant gaps.sum(gap => gap.minutes()) == @count_free(from, start, taken)
+    invariant are_in_order(gaps) and every gap in gaps { gap.end <= start and gap.is_in_one_day() }
+    invariant every span: Span {
+      if from <= span.start < start and span.end <= until and @is_all_free(span, taken) {
+        span.fits_in(gaps)
+      }
+    }
 
     end = min(@next_edge(start, taken), until)
     prove every minute in start..=end {
@@ -112,13 +133,19 @@ pub fn Timetable.gaps(self, from: Minute, until: Minute, taken: [Span]) -> List<
 
 // Returns the next minute at which anything begins or ends.
 fn Timetable.next_edge(self, after: Minute, taken: [Span]) -> Int {
-  claim result > after
+  claim after < result <= midnight(day_of(after) + 1)
+  claim if @is_free(after, taken) {
+    result == midnight(day_of(after) + 1) or not @is_free(result, taken)
+  }
+
   claim every minute in after..result { @is_free(minute, taken) == @is_free(after, taken) }
 
   day = day_of(after)
   var edge = midnight(day + 1)
   if @study_span(day) is some(study) { edge = nearer_edge(study, after, edge) }
   for i, appointment in @appointments {
+    invariant after < edge <= midnight(day + 1)
+    invariant if @is_free(after, taken) { edge == midnight(day + 1) or not @is_free(edge, taken) }
     invariant if @study_span(day) is some(study) { has_no_edge(study, after, edge) }
     invariant every it in @appointments[..i] {
       if it.is_on(day) { has_no_edge(it.hours.on(day), after, edge) }
@@ -130,6 +157,7 @@ fn Timetable.next_edge(self, after: Minute, taken: [Span]) -> Int {
   spec fixed_edge = edge
   for i, span in taken {
     invariant after < edge <= fixed_edge
+    invariant if @is_free(after, taken) { edge == midnight(day + 1) or not @is_free(edge, taken) }
     invariant every it in taken[..i] { has_no_edge(it, after, edge) }
 
     edge = nearer_edge(span, after, edge)
