@@ -1,4 +1,4 @@
-// Cuts work into sittings that fit the gaps. This only proposes, and the planner checks each one.
+// Cuts work into sittings that fit the gaps.
 import ./spans { Minute, Span, are_in_order, total_length }
 import ./work { Sitting }
 

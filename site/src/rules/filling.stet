@@ -11,31 +11,46 @@ pub fn Planner.fill(edit self, now: Minute) {
     }
   }
 
-  // Whatever it adds is between now and the deadline, in her study hours, and clear of
+  // Whatever it adds is in pencil, between now and the deadline, in her study hours, and clear of
   // appointments.
   claim every id, session in @sessions {
-    (old @sessions).get(id) == session or @is_well_placed(session, now)
+    if session.is_hers(now) {
+      (old @sessions).get(id) == session
+    } else {
+      @is_well_placed(session, now)
+    }
   }
+
+  // It keeps to the shortest sittings, and in deadline order it uses every gap that's that long.
+  claim every id, _ in @assignments { @keeps_to_sittings(id, now) }
+  claim every id, _ in @assignments { @has_had_its_turn(id, now) }
 
   claim identical(@assignments, old @assignments) and identical(@timetable, old @timetable)
 
   @clear_tentative(now)
-  spec kept = @sessions
-  needs = @by_deadline().map(id => @need(id)).filter(it => it.minutes > 0)
+  spec cleared = self
+  needs = @needs()
   last = needs.last() else return
-  var room = cutting.Room(@timetable.gaps(now, last.due, @fixed_spans(now)))
+  var room = @room_until(last.due, now)
   for i, need in needs {
-    invariant identical(@assignments, old @assignments) and identical(@timetable, old @timetable)
-    invariant every id, session in kept { @sessions.get(id) == session }
-    invariant every id, session in @sessions { kept.has(id) or @is_well_placed(session, now) }
-
-    for span in room.give(need, needs[i + 1..]) {
-      invariant identical(@assignments, old @assignments) and identical(@timetable, old @timetable)
-      invariant every id, session in kept { @sessions.get(id) == session }
-      invariant every id, session in @sessions { kept.has(id) or @is_well_placed(session, now) }
-
-      @pencil_in(Placement { assignment: need.assignment, span }, now)
+    invariant @only_pencils_in(cleared, now) and @has_room(room, last.due, now)
+    invariant every k, it in needs {
+      if k < i {
+        @keeps_to_sittings(it.assignment, now) and @has_had_its_turn(it.assignment, now)
+      } else {
+        @is_waiting(it, now)
+      }
     }
+
+    invariant every _, session in @sessions {
+      session.is_hers(now) or needs[..i].any(it => it.assignment == session.assignment)
+    }
+
+    invariant every id, _ in @assignments {
+      cleared.left_to_plan(id) > 0 or (@keeps_to_sittings(id, now) and @has_had_its_turn(id, now))
+    }
+
+    @take_turn(need, needs[i + 1..], edit room, last.due, now)
   }
 }
 
@@ -43,8 +58,44 @@ spec fn Planner.is_well_placed(self, session: Session, now: Minute) -> Bool {
   assignment = @assignments.get(session.assignment) else return false
   now <= session.span.start
     and session.span.end <= assignment.due
-    and @timetable.is_study_time(session.span)
-    and @timetable.clash(session.span) is none
+    and @timetable.is_for_study(session.span)
+}
+
+// A penciled session is shorter than the shortest sitting only if it's the assignment's last, and
+// nothing is left to plan.
+spec fn Planner.keeps_to_sittings(self, id: Int, now: Minute) -> Bool {
+  assignment = @assignments.get(id) else return false
+  every _, session in @sessions {
+    length = session.span.end - session.span.start
+    if session.assignment == id
+        and not session.is_hers(now)
+        and length < assignment.shortest_sitting {
+      @left_to_plan(id) == 0 and every _, other in @sessions {
+        other.assignment != id or other.is_hers(now) or other.span.start <= session.span.start
+      }
+    }
+  }
+}
+
+// If any of an assignment is left out, there's no place for a sitting of it, even in the time that
+// has been penciled in for less urgent work.
+pub spec fn Planner.has_had_its_turn(self, id: Int, now: Minute) -> Bool {
+  @left_to_plan(id) == 0 or every span: Span {
+    if @would_suit(id, span, now) {
+      any _, session in @sessions {
+        not session.span.is_apart_from(span)
+          and (session.is_hers(now) or not @is_more_urgent(id, session.assignment))
+      }
+    }
+  }
+}
+
+spec fn Planner.would_suit(self, id: Int, span: Span, now: Minute) -> Bool {
+  assignment = @assignments.get(id) else return false
+  now <= span.start
+    and span.end <= assignment.due
+    and span.end - span.start >= assignment.shortest_sitting
+    and @timetable.is_for_study(span)
 }
 
 pub fn Planner.clear_tentative(edit self, now: Minute) {
@@ -70,15 +121,104 @@ pub fn Planner.need(self, id: Int) -> cutting.Need {
   }
 }
 
-fn Planner.pencil_in(edit self, placement: Placement, now: Minute) {
-  require placement.moving is none
-  claim identical(@assignments, old @assignments) and identical(@timetable, old @timetable)
-  claim every id, session in old @sessions { @sessions.get(id) == session }
-  claim every id, session in @sessions { (old @sessions).has(id) or @is_well_placed(session, now) }
+// Returns the work that's left to plan, most urgent first.
+fn Planner.needs(self) -> List<cutting.Need> {
+  claim every need in result { @describes(need) and need.minutes > 0 }
+  claim every id, _ in @assignments {
+    @left_to_plan(id) == 0 or result.any(it => it.assignment == id)
+  }
 
-  span = placement.span
-  is_free = @timetable.is_study_time(span) and not @sessions.any((_, it) => it.span.overlaps(span))
-  if not is_free or @refusal(placement, now) is not none { panic("filling broke a rule") }
-  @sessions[@next_id] = Session { assignment: placement.assignment, span, is_pinned: false }
+  claim every later in 0..result.size {
+    every sooner in 0..later {
+      @is_more_urgent(result[sooner].assignment, result[later].assignment)
+    }
+  }
+
+  @by_deadline().map(id => @need(id)).filter(it => it.minutes > 0)
+}
+
+fn Planner.room_until(self, until: Minute, now: Minute) -> cutting.Room {
+  proved require every _, session in @sessions { session.is_hers(now) }
+  claim @has_room(result, until, now)
+
+  taken = @fixed_spans(now)
+  prove every span: Span {
+    if now <= span.start { @timetable.is_all_free(span, taken) == @is_open(span, now) }
+  } by {
+    prove every _, session in @sessions {
+      session.span.is_apart_from(span)
+        or not @timetable.is_free(max(span.start, session.span.start), taken)
+    }
+  }
+
+  cutting.Room(@timetable.gaps(now, until, taken))
+}
+
+// Pencils in as much of one assignment as the room has a place for.
+fn Planner.take_turn(
+  edit self,
+  need: cutting.Need,
+  later: [cutting.Need],
+  edit room: cutting.Room,
+  until: Minute,
+  now: Minute,
+) {
+  proved require @is_waiting(need, now) and @has_room(room, until, now) and need.due <= until
+  proved require every _, session in @sessions {
+    session.is_hers(now) or not @is_more_urgent(need.assignment, session.assignment)
+  }
+
+  claim @only_pencils_in(old self, now) and @has_room(room, until, now)
+  claim @keeps_to_sittings(need.assignment, now)
+  claim @has_had_its_turn(need.assignment, now)
+  claim every id, session in @sessions {
+    (old @sessions).has(id) or session.assignment == need.assignment
+  }
+
+  claim every id: Int {
+    id == need.assignment or @left_to_plan(id) == (old self).left_to_plan(id)
+  }
+
+  claim every id: Int {
+    if id != need.assignment and (old self).keeps_to_sittings(id, now) {
+      @keeps_to_sittings(id, now)
+    }
+  }
+
+  claim every id: Int {
+    if (old self).has_had_its_turn(id, now) { @has_had_its_turn(id, now) }
+  }
+
+  sittings = room.give(need, later)
+  @pencil_in_all(need, sittings, now)
+  proof only_the_last_is_short(self, old self, need, sittings, now)
+  proof no_gap_is_missed(self, need, room, until, now)
+}
+
+fn Planner.pencil_in_all(edit self, need: cutting.Need, sittings: [Span], now: Minute) {
+  proved require @describes(need) and need.accepts(sittings) and spans.are_in_order(sittings)
+  proved require every span in sittings { @is_open(span, now) }
+  claim @has_gained(old self, need.assignment, sittings)
+
+  for i, span in sittings {
+    invariant @has_gained(old self, need.assignment, sittings[..i])
+
+    prove spans.total_length(sittings[..i])
+        + span.end
+        - span.start
+        + spans.total_length(sittings[i + 1..])
+      == spans.total_length(sittings)
+    prove spans.total_length(sittings[i + 1..]) >= 0
+    @pencil_in(need.assignment, span, now)
+  }
+}
+
+fn Planner.pencil_in(edit self, assignment: Int, span: Span, now: Minute) {
+  // Filling keeps the rules that she has to, and displaces nothing.
+  proved require @is_open(span, now)
+  proved require @allows(Placement { assignment, span }, now)
+  claim @has_gained(old self, assignment, [span])
+
+  @sessions[@next_id] = Session { assignment, span, is_pinned: false }
   @next_id += 1
 }

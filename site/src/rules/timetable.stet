@@ -42,6 +42,12 @@ spec fn Appointment.is_during(self, minute: Int) -> Bool {
   is_that_day and @hours.from <= minute.floor_mod(1440) < @hours.to
 }
 
+// Whether filling may use a span, if no session is there.
+pub spec fn Timetable.is_for_study(self, span: Span) -> Bool {
+  span.is_in_one_day()
+    and every minute in span.start..span.end { @is_in_hours(minute) and not @is_booked(minute) }
+}
+
 pub fn Timetable.study_span(self, day: Int) -> Span? { (try @study_hours[weekday_of(day)]).on(day) }
 
 pub fn Timetable.is_study_time(self, span: Span) -> Bool {

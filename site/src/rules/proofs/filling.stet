@@ -1,0 +1,109 @@
+// What the proof of filling keeps track of along the way.
+part of planner
+
+spec fn Planner.describes(self, need: cutting.Need) -> Bool {
+  assignment = @assignments.get(need.assignment) else return false
+  need.minutes == @left_to_plan(need.assignment)
+    and need.shortest == assignment.shortest_sitting
+    and need.due == assignment.due
+}
+
+spec fn Planner.is_waiting(self, need: cutting.Need, now: Minute) -> Bool {
+  @describes(need) and every _, session in @sessions {
+    session.is_hers(now) or session.assignment != need.assignment
+  }
+}
+
+spec fn Planner.is_open(self, span: Span, now: Minute) -> Bool {
+  now <= span.start
+    and @timetable.is_for_study(span)
+    and every _, session in @sessions { session.span.is_apart_from(span) }
+}
+
+// The room is exactly the open time up to `until`.
+spec fn Planner.has_room(self, room: cutting.Room, until: Minute, now: Minute) -> Bool {
+  every span: Span {
+    room.has(span) == (span.end <= until and @is_open(span, now))
+  }
+}
+
+spec fn Planner.keeps_all_of(self, before: Planner) -> Bool {
+  identical(@assignments, before.assignments)
+    and identical(@timetable, before.timetable)
+    and every id, session in before.sessions { @sessions.get(id) == session }
+}
+
+spec fn Planner.only_pencils_in(self, before: Planner, now: Minute) -> Bool {
+  @keeps_all_of(before) and every id, session in @sessions {
+    before.sessions.has(id) or (not session.is_hers(now) and @is_well_placed(session, now))
+  }
+}
+
+// The only change is that these sittings have been penciled in for the assignment.
+spec fn Planner.has_gained(self, before: Planner, assignment: Int, sittings: [Span]) -> Bool {
+  @keeps_all_of(before)
+    and (every id, session in @sessions {
+      before.sessions.has(id)
+        or (session.assignment == assignment
+          and not session.is_pinned
+          and session.worked is none
+          and sittings.has(session.span))
+    })
+    and (every span in sittings {
+      any id, session in @sessions { not before.sessions.has(id) and session.span == span }
+    })
+    and @left_to_plan(assignment) == before.left_to_plan(assignment) - spans.total_length(sittings)
+    and every id: Int {
+      id == assignment or @left_to_plan(id) == before.left_to_plan(id)
+    }
+}
+
+proof fn only_the_last_is_short(
+  after: Planner,
+  before: Planner,
+  need: cutting.Need,
+  sittings: [Span],
+  now: Minute,
+) {
+  require before.is_waiting(need, now) and after.has_gained(before, need.assignment, sittings)
+  require need.accepts(sittings) and spans.are_in_order(sittings)
+  claim after.keeps_to_sittings(need.assignment, now)
+
+  prove every short in sittings {
+    if short.end - short.start < need.shortest {
+      after.left_to_plan(need.assignment) == 0
+        and every other in sittings { other.start <= short.start }
+    }
+  }
+
+  prove every _, session in after.sessions {
+    session.assignment != need.assignment or session.is_hers(now) or sittings.has(session.span)
+  }
+}
+
+proof fn no_gap_is_missed(
+  planner: Planner,
+  need: cutting.Need,
+  room: cutting.Room,
+  until: Minute,
+  now: Minute,
+) {
+  require planner.has_room(room, until, now) and need.due <= until
+  require planner.assignments.get(need.assignment) is some(it)
+    and it.due == need.due
+    and it.shortest_sitting == need.shortest
+  require every _, session in planner.sessions {
+    session.is_hers(now) or not planner.is_more_urgent(need.assignment, session.assignment)
+  }
+
+  require planner.left_to_plan(need.assignment) == 0
+    or every span: Span { not (room.has(span) and need.could_use(span)) }
+  claim planner.has_had_its_turn(need.assignment, now)
+
+  if planner.left_to_plan(need.assignment) == 0 { return }
+  prove every span: Span {
+    if planner.would_suit(need.assignment, span, now) { not planner.is_open(span, now) }
+  } by {
+    prove need.could_use(span) and not room.has(span)
+  }
+}
