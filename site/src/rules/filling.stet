@@ -26,6 +26,8 @@ pub fn Planner.fill(edit self, now: Minute) {
   claim every id, _ in @assignments { @has_had_its_turn(id, now) }
 
   claim identical(@assignments, old @assignments) and identical(@timetable, old @timetable)
+  claim never panics except [add_under_next_id]
+  claim terminates
 
   @clear_tentative(now)
   spec cleared = self
@@ -219,6 +221,11 @@ fn Planner.pencil_in(edit self, assignment: Int, span: Span, now: Minute) {
   proved require @allows(Placement { assignment, span }, now)
   claim @has_gained(old self, assignment, [span])
 
-  @sessions[@next_id] = Session { assignment, span, is_pinned: false }
-  @next_id += 1
+  add_under_next_id(edit @sessions, edit @next_id, Session { assignment, span, is_pinned: false })
+}
+
+// This is the one place where filling could panic, after 2^56 ids or four billion sessions.
+fn add_under_next_id(edit sessions: Map<Int, Session>, edit next_id: Size, session: Session) {
+  sessions[next_id] = session
+  next_id += 1
 }

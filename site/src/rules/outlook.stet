@@ -75,6 +75,7 @@ pub fn outlooks(planner: Planner, now: Minute) -> List<Outlook> {
   }
 
   claim every i in 1..result.size { result[i - 1].due < result[i].due }
+  claim never panics
 
   var found = List<Outlook>()
   ids = planner.by_deadline()
@@ -98,6 +99,7 @@ pub fn outlooks(planner: Planner, now: Minute) -> List<Outlook> {
 }
 
 fn outlook_for(planner: Planner, due: Minute, now: Minute) -> Outlook {
+  claim never panics
   claim result.work == work_due_by(planner, due, now)
   claim result.free == time_before(planner, due, now)
   claim result.due == due and result.missing == max(0, result.work - result.free)
@@ -113,34 +115,49 @@ fn outlook_for(planner: Planner, due: Minute, now: Minute) -> Outlook {
 
   proof work_is_unplanned_or_ahead(planner, due, now)
   proof time_is_vacant_or_set_aside(planner, due, now)
-  unfinished = planner.assignments.keys()
-    .filter(id => planner.assignments[id].due == due and not planner.is_finished(id))
-  taken = planner.fixed_spans(now)
-  gaps = planner.timetable.gaps(now, due, taken)
-  proof free_is_vacant(planner, taken, due, now)
 
   // A fixed session is both work to do and time to do it in, even outside her study hours.
   fixed = planned_ahead(planner, due, now, is_tentative: false)
   work = loose_minutes(planner, due, now) + fixed
-  free = gaps.sum(gap => gap.minutes()) + fixed
-  titles = unfinished.map(id => planner.assignments[id].title)
-  Outlook { due, titles, work, free, missing: max(0, work - free) }
+  free = vacant_minutes(planner, due, now) + fixed
+  Outlook { due, titles: unfinished_titles(planner, due), work, free, missing: max(0, work - free) }
+}
+
+fn unfinished_titles(planner: Planner, due: Minute) -> List<Text> {
+  planner.assignments.keys()
+    .filter(id => planner.assignments[id].due == due and not planner.is_finished(id))
+    .map(id => planner.assignments[id].title)
+}
+
+fn vacant_minutes(planner: Planner, due: Minute, now: Minute) -> Int {
+  claim result == range_list(now, due).count(minute => is_vacant(planner, minute, now))
+  claim 0 <= result <= due
+  claim never panics
+
+  taken = planner.fixed_spans(now)
+  proof free_is_vacant(planner, taken, due, now)
+  planner.timetable.gaps(now, due, taken).sum(gap => gap.minutes())
 }
 
 // Returns the work that has no fixed place yet. Penciled work counts, since filling can move it.
 fn loose_minutes(planner: Planner, due: Minute, now: Minute) -> Int {
   claim result == unplanned_by(planner, due, now) + ahead_by(planner, due, now, false)
+  claim 0 <= result <= 2 * most_minutes
+  claim never panics
 
   unplanned = planner.assignments.keys().sum(id => {
     if counts_toward(planner.assignments[id].due, due, now) { planner.unplanned(id) } else { 0 }
   })
 
+  prove 0 <= unplanned <= 60_000 * planner.assignments.keys().size
   unplanned + planned_ahead(planner, due, now, is_tentative: true)
 }
 
 // Planned minutes that have gone by are taken to have been worked, until she says otherwise.
 fn planned_ahead(planner: Planner, due: Minute, now: Minute, is_tentative: Bool) -> Int {
   claim result == ahead_by(planner, due, now, not is_tentative)
+  claim 0 <= result <= most_minutes
+  claim never panics
 
   sessions = planner.sessions.values().filter(it => {
     it.is_planned()
@@ -182,6 +199,8 @@ pub fn stranded(planner: Planner, now: Minute) -> List<(Assignment, Int)> {
     any id, assignment in planner.assignments { named == (assignment, left_out(after, id, now)) }
   }
 
+  claim never panics except [planner.add_under_next_id]
+
   left_over = unplanned_work(after_filling(planner, now), now)
   left_over.filter(((assignment, minutes)) => {
     due = assignment.due
@@ -204,6 +223,9 @@ fn unplanned_work(planner: Planner, now: Minute) -> List<(Assignment, Int)> {
     result.sum(((assignment, minutes)) => if assignment.due <= due { minutes } else { 0 })
       == left_out_by(planner, due, now)
   }
+
+  claim result.size == planner.assignments.size
+  claim every (assignment, minutes) in result { 0 <= minutes <= assignment.estimate }
 
   ids = planner.by_deadline()
   pairs = ids.map(id => {

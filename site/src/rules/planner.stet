@@ -104,6 +104,7 @@ spec fn Planner.minutes_done(self, id: Int) -> Int {
 
 pub fn Planner.unplanned(self, id: Int) -> Int {
   claim result == @left_to_plan(id)
+  claim 0 <= result <= @assignments[id].estimate
 
   assignment = @assignments[id]
   assignment.estimate - assignment.credited - @in_sessions(id)
@@ -153,6 +154,7 @@ pub fn Planner.by_deadline(self) -> List<Int> {
 }
 
 pub fn Planner.is_finished(self, id: Int) -> Bool {
+  require @assignments.has(id)
   claim result == (@minutes_done(id) == @assignments[id].estimate)
 
   @progress(id).remaining() == 0

@@ -1,6 +1,9 @@
 // Why the quick sums in outlook.stet come to what its spec functions say.
 part of outlook
 
+// No sum can overflow, since a Map has under 2^32 entries, and no estimate has 2^16 minutes.
+const most_minutes = 1 << 48
+
 spec fn unplanned_by(planner: Planner, due: Minute, now: Minute) -> Int {
   planner.assignments.keys()
     .sum(id => if is_due_by(planner, id, due, now) { planner.left_to_plan(id) } else { 0 })
