@@ -1,5 +1,6 @@
 import ./fixtures {
-  at, dawn, homework, hours, lecture_week, monday, pin, span, split, tuesday, week_with, with_essay,
+  at, dawn, homework, hours, lecture_week, monday, pin, span, split, tuesday, wednesday, week_with,
+  with_essay,
 }
 import ./outlook { stranded }
 
@@ -31,11 +32,15 @@ test "work isn't left out for the sake of an earlier assignment's break" {
   quiz = planner.add_assignment(homework("Quiz", 10, at(monday, 1100)))
   notes = planner.add_assignment(homework("Notes", 15, at(monday, 1100), shortest_sitting: 10))
   lab = planner.add_assignment(homework("Lab", 120, at(monday, 1300), shortest_sitting: 25))
+  email = planner.add_assignment(homework("Email", 5, at(monday, 1800)))
   expect stranded(planner, dawn).is_empty()
   planner.fill(dawn)
   expect times(planner, quiz) == [span(monday, 900, 910)]
   expect times(planner, notes) == [span(monday, 1045, 1100)]
   expect times(planner, lab) == [span(monday, 910, 940), span(monday, 1130, 1300)]
+
+  // The five minutes before the notes stay a break, since no deadline needs them.
+  expect times(planner, email) == [span(monday, 1300, 1305)]
 }
 
 test "a break that's as long as a sitting goes to work that has no other place" {
@@ -81,6 +86,19 @@ test "a penciled session gives way to hers, to new study hours and to a lower es
 
   planner.edit_assignment(essay, Assignment { ..planner.assignments[essay], estimate: 50 }, dawn)
   expect split(planner, essay) == (0, 0, 50)
+}
+
+test "study hours that run through midnight are split there, and a day off gets no work" {
+  var timetable = Timetable.usual()
+  timetable.study_hours[0] = hours(2300, 2400)
+  timetable.study_hours[1] = hours(0, 100)
+  timetable.study_hours[2] = none
+  var planner = Planner(timetable: timetable)
+  mural = planner.add_assignment(homework("Mural", 90, at(wednesday, 1800), shortest_sitting: 90))
+  essay = planner.add_assignment(homework("Essay", 150, at(wednesday, 2400)))
+  planner.fill(dawn)
+  expect times(planner, mural).is_empty()
+  expect times(planner, essay) == [span(monday, 2300, 2400), span(tuesday, 0, 100)]
 }
 
 test "overdue work isn't planned" {

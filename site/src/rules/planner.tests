@@ -1,5 +1,6 @@
 // Uses a planner at random for over a week, and compares it with a count of one minute at a time.
 import random
+import ./aiming
 import ./fixtures { at, dawn, homework, hours, lecture_week, monday, week_with }
 import ./outlook { outlooks, stranded }
 import ./spans { Hours, Weekday }
@@ -268,8 +269,42 @@ fn longest_gap_for(planner: Planner, id: Int, now: Int) -> Int {
   longest
 }
 
+// Fills a minute at a time with no breaks, and returns what's left out of each assignment in turn.
+fn left_out_without_breaks(take planner: Planner, ids: [Int], now: Minute) -> List<Int> {
+  planner.clear_tentative(now)
+  var taken = planner.sessions.values().map(it => it.span), left_out = List<Int>()
+  for id in ids {
+    assignment = planner.assignments[id]
+    var left = planner.progress(id).unplanned, run = 0
+    for minute in now..=assignment.due {
+      is_open = minute < assignment.due
+        and is_for_study(planner, minute)
+        and not taken.any(it => it.start <= minute < it.end)
+      if not is_open or minute % 1440 == 0 {
+        if left > 0 and run >= min(left, assignment.shortest_sitting) {
+          taken.push(Span.lasting(minute - run, min(left, run)))
+          left -= min(left, run)
+        }
+
+        run = 0
+      }
+
+      if is_open { run += 1 }
+    }
+
+    left_out.push(left)
+  }
+
+  left_out
+}
+
 fn expect_a_fair_filling(take planner: Planner, now: Minute) {
+  ids = planner.assignments.keys().sorted_by(id => (planner.assignments[id].due, id))
+  without_breaks = left_out_without_breaks(planner, ids, now)
   planner.fill(now)
+
+  // The most urgent assignment that fares differently with breaks has to fare better.
+  expect ids.map(id => planner.progress(id).unplanned) <= without_breaks
   for id, assignment in planner.assignments {
     left = planner.progress(id).unplanned
     if left > 0 {
@@ -310,5 +345,24 @@ test "filling does the same on a crowded day" (seed: u32) {
     }
 
     expect_a_fair_filling(planner, dawn)
+  }
+}
+
+test "she can drop an assignment wherever filling finds room for a full sitting" (
+  week: Week,
+  steps: List<Step>,
+) {
+  var (planner, now) = after_steps(week, steps)
+  planner.fill(now)
+  penciled = planner.sessions.values().filter(it => it.is_tentative(now))
+  planner.clear_tentative(now)
+  for session in penciled {
+    id = session.assignment
+    if session.span.minutes() < planner.assignments[id].shortest_sitting { continue }
+    expect planner.refusal(aiming.suggest(planner, id, now), now) is none
+    for minute in [session.span.start, session.span.end - 1] {
+      expect aiming.aim(planner, :assignment(id), minute, now) is some(drop)
+        and planner.refusal(drop, now) is none
+    }
   }
 }
