@@ -36,3 +36,17 @@ test "a stretch stops at the shortest sitting, an appointment, and the estimate"
   expect landing(planner, :end_of_session(early), at(monday, 1100)) == span(monday, 830, 1000)
   expect landing(planner, :end_of_session(late), at(monday, 1800)) == span(monday, 1300, 1520)
 }
+
+test "she can drop work on a day off" {
+  var (planner, essay) = with_essay()
+  var timetable = copy planner.timetable
+  timetable.study_hours[0] = none
+  planner.set_timetable(timetable, dawn)
+  expect landing(planner, :assignment(essay), at(monday, 940)) == span(monday, 800, 1000)
+  expect suggest(planner, essay, dawn).span == span(tuesday, 900, 1200)
+}
+
+test "with no gap left, the form starts from a shortest sitting soon" {
+  (planner, essay) = with_essay()
+  expect suggest(planner, essay, at(tuesday, 1130)).span == span(tuesday, 1145, 1245)
+}

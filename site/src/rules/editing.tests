@@ -38,3 +38,14 @@ test "an assignment's sessions go with it" {
   planner.remove_assignment(essay)
   expect planner.sessions.is_empty() and planner.assignments.is_empty()
 }
+
+test "a change to an assignment or a session that has been deleted is refused" {
+  var (planner, essay) = with_essay()
+  id = pin(edit planner, essay, span(monday, 900, 1000))
+  deleted = copy planner.assignments[essay]
+  planner.remove_assignment(essay)
+  expect planner.edit_assignment(essay, deleted, dawn) fails :gone
+  expect planner.finish(essay) fails :gone
+  expect planner.mark(id, 0, dawn) fails :gone
+  expect pin(edit planner, essay, span(monday, 900, 1000)) fails :gone
+}

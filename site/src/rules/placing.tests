@@ -40,3 +40,20 @@ test "a saved planner is read back, unless it breaks a rule" {
   expect json.try_decode<Planner>(saved) == planner
   expect json.try_decode<Planner>(saved.replace(`"estimate":200`, `"estimate":179`)) is none
 }
+
+test "each of the planner's rules is checked as it's read" {
+  var (planner, essay) = with_essay()
+  pin(edit planner, essay, span(monday, 1300, 1400))
+  pin(edit planner, essay, span(monday, 1400, 1500))
+  saved = json.encode(planner)
+  for (part, allowed, broken) in [
+    ("\"start\":{at(monday, 1400)}", at(monday, 1401), at(monday, 1359)),
+    ("\"due\":{at(tuesday, 1200)}", at(monday, 1500), at(monday, 1459)),
+    ("\"assignment\":{essay}", essay, essay + 1),
+    ("\"next_id\":{essay + 3}", essay + 4, essay + 2),
+  ] {
+    (name, _) = part.cut(':')
+    expect json.try_decode<Planner>(saved.replace(part, "{name}:{allowed}")) is not none
+    expect json.try_decode<Planner>(saved.replace(part, "{name}:{broken}")) is none
+  }
+}
