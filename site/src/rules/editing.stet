@@ -80,6 +80,11 @@ pub fn Planner.replace_appointment(
   now: Minute,
 ) {
   claim if fails { identical(self, old self) } else { @has_made_way(old self, now) }
+  claim @timetable.study_hours == (old @timetable).study_hours
+  claim if succeeds and after is some(added) { @timetable.appointments.has(added) }
+  claim every other in (old @timetable).appointments {
+    other == before or @timetable.appointments.has(other)
+  }
 
   var timetable = copy @timetable
   if before is some(outdated) {

@@ -244,6 +244,9 @@ fn minutes_due_by(work: [(Assignment, Int)], due: Minute) -> Int {
 fn after_filling(planner: Planner, now: Minute) -> Planner {
   claim identical(result.assignments, planner.assignments)
 
+  // So when a warning blames the gaps, none that's long enough was there for that assignment.
+  claim every id, _ in result.assignments { result.has_had_its_turn(id, now) }
+
   var filled = planner
   filled.fill(now)
   filled

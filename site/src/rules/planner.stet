@@ -65,7 +65,7 @@ spec fn Planner.adds_no_session_to(self, before: Planner) -> Bool {
   every id, session in @sessions { before.sessions.get(id) == session }
 }
 
-// Every other assignment is as it was, and so are its sessions.
+// The timetable is as it was, and so are the other assignments and their sessions.
 spec fn Planner.changes_only(self, assignment: Int, before: Planner) -> Bool {
   (every id: Int {
     id == assignment or @assignments.get(id) == before.assignments.get(id)

@@ -42,7 +42,12 @@ pub fn Span.lasting(start: Int, minutes: Int) -> Span { Span { start, end: start
 pub fn Span.minutes(self) -> Int { @end - @start }
 pub fn Span.has(self, minute: Int) -> Bool { @start <= minute < @end }
 pub fn Span.contains(self, other: Span) -> Bool { @start <= other.start and other.end <= @end }
-pub fn Span.overlaps(self, other: Span) -> Bool { @start < other.end and other.start < @end }
+
+pub fn Span.overlaps(self, other: Span) -> Bool {
+  claim result == not @is_apart_from(other)
+
+  @start < other.end and other.start < @end
+}
 
 pub spec fn Span.is_in_one_day(self) -> Bool {
   @start.floor_div(1440) == (@end - 1).floor_div(1440)
