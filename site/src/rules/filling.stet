@@ -52,6 +52,7 @@ pub fn Planner.fill(edit self, now: Minute) {
       cleared.left_to_plan(id) > 0 or (@keeps_to_sittings(id, now) and @has_had_its_turn(id, now))
     }
 
+    prove every k in i + 1..needs.size { needs[k].assignment != need.assignment }
     @take_turn(need, needs[i + 1..], edit room, last.due, now)
   }
 }
@@ -177,8 +178,10 @@ fn Planner.take_turn(
     (old @sessions).has(id) or session.assignment == need.assignment
   }
 
-  claim every id: Int {
-    id == need.assignment or @left_to_plan(id) == (old self).left_to_plan(id)
+  claim every other: cutting.Need {
+    if other.assignment != need.assignment and (old self).is_waiting(other, now) {
+      @is_waiting(other, now)
+    }
   }
 
   claim every id: Int {

@@ -12,6 +12,12 @@ pub data Outlook { key due: Minute, titles: List<Text>, work: Int, free: Int, mi
 // The spec functions from here to `outlooks` say what the figures mean. They mustn't call the code
 // that works the figures out, or a slip there would change both.
 
+spec fn shortage(planner: Planner, due: Minute, now: Minute) -> Int {
+  opaque
+
+  max(0, work_due_by(planner, due, now) - time_before(planner, due, now))
+}
+
 // All that she has yet to do of the work that's due by a deadline.
 spec fn work_due_by(planner: Planner, due: Minute, now: Minute) -> Int {
   planner.assignments.keys()
@@ -102,7 +108,7 @@ fn outlook_for(planner: Planner, due: Minute, now: Minute) -> Outlook {
   claim never panics
   claim result.work == work_due_by(planner, due, now)
   claim result.free == time_before(planner, due, now)
-  claim result.due == due and result.missing == max(0, result.work - result.free)
+  claim result.due == due and result.missing == shortage(planner, due, now)
   claim every id, assignment in planner.assignments {
     if assignment.due == due and not planner.is_finished(id) { result.titles.has(assignment.title) }
   }
@@ -181,8 +187,7 @@ pub fn stranded(planner: Planner, now: Minute) -> List<(Assignment, Int)> {
   // Whatever filling leaves out is either covered by its deadline's shortage, or named in full.
   claim every id, assignment in planner.assignments {
     left_out(after, id, now) == 0
-      or left_out_by(after, assignment.due, now)
-        <= outlook_for(planner, assignment.due, now).missing
+      or left_out_by(after, assignment.due, now) <= shortage(planner, assignment.due, now)
       or result.has((assignment, left_out(after, id, now)))
   }
 
@@ -190,8 +195,7 @@ pub fn stranded(planner: Planner, now: Minute) -> List<(Assignment, Int)> {
   claim every (assignment, minutes) in result {
     minutes > 0
       and assignment.due > now
-      and left_out_by(after, assignment.due, now)
-        > outlook_for(planner, assignment.due, now).missing
+      and left_out_by(after, assignment.due, now) > shortage(planner, assignment.due, now)
   }
 
   // A warning gives all of its assignment's minutes that are left out.

@@ -67,9 +67,10 @@ spec fn Planner.adds_no_session_to(self, before: Planner) -> Bool {
 
 // The timetable is as it was, and so are the other assignments and their sessions.
 spec fn Planner.changes_only(self, assignment: Int, before: Planner) -> Bool {
-  (every id: Int {
-    id == assignment or @assignments.get(id) == before.assignments.get(id)
-  })
+  identical(@timetable, before.timetable)
+    and (every id: Int {
+      id == assignment or @assignments.get(id) == before.assignments.get(id)
+    })
     and every id, session in before.sessions {
       session.assignment == assignment or @sessions.get(id) == session
     }
