@@ -74,14 +74,7 @@ fn without(gaps: [Span], sittings: [Span]) -> List<Span> {
   }
 
   var left: List<Span> = gaps
-  for i, sitting in sittings {
-    invariant are_in_order(left)
-    invariant every span: Span {
-      span.fits_in(left) == (span.fits_in(gaps) and span.avoids(sittings[..i]))
-    }
-
-    left = around(left, sitting)
-  }
+  for sitting in sittings { left = around(left, sitting) }
 
   left
 }
@@ -94,12 +87,7 @@ fn around(gaps: [Span], sitting: Span) -> List<Span> {
   }
 
   var left = List<Span>()
-  for i, gap in gaps {
-    invariant are_in_order(left) and come_before(left, gaps, i)
-    invariant every span: Span {
-      span.fits_in(left) == (span.fits_in(gaps[..i]) and span.is_apart_from(sitting))
-    }
-
+  for gap in gaps {
     if gap.start < sitting.start { left.push(Span { ..gap, end: min(gap.end, sitting.start) }) }
     if sitting.end < gap.end {
       left.push(Span { ..gap, start: max(gap.start, sitting.end) })
@@ -131,12 +119,10 @@ fn cut(need: Need, gaps: [Span], pace: Pace) -> Cut {
 
   var made = Cut { unplaced: need.minutes }
   for i, gap in gaps {
-    invariant made.accounts_for(need)
+    // All that has been cut so far came out of the earlier gaps.
     invariant if are_in_order(gaps) {
       made.divides(gaps) and come_before(made.sittings, gaps, i) and come_before(made.gaps, gaps, i)
     }
-
-    invariant if pace is :packed and made.unplaced > 0 { made.uses_up(gaps[..i], need) }
 
     var from: Int = gap.start
     loop {

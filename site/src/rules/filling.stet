@@ -55,6 +55,9 @@ pub fn Planner.fill(edit self, now: Minute) {
     prove every k in i + 1..needs.size { needs[k].assignment != need.assignment }
     @take_turn(need, needs[i + 1..], edit room, last.due, now)
   }
+
+  // Nothing that's in pencil is left over from before.
+  prove every id, session in @sessions { session.is_hers(now) == cleared.sessions.has(id) }
 }
 
 spec fn Planner.is_well_placed(self, session: Session, now: Minute) -> Bool {

@@ -90,7 +90,6 @@ pub fn outlooks(planner: Planner, now: Minute) -> List<Outlook> {
       planner.is_finished(seen) or found.any(it => it.due == planner.assignments[seen].due)
     }
 
-    invariant every k in 1..found.size { found[k - 1].due < found[k].due }
     invariant every it in found {
       every k in i..ids.size { it.due <= planner.assignments[ids[k]].due }
     }

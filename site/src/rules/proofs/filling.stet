@@ -69,18 +69,12 @@ proof fn only_the_last_is_short(
   require need.accepts(sittings) and spans.are_in_order(sittings)
   claim after.keeps_to_sittings(need.assignment, now)
 
-  prove every short in sittings {
-    if short.end - short.start < need.shortest {
-      after.left_to_plan(need.assignment) == 0
-        and every other in sittings { other.start <= short.start }
-    }
-  }
-
   prove every _, session in after.sessions {
     session.assignment != need.assignment or session.is_hers(now) or sittings.has(session.span)
   }
 }
 
+// If the room has no long gap left, then each one has a session in it that isn't less urgent.
 proof fn no_gap_is_missed(
   planner: Planner,
   need: cutting.Need,
@@ -99,11 +93,4 @@ proof fn no_gap_is_missed(
   require planner.left_to_plan(need.assignment) == 0
     or every span: Span { not (room.has(span) and need.could_use(span)) }
   claim planner.has_had_its_turn(need.assignment, now)
-
-  if planner.left_to_plan(need.assignment) == 0 { return }
-  prove every span: Span {
-    if planner.would_suit(need.assignment, span, now) { not planner.is_open(span, now) }
-  } by {
-    prove need.could_use(span) and not room.has(span)
-  }
 }

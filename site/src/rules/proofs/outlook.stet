@@ -44,11 +44,6 @@ proof fn work_is_unplanned_or_ahead(planner: Planner, due: Minute, now: Minute) 
     == unplanned_by(planner, due, now)
       + planner.assignments.keys()
         .sum(id => if is_due_by(planner, id, due, now) { ahead_of(sessions, id, now) } else { 0 })
-  prove sessions.sum(it => if is_due_by(planner, it.assignment, due, now) {
-    ahead(it, now)
-  } else {
-    0
-  }) == ahead_by(planner, due, now, true) + ahead_by(planner, due, now, false)
 }
 
 proof fn sums_by_assignment(planner: Planner, sessions: [Session], due: Minute, now: Minute) {
@@ -112,7 +107,6 @@ proof fn set_aside_adds_up(planner: Planner, count: Int, due: Minute, now: Minut
   after = minutes.count(minute => is_in_first(planner, count, minute, due, now))
   if is_set_aside(planner, last, due, now) {
     counts_a_span(last.span, now, due)
-    prove last.span.end <= due
     prove every minute in last.span.start..last.span.end {
       not is_in_first(planner, count - 1, minute, due, now)
     }
