@@ -13,12 +13,9 @@ pub fn Planner.fill(edit self, now: Minute) {
 
   // Whatever it adds is in pencil, between now and the deadline, in her study hours, and clear of
   // appointments.
+  claim every _, session in @sessions { session.is_hers(now) or @is_well_placed(session, now) }
   claim every id, session in @sessions {
-    if session.is_hers(now) {
-      (old @sessions).get(id) == session
-    } else {
-      @is_well_placed(session, now)
-    }
+    if session.is_hers(now) { (old @sessions).get(id) == session }
   }
 
   // It keeps to the shortest sittings, and in deadline order it uses every gap that's that long.
