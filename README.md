@@ -29,17 +29,31 @@ It gives all of the assignment's minutes that would be left out, as its card sho
 
 ## The rules that it keeps
 
-The proofs are about site/src/rules, and cover every call that returns. That nothing panics is only tested.
+The proofs are about site/src/rules. Below, a session is *yours* if you've placed, begun or marked it.
 
-**An assignment's done, planned and unplanned minutes add up to its estimate.** It's proved that they do after any change, that none is negative, and that marking a session returns exactly the minutes that weren't worked. It's also proved that no two sessions overlap, and that none is planned past its deadline. A saved planner or a backup that breaks these rules isn't loaded.
+**An assignment's done, planned and unplanned minutes add up to its estimate.** It's proved that they do after any change, that none is negative, and that marking a session returns exactly the minutes that weren't worked. It's also proved that no two sessions overlap, and that none is planned past its deadline. A saved planner or a backup is checked as it's read, and isn't loaded if it breaks these rules.
 
-**Filling never moves a session that you placed, or puts work after its deadline.** It's proved that filling leaves alone each session that you've placed, begun or marked. Each session that it adds is checked, on every call, to be between now and its deadline, in your study hours and clear of appointments. It's proved that none gets past that check. That filling goes in deadline order, and how much it manages to place, are only tested.
+**Filling never moves a session that you placed, or puts work after its deadline.** It's proved that:
 
-**A shortage warning names the deadline and the exact minutes missing.** It's proved that each unfinished assignment is named with its deadline, and that the shortage equals the work still to be placed, less a minute-by-minute count of the free time. Which work and which sessions count toward a deadline is only tested, against a separate model on random weeks.
+- It leaves your sessions alone. Each one that it adds is between now and its deadline, in your study hours and clear of appointments.
+- It adds a session shorter than the shortest sitting only as the last that it pencils in for that assignment, and only if that leaves nothing unplanned.
+- It goes in deadline order, and misses no long gap. If any of an assignment is left out, no stretch of study time as long as its shortest sitting is open before its deadline, even counting what's penciled in for less urgent work as open.
+
+That it takes the earliest gaps, prefers two-hour sittings, and loses nothing by its breaks is only tested.
+
+**A shortage warning names the deadline and the exact minutes missing.** It's proved that each deadline with unfinished work is listed once, in order, and names just its unfinished assignments. Its work is proved to be the estimates due by then, less what's done or gone by, and its free time to be a minute-by-minute count. The shortage is the difference. Which work, sessions and minutes count is defined apart from the code, at the top of rules/outlook.stet.
 
 **A shortage never hides work that filling can't place.** It's proved that if filling would leave out part of an assignment that isn't overdue, either its deadline's shortage is at least all that's left out of the work due by then, or a warning about gaps names the assignment and its minutes. It's also proved that there's no such warning for overdue work, or where the shortage is that large. That a shortage is never more than what's left out is only tested, on random weeks, as is that the warnings read the same after filling, and agree with the cards then.
 
-All that the page draws is only tested, as are dragging, the forms, Undo, saving and the files.
+**You can place a session exactly when the rules allow it.** It's proved that one is accepted if, and only if, it's between now and the deadline, within one day, clear of appointments and your other sessions, within the estimate, and long enough. A short one is long enough if it takes the last unplanned minutes, or is moved with its length unchanged. Which reason a refusal gives, and where a drop lands, are only tested.
+
+**Planned sessions stay clear of appointments.** It's proved that after a change to the timetable, no planned minute from now on is during an appointment, and that no other change puts one there. This isn't checked when a planner is loaded, so a backup that was edited by hand could break it.
+
+**A change spares your other sessions.** It's proved that editing, finishing or deleting an assignment leaves the other assignments and their sessions alone, and that placing, marking or removing a session leaves your others alone. Of an assignment's own sessions that are yours, an edit removes only those planned past its new deadline, and finishing only those that are unmarked. A new timetable removes one of yours only if it's unmarked and an appointment is in the way of what's left of it.
+
+**Filling, the deadlines' figures and the warnings never panic.** That's proved, unless memory or ids run out. For all else, the proofs cover the calls that return, and that nothing panics is only tested.
+
+All that the page draws is only tested, as are the clock, dragging, the forms, Undo, saving and the files. The random weeks run for ten days, with days off and hours that reach midnight.
 
 ## What I decided where the brief is silent
 
@@ -48,7 +62,7 @@ All that the page draws is only tested, as are dragging, the forms, Undo, saving
 - **A session that has gone by** counts toward the deadlines as worked until you mark it, and the page asks you to. On its card it's still planned.
 - **A session that you mark before it starts** leaves the calendar if you did any of it. If it's missed, it keeps that time blocked until you remove it.
 - **A session is shorter than the shortest sitting** only if it took the last unplanned minutes, or you raised the limit afterward. No session or appointment crosses midnight.
-- **Filling** prefers sittings of up to two hours with breaks, and gives those up when a deadline needs the minutes. It takes the earliest gaps and doesn't search, so you may find a fit that it misses. If short gaps would leave out more than a shortage says, the warning about gaps says how much.
+- **Filling** prefers sittings of up to two hours with breaks, and gives those up when a deadline needs the minutes. It takes the earliest gaps and doesn't search, so you may find a fit that it misses. For instance, it doesn't go back to a gap that was too short for a sitting, even if the last few minutes would fit there. If short gaps would leave out more than a shortage says, the warning about gaps says how much.
 - **A new appointment or an earlier deadline** sends the planned sessions in its way back to the list, even yours, and says so.
 - **Times are on the wall clock.** If your study hours cover the hour when the clocks change, that night's free time is off by an hour. Dates have to be within five years of today.
 - **Undo** goes back 100 steps, and starts over after a reload or a change in another tab.
