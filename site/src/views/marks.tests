@@ -1,5 +1,5 @@
 import test_tabs { BrowserTab, css, open_tab, role }
-import ../rules/fixtures { monday, pin, span, with_essay }
+import ../rules/fixtures { at, homework, monday, pin, span, with_essay }
 import ./pages { open_with, open_with_session, sessions, shares, warnings }
 
 with test_tabs
@@ -48,6 +48,22 @@ test "a session that's done early leaves the calendar" {
   tab.click(css(".session"))
   tab.click("Done")
   expect sessions(tab).is_empty() and shares(tab) == ["1h 30m done 0m planned 1h 50m unplanned"]
+}
+
+test "a session that's done before it ends gives back the rest of its time" {
+  var (planner, essay) = with_essay()
+  pin(edit planner, essay, span(monday, 830, 1000))
+  planner.add_assignment(homework("Quiz", 45, at(monday, 1000)))
+  tab = open_with(planner)
+  expect tab.is_visible("45 minutes short for Quiz, due today at 10am.")
+  tab.click(css(".session"))
+  tab.click("Done")
+  expect warnings(tab) == []
+  expect tab.is_visible("1h 30m of Essay done, 1h of it ahead of time.")
+  tab.click("Plan Quiz")
+  tab.click("Save")
+  expect sessions(tab) == ["Essay 30m done", "Quiz 9–9:45am"]
+  expect shares(tab)[1] == "1h 30m done 0m planned 1h 50m unplanned"
 }
 
 test "a session's dialog closes when another tab removes it" {
