@@ -19,6 +19,9 @@ pub fn Planner.mark(edit self, id: Int, worked: Int, now: Minute) {
     marked.worked == worked and marked.span == (old @sessions)[id].span
   }
 
+  // Work that's done never holds on to time that's still to come.
+  claim if succeeds and worked > 0 and @sessions.get(id) is some(marked) { marked.span.end <= now }
+
   // A planned session can always be marked, with anything from none of its minutes to all of them.
   claim if (old @sessions).get(id) is some(was) and was.worked is none {
     succeeds == (0 <= worked <= was.span.end - was.span.start)

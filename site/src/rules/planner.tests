@@ -22,6 +22,7 @@ type Step =
   | move(Pick, When)
   | remove(Pick)
   | mark(Pick, Pick)
+  | mark_halfway(Pick, Pick)
   | book(When, Length)
   | book_weekly(Weekday, Weekday, Tick, Length)
   | cancel(Pick)
@@ -83,6 +84,12 @@ fn take_step(edit planner: Planner, edit now: Minute, step: Step) {
     }
     :remove(which) => planner.remove_session(pick(sessions, which))
     :mark(which, worked) => planner.mark(pick(sessions, which), worked * 15, now)
+    :mark_halfway(which, worked) => {
+      id = pick(sessions, which)
+      span = planner.sessions[id].span
+      now = max(now, span.start + span.minutes() / 2)
+      planner.mark(id, worked * 15, now)
+    }
     :book(start, size) => {
       repeat = timetable.Repeat.once(monday + start.day)
       visit = Appointment { title: "Visit", hours: hours_at(start.tick, size), repeat }
@@ -151,7 +158,8 @@ fn is_for_study(planner: Planner, minute: Int) -> Bool {
 fn is_usable(planner: Planner, minute: Int, due: Int, now: Int) -> Bool {
   for _, session in planner.sessions {
     if not (session.span.start <= minute < session.span.end) { continue }
-    if session.worked is not none { return false }
+    if session.worked == 0 { return false }
+    if session.worked is not none { continue }
     if planner.assignments[session.assignment].due <= due { return true }
     if session.is_pinned or session.span.start < now { return false }
   }
