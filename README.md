@@ -61,6 +61,7 @@ All that the page draws is only tested, as are the clock, dragging, the forms, U
 - **A deadline's work** includes all that's due before it. Overdue work gets its own warning, and isn't counted again.
 - **A session that has gone by** counts toward the deadlines as worked until you mark it, and the page asks you to. On its card it's still planned.
 - **A session that you mark before it starts** leaves the calendar if you did any of it. If it's missed, it keeps that time blocked until you remove it.
+- **A session that you mark while it's under way** ends there if you did any of it, and the rest of its time is free again. Work beyond the minutes that have gone by counts as **Done off the calendar**, so to correct such a mark, use Undo or edit the assignment.
 - **A session is shorter than the shortest sitting** only if it took the last unplanned minutes, or you raised the limit afterward. No session or appointment crosses midnight.
 - **Filling** prefers sittings of up to two hours with breaks, and gives those up when a deadline needs the minutes. It takes the earliest gaps and doesn't search, so you may find a fit that it misses. For instance, it doesn't go back to a gap that was too short for a sitting, even if the last few minutes would fit there. If short gaps would leave out more than a shortage says, the warning about gaps says how much.
 - **A new appointment or an earlier deadline** sends the planned sessions in its way back to the list, even yours, and says so.

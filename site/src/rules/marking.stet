@@ -2,7 +2,7 @@
 part of planner
 
 // Records that she worked for some of a session's minutes, and returns the others to the list.
-// A session that's marked by mistake can be marked again.
+// What stays on the calendar can be marked again.
 pub fn Planner.mark(edit self, id: Int, worked: Int, now: Minute) {
   claim if fails { identical(self, old self) }
   claim if succeeds and (old @sessions).get(id) is some(was) {
@@ -15,8 +15,16 @@ pub fn Planner.mark(edit self, id: Int, worked: Int, now: Minute) {
   }
 
   claim if (old @sessions).get(id) is some(was) { @changes_only(was.assignment, old self) }
-  claim if succeeds and @sessions.get(id) is some(marked) {
-    marked.worked == worked and marked.span == (old @sessions)[id].span
+
+  // A session that's missed or over stays as it was, and one that's under way ends now.
+  claim if succeeds and (old @sessions).get(id) is some(was) {
+    if worked == 0 or was.span.end <= now {
+      @sessions.get(id) == Session { ..was, worked }
+    } else if was.span.start < now {
+      @sessions.get(id) is some(marked)
+        and marked.span == Span { ..was.span, end: now }
+        and marked.worked == min(worked, now - was.span.start)
+    }
   }
 
   // Work that's done never holds on to time that's still to come.
@@ -34,11 +42,16 @@ pub fn Planner.mark(edit self, id: Int, worked: Int, now: Minute) {
 
   // Work that's done ahead of time no longer needs its place on the calendar. A session that she
   // knows she'll miss does keep its place, or filling would put the work straight back there.
-  if worked > 0 and session.span.start > now {
+  if worked == 0 or session.span.end <= now {
+    @sessions[id] = Session { ..session, worked }
+  } else if session.span.start < now {
+    so_far = Span { ..session.span, end: now }
+    ahead = max(0, worked - so_far.minutes())
+    @sessions[id] = Session { ..session, span: so_far, worked: worked - ahead }
+    @assignments[owner].credited += ahead
+  } else {
     @remove_session(id)
     @assignments[owner].credited += worked
-  } else {
-    @sessions[id] = Session { ..session, worked }
   }
 }
 

@@ -44,10 +44,14 @@ pub fn mark(id: Int, worked: Int) {
 
   title = store.planner.assignments[session.assignment].title
   returned = session.share_of(session.assignment) - worked
+  ahead = worked - (store.planner.sessions.get(id)?.worked else 0)
   if returned > 0 {
     toasts.show("{wording.length(returned)} of {title} went back to the list.")
-  } else if store.planner.sessions.has(id) {
+  } else if ahead == 0 {
     toasts.show("{wording.length(worked)} of {title} done.", kind: :success)
+  } else if ahead < worked {
+    (all, early) = (wording.length(worked), wording.length(ahead))
+    toasts.show("{all} of {title} done, {early} of it ahead of time.", kind: :success)
   } else {
     toasts.show("Done ahead of time, so that slot is free again.", kind: :success)
   }
