@@ -71,6 +71,24 @@ test "deleting closes the form in every tab, and can be undone" {
   expect sessions(tab) == ["Essay 1–2:30pm"]
 }
 
+test "a form that was left open doesn't erase work that's done in another tab" {
+  tab = open_with_session()
+  other = open_tab("/")
+  tab.click("Edit Essay")
+  other.click(css(".session"))
+  other.click("Done")
+  tab.type("Title", "Long essay")
+  tab.click("Save")
+  expect shares(other) == ["1h 30m done 0m planned 1h 50m unplanned"]
+  expect tab.is_visible("Another tab has changed this. Cancel, and open it again.")
+
+  tab.click("Cancel")
+  tab.click("Edit Essay")
+  tab.type("Title", "Long essay")
+  tab.click("Save")
+  expect other.texts(css(".assignment h3")) == ["Long essay"]
+}
+
 test "an overdue assignment can be edited without moving its deadline" {
   var planner = lecture_week()
   planner.add_assignment(homework("Quiz", 45, dawn))
