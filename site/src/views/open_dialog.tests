@@ -1,0 +1,45 @@
+import test_tabs { BrowserTab, css, open_tab }
+import ./pages { open_with_session }
+
+with test_tabs
+
+type Form = assignment | appointment | session | study_hours
+
+// Opens a form on something that's already saved, and types one of two different changes.
+fn begin_change(tab: BrowserTab, form: Form, choice: Int) {
+  match form {
+    :assignment => {
+      tab.click("Edit Essay")
+      tab.type(["Estimate, minutes", "Done off the calendar, minutes"][choice], "45")
+    }
+    :appointment => {
+      tab.click("Lecture, today, 10–12pm")
+      tab.type(["From", "Until"][choice], "11:00")
+    }
+    :session => {
+      tab.press_in(css(".session"), "enter")
+      tab.click("Reschedule")
+      tab.type(["Length, hours", "Length, minutes"][choice], "2")
+    }
+    :study_hours => {
+      tab.click("Study hours")
+      tab.click(["Sat", "Sun"][choice])
+    }
+  }
+}
+
+test "of two forms that are open at once, the second is saved only if it spares the first" {
+  (form, other_form) = (each(Form.all), each(Form.all))
+  tab = open_with_session()
+  other = open_tab("/")
+  begin_change(tab, form, 0)
+  begin_change(other, other_form, 1)
+  other.click("Save")
+  expect other.count(css("dialog")) == 0
+
+  saved_first = other.stored(:local, "planner")
+  tab.click("Save")
+  is_refused = form == other_form
+  expect (tab.stored(:local, "planner") == saved_first) == is_refused
+  expect tab.is_visible(css("dialog .alert")) == is_refused
+}
