@@ -67,6 +67,7 @@ All that the page draws is only tested, as are the clock, dragging, the forms, U
 - **A new appointment or an earlier deadline** sends the planned sessions in its way back to the list, even yours, and says so.
 - **Times are on the wall clock.** If your study hours cover the hour when the clocks change, that night's free time is off by an hour. Dates have to be within five years of today.
 - **Undo** goes back 100 steps, and starts over after a reload or a change in another tab.
+- **A form isn't saved** if another tab has changed what it's about since you opened it.
 
 ## The code
 

@@ -1,6 +1,6 @@
 // Which dialog is open.
 import ../rules/drafts { Mistake }
-import ../rules/planner { Placement, Refusal }
+import ../rules/planner { Placement, Planner, Refusal }
 import ../rules/timetable { Appointment }
 import ../wording
 import ./store
@@ -19,11 +19,22 @@ pub var subject: Subject? = none
 // Why the open form wasn't saved.
 pub var problem: Text? = none
 
-pub fn open(opened: Subject) { (@subject, @problem) = (opened, none) }
+// The planner that the open form was filled in from.
+var when_opened = Planner()
+
+pub fn open(opened: Subject) {
+  (@subject, @problem, @when_opened) = (opened, none, store.planner)
+}
+
 pub fn close() { @subject = none }
 
 // Closes the dialog if `save` succeeds, and otherwise has it say why not.
 pub fn submit(save: fn() fails Mistake | Refusal) {
+  if @subject is some(subject) and is_outdated(subject, @when_opened, store.planner) {
+    @problem = "Another tab has changed this. Cancel, and open it again."
+    return
+  }
+
   save() catch failure {
     @problem = match failure {
       Mistake(mistake) => mistake.message
@@ -34,6 +45,18 @@ pub fn submit(save: fn() fails Mistake | Refusal) {
   }
 
   close()
+}
+
+// A form saves all of its fields, so an outdated one would undo whatever has changed since.
+fn is_outdated(subject: Subject, then: Planner, now: Planner) -> Bool {
+  match subject {
+    :assignment(edited) =>
+      edited is some(id) and then.assignments.get(id) != now.assignments.get(id)
+    :appointment(edited, _) => edited is some(it) and not now.timetable.appointments.has(it)
+    :placement(it) => it.moving is some(id) and then.sessions.get(id) != now.sessions.get(id)
+    :study_hours => then.timetable.study_hours != now.timetable.study_hours
+    :session(_) | :files | :help => false
+  }
 }
 
 live is_subject_gone = match @subject {

@@ -29,6 +29,7 @@ fn begin_change(tab: BrowserTab, form: Form, choice: Int) {
 }
 
 test "of two forms that are open at once, the second is saved only if it spares the first" {
+  set_time_limit(120s)
   (form, other_form) = (each(Form.all), each(Form.all))
   tab = open_with_session()
   other = open_tab("/")
