@@ -52,6 +52,16 @@ test "a break that's as long as a sitting goes to work that has no other place" 
   expect times(planner, quiz) == [span(monday, 1100, 1115)]
 }
 
+test "an assignment's last minutes take an earlier gap, before less urgent work does" {
+  var planner = lecture_week()
+  mural = planner.add_assignment(homework("Mural", 150, at(monday, 1400), shortest_sitting: 90))
+  quiz = planner.add_assignment(homework("Quiz", 60, at(tuesday, 1400)))
+  expect stranded(planner, dawn).is_empty()
+  planner.fill(dawn)
+  expect times(planner, mural) == [span(monday, 900, 930), span(monday, 1200, 1400)]
+  expect times(planner, quiz) == [span(monday, 930, 1000), span(monday, 1400, 1430)]
+}
+
 test "it works around her sessions, and stops at the deadline" {
   var (planner, essay) = with_essay()
   pin(edit planner, essay, span(monday, 1300, 1400))
