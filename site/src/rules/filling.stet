@@ -18,7 +18,7 @@ pub fn Planner.fill(edit self, now: Minute) {
     if session.is_hers(now) { (old @sessions).get(id) == session }
   }
 
-  // It keeps to the shortest sittings, and in deadline order it uses every gap that's that long.
+  // It keeps to the shortest sittings, and in deadline order it uses every gap that she could.
   claim every id, _ in @assignments { @keeps_to_sittings(id, now) }
   claim every id, _ in @assignments { @has_had_its_turn(id, now) }
 
@@ -80,8 +80,8 @@ spec fn Planner.keeps_to_sittings(self, id: Int, now: Minute) -> Bool {
   }
 }
 
-// If any of an assignment is left out, there's no place for a sitting of it, even in the time that
-// has been penciled in for less urgent work.
+// If any of an assignment is left out, there's no place for a sitting of it, or for all that's
+// left, even in the time that has been penciled in for less urgent work.
 pub spec fn Planner.has_had_its_turn(self, id: Int, now: Minute) -> Bool {
   @left_to_plan(id) == 0 or every span: Span {
     if @would_suit(id, span, now) {
@@ -97,7 +97,7 @@ spec fn Planner.would_suit(self, id: Int, span: Span, now: Minute) -> Bool {
   assignment = @assignments.get(id) else return false
   now <= span.start
     and span.end <= assignment.due
-    and span.end - span.start >= assignment.shortest_sitting
+    and span.end - span.start >= min(assignment.shortest_sitting, @left_to_plan(id))
     and @timetable.is_for_study(span)
 }
 

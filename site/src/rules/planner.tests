@@ -316,7 +316,7 @@ fn expect_a_fair_filling(take planner: Planner, now: Minute) {
   for id, assignment in planner.assignments {
     left = planner.progress(id).unplanned
     if left > 0 {
-      expect longest_gap_for(planner, id, now) < assignment.shortest_sitting
+      expect longest_gap_for(planner, id, now) < min(left, assignment.shortest_sitting)
     }
 
     added = planner.sessions_in_order().filter(it => it.assignment == id and it.is_tentative(now))
