@@ -1,5 +1,5 @@
 // Cuts work into sittings that fit the gaps.
-import ./spans { Minute, Span, are_in_order, total_length }
+import ./spans { Minute, Span, are_apart, are_in_order, total_length }
 import ./work { Sitting }
 
 const longest_easy_sitting = 120
@@ -16,8 +16,14 @@ pub spec fn Need.accepts(self, sittings: [Span]) -> Bool {
   }
 }
 
-pub spec fn Need.could_use(self, span: Span) -> Bool {
-  span.end <= @due and span.end - span.start >= @shortest
+// Whether a span would do for another sitting, with this many minutes left to place.
+pub spec fn Need.could_use(self, span: Span, left: Int) -> Bool {
+  left > 0 and span.end <= @due and span.end - span.start >= min(@shortest, left)
+}
+
+// Returns the first of the gaps that has such a span at its start.
+fn Need.first_use(self, gaps: [Span], left: Size) -> Span? {
+  gaps.first_where(it => min(it.end, @due) - it.start >= min(@shortest, left))
 }
 
 // An easy pace starts on the quarter hour, and has a break after each sitting. A packed one uses
@@ -44,23 +50,23 @@ pub fn Room.new(gaps: [Span]) -> Room {
 // Gives an assignment the earliest gaps, and returns its sittings. It goes at an easy pace, unless
 // that would cost it or a later one any minutes.
 pub fn Room.give(edit self, need: Need, later: [Need]) -> List<Span> {
-  claim need.accepts(result) and are_in_order(result)
+  claim need.accepts(result) and are_apart(result)
   claim every sitting in result { (old self).has(sitting) }
   claim every span: Span { @has(span) == ((old self).has(span) and span.avoids(result)) }
-  claim if total_length(result) < need.minutes {
-    every span: Span { not (@has(span) and need.could_use(span)) }
+  claim every span: Span {
+    not (@has(span) and need.could_use(span, need.minutes - total_length(result)))
   }
 
-  (easy, packed) = (cut(need, @spaced, :easy), cut(need, @spaced, :packed))
+  (easy, packed) = (cut(need, @spaced, :easy), pack(need, @spaced))
   chosen = if is_as_good(easy, packed, later) { easy } else { packed }
   open = without(@open, chosen.sittings)
-  if chosen.unplaced == 0 or open.all(it => min(it.end, need.due) - it.start < need.shortest) {
+  if chosen.unplaced == 0 or need.first_use(open, chosen.unplaced) is none {
     self = Room { open, spaced: chosen.gaps }
     return chosen.sittings
   }
 
   // Work would be left out for the sake of an earlier assignment's break.
-  sittings = cut(need, @open, :packed).sittings
+  sittings = pack(need, @open).sittings
   self = Room { open: without(@open, sittings), spaced: without(@spaced, sittings) }
   sittings
 }
@@ -104,12 +110,34 @@ spec fn come_before(spans: [Span], gaps: [Span], first: Size) -> Bool {
 }
 
 fn is_as_good(take one: Cut, take other: Cut, later: [Need]) -> Bool {
+  proved require are_in_order(one.gaps) and are_in_order(other.gaps)
+
   for next in later {
     if one.unplaced > other.unplaced { return false }
-    (one, other) = (cut(next, one.gaps, :packed), cut(next, other.gaps, :packed))
+    (one, other) = (pack(next, one.gaps), pack(next, other.gaps))
   }
 
   one.unplaced <= other.unplaced
+}
+
+// Cuts at a packed pace, and then goes back to put any last few minutes in a gap that it passed
+// over.
+fn pack(need: Need, gaps: [Span]) -> Cut {
+  proved require are_in_order(gaps)
+  claim result.accounts_for(need) and result.divides(gaps)
+  claim every span: Span {
+    not (span.fits_in(gaps)
+      and span.avoids(result.sittings)
+      and need.could_use(span, result.unplaced))
+  }
+
+  made = cut(need, gaps, :packed)
+  if not (0 < made.unplaced < need.shortest) { return made }
+
+  passed_over = without(gaps, made.sittings)
+  gap = need.first_use(passed_over, made.unplaced) else return made
+  last = Span.lasting(gap.start, made.unplaced)
+  Cut { sittings: made.sittings + [last], gaps: around(passed_over, last), unplaced: 0 }
 }
 
 fn cut(need: Need, gaps: [Span], pace: Pace) -> Cut {
@@ -157,7 +185,7 @@ spec fn Cut.accounts_for(self, need: Need) -> Bool {
 
 // The sittings and the gaps that are left all come out of these gaps, and none overlaps another.
 spec fn Cut.divides(self, whole: [Span]) -> Bool {
-  are_in_order(@sittings)
+  are_apart(@sittings)
     and are_in_order(@gaps)
     and (every sitting in @sittings { sitting.fits_in(whole) })
     and every gap in @gaps { gap.fits_in(whole) and gap.avoids(@sittings) }

@@ -64,8 +64,8 @@ spec fn Planner.is_well_placed(self, session: Session, now: Minute) -> Bool {
     and @timetable.is_for_study(session.span)
 }
 
-// A penciled session is shorter than the shortest sitting only if it's the assignment's last, and
-// nothing is left to plan.
+// At most one of an assignment's penciled sessions is shorter than its shortest sitting, and only
+// if nothing is left to plan.
 spec fn Planner.keeps_to_sittings(self, id: Int, now: Minute) -> Bool {
   assignment = @assignments.get(id) else return false
   every _, session in @sessions {
@@ -74,7 +74,10 @@ spec fn Planner.keeps_to_sittings(self, id: Int, now: Minute) -> Bool {
         and not session.is_hers(now)
         and length < assignment.shortest_sitting {
       @left_to_plan(id) == 0 and every _, other in @sessions {
-        other.assignment != id or other.is_hers(now) or other.span.start <= session.span.start
+        other.assignment != id
+          or other.is_hers(now)
+          or other.span == session.span
+          or other.span.end - other.span.start >= assignment.shortest_sitting
       }
     }
   }
@@ -201,7 +204,7 @@ fn Planner.take_turn(
 }
 
 fn Planner.pencil_in_all(edit self, need: cutting.Need, sittings: [Span], now: Minute) {
-  proved require @describes(need) and need.accepts(sittings) and spans.are_in_order(sittings)
+  proved require @describes(need) and need.accepts(sittings) and spans.are_apart(sittings)
   proved require every span in sittings { @is_open(span, now) }
   claim @has_gained(old self, need.assignment, sittings)
 

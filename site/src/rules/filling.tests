@@ -23,8 +23,8 @@ test "breaks are given up when a later deadline needs the minutes" {
   planner.fill(at(monday, 907))
   expect times(planner, lab) == [span(monday, 907, 1000), span(monday, 1200, 1740)]
 
-  // The last twenty minutes of Monday are too few for a sitting of the essay.
-  expect times(planner, essay) == [span(tuesday, 900, 1200)]
+  // The last twenty minutes of Monday are too few for a sitting, but they finish the essay.
+  expect times(planner, essay) == [span(monday, 1740, 1800), span(tuesday, 900, 1200)]
 }
 
 test "work isn't left out for the sake of an earlier assignment's break" {

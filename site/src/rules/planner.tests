@@ -284,20 +284,24 @@ fn left_out_without_breaks(take planner: Planner, ids: [Int], now: Minute) -> Li
   for id in ids {
     assignment = planner.assignments[id]
     var left = planner.progress(id).unplanned, run = 0
-    for minute in now..=assignment.due {
-      is_open = minute < assignment.due
-        and is_for_study(planner, minute)
-        and not taken.any(it => it.start <= minute < it.end)
-      if not is_open or minute % 1440 == 0 {
-        if left > 0 and run >= min(left, assignment.shortest_sitting) {
-          taken.push(Span.lasting(minute - run, min(left, run)))
-          left -= min(left, run)
+
+    // The second time through is for a last few minutes, which may fit where a sitting didn't.
+    for _ in 0..2 {
+      for minute in now..=assignment.due {
+        is_open = minute < assignment.due
+          and is_for_study(planner, minute)
+          and not taken.any(it => it.start <= minute < it.end)
+        if not is_open or minute % 1440 == 0 {
+          if left > 0 and run >= min(left, assignment.shortest_sitting) {
+            taken.push(Span.lasting(minute - run, min(left, run)))
+            left -= min(left, run)
+          }
+
+          run = 0
         }
 
-        run = 0
+        if is_open { run += 1 }
       }
-
-      if is_open { run += 1 }
     }
 
     left_out.push(left)
@@ -320,10 +324,8 @@ fn expect_a_fair_filling(take planner: Planner, now: Minute) {
     }
 
     added = planner.sessions_in_order().filter(it => it.assignment == id and it.is_tentative(now))
-    for i, session in added {
-      is_last = left == 0 and i == added.size - 1
-      expect session.span.minutes() >= assignment.shortest_sitting or is_last
-    }
+    short = added.count(it => it.span.minutes() < assignment.shortest_sitting)
+    expect short == 0 or (short == 1 and left == 0)
   }
 }
 

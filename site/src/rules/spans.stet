@@ -72,6 +72,12 @@ pub spec fn are_in_order(spans: [Span]) -> Bool {
   }
 }
 
+pub spec fn are_apart(spans: [Span]) -> Bool {
+  every later in 0..spans.size {
+    every earlier in 0..later { spans[earlier].is_apart_from(spans[later]) }
+  }
+}
+
 pub spec fn total_length(spans: [Span]) -> Int { spans.sum(it => it.end - it.start) }
 
 // Returns how much of the span is still to come.

@@ -58,7 +58,7 @@ test "an overdue assignment says so" {
 }
 
 test "gaps that are too short to use get a warning of their own" {
-  var planner = lecture_week()
+  var planner = week_with([(monday, hours(920, 1000)), (monday, hours(1020, 1200))])
   planner.add_assignment(homework("Mural", 150, at(monday, 1400), shortest_sitting: 90))
   expect warnings(open_with(planner)) == [
     "Filling can't place 30 minutes of Mural. There's time, but the gaps left for it are too short for 1h 30m sittings.",

@@ -66,7 +66,7 @@ proof fn only_the_last_is_short(
   now: Minute,
 ) {
   require before.is_waiting(need, now) and after.has_gained(before, need.assignment, sittings)
-  require need.accepts(sittings) and spans.are_in_order(sittings)
+  require need.accepts(sittings) and spans.are_apart(sittings)
   claim after.keeps_to_sittings(need.assignment, now)
 
   prove every _, session in after.sessions {
@@ -74,7 +74,7 @@ proof fn only_the_last_is_short(
   }
 }
 
-// If the room has no long gap left, then each one has a session in it that isn't less urgent.
+// If the room has no useful gap left, then each one has a session in it that isn't less urgent.
 proof fn no_gap_is_missed(
   planner: Planner,
   need: cutting.Need,
@@ -90,7 +90,9 @@ proof fn no_gap_is_missed(
     session.is_hers(now) or not planner.is_more_urgent(need.assignment, session.assignment)
   }
 
-  require planner.left_to_plan(need.assignment) == 0
-    or every span: Span { not (room.has(span) and need.could_use(span)) }
+  require every span: Span {
+    not (room.has(span) and need.could_use(span, planner.left_to_plan(need.assignment)))
+  }
+
   claim planner.has_had_its_turn(need.assignment, now)
 }
