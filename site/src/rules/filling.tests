@@ -82,6 +82,29 @@ test "urgent work takes the place of what was only penciled in" {
   expect split(planner, essay) == (0, 200, 0)
 }
 
+test "filling again doesn't take away the place of work that had one" {
+  var planner = week_with([
+    (monday, hours(1000, 1030)),
+    (monday, hours(1300, 1330)),
+    (monday, hours(1400, 1500)),
+  ])
+  essay = planner.add_assignment(homework("Essay", 180, at(monday, 1500), shortest_sitting: 90))
+  quiz = planner.add_assignment(homework("Quiz", 60, at(monday, 1500), shortest_sitting: 60))
+  planner.fill(dawn)
+  expect planner.total_unplanned() == 0
+
+  // Once the long session is hers, the essay's other half hour would fit in the quiz's only gap.
+  long = span(monday, 1030, 1300)
+  moving = planner.sessions.keys().first_where(id => planner.sessions[id].span == long)
+  planner.place(Placement { assignment: essay, span: long, moving }, dawn)
+  lab = planner.add_assignment(homework("Lab", 240, at(tuesday, 1800), shortest_sitting: 60))
+  expect stranded(planner, dawn).is_empty()
+  planner.fill(dawn)
+  expect times(planner, quiz) == [span(monday, 900, 1000)]
+  expect times(planner, essay) == [long, span(monday, 1330, 1400)]
+  expect times(planner, lab) == [span(monday, 1500, 1700), span(tuesday, 900, 1100)]
+}
+
 test "a penciled session gives way to hers, to new study hours and to a lower estimate" {
   var (planner, essay) = with_essay()
   planner.fill(dawn)
