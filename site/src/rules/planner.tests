@@ -20,6 +20,7 @@ type Step =
   | place(Pick, When, Length)
   | place_before_midnight(Pick, DayNumber, Length)
   | move(Pick, When)
+  | pin(Pick)
   | remove(Pick)
   | mark(Pick, Pick)
   | mark_halfway(Pick, Pick)
@@ -81,6 +82,14 @@ fn take_step(edit planner: Planner, edit now: Minute, step: Step) {
       session = planner.sessions[id]
       span = Span.lasting(time_at(start), session.span.minutes())
       planner.place(Placement { assignment: session.assignment, span, moving: id }, now)
+    }
+    :pin(which) => {
+      id = pick(sessions, which)
+      session = planner.sessions[id]
+      planner.place(
+        Placement { assignment: session.assignment, span: session.span, moving: id },
+        now,
+      )
     }
     :remove(which) => planner.remove_session(pick(sessions, which))
     :mark(which, worked) => planner.mark(pick(sessions, which), worked * 15, now)
@@ -355,6 +364,55 @@ test "filling does the same on a crowded day" (seed: u32) {
     }
 
     expect_a_fair_filling(planner, dawn)
+  }
+}
+
+// Shares out a day's gaps among three assignments, so that they fit with no minute to spare.
+fn exactly_full_day(seed: u32) -> Planner {
+  var dice = random.new(seed), booked = List<(Int, Hours)>(), estimates = [0, 0, 0], from = 540
+  while from <= 900 {
+    gap = 20 * (1 + dice.below(7))
+    estimates[dice.below(3)] += gap
+    booked.push((monday, Hours { from: from + gap, to: from + gap + 20 }))
+    from += gap + 20
+  }
+
+  var planner = week_with(booked)
+  for estimate in estimates.filter(it => it > 0) {
+    planner.add_assignment(homework("Work", estimate, monday * 1440 + from, 20 + dice.below(100)))
+  }
+
+  planner
+}
+
+fn expect_no_ground_lost(planner: Planner, now: Minute) {
+  var filled = copy planner
+  filled.fill(now)
+  expect stranded(filled, now) == stranded(planner, now)
+  for id in planner.by_deadline().filter(id => planner.assignments[id].due > now) {
+    if planner.progress(id).unplanned > 0 { break }
+    expect filled.progress(id).unplanned == 0
+  }
+}
+
+test "work that's all planned loses its place only if more urgent work had none" (
+  seed: u32,
+  later: List<Length>,
+) {
+  set_time_limit(120s)
+  var planned = exactly_full_day(seed)
+  planned.fill(dawn)
+  for size in later {
+    planned.add_assignment(work_of(size, When { day: 1, tick: 28 }, size))
+  }
+
+  for which in 0..5 {
+    steps: List<Step> = [:pin(which), :mark_halfway(which, 1), :mark(which, 1), :cancel(which)]
+    for step in steps + [:finish(which), :pass_time(6 + which)] {
+      var planner = copy planned, now: Minute = dawn
+      take_step(edit planner, edit now, step) catch Refusal(_) { continue }
+      expect_no_ground_lost(planner, now)
+    }
   }
 }
 
