@@ -39,7 +39,7 @@ The proofs are about site/src/rules. Below, a session is *yours* if you've place
 - It pencils in at most one session of an assignment that's shorter than its shortest sitting, and only if that leaves nothing unplanned.
 - It goes in deadline order, and misses no useful gap. If any of an assignment is left out, no stretch of one day's study time as long as its shortest sitting, or as all that's left out, is open before its deadline, even counting what's penciled in for less urgent work as open.
 
-That it takes the earliest gaps, prefers two-hour sittings, and loses nothing by its breaks is only tested.
+That it takes the earliest gaps, prefers two-hour sittings, and loses nothing by its breaks is only tested. So is that an assignment that's all planned stays so, unless more urgent work has minutes to plan.
 
 **A shortage warning names the deadline and the exact minutes missing.** It's proved that each deadline with unfinished work is listed once, in order, and names just its unfinished assignments. Its work is proved to be the estimates due by then, less what's done or gone by, and its free time to be a minute-by-minute count. The shortage is the difference. Which work, sessions and minutes count is defined apart from the code, at the top of rules/outlook.stet.
 
@@ -63,7 +63,7 @@ All that the page draws is only tested, as are the clock, dragging, the forms, U
 - **A session that you mark before it starts** leaves the calendar if you did any of it. If it's missed, it keeps that time blocked until you remove it.
 - **A session that you mark while it's under way** ends there if you did any of it, and the rest of its time is free again. Work beyond the minutes that have gone by counts as **Done off the calendar**, so to correct such a mark, use Undo or edit the assignment.
 - **A session is shorter than the shortest sitting** only if it took the last unplanned minutes, or you raised the limit afterward. No session or appointment crosses midnight.
-- **Filling** prefers sittings of up to two hours with breaks, and gives those up when a deadline needs the minutes. It takes the earliest gaps and doesn't search, so you may find a fit that it misses. An assignment's last few minutes go ahead of its full sittings if that's the only place for them. If short gaps would leave out more than a shortage says, the warning about gaps says how much.
+- **Filling** prefers sittings of up to two hours with breaks, and gives those up when a deadline needs the minutes. It takes the earliest gaps and doesn't search, so you may find a fit that it misses. If starting afresh would lose a fit that you already had, it keeps the penciled times where it can. An assignment's last few minutes go ahead of its full sittings if that's the only place for them. If short gaps would leave out more than a shortage says, the warning about gaps says how much.
 - **A new appointment or an earlier deadline** sends the planned sessions in its way back to the list, even yours, and says so.
 - **Times are on the wall clock.** If your study hours cover the hour when the clocks change, that night's free time is off by an hour. Dates have to be within five years of today.
 - **Undo** goes back 100 steps, and starts over after a reload or a change in another tab.

@@ -47,15 +47,21 @@ pub fn Room.new(gaps: [Span]) -> Room {
   Room { open: gaps, spaced: gaps }
 }
 
+// The sittings suit the assignment and came out of the room, which has nothing more that it could use.
+pub spec fn Room.has_given(self, before: Room, need: Need, sittings: [Span]) -> Bool {
+  need.accepts(sittings)
+    and are_apart(sittings)
+    and (every sitting in sittings { before.has(sitting) })
+    and (every span: Span { @has(span) == (before.has(span) and span.avoids(sittings)) })
+    and every span: Span {
+      not (@has(span) and need.could_use(span, need.minutes - total_length(sittings)))
+    }
+}
+
 // Gives an assignment the earliest gaps, and returns its sittings. It goes at an easy pace, unless
 // that would cost it or a later one any minutes.
 pub fn Room.give(edit self, need: Need, later: [Need]) -> List<Span> {
-  claim need.accepts(result) and are_apart(result)
-  claim every sitting in result { (old self).has(sitting) }
-  claim every span: Span { @has(span) == ((old self).has(span) and span.avoids(result)) }
-  claim every span: Span {
-    not (@has(span) and need.could_use(span, need.minutes - total_length(result)))
-  }
+  claim @has_given(old self, need, result)
 
   (easy, packed) = (cut(need, @spaced, :easy), pack(need, @spaced))
   chosen = if is_as_good(easy, packed, later) { easy } else { packed }
@@ -69,6 +75,22 @@ pub fn Room.give(edit self, need: Need, later: [Need]) -> List<Span> {
   sittings = pack(need, @open).sittings
   self = Room { open: without(@open, sittings), spaced: without(@spaced, sittings) }
   sittings
+}
+
+// Gives an assignment the times that it had before, if they still hold all of it. Otherwise it gets
+// the earliest gaps, and no breaks are kept for others, so that filling again would do the same.
+pub fn Room.give_back(edit self, need: Need, later: [Need], had: [Span]) -> List<Span> {
+  claim @has_given(old self, need, result)
+
+  elsewhere = without(@open, had)
+  kept = pack(need, without(@open, elsewhere))
+  if kept.unplaced == 0 {
+    self = Room(without(@open, kept.sittings))
+    return kept.sittings
+  }
+
+  self = Room(@open)
+  @give(need, later)
 }
 
 // Returns what's left of the gaps once the sittings have been taken out.

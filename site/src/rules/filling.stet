@@ -26,7 +26,38 @@ pub fn Planner.fill(edit self, now: Minute) {
   claim never panics except [add_under_next_id]
   claim terminates
 
+  planned_before = @planned_in_full(now)
+  penciled = @sessions.values().filter(it => it.is_tentative(now))
   @clear_tentative(now)
+  spec cleared = self
+
+  // Filling doesn't search, so a fresh start may miss a fit that she already had.
+  var afresh = copy self
+  afresh.take_turns(none, now)
+  if afresh.planned_in_full(now) >= planned_before {
+    self = afresh
+  } else {
+    @take_turns(penciled, now)
+  }
+
+  // Nothing that's in pencil is left over from before.
+  prove every id, session in @sessions { session.is_hers(now) == cleared.sessions.has(id) }
+}
+
+// Counts the assignments in deadline order, up to the first that has minutes to plan and isn't
+// overdue.
+fn Planner.planned_in_full(self, now: Minute) -> Int {
+  ids = @by_deadline()
+  ids.find_where(id => @assignments[id].due > now and @unplanned(id) > 0) else ids.size
+}
+
+// Pencils in each assignment in turn. With `keeping`, each has those times again if it can.
+fn Planner.take_turns(edit self, keeping: List<Session>?, now: Minute) {
+  proved require every _, session in @sessions { session.is_hers(now) }
+  claim @only_pencils_in(old self, now)
+  claim every id, _ in @assignments { @keeps_to_sittings(id, now) }
+  claim every id, _ in @assignments { @has_had_its_turn(id, now) }
+
   spec cleared = self
   needs = @needs()
   last = needs.last() else return
@@ -50,11 +81,8 @@ pub fn Planner.fill(edit self, now: Minute) {
     }
 
     prove every k in i + 1..needs.size { needs[k].assignment != need.assignment }
-    @take_turn(need, needs[i + 1..], edit room, last.due, now)
+    @take_turn(need, needs[i + 1..], keeping, edit room, last.due, now)
   }
-
-  // Nothing that's in pencil is left over from before.
-  prove every id, session in @sessions { session.is_hers(now) == cleared.sessions.has(id) }
 }
 
 spec fn Planner.is_well_placed(self, session: Session, now: Minute) -> Bool {
@@ -165,6 +193,7 @@ fn Planner.take_turn(
   edit self,
   need: cutting.Need,
   later: [cutting.Need],
+  keeping: List<Session>?,
   edit room: cutting.Room,
   until: Minute,
   now: Minute,
@@ -197,7 +226,13 @@ fn Planner.take_turn(
     if (old self).has_had_its_turn(id, now) { @has_had_its_turn(id, now) }
   }
 
-  sittings = room.give(need, later)
+  sittings = if keeping is some(sessions) {
+    had = sessions.filter(it => it.assignment == need.assignment).map(it => it.span)
+    room.give_back(need, later, had)
+  } else {
+    room.give(need, later)
+  }
+
   @pencil_in_all(need, sittings, now)
   proof only_the_last_is_short(self, old self, need, sittings, now)
   proof no_gap_is_missed(self, need, room, until, now)
