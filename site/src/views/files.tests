@@ -1,4 +1,6 @@
+import json
 import test_tabs { BrowserTab, css, open_tab }
+import ../rules/fixtures { monday, pin, span, with_essay }
 import ./pages { open_with_session, sessions, shares }
 
 with test_tabs
@@ -32,6 +34,29 @@ test "a backup restores in another browser, and any other file is refused" {
   expect sessions(phone) == ["Essay 1–2:30pm"]
   phone.click("Undo")
   expect shares(phone).size == 4
+}
+
+// Restores a backup of the essay and its session, with one piece of its text replaced.
+fn restore_edited(piece: Str, edited: Str) -> BrowserTab {
+  var (planner, essay) = with_essay()
+  pin(edit planner, essay, span(monday, 1300, 1430))
+  tab = open_tab("/")
+  tab.add_file("backup.json", "application/json", json.encode(planner).replace(piece, edited).bytes)
+  open_files(tab)
+  tab.type("Replace everything with a backup", "backup.json")
+  tab
+}
+
+test "a restored session that's under an appointment goes back to the list" {
+  tab = restore_edited(`"to":720`, `"to":1080`)
+  expect tab.texts(css(".measure")) == ["Work 3h 20m", "Free 3h"]
+  expect tab.is_visible("20 minutes short for Essay, due tomorrow at 12pm.")
+  expect tab.is_visible("1h 30m of Essay went back to the list.")
+}
+
+test "a backup that has no ids left is refused" {
+  tab = restore_edited(`"next_id":3`, `"next_id":72057594037927936`)
+  expect tab.is_visible("That isn't a backup of this planner.") and shares(tab).size == 4
 }
 
 test "the calendar file leaves out a session that she'll miss" {
