@@ -47,7 +47,8 @@ pub fn Room.new(gaps: [Span]) -> Room {
   Room { open: gaps, spaced: gaps }
 }
 
-// The sittings suit the assignment and came out of the room, which has nothing more that it could use.
+// The sittings suit the assignment and came out of the room, which has nothing more that it could
+// use.
 pub spec fn Room.has_given(self, before: Room, need: Need, sittings: [Span]) -> Bool {
   need.accepts(sittings)
     and are_apart(sittings)

@@ -6,7 +6,7 @@ import ./spans { Minute, Span, day_of }
 import ./timetable { Appointment, Timetable }
 import ./work { Assignment, Progress, Session }
 
-part editing, filling, marking, placing, proofs/filling
+part backup, editing, filling, marking, placing, proofs/filling
 
 pub type Planner {
   pub readonly timetable: Timetable,

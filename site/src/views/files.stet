@@ -16,7 +16,7 @@ pub view FileCommands() {
     skip if running
 
     if await Files.read_text(file) is some(text)
-        and json.try_decode<Planner>(text) is some(backup) {
+        and Planner.from_backup(text, clock.now) is some(backup) {
       store.replace_with(backup)
       toasts.show("Restored. Undo brings back what you had.", kind: :success)
       dialogs.close()
