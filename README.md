@@ -47,11 +47,11 @@ That it takes the earliest gaps, prefers two-hour sittings, and loses nothing by
 
 **You can place a session exactly when the rules allow it.** It's proved that one is accepted if, and only if, it's between now and the deadline, within one day, clear of appointments and your other sessions, within the estimate, and long enough. A short one is long enough if it takes the last unplanned minutes, or is moved with its length unchanged. Which reason a refusal gives, and where a drop lands, are only tested.
 
-**Planned sessions stay clear of appointments.** It's proved that after a change to the timetable, no planned minute from now on is during an appointment, and that no other change puts one there. This isn't checked when a planner is loaded, so a backup that was edited by hand could break it.
+**Planned sessions stay clear of appointments.** It's proved that after a change to the timetable or a restored backup, no planned minute from now on is during an appointment, and that no other change puts one there. This isn't checked when the page opens, so editing the browser's storage by hand could break it, as could setting the clock back.
 
 **A change spares your other sessions.** It's proved that editing, finishing or deleting an assignment leaves the other assignments and their sessions alone, and that placing, marking or removing a session leaves your others alone. Of an assignment's own sessions that are yours, an edit removes only those planned past its new deadline, and finishing only those that are unmarked. A new timetable removes one of yours only if it's unmarked and an appointment is in the way of what's left of it.
 
-**Filling, the deadlines' figures and the warnings never panic.** That's proved, unless memory or ids run out. For all else, the proofs cover the calls that return, and that nothing panics is only tested.
+**Filling, the deadlines' figures and the warnings never panic.** That's proved, unless memory or ids run out. A backup that's near the end of its ids is refused. For all else, the proofs cover the calls that return, and that nothing panics is only tested.
 
 All that the page draws is only tested, as are the clock, dragging, the forms, Undo, saving and the files. The random weeks run for ten days, with days off and hours that reach midnight.
 

@@ -4,11 +4,18 @@ part of planner
 // No honest use comes near this many ids, and it leaves far more than that to come.
 const most_ids_used = 1 << 48
 
-// Returns the planner in a backup, or none if the text isn't one.
-pub fn Planner.from_backup(text: Str, now: Minute) -> Planner? {
-  // The proofs about appointments and about panics rely on these.
-  claim if result is some(restored) { restored.is_clear_from(now) }
-  claim if result is some(restored) { restored.next_id <= most_ids_used }
+// `planner` is what was `written`, less any sessions that its timetable has no place for.
+pub data Backup { written: Planner, planner: Planner }
 
-  json.try_decode<Planner>(text)
+// Returns none if the text isn't a backup.
+pub fn Backup.read(text: Str, now: Minute) -> Backup? {
+  // The proofs about appointments and about panics rely on these.
+  claim if result is some(it) { it.planner.has_made_way(it.written, now) }
+  claim if result is some(it) { it.planner.next_id <= most_ids_used }
+
+  written = try json.try_decode<Planner>(text)
+  var planner = copy written
+  planner.set_timetable(written.timetable, now)
+  if planner.next_id > most_ids_used { return none }
+  Backup { written, planner }
 }

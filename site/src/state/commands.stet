@@ -1,7 +1,7 @@
 // The changes that the student can ask for, and what she's told about each.
 import locale
 import widgets/toasts
-import ../rules/planner { Placement, Planner, Refusal }
+import ../rules/planner { Backup, Placement, Planner, Refusal }
 import ../rules/spans { Hours, Minute, day_of }
 import ../rules/timetable { Appointment, Timetable }
 import ../rules/work { Assignment }
@@ -32,6 +32,12 @@ pub fn fill() {
 pub fn clear_tentative() { store.change((it, now) => it.clear_tentative(now)) }
 
 pub fn start_afresh() { store.replace_with(Planner()) }
+
+pub fn restore(backup: Backup) {
+  store.replace_with(backup.planner)
+  toasts.show("Restored. Undo brings back what you had.", kind: :success)
+  report_displaced(backup.written)
+}
 
 pub fn place(placement: Placement) {
   change_with_notice((it, now) => it.place(placement, now))
@@ -97,7 +103,10 @@ pub fn set_study_hours(study_hours: [Hours?; 7]) {
 fn change_with_notice<E>(make: pure fn(edit Planner, Minute) fails E) fails E {
   before = copy store.planner
   store.change(make)
+  report_displaced(before)
+}
 
+fn report_displaced(before: Planner) {
   displaced = before.sessions.keys()
     .filter(id => not store.planner.sessions.has(id))
     .map(id => before.sessions[id])

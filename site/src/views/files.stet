@@ -2,10 +2,10 @@
 import browser
 import json
 import uploads
-import widgets/toasts
 import ../rules/calendar_file
-import ../rules/planner { Planner }
+import ../rules/planner { Backup }
 import ../state/clock
+import ../state/commands
 import ../state/dialogs
 import ../state/store
 
@@ -15,10 +15,8 @@ pub view FileCommands() {
   action restore(file: File) {
     skip if running
 
-    if await Files.read_text(file) is some(text)
-        and Planner.from_backup(text, clock.now) is some(backup) {
-      store.replace_with(backup)
-      toasts.show("Restored. Undo brings back what you had.", kind: :success)
+    if await Files.read_text(file) is some(text) and Backup.read(text, clock.now) is some(backup) {
+      commands.restore(backup)
       dialogs.close()
     } else {
       @was_refused = true

@@ -48,7 +48,7 @@ fn restore_edited(piece: Str, edited: Str) -> BrowserTab {
 }
 
 test "a restored session that's under an appointment goes back to the list" {
-  tab = restore_edited(`"to":720`, `"to":1080`)
+  tab = restore_edited(`"from":600,"to":720`, `"from":540,"to":1080`)
   expect tab.texts(css(".measure")) == ["Work 3h 20m", "Free 3h"]
   expect tab.is_visible("20 minutes short for Essay, due tomorrow at 12pm.")
   expect tab.is_visible("1h 30m of Essay went back to the list.")
