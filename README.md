@@ -31,7 +31,7 @@ It gives all of the assignment's minutes that would be left out, as its card sho
 
 The proofs are about site/src/rules. Below, a session is *yours* if you've placed, begun or marked it.
 
-**An assignment's done, planned and unplanned minutes add up to its estimate.** It's proved that they do after any change, that none is negative, and that marking a session returns exactly the minutes that weren't worked. It's also proved that no two sessions overlap, and that none is planned past its deadline. A saved planner or a backup is checked as it's read, and isn't loaded if it breaks these rules.
+**An assignment's done, planned and unplanned minutes add up to its estimate.** It's proved that they do after any change, that none is negative, and that marking a session returns exactly the minutes that weren't worked. Neither marking nor finishing can change an estimate or a deadline. It's also proved that no two sessions overlap, and that none is planned past its deadline. A saved planner or a backup is checked as it's read, and isn't loaded if it breaks these rules.
 
 **Filling never moves a session that you placed, or puts work after its deadline.** It's proved that:
 

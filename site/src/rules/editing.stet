@@ -12,6 +12,12 @@ pub fn Planner.edit_assignment(edit self, id: Int, edited: Assignment, now: Minu
     }
   }
 
+  // An edit that leaves room for all of its sessions is never refused.
+  claim if (old @assignments).has(id)
+      and (old @sessions).values().sum(it => it.share_of(id)) <= edited.estimate - edited.credited {
+    succeeds
+  }
+
   before = @assignments.get(id) else fail Refusal.gone
   var trimmed = self
   trimmed.release(it => it.assignment == id and it.is_planned() and it.span.end > edited.due)
@@ -84,6 +90,14 @@ pub fn Planner.replace_appointment(
   claim if succeeds and after is some(added) { @timetable.appointments.has(added) }
   claim every other in (old @timetable).appointments {
     other == before or @timetable.appointments.has(other)
+  }
+
+  // It's refused only if `before` has gone. Otherwise that's removed, and nothing else is added.
+  spec had = (old @timetable).appointments
+  claim fails == (before is some(outdated) and not had.has(outdated))
+  claim every it in @timetable.appointments { it == after or had.has(it) }
+  claim if succeeds and before is some(outdated) and after != before {
+    @timetable.appointments.count(it => it == outdated) == had.count(it => it == outdated) - 1
   }
 
   var timetable = copy @timetable

@@ -1,6 +1,16 @@
 // Recording how the work went.
 part of planner
 
+// No assignment's estimate, deadline or other terms have changed, and none has less work credited.
+spec fn Planner.only_credits(self, before: Planner) -> Bool {
+  every id, was in before.assignments {
+    @assignments.get(id) is some(it)
+      and it.credited >= was.credited
+      and (it.title, it.estimate, it.due, it.shortest_sitting, it.color)
+        == (was.title, was.estimate, was.due, was.shortest_sitting, was.color)
+  }
+}
+
 // Records that she worked for some of a session's minutes, and returns the others to the list.
 // What stays on the calendar can be marked again.
 pub fn Planner.mark(edit self, id: Int, worked: Int, now: Minute) {
@@ -15,6 +25,7 @@ pub fn Planner.mark(edit self, id: Int, worked: Int, now: Minute) {
   }
 
   claim if (old @sessions).get(id) is some(was) { @changes_only(was.assignment, old self) }
+  claim @only_credits(old self)
 
   // A session that's missed or over stays as it was, and one that's under way ends now.
   claim if succeeds and (old @sessions).get(id) is some(was) {
@@ -64,6 +75,7 @@ pub fn Planner.finish(edit self, id: Int) {
 
   claim succeeds == (old @assignments).has(id)
   claim @adds_no_session_to(old self) and @changes_only(id, old self)
+  claim @only_credits(old self)
 
   // The sessions that she has marked stay on the calendar.
   claim every other, session in old @sessions {
