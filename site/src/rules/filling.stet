@@ -2,7 +2,7 @@
 part of planner
 
 // Pencils in all the unplanned work that fits, in deadline order. What was penciled in before is
-// planned afresh, so that new and urgent work can go ahead of it.
+// planned again, so that new and urgent work can go ahead of it.
 pub fn Planner.fill(edit self, now: Minute) {
   // It never moves a session that she placed, has begun or has marked.
   claim every id, session in old @sessions {
