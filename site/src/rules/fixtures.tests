@@ -44,6 +44,18 @@ pub fn pin(edit planner: Planner, assignment: Int, when: Span) -> ignorable Int 
   planner.place(Placement { assignment, span: when }, dawn)
 }
 
+// She studies from seven to six. Her three-hour essay is due today at noon, and is all in one
+// session, from seven to ten. Returns the ids of the essay and of that session too.
+pub fn morning_essay(is_pinned: Bool = true) -> (Planner, Int, Int) {
+  var planner = Planner(timetable: Timetable { study_hours: [some(hours(700, 1800)); 7] })
+  terms = homework("Essay", 180, at(monday, 1200))
+  essay = planner.add_assignment(Assignment { ..terms, shortest_sitting: 180 })
+  if is_pinned { pin(edit planner, essay, span(monday, 700, 1000)) } else { planner.fill(dawn) }
+  planner.edit_assignment(essay, terms, dawn)
+  session = planner.sessions.keys()[0]
+  (planner, essay, session)
+}
+
 // Returns an assignment's done, planned and unplanned minutes.
 pub fn split(planner: Planner, id: Int) -> (Int, Int, Int) {
   progress = planner.progress(id)

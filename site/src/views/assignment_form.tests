@@ -1,6 +1,6 @@
 import test_tabs { css, open_tab }
-import ../rules/fixtures { dawn, homework, lecture_week }
-import ./pages { open_with, open_with_essay, open_with_session, sessions, shares }
+import ../rules/fixtures { dawn, homework, lecture_week, morning_essay }
+import ./pages { measures, open_with, open_with_essay, open_with_session, sessions, shares }
 
 with test_tabs
 
@@ -51,6 +51,16 @@ test "an estimate has to cover her sessions, but an earlier deadline returns the
   tab.click("Save")
   expect tab.is_visible("1h 30m of Essay went back to the list.")
   expect shares(tab) == ["0m done 0m planned 1h 20m unplanned"]
+}
+
+test "an earlier deadline sends back only the rest of a session that's under way" {
+  tab = open_with(morning_essay().0)
+  tab.click("Edit Essay")
+  tab.type("Due at", "09:30")
+  tab.click("Save")
+  expect sessions(tab) == ["Essay 7–9am"] and tab.is_visible("1h of Essay went back to the list.")
+  expect measures(tab) == ["Work 1h", "Free 30m"]
+  expect tab.is_visible("30 minutes short for Essay, due today at 9:30am.")
 }
 
 test "finishing clears an assignment's plans and its deadline" {

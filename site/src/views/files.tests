@@ -1,6 +1,7 @@
 import json
 import test_tabs { BrowserTab, css, open_tab }
 import ../rules/fixtures { monday, pin, span, with_essay }
+import ../rules/spans { Span }
 import ./pages { open_with_session, sessions, shares }
 
 with test_tabs
@@ -37,9 +38,9 @@ test "a backup restores in another browser, and any other file is refused" {
 }
 
 // Restores a backup of the essay and its session, with one piece of its text replaced.
-fn restore_edited(piece: Str, edited: Str) -> BrowserTab {
+fn restore_edited(piece: Str, edited: Str, when: Span = span(monday, 1300, 1430)) -> BrowserTab {
   var (planner, essay) = with_essay()
-  pin(edit planner, essay, span(monday, 1300, 1430))
+  pin(edit planner, essay, when)
   tab = open_tab("/")
   tab.add_file("backup.json", "application/json", json.encode(planner).replace(piece, edited).bytes)
   open_files(tab)
@@ -52,6 +53,12 @@ test "a restored session that's under an appointment goes back to the list" {
   expect tab.texts(css(".measure")) == ["Work 3h 20m", "Free 3h"]
   expect tab.is_visible("20 minutes short for Essay, due tomorrow at 12pm.")
   expect tab.is_visible("1h 30m of Essay went back to the list.")
+}
+
+test "a restored session that's under way keeps the minutes that have gone by" {
+  tab = restore_edited(`"from":600`, `"from":540`, when: span(monday, 850, 1000))
+  expect sessions(tab) == ["Essay 8:50–9am"]
+    and tab.is_visible("1h of Essay went back to the list.")
 }
 
 test "a backup that has no ids left is refused" {

@@ -24,4 +24,5 @@ pub fn open_with_session() -> BrowserTab {
 
 pub fn sessions(tab: BrowserTab) -> List<Text> { tab.texts(css(".session")) }
 pub fn shares(tab: BrowserTab) -> List<Text> { tab.texts(css(".shares")) }
+pub fn measures(tab: BrowserTab) -> List<Text> { tab.texts(css(".measure")) }
 pub fn warnings(tab: BrowserTab) -> List<Text> { tab.texts(css(".warnings p")) }

@@ -1,5 +1,9 @@
-import test_tabs { css }
-import ./pages { open_with_essay, open_with_session, sessions }
+import test_tabs { BrowserTab, css }
+import ../rules/fixtures { at, monday, morning_essay, span }
+import ../rules/planner { Placement }
+import ./pages {
+  measures, open_with, open_with_essay, open_with_session, sessions, shares, warnings,
+}
 
 with test_tabs
 
@@ -49,4 +53,50 @@ test "a double click on an empty spot starts an appointment there" {
   tab.double_click(wednesday)
   expect (tab.value("Date"), tab.value("From"), tab.value("Until"))
     == ("2027-03-03", "14:30", "15:30")
+}
+
+fn add_call(tab: BrowserTab, from: Str = "09:30", until: Str = "10:30") {
+  tab.click("Add appointment")
+  tab.type("Title", "Call")
+  tab.type("From", from)
+  tab.type("Until", until)
+  tab.click("Save")
+}
+
+test "an appointment sends back only the rest of a session that's under way" {
+  tab = open_with(morning_essay(is_pinned: each(true, false)).0)
+  add_call(tab)
+  expect sessions(tab) == ["Essay 7–9am"] and tab.is_visible("1h of Essay went back to the list.")
+  expect shares(tab) == ["0m done 2h planned 1h unplanned"]
+  expect measures(tab) == ["Work 1h", "Free 2h"] and warnings(tab) == []
+  tab.click("Undo")
+  expect tab.texts(css(".block")) == ["Essay 7–10am"]
+}
+
+test "she's asked how an interrupted session went" {
+  tab = open_with(morning_essay().0)
+  add_call(tab)
+  expect tab.is_visible("How did Essay go today, 7–9am?")
+  tab.click("Missed")
+  expect shares(tab) == ["0m done 0m planned 3h unplanned"]
+  expect tab.is_visible("60 minutes short for Essay, due today at 12pm.")
+  tab.click("Undo")
+  tab.click("Done")
+  expect shares(tab) == ["2h done 0m planned 1h unplanned"]
+}
+
+test "an appointment that's over leaves a session that's under way" {
+  tab = open_with(morning_essay().0)
+  add_call(tab, from: "07:30", until: "08:30")
+  expect tab.texts(css(".block")) == ["Essay 7–10am", "Call 7:30–8:30am"]
+}
+
+test "a session that starts this minute goes back whole" {
+  var (planner, essay, id) = morning_essay()
+  later = Placement { assignment: essay, span: span(monday, 900, 1200), moving: id }
+  planner.place(later, at(monday, 900))
+  tab = open_with(planner)
+  add_call(tab)
+  expect sessions(tab) == [] and tab.is_visible("3h of Essay went back to the list.")
+  expect tab.is_visible("60 minutes short for Essay, due today at 12pm.")
 }
