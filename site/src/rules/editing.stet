@@ -1,8 +1,21 @@
 // Changing an assignment or the timetable. Sessions that no longer fit go back to the list.
 part of planner
 
+// Each minute that has gone by is still in its session, which is marked just as it was.
+spec fn Planner.keeps_the_past_of(self, before: Planner, now: Minute) -> Bool {
+  every id, was in before.sessions {
+    if was.span.start < now {
+      @sessions.get(id) is some(it)
+        and (it.assignment, it.worked, it.span.start)
+          == (was.assignment, was.worked, was.span.start)
+        and it.span.end >= min(now, was.span.end)
+    }
+  }
+}
+
 pub fn Planner.edit_assignment(edit self, id: Int, edited: Assignment, now: Minute) {
   claim if fails { identical(self, old self) } else { @assignments[id] == edited }
+  claim @keeps_the_past_of(old self, now)
   claim @adds_no_session_to(old self) and @changes_only(id, old self)
 
   // A session of hers goes only if it's still planned, and would end after the new deadline.
@@ -46,6 +59,7 @@ pub fn Planner.remove_assignment(edit self, id: Int) {
 // An appointment displaces any planned session. New study hours displace only tentative ones.
 pub fn Planner.set_timetable(edit self, timetable: Timetable, now: Minute) {
   claim identical(@timetable, timetable) and @has_made_way(old self, now)
+  claim @keeps_the_past_of(old self, now)
 
   @timetable = timetable
   @release(it => has_to_go(it, timetable, now))
@@ -86,6 +100,7 @@ pub fn Planner.replace_appointment(
   now: Minute,
 ) {
   claim if fails { identical(self, old self) } else { @has_made_way(old self, now) }
+  claim @keeps_the_past_of(old self, now)
   claim @timetable.study_hours == (old @timetable).study_hours
   claim if succeeds and after is some(added) { @timetable.appointments.has(added) }
   claim every other in (old @timetable).appointments {

@@ -30,6 +30,9 @@ type Step =
   | study(Weekday, StudyDay)
   | finish(Pick)
   | pass_time(Length)
+  | begin(Pick)
+  | book_soon(Length, Length)
+  | hurry(Pick, Pick)
   | pass_day
   | fill
 
@@ -124,6 +127,21 @@ fn take_step(edit planner: Planner, edit now: Minute, step: Step) {
     }
     :finish(which) => planner.finish(pick(assignments, which))
     :pass_time(size) => now += size * 31
+    :begin(which) => {
+      span = planner.sessions[pick(sessions, which)].span
+      now = max(now, span.start + span.minutes() / 2)
+    }
+    :book_soon(delay, size) => {
+      from = min(now % 1440 + (delay - 1) * 7, 1439)
+      soon = Hours { from, to: min(from + size * 19, 1440) }
+      call = Appointment { title: "Call", hours: soon, repeat: :once(now / 1440) }
+      planner.replace_appointment(none, call, now)
+    }
+    :hurry(which, delay) => {
+      id = pick(assignments, which)
+      due = now + (delay - 2) * 11
+      planner.edit_assignment(id, Assignment { ..planner.assignments[id], due }, now)
+    }
     :pass_day => now += 1440
     :fill => planner.fill(now)
   }
@@ -195,6 +213,29 @@ test "each deadline's figures match a count of every minute" (week: Week, steps:
     }
 
     expect (outlook.work, outlook.free, outlook.missing) == (work, free, max(0, work - free))
+  }
+}
+
+test "no change to appointments, study hours or a deadline changes the work that's left" (
+  week: Week,
+  steps: List<Step>,
+  which: Pick,
+  size: Length,
+  day: StudyDay,
+) {
+  set_time_limit(120s)
+  (filled, then) = after_steps(week, steps + [:fill])
+  var before = filled, now: Minute = then
+  take_step(edit before, edit now, :begin(which)) catch Refusal(_) { return }
+  today = (now / 1440 - monday) % 7
+  var changes: List<Step> = [:book_soon(1, size), :book_soon(size, 1), :study(today, day)]
+  for id in 0..3 { changes += [:cancel(id), :hurry(id, which)] }
+  for change in changes {
+    var after = copy before
+    take_step(edit after, edit now, change) catch Refusal(_) { continue }
+    for id, _ in before.assignments {
+      expect work_left(after, id, now) == work_left(before, id, now)
+    }
   }
 }
 
