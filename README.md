@@ -13,9 +13,8 @@ It's written in Stet, whose pages are experimental. It has been tried only in Ch
 1. **Should free time allow for the clocks changing?** It doesn't. If your study hours cover that hour of the night, a shortage is 60 minutes too small in spring, and 60 too large in autumn. To be exact, every rule would need the time zone.
 2. **Should an unmarked session that has gone by count as worked?** It does, so if you skip one, its shortage appears only once you mark it. Counting it as missed would warn sooner, and often falsely.
 3. **Should filling search for a fit?** It doesn't. With a two-hour gap and then a one-hour gap, a one-hour quiz takes half of the first, and an essay that needs two hours at a stretch is left out, with a warning. A search would fit both, by putting off the quiz.
-4. **Should a session that's under way be cut short by a new appointment or an earlier deadline?** For now all of it goes back to the list, even the minutes gone by, unless you mark it first. Keeping those would count them as worked.
-5. **Should saving outlast a crash?** A browser that's killed can lose the last minute of changes. Stet has safer storage, but saved planners would have to be moved there, where an older build wouldn't find them.
-6. **Should the page offer a saved planner that it can't read as a download?** It says so and shows the example. Your next change replaces it, and keeps the old text only under `planner.unread` in the browser's storage.
+4. **Should saving outlast a crash?** A browser that's killed can lose the last minute of changes. Stet has safer storage, but saved planners would have to be moved there, where an older build wouldn't find them.
+5. **Should the page offer a saved planner that it can't read as a download?** It says so and shows the example. Your next change replaces it, and keeps the old text only under `planner.unread` in the browser's storage.
 
 ## How to use it
 
@@ -58,7 +57,9 @@ That it takes the earliest gaps, prefers two-hour sittings, and loses nothing by
 
 **Planned sessions stay clear of appointments.** It's proved that after a change to the timetable or a restored backup, no planned minute from now on is during an appointment, and that no other change puts one there. This isn't checked when the page opens, so editing the browser's storage by hand could break it, as could setting the clock back.
 
-**A change spares your other sessions.** It's proved that editing, finishing or deleting an assignment leaves the other assignments and their sessions alone, and that placing, marking or removing a session leaves your others alone. Of an assignment's own sessions that are yours, an edit removes only those planned past its new deadline, and finishing only those that are unmarked. A new timetable removes one of yours only if it's unmarked and an appointment is in the way of what's left of it.
+**A change spares your other sessions.** It's proved that editing, finishing or deleting an assignment leaves the other assignments and their sessions alone, and that placing, marking or removing a session leaves your others alone. Of an assignment's own sessions that are yours, an edit sends back only those planned past its new deadline, and finishing removes only those that are unmarked. A new timetable sends back one of yours only if it's unmarked and an appointment is in the way of what's left of it.
+
+**An interruption keeps the time that has gone by.** It's proved that no change to appointments, study hours or an assignment takes a minute that has gone by out of a session, and that a session that's sent back while it's under way ends at the present minute, unmarked. The minutes in the notice are only tested.
 
 **Filling, the deadlines' figures and the warnings never panic.** That's proved, unless memory or ids run out. A backup that's near the end of its ids is refused. For all else, the proofs cover the calls that return, and that nothing panics is only tested.
 
@@ -73,7 +74,7 @@ All that the page draws is only tested, as are the clock, dragging, the forms, U
 - **A session that you mark while it's under way** ends there if you did any of it, and the rest of its time is free again. Work beyond the minutes that have gone by counts as **Done off the calendar**, so to correct such a mark, use Undo or edit the assignment.
 - **A planned session is shorter than the shortest sitting** only if it took the last unplanned minutes, or you raised the limit afterward. No session or appointment crosses midnight.
 - **Filling** prefers sittings of up to two hours with breaks, and gives those up when a deadline needs the minutes. It takes the earliest gaps and doesn't search, so you may find a fit that it misses. If starting afresh would lose a fit that you already had, it keeps the penciled times where it can. An assignment's last few minutes go ahead of its full sittings if that's the only place for them. If short gaps would leave out more than a shortage says, the warning about gaps says how much.
-- **A new appointment or an earlier deadline** sends the planned sessions in its way back to the list, even yours, and says so.
+- **A new appointment or an earlier deadline** sends the planned sessions in its way back to the list, even yours, and says so. One that's under way ends at the present minute, however short that leaves it, and only the rest goes back. The page then asks how it went. A restored backup's clashes are cleared in the same way. A deadline can't be moved into the past.
 - **Times are on the wall clock.** If your study hours cover the hour when the clocks change, that night's free time is off by an hour. Dates have to be within five years of today.
 - **Undo** goes back 100 steps, and starts over after a reload or a change in another tab.
 - **A form isn't saved** if another tab has changed what it's about since you opened it.

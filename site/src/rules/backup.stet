@@ -4,7 +4,7 @@ part of planner
 // No honest use comes near this many ids, and it leaves far more than that to come.
 const most_ids_used = 1 << 48
 
-// `planner` is what was `written`, less any sessions that its timetable has no place for.
+// `planner` is what was `written`, less any planned time that its timetable has no place for.
 pub data Backup { written: Planner, planner: Planner }
 
 // Returns none if the text isn't a backup.

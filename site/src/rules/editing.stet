@@ -1,4 +1,5 @@
-// Changing an assignment or the timetable. Sessions that no longer fit go back to the list.
+// Changing an assignment or the timetable. What's still to come of a session that no longer fits
+// goes back to the list.
 part of planner
 
 // Each minute that has gone by is still in its session, which is marked just as it was.
@@ -13,27 +14,57 @@ spec fn Planner.keeps_the_past_of(self, before: Planner, now: Minute) -> Bool {
   }
 }
 
+// What stays of a session that's sent back.
+spec fn part_gone_by(session: Session, now: Minute) -> Session? {
+  if not (session.span.start < now < session.span.end) { return none }
+  Session { ..session, span: Span { ..session.span, end: now } }
+}
+
+// No session is new, and none has changed except by ending now.
+spec fn Planner.only_sends_back(self, before: Planner, now: Minute) -> Bool {
+  every id, session in @sessions {
+    before.sessions.get(id) is some(was) and (session == was or session == part_gone_by(was, now))
+  }
+}
+
 pub fn Planner.edit_assignment(edit self, id: Int, edited: Assignment, now: Minute) {
   claim if fails { identical(self, old self) } else { @assignments[id] == edited }
   claim @keeps_the_past_of(old self, now)
-  claim @adds_no_session_to(old self) and @changes_only(id, old self)
+  claim @only_sends_back(old self, now) and @changes_only(id, old self)
 
-  // A session of hers goes only if it's still planned, and would end after the new deadline.
+  // A session of hers is sent back only if it's still planned, and would end after the new
+  // deadline.
   claim every other, session in old @sessions {
     if session.is_hers(now) and (session.worked is not none or session.span.end <= edited.due) {
       @sessions.get(other) == session
     }
   }
 
-  // An edit that leaves room for all of its sessions is never refused.
+  // An edit that leaves room for all of its sessions is never refused, unless the new deadline
+  // comes before a planned minute that has gone by.
+  spec is_too_early = any _, it in old @sessions {
+    it.assignment == id
+      and it.worked is none
+      and it.span.start < now
+      and edited.due < min(now, it.span.end)
+  }
+
   claim if (old @assignments).has(id)
+      and not is_too_early
       and (old @sessions).values().sum(it => it.share_of(id)) <= edited.estimate - edited.credited {
     succeeds
   }
 
   before = @assignments.get(id) else fail Refusal.gone
   var trimmed = self
-  trimmed.release(it => it.assignment == id and it.is_planned() and it.span.end > edited.due)
+  trimmed.interrupt(now, it => is_late(it, id, edited.due))
+
+  // Minutes that have gone by can neither be sent back, nor stay planned past the deadline.
+  if trimmed.sessions.any((_, it) => is_late(it, id, edited.due) and it.span.start < now) {
+    fail Refusal.in_the_past
+  }
+
+  trimmed.release(it => is_late(it, id, edited.due))
 
   room = edited.estimate - edited.credited
   if trimmed.in_sessions(id) > room or edited.shortest_sitting > before.shortest_sitting {
@@ -46,6 +77,19 @@ pub fn Planner.edit_assignment(edit self, id: Int, edited: Assignment, now: Minu
 
   trimmed.assignments[id] = edited
   self = trimmed
+}
+
+fn is_late(session: Session, assignment: Int, due: Minute) -> Bool {
+  session.assignment == assignment and session.is_planned() and session.span.end > due
+}
+
+// Ends the session that's under way at the present minute, if it can't go on.
+fn Planner.interrupt(edit self, now: Minute, cannot_go_on: pure fn(Session) -> Bool) {
+  id = @sessions.keys().first_where(id => @sessions[id].is_under_way(now)) else return
+  session = @sessions[id]
+  if session.is_planned() and cannot_go_on(session) {
+    @sessions[id] = Session { ..session, span: Span { ..session.span, end: now } }
+  }
 }
 
 pub fn Planner.remove_assignment(edit self, id: Int) {
@@ -62,6 +106,7 @@ pub fn Planner.set_timetable(edit self, timetable: Timetable, now: Minute) {
   claim @keeps_the_past_of(old self, now)
 
   @timetable = timetable
+  @interrupt(now, it => has_to_go(it, timetable, now))
   @release(it => has_to_go(it, timetable, now))
 }
 
@@ -85,10 +130,14 @@ spec fn may_stay(session: Session, timetable: Timetable, now: Minute) -> Bool {
 
 spec fn Planner.has_made_way(self, before: Planner, now: Minute) -> Bool {
   @is_clear_from(now)
-    and @adds_no_session_to(before)
+    and @only_sends_back(before, now)
     and identical(@assignments, before.assignments)
     and every id, session in before.sessions {
-      @sessions.has(id) == may_stay(session, @timetable, now)
+      if may_stay(session, @timetable, now) {
+        @sessions.get(id) == session
+      } else {
+        @sessions.get(id) == part_gone_by(session, now)
+      }
     }
 }
 

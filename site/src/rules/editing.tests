@@ -1,4 +1,4 @@
-import ./fixtures { at, dawn, hours, monday, pin, span, split, tuesday, with_essay }
+import ./fixtures { at, dawn, hours, monday, morning_essay, pin, span, split, tuesday, with_essay }
 
 test "an earlier deadline returns the sessions that would be late" {
   var (planner, essay) = with_essay()
@@ -10,6 +10,23 @@ test "an earlier deadline returns the sessions that would be late" {
     dawn,
   )
   expect planner.sessions.keys() == [kept] and split(planner, essay) == (0, 60, 140)
+}
+
+test "what stays of an interrupted session may be a single minute" {
+  var (planner, essay, id) = morning_essay()
+  edited = Assignment { ..planner.assignments[essay], due: at(monday, 959) }
+  planner.edit_assignment(essay, edited, at(monday, 701))
+  expect planner.sessions[id].span == span(monday, 700, 701)
+  expect split(planner, essay) == (0, 1, 179)
+}
+
+test "a deadline can't come before a planned minute that has gone by" {
+  var (planner, essay, _) = morning_essay()
+  edited = Assignment { ..planner.assignments[essay], due: at(monday, 859) }
+  expect planner.edit_assignment(essay, edited, at(monday, 900)) fails :in_the_past
+  expect planner.edit_assignment(essay, edited, at(monday, 1100)) fails :in_the_past
+  planner.edit_assignment(essay, edited, at(monday, 859))
+  expect split(planner, essay) == (0, 119, 61)
 }
 
 test "an estimate can't drop below what she has done and placed" {

@@ -25,6 +25,8 @@ pub data Session is Json { assignment: Int, span: Span, is_pinned: Bool, worked:
 
 pub fn Session.is_planned(self) -> Bool { @worked is none }
 
+pub fn Session.is_under_way(self, now: Minute) -> Bool { @span.start < now < @span.end }
+
 // Whether she has placed, begun or marked this session. The claims go by this, and not by the code.
 pub spec fn Session.is_hers(self, now: Minute) -> Bool {
   @is_pinned or @span.start < now or @worked is not none

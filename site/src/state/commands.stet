@@ -6,6 +6,7 @@ import ../rules/spans { Hours, Minute, day_of }
 import ../rules/timetable { Appointment, Timetable }
 import ../rules/work { Assignment }
 import ../wording
+import ./clock
 import ./store
 import ./week
 
@@ -107,12 +108,9 @@ fn change_with_notice<E>(make: pure fn(edit Planner, Minute) fails E) fails E {
 }
 
 fn report_displaced(before: Planner) {
-  displaced = before.sessions.keys()
-    .filter(id => not store.planner.sessions.has(id))
-    .map(id => before.sessions[id])
   var returned = List<Text>()
   for id, assignment in before.assignments {
-    minutes = displaced.sum(it => it.share_of(id))
+    minutes = before.sessions.keys().sum(session => minutes_displaced(before, session, id))
     if minutes > 0 {
       returned.push("{wording.length(minutes)} of {assignment.title}")
     }
@@ -121,4 +119,12 @@ fn report_displaced(before: Planner) {
   if not returned.is_empty() {
     toasts.show("{locale.list(returned)} went back to the list.")
   }
+}
+
+fn minutes_displaced(before: Planner, session: Int, assignment: Int) -> Int {
+  share = before.sessions[session].share_of(assignment)
+  after = store.planner.sessions.get(session) else return share
+
+  // If a session that hasn't begun is shorter, that's because she asked for it.
+  if after.span.start < clock.now { share - after.share_of(assignment) } else { 0 }
 }

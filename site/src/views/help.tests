@@ -8,10 +8,11 @@ test "the keys move, stretch and remove a session" {
   tab.focus(css(".session"))
   for key in ["up", "up", "down", "shift+down", "shift+down", "shift+up"] { tab.press(key) }
   expect sessions(tab) == ["Essay 12:45–2:30pm"]
+  expect not tab.has_text(css("body"), "went back to the list.")
   tab.press("right")
   expect tab.is_visible("That's after the deadline.")
   tab.press("delete")
-  expect sessions(tab).is_empty()
+  expect sessions(tab).is_empty() and tab.has_text(css("body"), "went back to the list.")
 }
 
 test "a session keeps the focus when it moves to another day" {
