@@ -1,6 +1,6 @@
 import test_tabs { BrowserTab, css, open_tab, role }
-import ../rules/fixtures { at, homework, monday, pin, span, with_essay }
-import ./pages { open_with, open_with_session, sessions, shares, warnings }
+import ../rules/fixtures { at, homework, monday, morning_essay, pin, span, with_essay }
+import ./pages { measures, open_with, open_with_session, sessions, shares, warnings }
 
 with test_tabs
 
@@ -64,6 +64,56 @@ test "a session that's done before it ends gives back the rest of its time" {
   tab.click("Save")
   expect sessions(tab) == ["Essay 30m done", "Quiz 9–9:45am"]
   expect shares(tab)[1] == "1h 30m done 0m planned 1h 50m unplanned"
+}
+
+fn mark_session(tab: BrowserTab, button: Str) {
+  tab.press_in(css(".session"), "enter")
+  tab.click(button)
+}
+
+test "a later mark replaces all of one that was made while the session was under way" {
+  tab = open_with(morning_essay().0)
+  mark_session(tab, "Done")
+  expect shares(tab) == ["3h done 0m planned 0m unplanned"]
+  tab.reload()
+  mark_session(tab, "Missed")
+  expect shares(tab) == ["0m done 0m planned 3h unplanned"]
+  expect measures(tab) == ["Work 3h", "Free 3h"]
+  expect tab.is_visible("3h of Essay went back to the list.")
+  expect tab.is_visible("Essay, today, 7–9am, missed")
+  mark_session(tab, "Half done")
+  expect shares(tab) == ["1h 30m done 0m planned 1h 30m unplanned"]
+  expect tab.is_visible("Essay, today, 7–9am, partly done")
+  mark_session(tab, "Done")
+  expect shares(tab) == ["3h done 0m planned 0m unplanned"]
+  expect tab.is_visible("Essay, today, 7–9am, done")
+}
+
+test "typed minutes go by the length that the session had before its first mark" {
+  tab = open_with(morning_essay().0)
+  mark_session(tab, "Done")
+  tab.press_in(css(".session"), "enter")
+  expect tab.value("Or the minutes you worked") == "180"
+  expect tab.is_visible("Marks go by the 3h that was planned.")
+  tab.type("Or the minutes you worked", "181")
+  tab.click("Record")
+  expect tab.count(role(:dialog)) == 1
+  tab.type("Or the minutes you worked", "170")
+  tab.click("Record")
+  expect shares(tab) == ["2h 50m done 0m planned 10m unplanned"]
+  expect tab.is_visible("10m of Essay went back to the list.")
+}
+
+test "a later mark takes back no more than is still done off the calendar" {
+  tab = open_with(morning_essay().0)
+  mark_session(tab, "Done")
+  tab.click("Edit Essay")
+  tab.type("Done off the calendar, hours", "0")
+  tab.type("Done off the calendar, minutes", "20")
+  tab.click("Save")
+  mark_session(tab, "Missed")
+  expect shares(tab) == ["0m done 0m planned 3h unplanned"]
+  expect tab.is_visible("2h 20m of Essay went back to the list.")
 }
 
 test "a session's dialog closes when another tab removes it" {
