@@ -66,6 +66,34 @@ pub fn Planner.mark(edit self, id: Int, worked: Int, now: Minute) {
   }
 }
 
+// Returns none if the mark is refused.
+spec fn after_marking(planner: Planner, id: Int, worked: Int, now: Minute) -> Planner? {
+  var after = planner
+  after.mark(id, worked, now) catch _ { return none }
+  after
+}
+
+// Once a session has been marked, a later mark is accepted or refused just as it would have been
+// alone, and leaves the same minutes. This holds for any planner, and so for any number of marks.
+pub proof fn only_the_last_mark_counts(
+  planner: Planner,
+  id: Int,
+  first: Int,
+  then: Minute,
+  last: Int,
+  now: Minute,
+) {
+  claim if after_marking(planner, id, first, then) is some(marked)
+      and marked.sessions.get(id) is some(session) {
+    owner = session.assignment
+    match (after_marking(marked, id, last, now), after_marking(planner, id, last, now)) {
+      (some(again), some(alone)) => again.progress(owner) == alone.progress(owner)
+      (none, none) => true
+      else => false
+    }
+  }
+}
+
 // Counts all that's left of an assignment as done, and frees the time that was planned for it.
 pub fn Planner.finish(edit self, id: Int) {
   claim if succeeds { @unplanned(id) == 0 }

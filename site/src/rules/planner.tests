@@ -239,6 +239,40 @@ test "no change to appointments, study hours or a deadline changes the work that
   }
 }
 
+type Quarters = Int where 0 <= it <= 4
+
+test "several marks of a session, with reloads between them, count as the last alone" (
+  week: Week,
+  steps: List<Step>,
+  which: Pick,
+  marks: List<(Quarters, Pick)>,
+) {
+  set_time_limit(120s)
+  (before, then) = after_steps(week, steps + [:fill])
+  id = pick(
+    before.sessions.keys().filter(id => before.sessions[id].is_planned()),
+    which,
+  ) catch Refusal(_) {
+    return
+  }
+
+  session = before.sessions[id]
+  var planner = copy before, now: Minute = max(then, session.span.start + 1)
+  for (quarters, delay) in marks {
+    worked = session.span.minutes() * quarters / 4
+    now += delay * 5
+    planner.mark(id, worked, now)
+    planner = json.decode<Planner>(json.encode(planner))
+
+    was = before.progress(session.assignment)
+    expect planner.progress(session.assignment) == Progress {
+      done: was.done + worked,
+      planned: was.planned - session.span.minutes(),
+      unplanned: was.unplanned + session.span.minutes() - worked,
+    }
+  }
+}
+
 test "if any sitting will do, filling leaves out exactly the worst shortage" (
   week: Week,
   steps: List<Step>,
