@@ -41,6 +41,8 @@ The proofs are about site/src/rules. Below, a session is *yours* if you've place
 
 **An assignment's done, planned and unplanned minutes add up to its estimate.** It's proved that they do after any change, that none is negative, and that marking a session returns exactly the minutes that weren't worked. Neither marking nor finishing can change an estimate or a deadline. It's also proved that no two sessions overlap, and that none is planned past its deadline. A saved planner or a backup is checked as it's read, and isn't loaded if it breaks these rules.
 
+**A wrong mark can be put right.** It's proved that if a marked session is still on the calendar, and nothing else has changed, a later mark is accepted just when it would have been alone, and leaves the same done, planned and unplanned minutes. It's also proved that a mark never lengthens a session that has begun, or takes more from **Done off the calendar** than the earlier one put there. That this outlasts a reload is only tested, as are the minutes that Done and Half done stand for.
+
 **Filling never moves a session that you placed, or puts work after its deadline.** It's proved that:
 
 - It leaves your sessions alone. Each one that it adds is between now and its deadline, in your study hours and clear of appointments.
@@ -71,7 +73,8 @@ All that the page draws is only tested, as are the clock, dragging, the forms, U
 - **A deadline's work** includes all that's due before it. Overdue work gets its own warning, and isn't counted again.
 - **A session that has gone by** counts toward the deadlines as worked until you mark it, and the page asks you to. On its card it's still planned.
 - **A session that you mark before it starts** leaves the calendar if you did any of it. If it's missed, it keeps that time blocked until you remove it.
-- **A session that you mark while it's under way** ends there if you did any of it, and the rest of its time is free again. Work beyond the minutes that have gone by counts as **Done off the calendar**, so to correct such a mark, use Undo or edit the assignment.
+- **A session that you mark while it's under way** ends there if you did any of it, and the rest of its time is free again. Work beyond the minutes that have gone by counts as **Done off the calendar**.
+- **A later mark** replaces all of the earlier one, and takes back what that put in **Done off the calendar**, or as much as is still there. It goes by the length that the session had just before its first mark, and time that was freed stays free. Removing the session leaves that credit alone. So does marking again a session that an older version of the page cut short, since it kept no record.
 - **A planned session is shorter than the shortest sitting** only if it took the last unplanned minutes, or you raised the limit afterward. No session or appointment crosses midnight.
 - **Filling** prefers sittings of up to two hours with breaks, and gives those up when a deadline needs the minutes. It takes the earliest gaps and doesn't search, so you may find a fit that it misses. If starting afresh would lose a fit that you already had, it keeps the penciled times where it can. An assignment's last few minutes go ahead of its full sittings if that's the only place for them. If short gaps would leave out more than a shortage says, the warning about gaps says how much.
 - **A new appointment or an earlier deadline** sends the planned sessions in its way back to the list, even yours, and says so. One that's under way ends at the present minute, however short that leaves it, and only the rest goes back. The page then asks how it went. A restored backup's clashes are cleared in the same way. A deadline can't be moved into the past.

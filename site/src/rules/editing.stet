@@ -16,7 +16,9 @@ spec fn Planner.keeps_the_past_of(self, before: Planner, now: Minute) -> Bool {
 
 // What stays of a session that's sent back.
 spec fn part_gone_by(session: Session, now: Minute) -> Session? {
-  if not (session.span.start < now < session.span.end) { return none }
+  claim if result is some(it) { it.span.end == now }
+
+  if not (session.worked is none and session.span.start < now < session.span.end) { return none }
   Session { ..session, span: Span { ..session.span, end: now } }
 }
 
@@ -85,6 +87,18 @@ fn is_late(session: Session, assignment: Int, due: Minute) -> Bool {
 
 // Ends the session that's under way at the present minute, if it can't go on.
 fn Planner.interrupt(edit self, now: Minute, cannot_go_on: pure fn(Session) -> Bool) {
+  claim identical(@assignments, old @assignments) and identical(@timetable, old @timetable)
+  claim @only_sends_back(old self, now)
+  claim every id, was in old @sessions {
+    if was.worked is none and was.span.start < now < was.span.end and cannot_go_on(was) {
+      @sessions.get(id) == part_gone_by(was, now)
+    } else {
+      @sessions.get(id) == was
+    }
+  }
+
+  claim every id: Int { @in_sessions(id) <= (old self).in_sessions(id) }
+
   id = @sessions.keys().first_where(id => @sessions[id].is_under_way(now)) else return
   session = @sessions[id]
   if session.is_planned() and cannot_go_on(session) {

@@ -1,23 +1,54 @@
 // Recording how the work went.
 part of planner
 
-// No assignment's estimate, deadline or other terms have changed, and none has less work credited.
-spec fn Planner.only_credits(self, before: Planner) -> Bool {
+// No assignment's estimate, deadline or other terms have changed, and none has lost more of its
+// credited work than `taken_back`.
+spec fn Planner.only_credits(self, before: Planner, taken_back: Int) -> Bool {
   every id, was in before.assignments {
     @assignments.get(id) is some(it)
-      and it.credited >= was.credited
+      and it.credited >= was.credited - taken_back
       and (it.title, it.estimate, it.due, it.shortest_sitting, it.color)
         == (was.title, was.estimate, was.due, was.shortest_sitting, was.color)
   }
 }
 
+// Returns the minutes that a session's next mark would replace. Those that were credited ahead of
+// time count only as far as they're still there.
+pub fn Planner.accounted_for(self, session: Session) -> Int {
+  require @assignments.has(session.assignment)
+  claim result
+    == (session.worked else (session.span.end - session.span.start))
+      + min(session.ahead, @assignments[session.assignment].credited)
+
+  session.share_of(session.assignment) + @still_credited(session)
+}
+
+fn Planner.still_credited(self, session: Session) -> Int {
+  min(session.ahead, @assignments[session.assignment].credited)
+}
+
 // Records that she worked for some of a session's minutes, and returns the others to the list.
-// What stays on the calendar can be marked again.
+// What stays on the calendar can be marked again, which replaces all of this mark.
 pub fn Planner.mark(edit self, id: Int, worked: Int, now: Minute) {
   claim if fails { identical(self, old self) }
   claim if succeeds and (old @sessions).get(id) is some(was) {
     @unplanned(was.assignment)
-      == (old self).unplanned(was.assignment) + (was.worked else was.span.minutes()) - worked
+      == (old self).unplanned(was.assignment) + (old self).accounted_for(was) - worked
+  }
+
+  // No other session's minutes move between planned and done.
+  claim if succeeds and (old @sessions).get(id) is some(was) {
+    planned = if was.worked is none { was.span.minutes() } else { 0 }
+    @minutes_done(was.assignment)
+      == (old self).minutes_done(was.assignment) + planned - (old self).accounted_for(was) + worked
+  }
+
+  // The next mark would replace just this one's minutes, and go by the same length.
+  claim if succeeds and (old @sessions).get(id) is some(was) and @sessions.get(id) is some(marked) {
+    marked.assignment == was.assignment
+      and marked.worked is not none
+      and @accounted_for(marked) == worked
+      and marked.planned_length() == was.planned_length()
   }
 
   claim every other: Int {
@@ -25,12 +56,13 @@ pub fn Planner.mark(edit self, id: Int, worked: Int, now: Minute) {
   }
 
   claim if (old @sessions).get(id) is some(was) { @changes_only(was.assignment, old self) }
-  claim @only_credits(old self)
+  claim @only_credits(old self, (old @sessions).get(id)?.ahead else 0)
 
-  // A session that's missed or over stays as it was, and one that's under way ends now.
+  // A session that's missed or over keeps its time, and one that's under way ends now.
   claim if succeeds and (old @sessions).get(id) is some(was) {
     if worked == 0 or was.span.end <= now {
-      @sessions.get(id) == Session { ..was, worked }
+      kept = min(worked, was.span.minutes())
+      @sessions.get(id) == Session { ..was, worked: kept, ahead: worked - kept }
     } else if was.span.start < now {
       @sessions.get(id) is some(marked)
         and marked.span == Span { ..was.span, end: now }
@@ -46,23 +78,28 @@ pub fn Planner.mark(edit self, id: Int, worked: Int, now: Minute) {
     succeeds == (0 <= worked <= was.span.end - was.span.start)
   }
 
+  // A later mark is limited too by what has since been planned or done elsewhere.
+  claim succeeds
+    == ((old @sessions).get(id) is some(was)
+      and 0 <= worked <= was.planned_length()
+      and worked <= (old self).left_to_plan(was.assignment) + (old self).accounted_for(was))
+
   session = @sessions.get(id) else fail Refusal.gone
-  owner = session.assignment
-  available = min(session.span.minutes(), @unplanned(owner) + session.share_of(owner))
+  (owner, span, length) = (session.assignment, session.span, session.planned_length())
+  available = min(length, @unplanned(owner) + @accounted_for(session))
   if not (0 <= worked <= available) { fail Refusal.too_long(available) }
+  taken_back = @still_credited(session)
 
   // Work that's done ahead of time no longer needs its place on the calendar. A session that she
   // knows she'll miss does keep its place, or filling would put the work straight back there.
-  if worked == 0 or session.span.end <= now {
-    @sessions[id] = Session { ..session, worked }
-  } else if session.span.start < now {
-    so_far = Span { ..session.span, end: now }
-    ahead = max(0, worked - so_far.minutes())
-    @sessions[id] = Session { ..session, span: so_far, worked: worked - ahead }
-    @assignments[owner].credited += ahead
+  if worked == 0 or span.start < now {
+    kept = if worked == 0 { span } else { Span { ..span, end: min(span.end, now) } }
+    (freed, ahead) = (length - kept.minutes(), max(0, worked - kept.minutes()))
+    @sessions[id] = Session { ..session, span: kept, worked: worked - ahead, freed, ahead }
+    @assignments[owner].credited += ahead - taken_back
   } else {
     @remove_session(id)
-    @assignments[owner].credited += worked
+    @assignments[owner].credited += worked - taken_back
   }
 }
 
@@ -103,7 +140,7 @@ pub fn Planner.finish(edit self, id: Int) {
 
   claim succeeds == (old @assignments).has(id)
   claim @adds_no_session_to(old self) and @changes_only(id, old self)
-  claim @only_credits(old self)
+  claim @only_credits(old self, 0)
 
   // The sessions that she has marked stay on the calendar.
   claim every other, session in old @sessions {

@@ -1,4 +1,4 @@
-import ./fixtures { at, dawn, monday, pin, span, split, with_essay }
+import ./fixtures { at, dawn, monday, morning_essay, pin, span, split, with_essay }
 
 const evening = at(monday, 2000)
 
@@ -30,6 +30,19 @@ test "work done early frees its time, and a session she can't make keeps it bloc
   planner.mark(missed, 0, dawn)
   expect split(planner, essay) == (60, 0, 140)
   expect pin(edit planner, essay, span(monday, 1300, 1400)) fails :clash("Essay")
+}
+
+test "a later mark leaves other credited work alone, and the time that was freed stays free" {
+  var (planner, essay, id) = morning_essay()
+  edited = Assignment { ..planner.assignments[essay], estimate: 300, credited: 45 }
+  planner.edit_assignment(essay, edited, dawn)
+  planner.mark(id, 180, at(monday, 900))
+  planner.mark(id, 150, evening)
+  expect split(planner, essay) == (195, 0, 105) and planner.assignments[essay].credited == 75
+  planner.mark(id, 0, evening)
+  expect split(planner, essay) == (45, 0, 255)
+  expect planner.sessions[id].span == span(monday, 700, 900)
+  expect planner.mark(id, 181, evening) fails :too_long(180)
 }
 
 test "finishing keeps the record, and clears the plans" {

@@ -19,9 +19,27 @@ pub data Assignment is Json {
 } where 0 <= credited <= estimate
 
 // A session is pinned if the student placed it, and penciled in if the page did. `worked` is none
-// until she marks it, and is 0 if she missed it.
-pub data Session is Json { assignment: Int, span: Span, is_pinned: Bool, worked: Int? = none }
-  where day_of(span.start) == day_of(span.end - 1) and 0 <= (worked else 0) <= span.minutes()
+// until she marks it, and is 0 if she missed it. `freed` is the minutes that marking has cut off
+// its end, and `ahead` is how many of those its latest mark credited to the assignment.
+pub data Session is Json {
+  assignment: Int,
+  span: Span,
+  is_pinned: Bool,
+  worked: Int? = none,
+  freed: Int = 0,
+  ahead: Int = 0,
+}
+  where day_of(span.start) == day_of(span.end - 1)
+    and 0 <= (worked else 0) <= span.minutes()
+    and 0 <= ahead <= freed <= minutes_a_day - span.minutes()
+    and (worked is not none or freed == 0)
+
+// Marks go by the length that a session had just before its first mark.
+pub fn Session.planned_length(self) -> Int {
+  claim result == @span.end - @span.start + @freed
+
+  @span.minutes() + @freed
+}
 
 pub fn Session.is_planned(self) -> Bool { @worked is none }
 

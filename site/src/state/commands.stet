@@ -47,10 +47,10 @@ pub fn place(placement: Placement) {
 
 pub fn mark(id: Int, worked: Int) {
   session = copy (store.planner.sessions.get(id) else return report(:gone))
+  returned = store.planner.accounted_for(session) - worked
   store.change((it, now) => it.mark(id, worked, now)) catch refusal { return report(refusal) }
 
   title = store.planner.assignments[session.assignment].title
-  returned = session.share_of(session.assignment) - worked
   ahead = worked - (store.planner.sessions.get(id)?.worked else 0)
   if returned > 0 {
     toasts.show("{wording.length(returned)} of {title} went back to the list.")

@@ -1,5 +1,5 @@
 import json
-import test_tabs { BrowserTab, css, open_tab }
+import test_tabs { BrowserTab, css, open_blank_tab, open_tab }
 import ../rules/fixtures { monday, pin, span, with_essay }
 import ../rules/spans { Span }
 import ./pages { open_with_session, sessions, shares }
@@ -35,6 +35,34 @@ test "a backup restores in another browser, and any other file is refused" {
   expect sessions(phone) == ["Essay 1–2:30pm"]
   phone.click("Undo")
   expect shares(phone).size == 4
+}
+
+// As it was written before sessions had `freed` and `ahead`, with 7 to 10 marked as done at 9.
+const older_planner = """
+  \{"timetable":\{"study_hours":[\{"from":420,"to":1080},null,null,null,null,null,null],
+  "appointments":[]},"assignments":[[1,\{"title":"Essay","estimate":180,"due":30065040,
+  "shortest_sitting":30,"credited":60,"color":"blue"}]],"sessions":[[2,\{"assignment":1,
+  "span":\{"start":30064740,"end":30064860},"is_pinned":true,"worked":120}]],"next_id":3}
+  """
+
+test "a planner or a backup from an older version still opens" {
+  tab = open_blank_tab()
+  if each(true, false) {
+    tab.store(:local, "planner", `{"planner":` + older_planner + `,"is_example":false}`)
+    tab.visit("/")
+  } else {
+    tab.visit("/")
+    tab.add_file("backup.json", "application/json", older_planner.bytes)
+    open_files(tab)
+    tab.type("Replace everything with a backup", "backup.json")
+  }
+
+  expect sessions(tab) == ["Essay 2h done"] and shares(tab) == ["3h done 0m planned 0m unplanned"]
+
+  // Nothing says that the hour off the calendar came from this session.
+  tab.press_in(css(".session"), "enter")
+  tab.click("Missed")
+  expect shares(tab) == ["1h done 0m planned 2h unplanned"]
 }
 
 // Restores a backup of the essay and its session, with one piece of its text replaced.

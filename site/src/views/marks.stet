@@ -39,8 +39,13 @@ view MarkButtons(minutes: Int, on.mark: Int) {
   </div>
 }
 
+fn minutes_marked(id: Int) -> Int? {
+  session = try store.planner.sessions.get(id)
+  if session.is_planned() { none } else { store.planner.accounted_for(session) }
+}
+
 pub view SessionDetails(id: Int) {
-  var worked: Int? = store.planner.sessions.get(id)?.worked
+  var worked: Int? = minutes_marked(id)
 
   fn mark(minutes: Int) {
     commands.mark(id, minutes)
@@ -54,14 +59,17 @@ pub view SessionDetails(id: Int) {
 
   session = store.planner.sessions.get(id) else return
   assignment = store.planner.assignments[session.assignment]
-  minutes = session.span.minutes()
+  minutes = session.planned_length()
 
   <div class="stack details" data-color={assignment.color}>
     <hgroup>
       <h2 id="dialog-title" tabindex="-1" autofocus>{assignment.title}</h2>
       <p>
-        "{wording.length(minutes)} · {wording.when(session.span, clock.today)} · {session.status(clock.now).label}"
+        "{wording.length(session.span.minutes())} · {wording.when(session.span, clock.today)} · {session.status(clock.now).label}"
       </p>
+      if session.freed > 0 {
+        <p>"Marks go by the {wording.length(minutes)} that was planned."</p>
+      }
     </hgroup>
     <MarkButtons minutes={minutes} on.mark={mark(value)}/>
     <form class="exactly" on.submit={mark(@worked else return)}>
