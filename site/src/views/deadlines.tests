@@ -3,6 +3,7 @@ import ../rules/fixtures {
   at, homework, hours, lecture_week, monday, tuesday, week_with, with_essay,
 }
 import ../rules/planner { Planner }
+import ../rules/spans { Hours }
 import ./pages { open_with, open_with_essay, open_with_session, shares, warnings }
 
 with test_tabs
@@ -149,6 +150,43 @@ test "a shortage that's shared with earlier work isn't blamed on the gaps" {
     "90 minutes short for Essay, due tomorrow at 6pm. You have 12h 30m of work and 11h free.",
   ])
   expect shares(tab) == ["0m done 9h planned 1h unplanned", "0m done 2h planned 30m unplanned"]
+}
+
+// Each day from Monday to Thursday has three gaps of an hour, and a deadline at six.
+fn four_short_days(reading: Int = 180) -> Planner {
+  var booked = List<(Int, Hours)>()
+  for day in monday..monday + 4 {
+    booked += [(day, hours(1000, 1300)), (day, hours(1400, 1700))]
+  }
+
+  var planner = week_with(booked)
+  planner.add_assignment(homework("Lab", 200, at(monday, 1800)))
+  planner.add_assignment(homework("Quiz", 180, at(monday + 1, 1800)))
+  planner.add_assignment(homework("Reading", reading, at(monday + 2, 1800)))
+  planner.add_assignment(homework("Essay", 180, at(monday + 3, 1800), shortest_sitting: 90))
+  planner
+}
+
+test "a warning about gaps comes ahead of shortages that only repeat an earlier one" {
+  tab = open_with(four_short_days())
+  expect warnings(tab) == [
+    "20 minutes short for Lab, due today at 6pm. You have 3h 20m of work and 3h free.",
+    "Filling can't place 180 minutes of Essay. Time is short, and some gaps are too short for 1h 30m sittings.",
+    "20 minutes short for Quiz, due tomorrow at 6pm. You have 6h 20m of work, counting what's due earlier, and 6h free.",
+    "20 minutes short for Reading, due Wed, Mar 3 at 6pm. You have 9h 20m of work, counting what's due earlier, and 9h free.",
+    "20 minutes short for Essay, due Thu, Mar 4 at 6pm. You have 12h 20m of work, counting what's due earlier, and 12h free.",
+  ]
+  expect tab.is_visible("5 warnings")
+}
+
+test "a shortage that's worse than all before it isn't a repeat" {
+  expect open_with(four_short_days(reading: 190)).texts(css(".warnings b")) == [
+    "20 minutes short for Lab, due today at 6pm.",
+    "30 minutes short for Reading, due Wed, Mar 3 at 6pm.",
+    "Filling can't place 180 minutes of Essay.",
+    "20 minutes short for Quiz, due tomorrow at 6pm.",
+    "30 minutes short for Essay, due Thu, Mar 4 at 6pm.",
+  ]
 }
 
 test "with no assignments, both lists say what to do" {
