@@ -2,6 +2,8 @@
 import icons { Icon }
 import locale
 import ../rules/outlook { Outlook }
+import ../rules/warnings
+import ../rules/work { Assignment }
 import ../state/clock
 import ../state/store
 import ../wording
@@ -50,6 +52,7 @@ view Measure(label: Str, minutes: Int, scale: Int, ...p) {
 
 pub view Warnings() {
   live stranded = outlook.stranded(store.planner, clock.now)
+  live in_order = warnings.in_order(store.outlooks, @stranded, clock.now)
   live shortages = store.outlooks.filter(it => it.missing > 0)
   live short_titles = @shortages.flat_map(it => it.titles)
 
@@ -58,26 +61,30 @@ pub view Warnings() {
     if not @shortages.is_empty() { "There isn't enough time for {locale.list(@short_titles)}." }
   </p>
   <div class="warnings">
-    for short in @shortages {
-      <p class="shortage"><Icon name={icons.triangle_alert}/><Shortage outlook={short}/></p>
-    }
-    for i, (assignment, minutes) in @stranded key i {
-      sitting = wording.length(assignment.shortest_sitting)
-      <p class="stranded">
-        <Icon name={icons.scissors}/>
-        <span>
-          <b>
-            "Filling can't place {minutes.with_noun("minute", "minutes")} of {assignment.title}. "
-          </b>
-          if @shortages.any(it => it.due == assignment.due) {
-            "Time is short, and some gaps are too short for {sitting} sittings."
-          } else {
-            "There's time, but the gaps left for it are too short for {sitting} sittings."
-          }
-        </span>
-      </p>
+    for i, warning in @in_order key i {
+      match warning {
+        :shortage(short) => <p class="shortage">
+          <Icon name={icons.triangle_alert}/><Shortage outlook={short}/>
+        </p>
+        :gaps(assignment, minutes) => <p class="stranded">
+          <Icon name={icons.scissors}/><Gaps assignment={assignment} minutes={minutes}/>
+        </p>
+      }
     }
   </div>
+}
+
+view Gaps(assignment: Assignment, minutes: Int) {
+  sitting = wording.length(assignment.shortest_sitting)
+
+  <span>
+    <b>"Filling can't place {minutes.with_noun("minute", "minutes")} of {assignment.title}. "</b>
+    if store.outlooks.any(it => it.due == assignment.due and it.missing > 0) {
+      "Time is short, and some gaps are too short for {sitting} sittings."
+    } else {
+      "There's time, but the gaps left for it are too short for {sitting} sittings."
+    }
+  </span>
 }
 
 view Shortage(outlook: Outlook) {

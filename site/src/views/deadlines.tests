@@ -189,6 +189,35 @@ test "a shortage that's worse than all before it isn't a repeat" {
   ]
 }
 
+test "however many warnings there are, she can tell, and can reach the last by keyboard" {
+  set_time_limit(120s)
+  (count, width) = (each(2, 3, 9), each(1280, 360))
+  var planner = lecture_week()
+  for n in 0..count {
+    planner.add_assignment(homework("Reading {n}", 600, at(monday + n, 1800)))
+  }
+
+  tab = open_with(planner)
+  tab.resize(width, 700)
+  expect warnings(tab).size == count and tab.is_visible("{count} warnings") == (count > 2)
+
+  tab.focus("More")
+  for _ in 0..4 * count + 2 {
+    if not tab.is_focused(css(".warnings")) { tab.press("tab") }
+  }
+
+  expect tab.is_focused(css(".warnings"))
+  tab.press("end")
+  wait(1s)
+  (list, last) =
+    (tab.bounding_box(css(".warnings")), tab.bounding_box(css(".warnings p:last-child")))
+  expect last.y + last.height <= list.y + list.height + 1.0
+  if count > 2 {
+    heading = tab.bounding_box(css(".count"))
+    expect heading.y >= 0.0 and heading.y + heading.height <= list.y + 1.0
+  }
+}
+
 test "with no assignments, both lists say what to do" {
   tab = open_with(lecture_week())
   expect tab.is_visible("Nothing is due. Your free hours are your own.")
