@@ -35,6 +35,8 @@ Every change can be undone. The **⋯** menu has help, a backup, and an export f
 
 It gives all of the assignment's minutes that would be left out, as its card shows them afterward, so don't add the shortage to them. It goes on "Time is short" if the deadline has a shortage, and "There's time" if it hasn't. Both warnings read the same before and after filling.
 
+**Their order** puts what's new first. A shortage is a *repeat* if an earlier deadline that isn't overdue is short by at least as many minutes. The other shortages come first, then the warnings about gaps, then the repeats, each group in deadline order. With more than two warnings, their number is shown above the list, which takes the focus and scrolls by the keys. A shortage says "counting what's due earlier" if that adds minutes to its work.
+
 ## The rules that it keeps
 
 The proofs are about site/src/rules. Below, a session is *yours* if you've placed, begun or marked it.
@@ -54,6 +56,8 @@ That it takes the earliest gaps, prefers two-hour sittings, and loses nothing by
 **A shortage warning names the deadline and the exact minutes missing.** It's proved that each deadline with unfinished work is listed once, in order, and names just its unfinished assignments. Its work is proved to be the estimates due by then, less what's done or gone by, and its free time to be a minute-by-minute count. The shortage is the difference. Which work, sessions and minutes count is defined apart from the code, at the top of rules/outlook.stet.
 
 **A shortage never hides work that filling can't place.** It's proved that if filling would leave out part of an assignment that isn't overdue, either its deadline's shortage is at least all that's left out of the work due by then, or a warning about gaps names the assignment and its minutes. It's also proved that there's no such warning for overdue work, or where the shortage is that large. That a shortage is never more than what's left out is only tested, on random weeks, as is that the warnings read the same after filling, and agree with the cards then.
+
+**No warning is dropped, or buried under a repeat.** It's proved that the list has each shortage and each warning about gaps that it's given just once, in the order above, and that a deadline is said to count earlier work exactly when some of that is still to do.
 
 **You can place a session exactly when the rules allow it.** It's proved that one is accepted if, and only if, it's between now and the deadline, within one day, clear of appointments and your other sessions, within the estimate, and long enough. A short one is long enough if it takes the last unplanned minutes, or is moved with its length unchanged. Which reason a refusal gives, and where a drop lands, are only tested.
 

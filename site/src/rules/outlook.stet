@@ -6,8 +6,15 @@ import ./work { Assignment, Session }
 part proofs/outlook
 
 // `titles` names the unfinished assignments that are due then. `work` includes whatever is due
-// earlier, since that needs the same hours.
-pub data Outlook { key due: Minute, titles: List<Text>, work: Int, free: Int, missing: Int }
+// earlier, since that needs the same hours, and `has_earlier_work` says whether that adds to it.
+pub data Outlook {
+  key due: Minute,
+  titles: List<Text>,
+  work: Int,
+  has_earlier_work: Bool,
+  free: Int,
+  missing: Int,
+}
 
 // The spec functions from here to `outlooks` say what the figures mean. They mustn't call the code
 // that works the figures out, or a slip there would change both.
@@ -106,6 +113,10 @@ pub fn outlooks(planner: Planner, now: Minute) -> List<Outlook> {
 fn outlook_for(planner: Planner, due: Minute, now: Minute) -> Outlook {
   claim never panics
   claim result.work == work_due_by(planner, due, now)
+  claim result.has_earlier_work == any id, assignment in planner.assignments {
+    assignment.due != due and is_due_by(planner, id, due, now) and still_to_do(planner, id, now) > 0
+  }
+
   claim result.free == time_before(planner, due, now)
   claim result.due == due and result.missing == shortage(planner, due, now)
   claim every id, assignment in planner.assignments {
@@ -125,7 +136,28 @@ fn outlook_for(planner: Planner, due: Minute, now: Minute) -> Outlook {
   fixed = planned_ahead(planner, due, now, is_tentative: false)
   work = loose_minutes(planner, due, now) + fixed
   free = vacant_minutes(planner, due, now) + fixed
-  Outlook { due, titles: unfinished_titles(planner, due), work, free, missing: max(0, work - free) }
+  Outlook {
+    due,
+    titles: unfinished_titles(planner, due),
+    work,
+    has_earlier_work: planner.assignments.any(
+      (id, it) => now < it.due < due and has_work_left(planner, id, now)
+    ),
+    free,
+    missing: max(0, work - free),
+  }
+}
+
+fn has_work_left(planner: Planner, id: Int, now: Minute) -> Bool {
+  proved require planner.assignments.has(id)
+  claim result == (still_to_do(planner, id, now) > 0)
+  claim never panics
+
+  prove still_to_do(planner, id, now)
+    == planner.left_to_plan(id) + ahead_of(planner.sessions.values(), id, now)
+  planner.unplanned(id) > 0
+    or planner.sessions.values()
+      .any(it => it.assignment == id and it.is_planned() and it.span.end > now)
 }
 
 fn unfinished_titles(planner: Planner, due: Minute) -> List<Text> {

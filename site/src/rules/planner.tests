@@ -213,6 +213,8 @@ test "each deadline's figures match a count of every minute" (week: Week, steps:
     }
 
     expect (outlook.work, outlook.free, outlook.missing) == (work, free, max(0, work - free))
+    own = due_by_then.filter(id => planner.assignments[id].due == outlook.due)
+    expect outlook.has_earlier_work == (work > own.sum(id => work_left(planner, id, now)))
   }
 }
 

@@ -2,7 +2,7 @@
 import icons { Icon }
 import locale
 import ../rules/outlook { Outlook }
-import ../rules/warnings
+import ../rules/warnings { Warning }
 import ../rules/work { Assignment }
 import ../state/clock
 import ../state/store
@@ -60,44 +60,57 @@ pub view Warnings() {
   <p class="sr-only" role="alert">
     if not @shortages.is_empty() { "There isn't enough time for {locale.list(@short_titles)}." }
   </p>
-  <div class="warnings">
-    for i, warning in @in_order key i {
-      match warning {
-        :shortage(short) => <p class="shortage">
-          <Icon name={icons.triangle_alert}/><Shortage outlook={short}/>
-        </p>
-        :gaps(assignment, minutes) => <p class="stranded">
-          <Icon name={icons.scissors}/><Gaps assignment={assignment} minutes={minutes}/>
-        </p>
+  if not @in_order.is_empty() { <WarningList all={@in_order}/> }
+}
+
+view WarningList(all: [Warning]) {
+  <section aria-label="Warnings">
+    if all.size > 2 { <p class="count">"{all.size} warnings"</p> }
+    // The list takes the focus so that the keys can scroll it.
+    <div class="warnings" role="group" aria-label="List of warnings" tabindex="0">
+      for i, warning in all key i {
+        match warning {
+          :shortage(short) => <Shortage outlook={short}/>
+          :gaps(assignment, minutes) => <Gaps assignment={assignment} minutes={minutes}/>
+        }
       }
-    }
-  </div>
+    </div>
+  </section>
 }
 
 view Gaps(assignment: Assignment, minutes: Int) {
   sitting = wording.length(assignment.shortest_sitting)
 
-  <span>
-    <b>"Filling can't place {minutes.with_noun("minute", "minutes")} of {assignment.title}. "</b>
-    if store.outlooks.any(it => it.due == assignment.due and it.missing > 0) {
-      "Time is short, and some gaps are too short for {sitting} sittings."
-    } else {
-      "There's time, but the gaps left for it are too short for {sitting} sittings."
-    }
-  </span>
+  <p class="stranded">
+    <Icon name={icons.scissors}/>
+    <span>
+      <b>"Filling can't place {minutes.with_noun("minute", "minutes")} of {assignment.title}. "</b>
+      if store.outlooks.any(it => it.due == assignment.due and it.missing > 0) {
+        "Time is short, and some gaps are too short for {sitting} sittings."
+      } else {
+        "There's time, but the gaps left for it are too short for {sitting} sittings."
+      }
+    </span>
+  </p>
 }
 
 view Shortage(outlook: Outlook) {
   names = locale.list(outlook.titles)
   due = wording.moment(outlook.due, clock.today)
   missing = outlook.missing.with_noun("minute", "minutes")
+  (work, free) = (wording.length(outlook.work), wording.length(outlook.free))
 
-  <span>
-    <b>"{missing} short for {names}, due {due}. "</b>
-    if outlook.due <= clock.now {
-      "That has passed, so move the deadline or finish the work."
-    } else {
-      "You have {wording.length(outlook.work)} of work and {wording.length(outlook.free)} free."
-    }
-  </span>
+  <p class="shortage">
+    <Icon name={icons.triangle_alert}/>
+    <span>
+      <b>"{missing} short for {names}, due {due}. "</b>
+      if outlook.due <= clock.now {
+        "That has passed, so move the deadline or finish the work."
+      } else if outlook.has_earlier_work {
+        "You have {work} of work, counting what's due earlier, and {free} free."
+      } else {
+        "You have {work} of work and {free} free."
+      }
+    </span>
+  </p>
 }

@@ -1,6 +1,6 @@
 import test_tabs { BrowserTab, css, open_tab, wait }
 import ../rules/fixtures {
-  at, homework, hours, lecture_week, monday, tuesday, week_with, with_essay,
+  at, homework, hours, lecture_week, monday, pin, span, tuesday, week_with, with_essay,
 }
 import ../rules/planner { Planner }
 import ../rules/spans { Hours }
@@ -26,7 +26,7 @@ test "each deadline shows its work against its free time" {
 
   // The lab leaves ten minutes of today, which are too few for a sitting of the essay.
   expect warnings(tab) == [
-    "10 minutes short for Essay, due tomorrow at 12pm. You have 10h 10m of work and 10h free.",
+    "10 minutes short for Essay, due tomorrow at 12pm. You have 10h 10m of work, counting what's due earlier, and 10h free.",
     "Filling can't place 20 minutes of Essay. Time is short, and some gaps are too short for 1h sittings.",
   ]
 }
@@ -137,8 +137,8 @@ test "of two short deadlines, only the one whose gaps go unused is warned of the
   tab = open_with(essay_after_long_lab(120, shortest_sitting: 120))
   fill_with_warnings(tab, [
     "60 minutes short for Lab, due today at 6pm. You have 10h of work and 9h free.",
-    "60 minutes short for Essay, due tomorrow at 6pm. You have 12h of work and 11h free.",
     "Filling can't place 120 minutes of Essay. Time is short, and some gaps are too short for 2h sittings.",
+    "60 minutes short for Essay, due tomorrow at 6pm. You have 12h of work, counting what's due earlier, and 11h free.",
   ])
   expect shares(tab) == ["0m done 9h planned 1h unplanned", "0m done 0m planned 2h unplanned"]
 }
@@ -147,7 +147,7 @@ test "a shortage that's shared with earlier work isn't blamed on the gaps" {
   tab = open_with(essay_after_long_lab(150, shortest_sitting: 60))
   fill_with_warnings(tab, [
     "60 minutes short for Lab, due today at 6pm. You have 10h of work and 9h free.",
-    "90 minutes short for Essay, due tomorrow at 6pm. You have 12h 30m of work and 11h free.",
+    "90 minutes short for Essay, due tomorrow at 6pm. You have 12h 30m of work, counting what's due earlier, and 11h free.",
   ])
   expect shares(tab) == ["0m done 9h planned 1h unplanned", "0m done 2h planned 30m unplanned"]
 }
@@ -189,6 +189,21 @@ test "a shortage that's worse than all before it isn't a repeat" {
   ]
 }
 
+test "a shortage doesn't repeat an overdue one, or count its work" {
+  var planner = essay_in_three_gaps(190, shortest_sitting: 90)
+  planner.add_assignment(homework("Quiz", 45, at(monday, 900)))
+  expect warnings(open_with(planner))[1]
+    == "10 minutes short for Essay, due today at 6pm. You have 3h 10m of work and 3h free."
+}
+
+test "earlier work isn't mentioned once all of its time has gone by" {
+  var planner = essay_in_three_gaps(190, shortest_sitting: 60)
+  quiz = planner.add_assignment(homework("Quiz", 45, at(monday, 1200)))
+  pin(edit planner, quiz, span(monday, 815, 900))
+  expect warnings(open_with(planner))
+    == ["10 minutes short for Essay, due today at 6pm. You have 3h 10m of work and 3h free."]
+}
+
 test "however many warnings there are, she can tell, and can reach the last by keyboard" {
   set_time_limit(120s)
   (count, width) = (each(2, 3, 9), each(1280, 360))
@@ -202,9 +217,9 @@ test "however many warnings there are, she can tell, and can reach the last by k
   expect warnings(tab).size == count and tab.is_visible("{count} warnings") == (count > 2)
 
   tab.focus("More")
-  for _ in 0..4 * count + 2 {
-    if not tab.is_focused(css(".warnings")) { tab.press("tab") }
-  }
+
+  // Four buttons come before the list, and three more on each card.
+  for _ in 0..3 * count + 5 { tab.press("tab") }
 
   expect tab.is_focused(css(".warnings"))
   tab.press("end")
