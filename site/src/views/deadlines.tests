@@ -233,6 +233,16 @@ test "however many warnings there are, she can tell, and can reach the last by k
   }
 }
 
+fn announcement(tab: BrowserTab) -> Text { tab.texts(css(".sr-only[role=alert]")).join("") }
+
+test "a screen reader is told about gaps, without the minutes" {
+  tab = open_with(essay_in_three_gaps(180, shortest_sitting: 90))
+  expect tab.count(css(".shortage")) == 0 and tab.count(css(".stranded")) == 1
+  expect announcement(tab) == "Filling can't place all of Essay."
+  expect announcement(open_with(four_short_days()))
+    == "There isn't enough time for Lab, Quiz, Reading, and Essay. Filling can't place all of Essay."
+}
+
 test "with no assignments, both lists say what to do" {
   tab = open_with(lecture_week())
   expect tab.is_visible("Nothing is due. Your free hours are your own.")
