@@ -243,6 +243,18 @@ test "a screen reader is told about gaps, without the minutes" {
     == "There isn't enough time for Lab, Quiz, Reading, and Essay. Filling can't place all of Essay."
 }
 
+test "a screen reader hears of just the assignments that the page warns about" {
+  set_time_limit(120s)
+  var planner = essay_in_three_gaps(each(60, 120, 190), shortest_sitting: each(60, 90))
+  planner.add_assignment(homework("Lab", 70, at(monday, each(800, 1800)), each(10, 70)))
+  tab = open_with(planner)
+  for title in ["Essay", "Lab"] {
+    expect announcement(tab).contains(title) == warnings(tab).any(it => it.contains(title))
+  }
+
+  expect not announcement(tab).bytes.any(it => it.is_digit())
+}
+
 test "with no assignments, both lists say what to do" {
   tab = open_with(lecture_week())
   expect tab.is_visible("Nothing is due. Your free hours are your own.")
