@@ -37,6 +37,8 @@ It gives all of the assignment's minutes that would be left out, as its card sho
 
 **Their order** puts what's new first. A shortage is a *repeat* if an earlier deadline that isn't overdue is short by at least as many minutes. The other shortages come first, then the warnings about gaps, then the repeats, each group in deadline order. With more than two warnings, their number is shown above the list, which takes the focus and scrolls by the keys. A shortage says "counting what's due earlier" if that adds minutes to its work.
 
+**A screen reader's alert** names the assignments that have either kind of warning, without the minutes. The label during a drag tells only of shortages.
+
 ## The rules that it keeps
 
 The proofs are about site/src/rules. Below, a session is *yours* if you've placed, begun or marked it.

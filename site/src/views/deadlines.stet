@@ -53,12 +53,15 @@ view Measure(label: Str, minutes: Int, scale: Int, ...p) {
 pub view Warnings() {
   live stranded = outlook.stranded(store.planner, clock.now)
   live in_order = warnings.in_order(store.outlooks, @stranded, clock.now)
-  live shortages = store.outlooks.filter(it => it.missing > 0)
-  live short_titles = @shortages.flat_map(it => it.titles)
+  live short_titles = store.outlooks.filter(it => it.missing > 0).flat_map(it => it.titles)
+  live stranded_titles = @stranded.map(((assignment, _)) => assignment.title)
 
   // This announcement leaves out the minutes, which can change as each one passes.
   <p class="sr-only" role="alert">
-    if not @shortages.is_empty() { "There isn't enough time for {locale.list(@short_titles)}." }
+    if not @short_titles.is_empty() { "There isn't enough time for {locale.list(@short_titles)}. " }
+    if not @stranded_titles.is_empty() {
+      "Filling can't place all of {locale.list(@stranded_titles)}."
+    }
   </p>
   if not @in_order.is_empty() { <WarningList all={@in_order}/> }
 }

@@ -124,6 +124,16 @@ test "a drag warns before the drop if it would squeeze another deadline" {
   expect tab.is_visible("90 minutes short for Lab, due today at 6pm.")
 }
 
+test "a drag doesn't warn of gaps" {
+  var (planner, _) = with_essay()
+  planner.add_assignment(homework("Lab", 300, at(monday, 1800), shortest_sitting: 300))
+  tab = open_with(planner)
+  carry(tab, ".assignment:last-child h3", 0, 14.1)
+  expect tab.texts(css(".drag-label")) == ["Essay 2h"]
+  tab.pointer_up()
+  expect tab.is_visible("Filling can't place 300 minutes of Lab.")
+}
+
 test "during a drag, the calendar is faded from the deadline on" {
   tab = open_with_essay()
   carry(tab, ".assignment h3", 0, 14.0)
