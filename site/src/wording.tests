@@ -1,0 +1,18 @@
+import messages
+import ./rules/fixtures { monday, span }
+
+with Intl = messages.English {}
+
+test "a range gives both am and pm where its ends differ" {
+  for (from, to, written) in [
+    (1000, 1300, "10am–1pm"),
+    (1100, 1200, "11am–12pm"),
+    (2200, 2400, "10pm–12am"),
+    (900, 1100, "9–11am"),
+    (1200, 1300, "12–1pm"),
+    (1400, 1700, "2–5pm"),
+    (0, 2400, "12am–12am"),
+  ] {
+    expect range(span(monday, from, to)) == written
+  }
+}
