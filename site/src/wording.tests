@@ -16,3 +16,17 @@ test "a range gives both am and pm where its ends differ" {
     expect range(span(monday, from, to)) == written
   }
 }
+
+test "a range's start is read rightly, if a bare time takes its am or pm from the end" {
+  for start in 0..1440 by 30 {
+    for end in start + 30..=1440 by 30 {
+      (from, some(to)) = range(Span { start, end }).cut_text("–") else panic("it has no dash")
+      expect to == clock(end)
+      expect if from.ends_with("m") {
+        from == clock(start)
+      } else {
+        from + to[to.size - 2..] == clock(start)
+      }
+    }
+  }
+}
