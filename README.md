@@ -84,7 +84,7 @@ All that the page draws is only tested, as are the clock, dragging, the forms, U
 - **A planned session is shorter than the shortest sitting** only if it took the last unplanned minutes, or you raised the limit afterward. No session or appointment crosses midnight.
 - **Filling** prefers sittings of up to two hours with breaks, and gives those up when a deadline needs the minutes. It takes the earliest gaps and doesn't search, so you may find a fit that it misses. If starting afresh would lose a fit that you already had, it keeps the penciled times where it can. An assignment's last few minutes go ahead of its full sittings if that's the only place for them. If short gaps would leave out more than a shortage says, the warning about gaps says how much.
 - **A new appointment or an earlier deadline** sends the planned sessions in its way back to the list, even yours, and says so. One that's under way ends at the present minute, however short that leaves it, and only the rest goes back. The page then asks how it went. A restored backup's clashes are cleared in the same way. A deadline can't be moved into the past.
-- **Times are on the wall clock.** If your study hours cover the hour when the clocks change, that night's free time is off by an hour. Dates have to be within five years of today.
+- **Times are on the wall clock.** If your study hours cover the hour when the clocks change, that night's free time is off by an hour. Dates have to be within five years of today. A range gives both am and pm where its ends differ, as in 10am–1pm.
 - **Undo** goes back 100 steps, and starts over after a reload or a change in another tab.
 - **A form isn't saved** if another tab has changed what it's about since you opened it.
 

@@ -21,9 +21,10 @@ pub fn clock(minute: Int) -> Text {
   if of_day.minute == 0 { "{hour}{half}" } else { "{hour}{minutes}{half}" }
 }
 
+// The start has no "am" or "pm" if it's in the same half of the day as the end.
 pub fn range(span: Span) -> Text {
   (from, to) = (clock(span.start), clock(span.end))
-  if span.minutes() < 12 * 60 {
+  if span.minutes() < 12 * 60 and from.ends_with("am") == to.ends_with("am") {
     "{from.replace("am", "").replace("pm", "")}–{to}"
   } else {
     "{from}–{to}"

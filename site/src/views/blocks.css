@@ -25,6 +25,9 @@ small :global(svg) { display: inline; width: 0.7rem; height: 0.7rem; margin-righ
 
 .tall strong { max-height: 2.4em; white-space: normal; }
 
+/* A range such as 10:30am–12:30pm takes a second line where there's room for one. */
+@container (min-height: 3.6rem) { small { white-space: normal; } }
+
 .appointment { background: light-dark(#e7e3da, #3b3834); color: light-dark(#544e45, #cfc9bf); }
 
 .session { border-color: var(--tint); background: var(--wash); color: var(--deep); }

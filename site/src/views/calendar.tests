@@ -8,7 +8,7 @@ with test_tabs
 test "each day shows its blocks, its deadlines and its open time" {
   tab = open_with_session()
   expect tab.texts(css(".heading"))[..2] == ["Mon 1 5h 30m open", "Tue 2 9h open Due: Essay"]
-  expect tab.texts(css(".day:first-child .block")) == ["Lecture 10–12pm", "Essay 1–2:30pm"]
+  expect tab.texts(css(".day:first-child .block")) == ["Lecture 10am–12pm", "Essay 1–2:30pm"]
   expect tab.count(css(".day:nth-child(2) .due")) == 1
 }
 
@@ -30,7 +30,7 @@ test "the next week has the lecture again, and not the session" {
   tab = open_with_session()
   tab.click("Later days")
   expect tab.is_visible("Mar 8 – Mar 14, 2027")
-  expect tab.texts(css(".block")) == ["Lecture 10–12pm"]
+  expect tab.texts(css(".block")) == ["Lecture 10am–12pm"]
   tab.click("Today")
   expect sessions(tab) == ["Essay 1–2:30pm"]
 }

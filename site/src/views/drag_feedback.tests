@@ -34,7 +34,7 @@ test "dragging an assignment into gaps splits it into sessions, until none of it
   drag(tab, ".assignment h3", 0, 14.1)
   drag(tab, ".assignment h3", 1, 11.9)
   drag(tab, ".assignment h3", 0, 16.1)
-  expect sessions(tab) == ["Essay 9–10am", "Essay 2–3:20pm", "Essay 11–12pm"]
+  expect sessions(tab) == ["Essay 9–10am", "Essay 2–3:20pm", "Essay 11am–12pm"]
   expect shares(tab) == ["0m done 3h 20m planned 0m unplanned"]
   expect tab.is_visible("All of this assignment is already done or planned.")
 }

@@ -13,7 +13,7 @@ fn begin_change(tab: BrowserTab, form: Form, choice: Int) {
       tab.type(["Estimate, minutes", "Done off the calendar, minutes"][choice], "45")
     }
     :appointment => {
-      tab.click("Lecture, today, 10–12pm")
+      tab.click("Lecture, today, 10am–12pm")
       tab.type(["From", "Until"][choice], "11:00")
     }
     :session => {

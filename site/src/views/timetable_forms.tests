@@ -20,19 +20,19 @@ test "an appointment takes free time, and returns the session that it covers" {
   expect tab.is_visible("1h 30m of Essay went back to the list.") and sessions(tab).is_empty()
   expect tab.texts(css(".measure")) == ["Work 3h 20m", "Free 6h"]
   tab.click("Later days")
-  expect tab.texts(css(".block")) == ["Lecture 10–12pm"]
+  expect tab.texts(css(".block")) == ["Lecture 10am–12pm"]
 }
 
 test "a weekly appointment needs a day, and can be moved or deleted" {
   tab = open_with_essay()
-  tab.click("Lecture, today, 10–12pm")
+  tab.click("Lecture, today, 10am–12pm")
   tab.click("Mon")
   tab.click("Save")
   expect tab.is_visible("Choose at least one day.")
   tab.click("Tue")
   tab.click("Save")
   expect tab.texts(css(".heading small"))[..2] == ["9h open", "7h open"]
-  tab.click("Lecture, tomorrow, 10–12pm")
+  tab.click("Lecture, tomorrow, 10am–12pm")
   tab.click("Delete every week")
   expect tab.count(css(".block")) == 0
 }
