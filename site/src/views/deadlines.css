@@ -21,7 +21,7 @@ h3 { margin: 0; font: 650 0.88rem / 1.25 var(--font-sans); overflow-wrap: anywhe
 @media (prefers-reduced-motion: no-preference) { .measure i { transition: width 0.3s; } }
 
 /* The count is outside the list that scrolls, and stays in view as the page scrolls past that list. */
-.count { position: sticky; top: 0; padding: 0 0.2rem 0.2rem; background: var(--desk); color: var(--alarm); font-size: 0.82rem; font-weight: 600; }
+.count { position: sticky; top: 0; margin-bottom: 4px; padding-inline: 0.2rem; background: var(--desk); color: var(--alarm); font-size: 0.82rem; font-weight: 600; }
 .warnings { display: grid; gap: 0.3rem; max-height: 9.5rem; overflow-y: auto; border-radius: 10px; }
 .warnings p {
   display: flex;
