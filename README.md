@@ -8,14 +8,6 @@ It's written in Stet, whose pages are experimental. It has been tried only in Ch
     stet prove --thorough
     stet test --thorough --scripts
 
-## Open questions for the owner
-
-1. **Should free time allow for the clocks changing?** It doesn't. If your study hours cover that hour of the night, a shortage is 60 minutes too small in spring, and 60 too large in autumn. To be exact, every rule would need the time zone.
-2. **Should an unmarked session that has gone by count as worked?** It does, so if you skip one, its shortage appears only once you mark it. Counting it as missed would warn sooner, and often falsely.
-3. **Should filling search for a fit?** It doesn't. With a two-hour gap and then a one-hour gap, a one-hour quiz takes half of the first, and an essay that needs two hours at a stretch is left out, with a warning. A search would fit both, by putting off the quiz.
-4. **Should saving outlast a crash?** A browser that's killed can lose the last minute of changes. Stet has safer storage, but saved planners would have to be moved there, where an older build wouldn't find them.
-5. **Should the page offer a saved planner that it can't read as a download?** It says so and shows the example. Your next change replaces it, and keeps the old text only under `planner.unread` in the browser's storage.
-
 ## How to use it
 
 A first visit shows an example week. Press **Missed** there to see a shortage warning, or **Start my own** to clear it.
@@ -73,20 +65,22 @@ That it takes the earliest gaps, prefers two-hour sittings, and loses nothing by
 
 All that the page draws is only tested, as are the clock, dragging, the forms, Undo, saving and the files. The random weeks run for ten days, with days off and hours that reach midnight.
 
-## What I decided where the brief is silent
+## Decisions and limits
 
 - **Free time** is your study hours, less appointments and any sessions that you've placed for later work. Penciled sessions that haven't begun don't reduce it, since filling plans them afresh. A session of yours outside your study hours adds to it.
 - **A deadline's work** includes all that's due before it. Overdue work gets its own warning, and isn't counted again.
-- **A session that has gone by** counts toward the deadlines as worked until you mark it, and the page asks you to. On its card it's still planned.
+- **A session that has gone by** counts toward the deadlines as worked until you mark it, and the page asks you to. So if you skip one, its shortage appears only once you mark it. On its card it's still planned.
 - **A session that you mark before it starts** leaves the calendar if you did any of it. If it's missed, it keeps that time blocked until you remove it.
 - **A session that you mark while it's under way** ends there if you did any of it, and the rest of its time is free again. Work beyond the minutes that have gone by counts as **Done off the calendar**.
 - **A later mark** replaces all of the earlier one, and takes back what that put in **Done off the calendar**, or as much as is still there. It goes by the length that the session had just before its first mark, and time that was freed stays free. Removing the session leaves that credit alone. So does marking again a session that an older version of the page cut short, since it kept no record.
-- **A planned session is shorter than the shortest sitting** only if it took the last unplanned minutes, or you raised the limit afterward. No session or appointment crosses midnight.
-- **Filling** prefers sittings of up to two hours with breaks, and gives those up when a deadline needs the minutes. It takes the earliest gaps and doesn't search, so you may find a fit that it misses. If starting afresh would lose a fit that you already had, it keeps the penciled times where it can. An assignment's last few minutes go ahead of its full sittings if that's the only place for them. If short gaps would leave out more than a shortage says, the warning about gaps says how much.
+- **A planned session is shorter than the shortest sitting** only if it took the last unplanned minutes, was interrupted, or you raised the limit afterward. No session or appointment crosses midnight.
+- **Filling** prefers sittings of up to two hours with breaks, and gives those up when a deadline needs the minutes. It takes the earliest gaps and doesn't search, so you may find a fit that it misses. With a two-hour gap and then a one-hour gap, a one-hour quiz takes half of the first, and an essay that needs two hours at a stretch is left out, with a warning. If starting afresh would lose a fit that you already had, it keeps the penciled times where it can. An assignment's last few minutes go ahead of its full sittings if that's the only place for them. If short gaps would leave out more than a shortage says, the warning about gaps says how much.
 - **A new appointment or an earlier deadline** sends the planned sessions in its way back to the list, even yours, and says so. One that's under way ends at the present minute, however short that leaves it, and only the rest goes back. The page then asks how it went. A restored backup's clashes are cleared in the same way. A deadline can't be moved into the past.
-- **Times are on the wall clock.** If your study hours cover the hour when the clocks change, that night's free time is off by an hour. Dates have to be within five years of today. A range gives both am and pm where its ends differ, as in 10am–1pm.
+- **Times are on the wall clock.** If your study hours cover the hour when the clocks change, that night's free time is off by an hour, so a shortage is 60 minutes too small in spring, and 60 too large in autumn. Dates have to be within five years of today. A range gives both am and pm where its ends differ, as in 10am–1pm.
 - **Undo** goes back 100 steps, and starts over after a reload or a change in another tab.
 - **A form isn't saved** if another tab has changed what it's about since you opened it.
+- **A browser that's killed** can lose the last minute of changes.
+- **If a saved planner can't be read,** the page says so and shows the example. Your next change replaces it, and keeps the old text only under `planner.unread` in the browser's storage. The page doesn't offer that as a download.
 
 ## The code
 
