@@ -67,6 +67,7 @@ pub fn Planner.mark(edit self, id: Int, worked: Int, now: Minute) {
       @sessions.get(id) is some(marked)
         and marked.span == Span { ..was.span, end: now }
         and marked.worked == min(worked, now - was.span.start)
+        and marked.ahead == max(0, worked - (now - was.span.start))
     }
   }
 
