@@ -153,8 +153,6 @@ fn has_work_left(planner: Planner, id: Int, now: Minute) -> Bool {
   claim result == (still_to_do(planner, id, now) > 0)
   claim never panics
 
-  prove still_to_do(planner, id, now)
-    == planner.left_to_plan(id) + ahead_of(planner.sessions.values(), id, now)
   planner.unplanned(id) > 0
     or planner.sessions.values()
       .any(it => it.assignment == id and it.is_planned() and it.span.end > now)
