@@ -55,9 +55,23 @@ proof fn sums_by_assignment(planner: Planner, sessions: [Session], due: Minute, 
       0
     })
 
-  if sessions.size > 0 {
-    sums_by_assignment(planner, sessions[..sessions.size - 1], due, now)
+  if sessions.size == 0 { return }
+  (rest, last) = (sessions[..sessions.size - 1], sessions[sessions.size - 1])
+  sums_by_assignment(planner, rest, due, now)
+
+  // The last session adds to just one assignment's total.
+  prove every id: Int {
+    ahead_of(sessions, id, now)
+      == ahead_of(rest, id, now) + if last.assignment == id { ahead(last, now) } else { 0 }
   }
+
+  prove planner.assignments.keys()
+      .sum(id => if is_due_by(planner, id, due, now) and last.assignment == id {
+        ahead(last, now)
+      } else {
+        0
+      })
+    == if is_due_by(planner, last.assignment, due, now) { ahead(last, now) } else { 0 }
 }
 
 proof fn free_is_vacant(planner: Planner, taken: [Span], until: Minute, now: Minute) {
