@@ -24,9 +24,8 @@ small { font-size: 0.66rem; }
 small :global(svg) { display: inline; width: 0.7rem; height: 0.7rem; margin-right: 2px; vertical-align: -2px; }
 
 .tall strong { max-height: 2.4em; white-space: normal; }
-
-/* A range such as 10:30am–12:30pm takes a second line where there's room for one. */
-@container (min-height: 3.6rem) { small { white-space: normal; } }
+/* A range such as 10:30am–12:30pm may need a second line. */
+.tall small { white-space: normal; }
 
 .appointment { background: light-dark(#e7e3da, #3b3834); color: light-dark(#544e45, #cfc9bf); }
 
