@@ -12,12 +12,24 @@ It's written in Stet, whose pages are experimental. It has been tried only in Ch
 
 A first visit shows an example week. Press **Missed** there to see a shortage warning, or **Start my own** to clear it.
 
-1. Set your **Study hours**, and add your appointments and assignments.
+1. Set your **Study hours**, with any daily limits, and add your appointments and assignments.
 2. Drag an assignment into a gap, once for each session. Drag a session to move it, pull its bottom edge to stretch it, or drag it back to the list. Forms and the arrow keys do the same.
 3. Press **Fill the rest** to pencil in what's left. Move a penciled session and it becomes yours.
 4. Click a session to mark it done, half done or missed. The minutes that you didn't work go back to the list.
 
 Every change can be undone. The **⋯** menu has help, a backup, and an export for your calendar.
+
+## Daily limits
+
+In **Study hours**, each weekday can have a limit, in whole minutes from 0 to 24h. Blank means none, and **Every day** sets all seven. Press a day's heading, today or later, to give that date its own limit or no limit, or to put it back to its weekday's. A date with its own setting says so in its heading.
+
+**A day's load** is the whole length of its unmarked sessions, gone by or not, plus the worked minutes in its marked ones. Breaks, appointments and **Done off the calendar** don't count. With a limit, the heading reads "2h of 3h" or "1h over 3h" in place of the open time.
+
+**Filling** adds nothing that would take a day past its limit, even to save a deadline. Urgent work has first call on a day's minutes.
+
+**You may go over by hand.** A limit never refuses a session, or removes one that you've placed, begun or marked. If you place, move or stretch a session and its day is then over, or save limits that leave a day over, that day's penciled sessions that haven't begun go back to the list. They go whole, latest first, until the day is within its limit or none is left. A mark sends no other session back.
+
+**Free time** on a day with a limit counts the open study minutes before the deadline only up to the limit, less the load of the sessions that you've placed, begun or marked that day, and never below zero. Your sessions for that deadline's work still count, even beyond the limit. Where this lowers a deadline's free time, its warnings end with how much: "Your daily limits hold back 12h."
 
 ## When each warning appears
 
@@ -67,15 +79,17 @@ All that the page draws is only tested, as are the clock, dragging, the forms, U
 
 ## Decisions and limits
 
-- **Free time** is your study hours, less appointments and any sessions that you've placed for later work. Penciled sessions that haven't begun don't reduce it, since filling plans them afresh. A session of yours outside your study hours adds to it.
+- **Free time** is your study hours, less appointments and any sessions that you've placed for later work. Daily limits may lower it, as above. Penciled sessions that haven't begun don't reduce it, since filling plans them afresh. A session of yours outside your study hours adds to it.
 - **A deadline's work** includes all that's due before it. Overdue work gets its own warning, and isn't counted again.
 - **A session that has gone by** counts toward the deadlines as worked until you mark it, and the page asks you to. So if you skip one, its shortage appears only once you mark it. On its card it's still planned.
 - **A session that you mark before it starts** leaves the calendar if you did any of it. If it's missed, it keeps that time blocked until you remove it.
 - **A session that you mark while it's under way** ends there if you did any of it, and the rest of its time is free again. Work beyond the minutes that have gone by counts as **Done off the calendar**.
-- **A later mark** replaces all of the earlier one, and takes back what that put in **Done off the calendar**, or as much as is still there. It goes by the length that the session had just before its first mark, and time that was freed stays free. Removing the session leaves that credit alone. So does marking again a session that an older version of the page cut short, since it kept no record.
+- **A later mark** replaces all of the earlier one, and takes back what that put in **Done off the calendar**, or as much as is still there. It goes by the length that the session had just before its first mark, and time that was freed stays free. Removing the session takes that credit back in the same way. Neither does so for a session that an older version of the page cut short, since it kept no record.
 - **A planned session is shorter than the shortest sitting** only if it took the last unplanned minutes, was interrupted, or you raised the limit afterward. No session or appointment crosses midnight.
 - **Filling** prefers sittings of up to two hours with breaks, and gives those up when a deadline needs the minutes. It takes the earliest gaps and doesn't search, so you may find a fit that it misses. With a two-hour gap and then a one-hour gap, a one-hour quiz takes half of the first, and an essay that needs two hours at a stretch is left out, with a warning. If starting afresh would lose a fit that you already had, it keeps the penciled times where it can. An assignment's last few minutes go ahead of its full sittings if that's the only place for them. If short gaps would leave out more than a shortage says, the warning about gaps says how much.
 - **A new appointment or an earlier deadline** sends the planned sessions in its way back to the list, even yours, and says so. One that's under way ends at the present minute, however short that leaves it, and only the rest goes back. The page then asks how it went. A restored backup's clashes are cleared in the same way. A deadline can't be moved into the past.
+- **Saving limits** sends sessions back only on the days that it's about: one date from its heading, and from Study hours every date that has no setting of its own. So a day that a mark has put over keeps its penciled sessions through a new appointment, another date's limit or a restored backup. A day off keeps its limit, which counts what you place there.
+- **Plan a session** suggests a time within your limits if there is one, and otherwise the first gap. A drag isn't cut to fit a limit.
 - **Times are on the wall clock.** If your study hours cover the hour when the clocks change, that night's free time is off by an hour, so a shortage is 60 minutes too small in spring, and 60 too large in autumn. Dates have to be within five years of today. A range gives both am and pm where its ends differ, as in 10am–1pm.
 - **Undo** goes back 100 steps, and starts over after a reload or a change in another tab.
 - **A form isn't saved** if another tab has changed what it's about since you opened it.
