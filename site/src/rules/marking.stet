@@ -100,7 +100,7 @@ pub fn Planner.mark(edit self, id: Int, worked: Int, now: Minute) {
     @assignments[owner].credited += ahead - taken_back
   } else {
     @remove_session(id)
-    @assignments[owner].credited += worked - taken_back
+    @assignments[owner].credited += worked
   }
 }
 

@@ -45,6 +45,15 @@ test "a later mark leaves other credited work alone, and the time that was freed
   expect planner.mark(id, 181, evening) fails :too_long(180)
 }
 
+test "removing a marked session leaves other credited work alone" {
+  var (planner, essay, id) = morning_essay()
+  edited = Assignment { ..planner.assignments[essay], estimate: 300, credited: 45 }
+  planner.edit_assignment(essay, edited, dawn)
+  planner.mark(id, 180, at(monday, 900))
+  planner.remove_session(id)
+  expect split(planner, essay) == (45, 0, 255)
+}
+
 test "finishing keeps the record, and clears the plans" {
   var (planner, essay) = with_essay()
   first = pin(edit planner, essay, span(monday, 1300, 1400))

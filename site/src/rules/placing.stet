@@ -109,16 +109,28 @@ pub fn Planner.place(edit self, placement: Placement, now: Minute) -> ignorable 
   id
 }
 
-// Whatever the session accounted for goes back to the list.
+// Whatever the session accounted for goes back to the list, with what's left of its mark's credit.
 pub fn Planner.remove_session(edit self, id: Int) {
   claim not @sessions.has(id)
   claim every other: Int {
     other == id or @sessions.get(other) == (old @sessions).get(other)
   }
 
-  claim identical(@assignments, old @assignments)
+  claim if (old @sessions).get(id) is some(was) {
+    owner = (old @assignments)[was.assignment]
+    @changes_only(was.assignment, old self)
+      and @assignments.get(was.assignment)
+        == Assignment { ..owner, credited: max(0, owner.credited - was.ahead) }
+      and @left_to_plan(was.assignment)
+        == (old self).left_to_plan(was.assignment) + (old self).accounted_for(was)
+  }
 
-  @sessions.swap_remove(id)
+  // Only a marked session has any credit to take back.
+  claim if (old @sessions).get(id)?.worked is none { identical(@assignments, old @assignments) }
+
+  session = @sessions.swap_remove(id) else return
+  taken_back = @still_credited(session)
+  if taken_back > 0 { @assignments[session.assignment].credited -= taken_back }
 }
 
 fn Planner.release(edit self, is_unwanted: pure fn(Session) -> Bool) {

@@ -66,10 +66,10 @@ pub fn mark(id: Int, worked: Int) {
 
 pub fn remove_session(id: Int) {
   session = copy (store.planner.sessions.get(id) else return)
+  returned = store.planner.accounted_for(session)
   store.change((it, _) => it.remove_session(id))
 
   title = store.planner.assignments[session.assignment].title
-  returned = session.share_of(session.assignment)
   if returned > 0 {
     toasts.show("{wording.length(returned)} of {title} went back to the list.")
   }

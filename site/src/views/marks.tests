@@ -116,6 +116,28 @@ test "a later mark takes back no more than is still done off the calendar" {
   expect tab.is_visible("2h 20m of Essay went back to the list.")
 }
 
+test "removing a marked session takes back what its mark put off the calendar" {
+  tab = open_with(morning_essay().0)
+  mark_session(tab, "Done")
+  mark_session(tab, "Remove")
+  expect tab.is_visible("3h of Essay went back to the list.")
+  expect shares(tab) == ["0m done 0m planned 3h unplanned"]
+  tab.click("Undo")
+  expect shares(tab) == ["3h done 0m planned 0m unplanned"]
+}
+
+test "removing it takes back no more than is still done off the calendar" {
+  tab = open_with(morning_essay().0)
+  mark_session(tab, "Done")
+  tab.click("Edit Essay")
+  tab.type("Done off the calendar, hours", "0")
+  tab.type("Done off the calendar, minutes", "20")
+  tab.click("Save")
+  mark_session(tab, "Remove")
+  expect tab.is_visible("2h 20m of Essay went back to the list.")
+  expect shares(tab) == ["0m done 0m planned 3h unplanned"]
+}
+
 test "a session's dialog closes when another tab removes it" {
   first = open_with_session()
   second = open_tab("/")
