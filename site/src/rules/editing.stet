@@ -164,7 +164,7 @@ pub fn Planner.replace_appointment(
 ) {
   claim if fails { identical(self, old self) } else { @has_made_way(old self, now) }
   claim @keeps_the_past_of(old self, now)
-  claim @timetable.study_hours == (old @timetable).study_hours
+  claim identical(@timetable, Timetable { ..old @timetable, appointments: @timetable.appointments })
   claim if succeeds and after is some(added) { @timetable.appointments.has(added) }
   claim every other in (old @timetable).appointments {
     other == before or @timetable.appointments.has(other)

@@ -1,12 +1,14 @@
 // Times and records for the tests of the rules. Their week begins on Monday, March 1, 2027.
+import json
 import ./planner { Placement, Planner }
 import ./spans { Hours, Minute, Span, midnight }
-import ./timetable { Appointment, Timetable }
+import ./timetable { Appointment, Limit, Timetable }
 import ./work { Assignment }
 
 pub const monday = 20_878
 pub const tuesday = monday + 1
 pub const wednesday = monday + 2
+pub const friday = monday + 4
 
 // A time is written as its digits, so 930 is half past nine.
 fn clock(digits: Int) -> Int { digits / 100 * 60 + digits % 100 }
@@ -54,6 +56,32 @@ pub fn morning_essay(is_pinned: Bool = true) -> (Planner, Int, Int) {
   planner.edit_assignment(essay, terms, dawn)
   session = planner.sessions.keys()[0]
   (planner, essay, session)
+}
+
+// She studies from nine to six, with the same limit every day, and has one essay to write.
+pub fn limited_essay(
+  estimate: Int = 600,
+  due: Minute = at(friday, 1800),
+  limit: Limit? = 180,
+  shortest_sitting: Int = 30,
+) -> (Planner, Int) {
+  var planner = Planner(timetable: Timetable { ..Timetable.usual(), weekday_limits: [limit; 7] })
+  essay = planner.add_assignment(homework("Essay", estimate, due, shortest_sitting))
+  (planner, essay)
+}
+
+// Only filling can pencil a session in, so this edits the saved text.
+pub fn all_in_pencil(planner: Planner) -> Planner {
+  text = json.encode(planner).replace(`"is_pinned":true`, `"is_pinned":false`)
+  json.try_decode<Planner>(text) else panic("the planner doesn't read back")
+}
+
+// The essay's only sessions are penciled in on Tuesday, from nine to eleven and from two to three.
+pub fn penciled_tuesday() -> (Planner, Int) {
+  var (planner, essay) = limited_essay()
+  pin(edit planner, essay, span(tuesday, 900, 1100))
+  pin(edit planner, essay, span(tuesday, 1400, 1500))
+  (all_in_pencil(planner), essay)
 }
 
 // Returns an assignment's done, planned and unplanned minutes.

@@ -66,7 +66,8 @@ fn Planner.minutes_moved(self, placement: Placement) -> Int? {
   session.span.minutes()
 }
 
-// Pins a session there, and returns its id. Tentative sessions in its way go back to the list.
+// Pins a session there, and returns its id. Tentative sessions in its way go back to the list,
+// and then those that its day has no minutes left for.
 pub fn Planner.place(edit self, placement: Placement, now: Minute) -> ignorable Int {
   claim if fails { identical(self, old self) }
   claim succeeds == (old self).allows(placement, now)
@@ -81,13 +82,21 @@ pub fn Planner.place(edit self, placement: Placement, now: Minute) -> ignorable 
 
   claim if succeeds and placement.moving is some(moved) { result == moved }
 
-  // Placing one session never costs her another, unless that was only penciled in and in its way.
+  // Placing one session never costs her another, unless that was only penciled in, and either in
+  // its way or one too many for its day.
   claim every other, session in old @sessions {
-    if other != placement.moving
-        and (session.is_hers(now) or session.span.is_apart_from(placement.span)) {
-      @sessions.get(other) == session
+    if other != placement.moving and session.is_hers(now) { @sessions.get(other) == session }
+  }
+
+  claim if succeeds {
+    every other, session in old @sessions {
+      if other != placement.moving and session.span.is_apart_from(placement.span) {
+        @sessions.has(other) != (old self).crowds_out(placement, session, now)
+      }
     }
   }
+
+  claim if succeeds { @respects_limit(placement.span.start.floor_div(1440), now) }
 
   claim if succeeds {
     every other, session in @sessions { other == result or (old @sessions).get(other) == session }
@@ -106,7 +115,20 @@ pub fn Planner.place(edit self, placement: Placement, now: Minute) -> ignorable 
     is_pinned: true,
   }
 
+  @ease(now, day => day == day_of(placement.span.start))
   id
+}
+
+// Whether a session would be one too many for the placement's day, counting the placement and not
+// what it replaces.
+spec fn Planner.crowds_out(self, placement: Placement, session: Session, now: Minute) -> Bool {
+  day = placement.span.start.floor_div(1440)
+  placed = Session { assignment: placement.assignment, span: placement.span, is_pinned: true }
+  others = @sessions.keys()
+    .filter(id => id != placement.moving and @sessions[id].span.is_apart_from(placement.span))
+    .map(id => @sessions[id])
+  session.span.start.floor_div(1440) == day
+    and is_one_too_many(session, others + [placed], @timetable.most_work(day), now)
 }
 
 // Whatever the session accounted for goes back to the list, with what's left of its mark's credit.

@@ -3,10 +3,10 @@
 import json { Json }
 import ./cutting
 import ./spans { Minute, Span, day_of }
-import ./timetable { Appointment, Timetable }
+import ./timetable { Appointment, DateLimit, Limit, Timetable }
 import ./work { Assignment, Progress, Session }
 
-part backup, editing, filling, marking, placing, proofs/filling
+part backup, editing, filling, limiting, marking, placing, proofs/filling
 
 pub type Planner {
   pub readonly timetable: Timetable,

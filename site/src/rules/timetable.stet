@@ -1,7 +1,9 @@
-// The fixed shape of the student's week: when she's willing to study, and her appointments.
+// The fixed shape of the student's week: when and how long she's willing to study, and her
+// appointments.
 import json { Json }
 import ./spans {
-  Day, Hours, Minute, Span, Weekday, are_in_order, clock_time_of, day_of, midnight, weekday_of,
+  Day, Hours, Minute, Span, Weekday, are_in_order, clock_time_of, day_of, midnight, minutes_a_day,
+  weekday_of,
 }
 
 pub const usual_hours = Hours { from: 9 * 60, to: 18 * 60 }
@@ -17,12 +19,31 @@ pub fn Appointment.is_on(self, day: Int) -> Bool {
   }
 }
 
-// `study_hours` begins with Monday, and has none for a day off.
-pub data Timetable is Json { study_hours: [Hours?; 7], appointments: List<Appointment> = [] }
+// The most minutes of work that she wants in a day.
+pub type Limit = Int where 0 <= it <= minutes_a_day
+
+// One date's own setting, which may be to have no limit.
+pub data DateLimit is Json { minutes: Limit? }
+
+// Both weeks begin with Monday. `study_hours` has none for a day off.
+pub data Timetable is Json {
+  study_hours: [Hours?; 7],
+  appointments: List<Appointment> = [],
+  weekday_limits: [Limit?; 7] = [none; 7],
+  date_limits: Map<Int, DateLimit> = Map(),
+}
 
 pub fn Timetable.usual() -> Timetable { Timetable { study_hours: [some(usual_hours); 7] } }
 
-// These two say what a timetable means. They share nothing with the code that's held to them.
+// These three say what a timetable means. They share nothing with the code that's held to them.
+pub spec fn Timetable.most_work(self, day: Int) -> Limit? {
+  if @date_limits.has(day) {
+    @date_limits[day].minutes
+  } else {
+    @weekday_limits[(day + 3).floor_mod(7)]
+  }
+}
+
 pub spec fn Timetable.is_in_hours(self, minute: Int) -> Bool {
   @study_hours[(minute.floor_div(1440) + 3).floor_mod(7)] is some(study)
     and study.from <= minute.floor_mod(1440) < study.to
@@ -46,6 +67,13 @@ spec fn Appointment.is_during(self, minute: Int) -> Bool {
 pub spec fn Timetable.is_for_study(self, span: Span) -> Bool {
   span.is_in_one_day()
     and every minute in span.start..span.end { @is_in_hours(minute) and not @is_booked(minute) }
+}
+
+pub fn Timetable.limit_on(self, day: Int) -> Limit? {
+  claim result == @most_work(day)
+
+  own = @date_limits.get(day) else return @weekday_limits[weekday_of(day)]
+  own.minutes
 }
 
 pub fn Timetable.study_span(self, day: Int) -> Span? { (try @study_hours[weekday_of(day)]).on(day) }

@@ -64,6 +64,18 @@ pub fn Session.share_of(self, assignment: Int) -> Int {
   if @assignment == assignment { @worked else @span.minutes() } else { 0 }
 }
 
+// What a session adds to a day's load. The claims go by this, and not by the code.
+pub spec fn Session.weight_on(self, day: Int) -> Int {
+  if @span.start.floor_div(1440) == day { @worked else (@span.end - @span.start) } else { 0 }
+}
+
+pub fn Session.load_on(self, day: Int) -> Int {
+  claim result == @weight_on(day)
+  claim 0 <= result <= minutes_a_day
+
+  if day_of(@span.start) == day { @share_of(@assignment) } else { 0 }
+}
+
 pub table Status | label: Str {
   pinned         | "placed by you"
   penciled       | "penciled in"
