@@ -1,4 +1,5 @@
 // Where a dragged thing would land.
+import ./allowance { Allowance }
 import ./cutting
 import ./planner { Placement, Planner }
 import ./spans { Minute, Span, day_of, whole_day }
@@ -29,10 +30,16 @@ pub fn aim(planner: Planner, held: Held, minute: Minute, now: Minute) -> Placeme
 pub fn suggest(planner: Planner, id: Int, now: Minute) -> Placement {
   need = planner.need(id)
   taken = planner.sessions.values().map(it => it.span)
-  var room = cutting.Room(planner.timetable.gaps(now, need.due, taken))
-  proposed = room.give(need, []).first()
-  fallback = Span.lasting(snap(now + snap_minutes), need.shortest)
-  Placement { assignment: id, span: proposed else fallback }
+  gaps = planner.timetable.gaps(now, need.due, taken)
+
+  // She may go over a limit by hand, so a gap beyond one is a better start than none.
+  for allowance in [planner.allowance_until(need.due, now), Allowance {}] {
+    var room = cutting.Room(gaps, allowance)
+    span = room.give(need, []).first() else continue
+    return Placement { assignment: id, span }
+  }
+
+  Placement { assignment: id, span: Span.lasting(snap(now + snap_minutes), need.shortest) }
 }
 
 // A new session is cut to suit the gap that it's over.

@@ -1,4 +1,4 @@
-import ./fixtures { at, dawn, homework, monday, pin, span, tuesday, with_essay }
+import ./fixtures { at, dawn, homework, limited_essay, monday, pin, span, tuesday, with_essay }
 
 fn landing(planner: Planner, held: Held, minute: Minute) -> Span? {
   aim(planner, held, minute, dawn)?.span
@@ -49,4 +49,13 @@ test "she can drop work on a day off" {
 test "with no gap left, the form starts from a shortest sitting soon" {
   (planner, essay) = with_essay()
   expect suggest(planner, essay, at(tuesday, 1130)).span == span(tuesday, 1145, 1245)
+}
+
+test "the form starts from a time within her limits if there is one, and a drop ignores them" {
+  var (planner, essay) = limited_essay(due: at(tuesday, 1800), limit: 60)
+  expect landing(planner, :assignment(essay), at(monday, 900)) == span(monday, 900, 1100)
+  pin(edit planner, essay, span(monday, 900, 1000))
+  expect suggest(planner, essay, dawn).span == span(tuesday, 900, 1000)
+  pin(edit planner, essay, span(tuesday, 900, 1000))
+  expect suggest(planner, essay, dawn).span == span(monday, 1000, 1200)
 }

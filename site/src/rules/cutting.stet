@@ -1,4 +1,5 @@
-// Cuts work into sittings that fit the gaps.
+// Cuts work into sittings that fit the gaps, and the daily limits.
+import ./allowance { Allowance }
 import ./spans { Minute, Span, are_apart, are_in_order, total_length }
 import ./work { Sitting }
 
@@ -22,29 +23,32 @@ pub spec fn Need.could_use(self, span: Span, left: Int) -> Bool {
 }
 
 // Returns the first of the gaps that has such a span at its start.
-fn Need.first_use(self, gaps: [Span], left: Size) -> Span? {
-  gaps.first_where(it => min(it.end, @due) - it.start >= min(@shortest, left))
+fn Need.first_use(self, gaps: [Span], allowance: Allowance, left: Size) -> Span? {
+  gaps.first_where(it => allowance.longest(it.start, min(it.end, @due)) >= min(@shortest, left))
 }
 
 // An easy pace starts on the quarter hour, and has a break after each sitting. A packed one uses
 // every minute.
 type Pace = easy | packed
 
-// What one assignment took, the gaps that it left, and the minutes that found no place.
-type Cut { sittings: List<Span> = [], gaps: List<Span> = [], unplaced: Size }
+// What one assignment took, the gaps and allowance that it left, and the minutes that found no
+// place.
+type Cut { sittings: List<Span> = [], gaps: List<Span> = [], allowance: Allowance, unplaced: Size }
 
 // The time that a filling has yet to give out. `spaced` is what's `open`, less the breaks so far.
-pub type Room { open: List<Span>, spaced: List<Span> }
+pub type Room { open: List<Span>, spaced: List<Span>, pub readonly allowance: Allowance }
   claim are_in_order(@open) and are_in_order(@spaced)
+  claim every gap in @open { gap.is_in_one_day() }
   claim every gap in @spaced { gap.fits_in(@open) }
 
 pub spec fn Room.has(self, span: Span) -> Bool { span.fits_in(@open) }
 
-pub fn Room.new(gaps: [Span]) -> Room {
-  proved require are_in_order(gaps)
+pub fn Room.new(gaps: [Span], take allowance: Allowance) -> Room {
+  proved require are_in_order(gaps) and every gap in gaps { gap.is_in_one_day() }
+  claim identical(result.allowance, allowance)
   claim every span: Span { result.has(span) == span.fits_in(gaps) }
 
-  Room { open: gaps, spaced: gaps }
+  Room { open: gaps, spaced: gaps, allowance }
 }
 
 // The sittings suit the assignment and came out of the room, which has nothing more that it could
@@ -54,8 +58,11 @@ pub spec fn Room.has_given(self, before: Room, need: Need, sittings: [Span]) -> 
     and are_apart(sittings)
     and (every sitting in sittings { before.has(sitting) })
     and (every span: Span { @has(span) == (before.has(span) and span.avoids(sittings)) })
+    and @allowance.is_left_of(before.allowance, sittings)
     and every span: Span {
-      not (@has(span) and need.could_use(span, need.minutes - total_length(sittings)))
+      not (@has(span)
+        and @allowance.covers(span)
+        and need.could_use(span, need.minutes - total_length(sittings)))
     }
 }
 
@@ -64,17 +71,17 @@ pub spec fn Room.has_given(self, before: Room, need: Need, sittings: [Span]) -> 
 pub fn Room.give(edit self, need: Need, later: [Need]) -> List<Span> {
   claim @has_given(old self, need, result)
 
-  (easy, packed) = (cut(need, @spaced, :easy), pack(need, @spaced))
+  (easy, packed) = (cut(need, @spaced, @allowance, :easy), pack(need, @spaced, @allowance))
   chosen = if is_as_good(easy, packed, later) { easy } else { packed }
   open = without(@open, chosen.sittings)
-  if chosen.unplaced == 0 or need.first_use(open, chosen.unplaced) is none {
-    self = Room { open, spaced: chosen.gaps }
+  if chosen.unplaced == 0 or need.first_use(open, chosen.allowance, chosen.unplaced) is none {
+    self = Room { open, spaced: chosen.gaps, allowance: chosen.allowance }
     return chosen.sittings
   }
 
   // Work would be left out for the sake of an earlier assignment's break.
-  sittings = pack(need, @open).sittings
-  self = Room { open: without(@open, sittings), spaced: without(@spaced, sittings) }
+  Cut { sittings, allowance, .. } = pack(need, @open, @allowance)
+  self = Room { open: without(@open, sittings), spaced: without(@spaced, sittings), allowance }
   sittings
 }
 
@@ -84,13 +91,13 @@ pub fn Room.give_back(edit self, need: Need, later: [Need], had: [Span]) -> List
   claim @has_given(old self, need, result)
 
   elsewhere = without(@open, had)
-  kept = pack(need, without(@open, elsewhere))
+  kept = pack(need, without(@open, elsewhere), @allowance)
   if kept.unplaced == 0 {
-    self = Room(without(@open, kept.sittings))
+    self = Room(without(@open, kept.sittings), kept.allowance)
     return kept.sittings
   }
 
-  self = Room(@open)
+  self = Room(@open, @allowance)
   @give(need, later)
 }
 
@@ -133,11 +140,12 @@ spec fn come_before(spans: [Span], gaps: [Span], first: Size) -> Bool {
 }
 
 fn is_as_good(take one: Cut, take other: Cut, later: [Need]) -> Bool {
-  proved require are_in_order(one.gaps) and are_in_order(other.gaps)
+  proved require are_in_order(one.gaps) and every gap in one.gaps { gap.is_in_one_day() }
+  proved require are_in_order(other.gaps) and every gap in other.gaps { gap.is_in_one_day() }
 
   for next in later {
     if one.unplaced > other.unplaced { return false }
-    (one, other) = (pack(next, one.gaps), pack(next, other.gaps))
+    (one, other) = (pack(next, one.gaps, one.allowance), pack(next, other.gaps, other.allowance))
   }
 
   one.unplaced <= other.unplaced
@@ -145,30 +153,33 @@ fn is_as_good(take one: Cut, take other: Cut, later: [Need]) -> Bool {
 
 // Cuts at a packed pace, and then goes back to put any last few minutes in a gap that it passed
 // over.
-fn pack(need: Need, gaps: [Span]) -> Cut {
-  proved require are_in_order(gaps)
+fn pack(need: Need, gaps: [Span], take allowance: Allowance) -> Cut {
+  proved require are_in_order(gaps) and every gap in gaps { gap.is_in_one_day() }
   claim result.accounts_for(need) and result.divides(gaps)
+  claim result.allowance.is_left_of(allowance, result.sittings)
   claim every span: Span {
     not (span.fits_in(gaps)
       and span.avoids(result.sittings)
+      and result.allowance.covers(span)
       and need.could_use(span, result.unplaced))
   }
 
-  made = cut(need, gaps, :packed)
+  var made = cut(need, gaps, allowance, :packed)
   if not (0 < made.unplaced < need.shortest) { return made }
 
   passed_over = without(gaps, made.sittings)
-  gap = need.first_use(passed_over, made.unplaced) else return made
+  gap = need.first_use(passed_over, made.allowance, made.unplaced) else return made
   last = Span.lasting(gap.start, made.unplaced)
-  Cut { sittings: made.sittings + [last], gaps: around(passed_over, last), unplaced: 0 }
+  made.allowance.spend(last)
+  Cut { ..made, sittings: made.sittings + [last], gaps: around(passed_over, last), unplaced: 0 }
 }
 
-fn cut(need: Need, gaps: [Span], pace: Pace) -> Cut {
-  claim result.accounts_for(need)
+fn cut(need: Need, gaps: [Span], take allowance: Allowance, pace: Pace) -> Cut {
+  claim result.accounts_for(need) and result.allowance.is_left_of(allowance, result.sittings)
   claim if are_in_order(gaps) { result.divides(gaps) }
   claim if pace is :packed and result.unplaced > 0 { result.uses_up(gaps, need) }
 
-  var made = Cut { unplaced: need.minutes }
+  var made = Cut { allowance, unplaced: need.minutes }
   for i, gap in gaps {
     // All that has been cut so far came out of the earlier gaps.
     invariant if are_in_order(gaps) {
@@ -189,9 +200,11 @@ fn cut(need: Need, gaps: [Span], pace: Pace) -> Cut {
       }
 
       start = if pace is :easy { from.ceil_div(quarter_hour) * quarter_hour } else { from }
-      room = min(gap.end, need.due) - start
+      room = made.allowance.longest(start, min(gap.end, need.due))
       minutes = sitting_length(made.unplaced, room, need.shortest, pace) else break
-      made.sittings.push(Span.lasting(start, minutes))
+      sitting = Span.lasting(start, minutes)
+      made.sittings.push(sitting)
+      made.allowance.spend(sitting)
       made.unplaced -= minutes
       from = start + minutes + if pace is :easy { quarter_hour } else { 0 }
     }
@@ -220,10 +233,12 @@ spec fn Cut.uses_up(self, whole: [Span], need: Need) -> Bool {
   }
 }
 
+// Either one sitting takes all of the gap, or its day has too few minutes left for another.
 spec fn Cut.fills(self, gap: Span, need: Need) -> Bool {
-  any sitting in @sittings {
-    sitting.start == gap.start and sitting.end == min(gap.end, need.due)
-  }
+  (@allowance.by_day.get(gap.start.floor_div(1440)) is some(left) and left < need.shortest)
+    or any sitting in @sittings {
+      sitting.start == gap.start and sitting.end == min(gap.end, need.due)
+    }
 }
 
 // Returns a comfortable length for a sitting in this much room, or failing that, any useful one.

@@ -18,6 +18,9 @@ pub fn Planner.fill(edit self, now: Minute) {
     if session.is_hers(now) { (old @sessions).get(id) == session }
   }
 
+  // No day that has anything in pencil is over its limit.
+  claim every day: Int { @respects_limit(day, now) }
+
   // It keeps to the shortest sittings, and in deadline order it uses every gap that she could.
   claim every id, _ in @assignments { @keeps_to_sittings(id, now) }
   claim every id, _ in @assignments { @has_had_its_turn(id, now) }
@@ -38,6 +41,9 @@ pub fn Planner.fill(edit self, now: Minute) {
     self = afresh
   } else {
     @take_turns(penciled, now)
+
+    // What she had may have been over a limit, and then keeping it may gain nothing.
+    if afresh.planned_in_full(now) >= @planned_in_full(now) { self = afresh }
   }
 
   // Nothing that's in pencil is left over from before.
@@ -54,7 +60,7 @@ fn Planner.planned_in_full(self, now: Minute) -> Int {
 // Pencils in each assignment in turn. With `keeping`, each has those times again if it can.
 fn Planner.take_turns(edit self, keeping: List<Session>?, now: Minute) {
   proved require every _, session in @sessions { session.is_hers(now) }
-  claim @only_pencils_in(old self, now)
+  claim @only_pencils_in(old self, now) and every day: Int { @respects_limit(day, now) }
   claim every id, _ in @assignments { @keeps_to_sittings(id, now) }
   claim every id, _ in @assignments { @has_had_its_turn(id, now) }
 
@@ -64,6 +70,7 @@ fn Planner.take_turns(edit self, keeping: List<Session>?, now: Minute) {
   var room = @room_until(last.due, now)
   for i, need in needs {
     invariant @only_pencils_in(cleared, now) and @has_room(room, last.due, now)
+    invariant every day: Int { @respects_limit(day, now) }
     invariant every k, it in needs {
       if k < i {
         @keeps_to_sittings(it.assignment, now) and @has_had_its_turn(it.assignment, now)
@@ -112,7 +119,7 @@ spec fn Planner.keeps_to_sittings(self, id: Int, now: Minute) -> Bool {
 }
 
 // If any of an assignment is left out, there's no place for a sitting of it, or for all that's
-// left, even in the time that has been penciled in for less urgent work.
+// left, even in the time and the daily minutes that have been penciled in for less urgent work.
 pub spec fn Planner.has_had_its_turn(self, id: Int, now: Minute) -> Bool {
   @left_to_plan(id) == 0 or every span: Span {
     if @would_suit(id, span, now) {
@@ -130,6 +137,20 @@ spec fn Planner.would_suit(self, id: Int, span: Span, now: Minute) -> Bool {
     and span.end <= assignment.due
     and span.end - span.start >= min(assignment.shortest_sitting, @left_to_plan(id))
     and @timetable.is_for_study(span)
+    and @is_within_limit_for(id, span, now)
+}
+
+spec fn Planner.is_within_limit_for(self, id: Int, span: Span, now: Minute) -> Bool {
+  day = span.start.floor_div(1440)
+  limit = @timetable.most_work(day) else return true
+  @load_ahead_of(id, day, now) + span.end - span.start <= limit
+}
+
+// A day's load, less what's only penciled in for work that's less urgent than this.
+spec fn Planner.load_ahead_of(self, id: Int, day: Int, now: Minute) -> Int {
+  @sessions.values().sum(it => {
+    if it.is_hers(now) or not @is_more_urgent(id, it.assignment) { it.weight_on(day) } else { 0 }
+  })
 }
 
 pub fn Planner.clear_tentative(edit self, now: Minute) {
@@ -185,7 +206,7 @@ fn Planner.room_until(self, until: Minute, now: Minute) -> cutting.Room {
     }
   }
 
-  cutting.Room(@timetable.gaps(now, until, taken))
+  cutting.Room(@timetable.gaps(now, until, taken), @allowance_until(until, now))
 }
 
 // Pencils in as much of one assignment as the room has a place for.
@@ -204,6 +225,10 @@ fn Planner.take_turn(
   }
 
   claim @only_pencils_in(old self, now) and @has_room(room, until, now)
+  claim every day: Int {
+    if (old self).respects_limit(day, now) { @respects_limit(day, now) }
+  }
+
   claim @keeps_to_sittings(need.assignment, now)
   claim @has_had_its_turn(need.assignment, now)
   claim every id, session in @sessions {

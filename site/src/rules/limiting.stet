@@ -49,6 +49,18 @@ pub fn Planner.load(self, day: Int) -> Int {
   @sessions.values().sum(it => it.load_on(day))
 }
 
+// Returns what the limits leave of each day, beside all of the sessions that are there.
+pub fn Planner.allowance_until(self, until: Minute, now: Minute) -> Allowance {
+  claim @has_allowance(result, until, now)
+
+  var by_day = Map<Int, Size>()
+  for day in day_of(now)..day_of(until) + 1 {
+    if @timetable.limit_on(day) is some(limit) { by_day[day] = max(0, limit - @load(day)) }
+  }
+
+  Allowance { by_day }
+}
+
 // A date that has its own setting keeps that, and its sessions.
 pub fn Planner.set_weekday_limits(edit self, weekday_limits: [Limit?; 7], now: Minute) {
   claim identical(@timetable, Timetable { ..old @timetable, weekday_limits })

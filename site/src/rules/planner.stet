@@ -1,6 +1,7 @@
 // All that the student has planned. Only this module can change a Planner, and each change is
 // proved to keep the claims on its type. A saved one is tested against them as it's read.
 import json { Json }
+import ./allowance { Allowance }
 import ./cutting
 import ./spans { Minute, Span, day_of }
 import ./timetable { Appointment, DateLimit, Limit, Timetable }

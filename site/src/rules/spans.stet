@@ -80,6 +80,10 @@ pub spec fn are_apart(spans: [Span]) -> Bool {
 
 pub spec fn total_length(spans: [Span]) -> Int { spans.sum(it => it.end - it.start) }
 
+pub spec fn minutes_on(spans: [Span], day: Int) -> Int {
+  spans.sum(it => if it.start.floor_div(1440) == day { it.end - it.start } else { 0 })
+}
+
 // Returns how much of the span is still to come.
 pub fn Span.minutes_from(self, now: Minute) -> Int { max(0, @end - max(@start, now)) }
 

@@ -20,11 +20,20 @@ spec fn Planner.is_open(self, span: Span, now: Minute) -> Bool {
     and every _, session in @sessions { session.span.is_apart_from(span) }
 }
 
-// The room is exactly the open time up to `until`.
+// The room is exactly the open time up to `until`, and what the limits leave of those days.
 spec fn Planner.has_room(self, room: cutting.Room, until: Minute, now: Minute) -> Bool {
-  every span: Span {
+  @has_allowance(room.allowance, until, now) and every span: Span {
     room.has(span) == (span.end <= until and @is_open(span, now))
   }
+}
+
+spec fn Planner.has_allowance(self, allowance: Allowance, until: Minute, now: Minute) -> Bool {
+  every day in now.floor_div(1440)..=until.floor_div(1440) { @allows_for(day, allowance) }
+}
+
+spec fn Planner.allows_for(self, day: Int, allowance: Allowance) -> Bool {
+  limit = @timetable.most_work(day) else return not allowance.by_day.has(day)
+  allowance.by_day.has(day) and allowance.by_day[day] == max(0, limit - @total_load(day))
 }
 
 spec fn Planner.keeps_all_of(self, before: Planner) -> Bool {
@@ -91,7 +100,9 @@ proof fn no_gap_is_missed(
   }
 
   require every span: Span {
-    not (room.has(span) and need.could_use(span, planner.left_to_plan(need.assignment)))
+    not (room.has(span)
+      and room.allowance.covers(span)
+      and need.could_use(span, planner.left_to_plan(need.assignment)))
   }
 
   claim planner.has_had_its_turn(need.assignment, now)
