@@ -1,18 +1,20 @@
 // For each deadline, the work that remains against the free time that remains.
 import ./planner { Placement, Planner }
-import ./spans { Minute, Span }
+import ./spans { Minute, Span, day_of, midnight }
 import ./work { Assignment, Session }
 
 part proofs/outlook
 
 // `titles` names the unfinished assignments that are due then. `work` includes whatever is due
 // earlier, since that needs the same hours, and `has_earlier_work` says whether that adds to it.
+// `held_back` is how much more would be `free` if she had no daily limits.
 pub data Outlook {
   key due: Minute,
   titles: List<Text>,
   work: Int,
   has_earlier_work: Bool,
   free: Int,
+  held_back: Int,
   missing: Int,
 }
 
@@ -22,7 +24,7 @@ pub data Outlook {
 spec fn shortage(planner: Planner, due: Minute, now: Minute) -> Int {
   opaque
 
-  max(0, work_due_by(planner, due, now) - time_before(planner, due, now))
+  max(0, work_due_by(planner, due, now) - free_time(planner, due, now))
 }
 
 // All that she has yet to do of the work that's due by a deadline.
@@ -50,7 +52,26 @@ spec fn behind_her(session: Session, id: Int, now: Minute) -> Int {
   session.worked else max(0, min(now, session.span.end) - session.span.start)
 }
 
-// The minutes before a deadline in which its work could be done, counted one at a time.
+spec fn free_time(planner: Planner, due: Minute, now: Minute) -> Int {
+  time_before(planner, due, now) - beyond_limits(planner, due, now)
+}
+
+spec fn beyond_limits(planner: Planner, due: Minute, now: Minute) -> Int {
+  range_list(now.floor_div(1440), due.floor_div(1440) + 1)
+    .sum(day => beyond_limit_on(planner, day, due, now))
+}
+
+// A day's vacant minutes count only up to its limit, less the load of her own sessions.
+spec fn beyond_limit_on(planner: Planner, day: Int, due: Minute, now: Minute) -> Int {
+  limit = planner.timetable.most_work(day) else return 0
+  hers = planner.sessions.values().sum(it => if it.is_hers(now) { it.weight_on(day) } else { 0 })
+  vacant = range_list(max(now, day * 1440), min(due, day * 1440 + 1440))
+    .count(minute => is_vacant(planner, minute, now))
+  vacant - min(vacant, max(0, limit - hers))
+}
+
+// The minutes before a deadline in which its work could be done if she had no limits, counted one
+// at a time.
 spec fn time_before(planner: Planner, due: Minute, now: Minute) -> Int {
   range_list(now, due).count(minute => {
     is_vacant(planner, minute, now) or any session in planner.sessions.values() {
@@ -117,7 +138,13 @@ fn outlook_for(planner: Planner, due: Minute, now: Minute) -> Outlook {
     assignment.due != due and is_due_by(planner, id, due, now) and still_to_do(planner, id, now) > 0
   }
 
-  claim result.free == time_before(planner, due, now)
+  claim result.free == free_time(planner, due, now)
+  claim result.held_back == beyond_limits(planner, due, now)
+
+  // Limits never add free time, or take away her own sessions, and with none nothing is held back.
+  claim result.held_back >= 0 and result.free >= ahead_by(planner, due, now, true)
+  claim if every day: Int { planner.timetable.most_work(day) is none } { result.held_back == 0 }
+
   claim result.due == due and result.missing == shortage(planner, due, now)
   claim every id, assignment in planner.assignments {
     if assignment.due == due and not planner.is_finished(id) { result.titles.has(assignment.title) }
@@ -135,7 +162,8 @@ fn outlook_for(planner: Planner, due: Minute, now: Minute) -> Outlook {
   // A fixed session is both work to do and time to do it in, even outside her study hours.
   fixed = planned_ahead(planner, due, now, is_tentative: false)
   work = loose_minutes(planner, due, now) + fixed
-  free = vacant_minutes(planner, due, now) + fixed
+  held_back = minutes_held_back(planner, due, now)
+  free = vacant_minutes(planner, due, now) - held_back + fixed
   Outlook {
     due,
     titles: unfinished_titles(planner, due),
@@ -144,6 +172,7 @@ fn outlook_for(planner: Planner, due: Minute, now: Minute) -> Outlook {
       (id, it) => now < it.due < due and has_work_left(planner, id, now)
     ),
     free,
+    held_back,
     missing: max(0, work - free),
   }
 }
@@ -172,6 +201,23 @@ fn vacant_minutes(planner: Planner, due: Minute, now: Minute) -> Int {
   taken = planner.fixed_spans(now)
   proof free_is_vacant(planner, taken, due, now)
   planner.timetable.gaps(now, due, taken).sum(gap => gap.minutes())
+}
+
+fn minutes_held_back(planner: Planner, due: Minute, now: Minute) -> Int {
+  claim result == beyond_limits(planner, due, now)
+  claim 0 <= result <= range_list(now, due).count(minute => is_vacant(planner, minute, now))
+  claim never panics
+
+  taken = planner.fixed_spans(now)
+  var held_back = 0
+  for day in day_of(now)..day_of(due) + 1 {
+    limit = planner.timetable.limit_on(day) else continue
+    gaps = planner.timetable.gaps(max(now, midnight(day)), min(due, midnight(day + 1)), taken)
+    left = max(0, limit - planner.fixed_load(day, now))
+    held_back += max(0, gaps.sum(gap => gap.minutes()) - left)
+  }
+
+  held_back
 }
 
 // Returns the work that has no fixed place yet. Penciled work counts, since filling can move it.

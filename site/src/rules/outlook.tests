@@ -1,4 +1,6 @@
-import ./fixtures { at, dawn, homework, monday, pin, span, tuesday, with_essay }
+import ./fixtures {
+  at, dawn, homework, limited_essay, monday, pin, span, tuesday, wednesday, with_essay,
+}
 
 // Returns each deadline's work, free time and shortage.
 fn figures(planner: Planner, now: Minute) -> List<(Int, Int, Int)> {
@@ -57,6 +59,26 @@ test "a deadline two years away counts every week" {
   var (planner, _) = with_essay()
   planner.add_assignment(homework("Thesis", 6000, at(monday + 104 * 7, 0)))
   expect figures(planner, dawn)[1] == (6200, 104 * (7 * 540 - 120), 0)
+}
+
+// Returns each deadline's free time, and how much her limits hold back.
+fn limited(planner: Planner, now: Minute) -> List<(Int, Int)> {
+  outlooks(planner, now).map(it => (it.free, it.held_back))
+}
+
+test "a day counts for the less of its limit and its open time before the deadline" {
+  var (planner, _) = limited_essay(due: at(wednesday, 1000))
+  expect limited(planner, dawn) == [(420, 720)]
+  planner.fill(dawn)
+  expect limited(planner, dawn) == [(420, 720)]
+  expect limited(planner, at(wednesday, 1000)) == [(0, 0)]
+}
+
+test "her sessions use up a day's limit, and count beyond it only for their own work" {
+  var (planner, essay) = limited_essay(due: at(tuesday, 1800))
+  planner.add_assignment(homework("Quiz", 30, at(monday, 1200)))
+  pin(edit planner, essay, span(monday, 1900, 2300))
+  expect limited(planner, dawn) == [(0, 180), (420, 900)]
 }
 
 fn gap_warnings(planner: Planner, now: Minute) -> List<Text> {

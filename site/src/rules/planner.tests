@@ -11,6 +11,7 @@ type DayNumber = Int where 0 <= it < 10
 type Tick = Int where 0 <= it <= 28
 type When { day: DayNumber, tick: Tick }
 type StudyDay = usual | off | from_midnight | until_midnight | all_day | brief
+type Cap = unlimited | nothing | all_hours | minutes(Length)
 type Week = [StudyDay; 7]
 
 type Step =
@@ -28,6 +29,9 @@ type Step =
   | book_weekly(Weekday, Weekday, Tick, Length)
   | cancel(Pick)
   | study(Weekday, StudyDay)
+  | limit_week(Cap)
+  | limit_weekday(Weekday, Cap)
+  | limit_date(DayNumber, Cap?)
   | finish(Pick)
   | pass_time(Length)
   | begin(Pick)
@@ -44,6 +48,15 @@ fn hours_of(day: StudyDay) -> Hours? {
     :until_midnight => hours(2140, 2400)
     :all_day => hours(0, 2400)
     :brief => hours(1307, 1400)
+  }
+}
+
+fn limit_of(cap: Cap) -> Limit? {
+  match cap {
+    :unlimited => none
+    :nothing => 0
+    :all_hours => 1440
+    :minutes(size) => size * 29
   }
 }
 
@@ -125,6 +138,15 @@ fn take_step(edit planner: Planner, edit now: Minute, step: Step) {
       changed.study_hours[weekday] = hours_of(day)
       planner.set_timetable(changed, now)
     }
+    :limit_week(cap) => planner.set_weekday_limits([limit_of(cap); 7], now)
+    :limit_weekday(weekday, cap) => {
+      var limits = copy planner.timetable.weekday_limits
+      limits[weekday] = limit_of(cap)
+      planner.set_weekday_limits(limits, now)
+    }
+    :limit_date(day, cap) => {
+      planner.set_date_limit(monday + day, cap.map(it => DateLimit { minutes: limit_of(it) }), now)
+    }
     :finish(which) => planner.finish(pick(assignments, which))
     :pass_time(size) => now += size * 31
     :begin(which) => {
@@ -181,7 +203,7 @@ fn is_for_study(planner: Planner, minute: Int) -> Bool {
   study.from <= minute % 1440 < study.to and not is_booked(planner, minute)
 }
 
-// Whether work that's due by `due` could be done in this minute.
+// Whether work that's due by `due` could be done in this minute, if she had no limits.
 fn is_usable(planner: Planner, minute: Int, due: Int, now: Int) -> Bool {
   for _, session in planner.sessions {
     if not (session.span.start <= minute < session.span.end) { continue }
@@ -192,6 +214,23 @@ fn is_usable(planner: Planner, minute: Int, due: Int, now: Int) -> Bool {
   }
 
   is_for_study(planner, minute)
+}
+
+fn her_sessions(planner: Planner, now: Int) -> List<Session> {
+  planner.sessions.values()
+    .filter(it => it.is_pinned or it.worked is not none or it.span.start < now)
+}
+
+// Returns what a day's limit leaves beside these sessions, which is negative if they're over it.
+fn spare_on(planner: Planner, day: Int, sessions: [Session]) -> Int {
+  limit = match planner.timetable.date_limits.get(day) {
+    some(own) => own.minutes
+    none => planner.timetable.weekday_limits[(day - monday) % 7]
+  }
+
+  load =
+    sessions.filter(it => it.span.start / 1440 == day).sum(it => it.worked else it.span.minutes())
+  (limit else 1440) - load
 }
 
 fn work_left(planner: Planner, id: Int, now: Int) -> Int {
@@ -207,11 +246,21 @@ test "each deadline's figures match a count of every minute" (week: Week, steps:
     due_by_then =
       planner.assignments.keys().filter(id => now < planner.assignments[id].due <= outlook.due)
     work = due_by_then.sum(id => work_left(planner, id, now))
-    var free = 0
+    hers = her_sessions(planner, now)
+    var free = 0, held_back = 0, spare = 0
     for minute in now..outlook.due {
-      if is_usable(planner, minute, outlook.due, now) { free += 1 }
+      if minute == now or minute % 1440 == 0 { spare = spare_on(planner, minute / 1440, hers) }
+      if not is_usable(planner, minute, outlook.due, now) { continue }
+      if hers.any(it => it.worked is none and it.span.start <= minute < it.span.end) {
+        free += 1
+      } else if spare > 0 {
+        (free, spare) = (free + 1, spare - 1)
+      } else {
+        held_back += 1
+      }
     }
 
+    expect outlook.held_back == held_back
     expect (outlook.work, outlook.free, outlook.missing) == (work, free, max(0, work - free))
     own = due_by_then.filter(id => planner.assignments[id].due == outlook.due)
     expect outlook.has_earlier_work == (work > own.sum(id => work_left(planner, id, now)))
@@ -343,7 +392,8 @@ test "no session to come is during an appointment, or penciled in outside her st
 }
 
 // Returns the longest stretch of one day that filling could have given to this assignment. Time
-// that's penciled in for less urgent work counts, since this work has the first call on it.
+// that's penciled in for less urgent work counts, as do its minutes of the day's limit, since this
+// work has the first call on them.
 fn longest_gap_for(planner: Planner, id: Int, now: Int) -> Int {
   due = planner.assignments[id].due
   in_the_way = planner.sessions.values().filter(it => {
@@ -351,13 +401,16 @@ fn longest_gap_for(planner: Planner, id: Int, now: Int) -> Int {
     it.is_pinned or it.worked is not none or it.span.start < now or not is_less_urgent
   })
 
-  var longest = 0, run = 0
+  var longest = 0, run = 0, spare = 0
   for minute in now..due {
-    if minute % 1440 == 0 { run = 0 }
+    if minute == now or minute % 1440 == 0 {
+      (run, spare) = (0, spare_on(planner, minute / 1440, in_the_way))
+    }
+
     is_open = is_for_study(planner, minute)
       and not in_the_way.any(it => it.span.start <= minute < it.span.end)
     run = if is_open { run + 1 } else { 0 }
-    longest = max(longest, run)
+    longest = max(longest, min(run, spare))
   }
 
   longest
@@ -366,7 +419,7 @@ fn longest_gap_for(planner: Planner, id: Int, now: Int) -> Int {
 // Fills a minute at a time with no breaks, and returns what's left out of each assignment in turn.
 fn left_out_without_breaks(take planner: Planner, ids: [Int], now: Minute) -> List<Int> {
   planner.clear_tentative(now)
-  var taken = planner.sessions.values().map(it => it.span), left_out = List<Int>()
+  var taken = planner.sessions.values(), left_out = List<Int>()
   for id in ids {
     assignment = planner.assignments[id]
     var left = planner.progress(id).unplanned, run = 0
@@ -376,11 +429,18 @@ fn left_out_without_breaks(take planner: Planner, ids: [Int], now: Minute) -> Li
       for minute in now..=assignment.due {
         is_open = minute < assignment.due
           and is_for_study(planner, minute)
-          and not taken.any(it => it.start <= minute < it.end)
+          and not taken.any(it => it.span.start <= minute < it.span.end)
         if not is_open or minute % 1440 == 0 {
-          if left > 0 and run >= min(left, assignment.shortest_sitting) {
-            taken.push(Span.lasting(minute - run, min(left, run)))
-            left -= min(left, run)
+          useful = if run == 0 {
+            0
+          } else {
+            min(run, spare_on(planner, (minute - 1) / 1440, taken))
+          }
+
+          if left > 0 and useful >= min(left, assignment.shortest_sitting) {
+            span = Span.lasting(minute - run, min(left, useful))
+            taken.push(Session { assignment: id, span, is_pinned: false })
+            left -= span.minutes()
           }
 
           run = 0
@@ -400,6 +460,11 @@ fn expect_a_fair_filling(take planner: Planner, now: Minute) {
   ids = planner.assignments.keys().sorted_by(id => (planner.assignments[id].due, id))
   without_breaks = left_out_without_breaks(planner, ids, now)
   planner.fill(now)
+
+  sessions = planner.sessions.values()
+  for session in sessions.filter(it => it.is_tentative(now)) {
+    expect spare_on(planner, session.span.start / 1440, sessions) >= 0
+  }
 
   // The most urgent assignment that fares differently with breaks has to fare better.
   expect ids.map(id => planner.progress(id).unplanned) <= without_breaks
@@ -442,6 +507,54 @@ test "filling does the same on a crowded day" (seed: u32) {
 
     expect_a_fair_filling(planner, dawn)
   }
+}
+
+// Two days of short gaps, whose limits are near the time that they have open.
+fn crowded_limited_days(edit dice: random.Rng) -> Planner {
+  var booked = List<(Int, Hours)>()
+  for _ in 0..dice.below(12) {
+    from = 540 + dice.below(500)
+    booked.push((monday + dice.below(2), Hours { from, to: from + 1 + dice.below(60) }))
+  }
+
+  var planner = week_with(booked)
+  for day in monday..monday + 2 {
+    planner.set_date_limit(day, DateLimit { minutes: dice.below(450) }, dawn)
+  }
+
+  for _ in 0..2 + dice.below(4) {
+    due = at(monday + dice.below(2), 1800) - dice.below(400)
+    planner.add_assignment(homework("Work", 1 + dice.below(250), due, 1 + dice.below(70)))
+  }
+
+  planner
+}
+
+test "filling does the same on crowded days with limits, and loses no ground later" (seed: u32) {
+  set_time_limit(120s)
+  var dice = random.new(seed)
+  for _ in 0..5 {
+    var planner = crowded_limited_days(edit dice), now: Minute = dawn
+    expect_a_fair_filling(planner, now)
+    planner.fill(now)
+    take_step(edit planner, edit now, :pin(dice.below(8))) catch Refusal(_) { continue }
+    expect_no_ground_lost(planner, now)
+  }
+}
+
+test "a limit of 24 hours changes no figure, warning or filling" (week: Week, steps: List<Step>) {
+  var (free, now) = after_steps(week, steps)
+  free.set_timetable(
+    Timetable { ..free.timetable, weekday_limits: [none; 7], date_limits: Map() },
+    now,
+  )
+  var limited = copy free
+  limited.set_weekday_limits([some(1440); 7], now)
+  expect (outlooks(limited, now), stranded(limited, now))
+    == (outlooks(free, now), stranded(free, now))
+  free.fill(now)
+  limited.fill(now)
+  expect limited.has_same_sessions(free)
 }
 
 // Shares out a day's gaps among three assignments, so that they fit with no minute to spare.
