@@ -5,7 +5,7 @@ import ./spans {
   Hours, Minute, Span, clock_time_from, clock_time_of, date_of, day_of, midnight, minutes_a_day,
   time_of, weekday_of,
 }
-import ./timetable { Appointment }
+import ./timetable { Appointment, Limit }
 import ./work { Assignment, Color, Estimate, Sitting, max_estimate_hours }
 
 // Further off than this, a date is much more likely to be a slip in typing the year.
@@ -153,6 +153,29 @@ pub fn read_study_hours(days: [StudyDayDraft]) -> [Hours?; 7] {
   }
 
   study_hours
+}
+
+// A limit in two fields. Unlike a length's, they take a minus sign, so that `read` can say why not.
+pub data LimitDraft { hours: i32? = none, minutes: i32? = none }
+
+pub fn LimitDraft.from(limit: Limit?) -> LimitDraft {
+  minutes = limit else return LimitDraft {}
+  LimitDraft { hours: i32(minutes / 60), minutes: i32(minutes % 60) }
+}
+
+// Returns none if both fields are blank.
+pub fn LimitDraft.read(self) -> Limit? {
+  if @hours is none and @minutes is none { return none }
+  (hours, minutes) = (Int(@hours else 0), Int(@minutes else 0))
+  if hours < 0 or minutes < 0 { refuse("A limit can't be negative.") }
+  Limit.of(hours * 60 + minutes) else refuse("A limit can't be more than 24 hours.")
+}
+
+pub fn read_weekday_limits(days: [LimitDraft]) -> [Limit?; 7] {
+  var limits: [Limit?; 7] = [none; 7]
+  for weekday, day in days { limits[weekday] = day.read() }
+
+  limits
 }
 
 fn read_title(typed: Str) -> Text {

@@ -3,7 +3,7 @@ import locale
 import widgets/toasts
 import ../rules/planner { Backup, Placement, Planner, Refusal }
 import ../rules/spans { Hours, Minute, day_of }
-import ../rules/timetable { Appointment, Timetable }
+import ../rules/timetable { Appointment, Limit, Timetable }
 import ../rules/work { Assignment }
 import ../wording
 import ./clock
@@ -96,8 +96,12 @@ pub fn replace_appointment(before: Appointment?, after: Appointment?) {
   change_with_notice((it, now) => it.replace_appointment(before, after, now))
 }
 
-pub fn set_study_hours(study_hours: [Hours?; 7]) {
-  change_with_notice((it, now) => it.set_timetable(Timetable { ..it.timetable, study_hours }, now))
+pub fn set_study_hours(study_hours: [Hours?; 7], limits: [Limit?; 7]) {
+  change_with_notice((it, now) => {
+    // The hours go first, since what they send back may bring a day within its limit.
+    it.set_timetable(Timetable { ..it.timetable, study_hours }, now)
+    it.set_weekday_limits(limits, now)
+  })
 }
 
 // Makes a change that may push sessions off the calendar, and tells her if it does.

@@ -55,6 +55,7 @@ fn is_outdated(subject: Subject, then: Planner, now: Planner) -> Bool {
     :appointment(edited, _) => edited is some(it) and not now.timetable.appointments.has(it)
     :placement(it) => it.moving is some(id) and then.sessions.get(id) != now.sessions.get(id)
     :study_hours => then.timetable.study_hours != now.timetable.study_hours
+      or then.timetable.weekday_limits != now.timetable.weekday_limits
     :session(_) | :files | :help => false
   }
 }

@@ -29,6 +29,7 @@ h2 { margin: 0 auto 0 0; font-size: 1.15rem; }
 .heading b { display: inline-block; min-width: 1.5rem; border-radius: 1rem; color: var(--foreground); line-height: 1.5rem; }
 .heading.today b { background: var(--foreground); color: var(--paper); }
 .heading small { display: block; font-size: 0.7rem; }
+.heading .over { border-radius: 5px; background: color-mix(in srgb, var(--alarm) 14%, transparent); color: var(--alarm); font-weight: 700; }
 
 .grid { position: relative; isolation: isolate; flex: 1; min-height: 29rem; }
 .ruler { position: absolute; inset: 0; z-index: 1; display: grid; grid-auto-rows: minmax(0, 1fr); pointer-events: none; }

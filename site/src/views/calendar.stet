@@ -53,13 +53,9 @@ view Navigation() {
 }
 
 view DayHeading(day: Int) {
-  live open = agenda.open_minutes(store.planner, day, clock.now)
-
   <div class="heading" class.today={day == clock.today}>
     <h3>"{wording.weekday(day)} " <b>"{date_of(day).day}"</b></h3>
-    <small>
-      if day < clock.today { "past" } else { "{wording.length(@open)} open" }
-    </small>
+    if day < clock.today { <small>"past"</small> } else { <DayFigure day={day}/> }
     for outlook in due_on(day) {
       names = locale.list(outlook.titles)
       <p
@@ -71,6 +67,20 @@ view DayHeading(day: Int) {
       </p>
     }
   </div>
+}
+
+// A day's load against its limit, or with no limit, its open time.
+view DayFigure(day: Int) {
+  live open = agenda.open_minutes(store.planner, day, clock.now)
+  live load = store.planner.load(day)
+
+  match store.planner.timetable.limit_on(day) {
+    none => <small>"{wording.length(@open)} open"</small>
+    some(limit) if @load > limit => <small class="over">
+      "{wording.length(@load - limit)} over {wording.length(limit)}"
+    </small>
+    some(limit) => <small>"{wording.length(@load)} of {wording.length(limit)}"</small>
+  }
 }
 
 view DayColumn(day: Int) {

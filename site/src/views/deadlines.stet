@@ -83,16 +83,18 @@ view WarningList(all: [Warning]) {
 
 view Gaps(assignment: Assignment, minutes: Int) {
   sitting = wording.length(assignment.shortest_sitting)
+  deadline = copy store.outlooks.first_where(it => it.due == assignment.due)
 
   <p class="stranded">
     <Icon name={icons.scissors}/>
     <span>
       <b>"Filling can't place {minutes.with_noun("minute", "minutes")} of {assignment.title}. "</b>
-      if store.outlooks.any(it => it.due == assignment.due and it.missing > 0) {
+      if deadline is some(it) and it.missing > 0 {
         "Time is short, and some gaps are too short for {sitting} sittings."
       } else {
         "There's time, but the gaps left for it are too short for {sitting} sittings."
       }
+      if deadline is some(it) { <HeldBack outlook={it}/> }
     </span>
   </p>
 }
@@ -114,6 +116,13 @@ view Shortage(outlook: Outlook) {
       } else {
         "You have {work} of work and {free} free."
       }
+      <HeldBack outlook={outlook}/>
     </span>
   </p>
+}
+
+view HeldBack(outlook: Outlook) {
+  if outlook.held_back > 0 {
+    " Your daily limits hold back {wording.length(outlook.held_back)}."
+  }
 }

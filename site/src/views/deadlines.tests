@@ -1,10 +1,11 @@
 import test_tabs { BrowserTab, css, open_tab, wait }
 import ../rules/fixtures {
-  at, homework, hours, lecture_week, monday, pin, span, tuesday, week_with, with_essay,
+  at, homework, hours, lecture_week, limited_essay, monday, pin, span, tuesday, wednesday,
+  week_with, with_essay,
 }
 import ../rules/planner { Planner }
 import ../rules/spans { Hours }
-import ./pages { open_with, open_with_essay, open_with_session, shares, warnings }
+import ./pages { measures, open_with, open_with_essay, open_with_session, shares, warnings }
 
 with test_tabs
 
@@ -150,6 +151,28 @@ test "a shortage that's shared with earlier work isn't blamed on the gaps" {
     "90 minutes short for Essay, due tomorrow at 6pm. You have 12h 30m of work, counting what's due earlier, and 11h free.",
   ])
   expect shares(tab) == ["0m done 9h planned 1h unplanned", "0m done 2h planned 30m unplanned"]
+}
+
+test "a shortage ends with how much her limits hold back" {
+  tab = open_with(limited_essay(due: at(wednesday, 1000)).0)
+  fill_with_warnings(tab, [
+    "180 minutes short for Essay, due Wed, Mar 3 at 10am. You have 10h of work and 7h free. Your daily limits hold back 12h.",
+  ])
+  expect shares(tab) == ["0m done 7h planned 3h unplanned"]
+}
+
+test "so does a warning about gaps, where a limit is too low for a sitting" {
+  tab = open_with(limited_essay(estimate: 180, limit: 60, shortest_sitting: 90).0)
+  expect measures(tab) == ["Work 3h", "Free 5h"]
+  fill_with_warnings(tab, [
+    "Filling can't place 180 minutes of Essay. There's time, but the gaps left for it are too short for 1h 30m sittings. Your daily limits hold back 40h.",
+  ])
+  expect shares(tab) == ["0m done 0m planned 3h unplanned"]
+}
+
+test "a limit that holds nothing back isn't mentioned" {
+  expect warnings(open_with(limited_essay(due: at(monday, 1200)).0))
+    == ["420 minutes short for Essay, due today at 12pm. You have 10h of work and 3h free."]
 }
 
 // Each day from Monday to Thursday has three gaps of an hour, and a deadline at six.

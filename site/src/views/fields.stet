@@ -1,5 +1,5 @@
 // Pieces that the forms share.
-import ../rules/drafts { LengthDraft }
+import ../rules/drafts { LengthDraft, LimitDraft }
 import ../state/dialogs
 
 pub view LengthField(label: Str, edit length: LengthDraft) {
@@ -16,6 +16,19 @@ pub view LengthField(label: Str, edit length: LengthDraft) {
       </div>
     </div>
   </fieldset>
+}
+
+pub view LimitField(label: Str, edit limit: LimitDraft, ...div) {
+  <div class="length" ...>
+    <div class="input">
+      <input inputmode="numeric" aria-label="{label}, hours" value={edit @limit.hours}/>
+      <span>"h"</span>
+    </div>
+    <div class="input">
+      <input inputmode="numeric" aria-label="{label}, minutes" value={edit @limit.minutes}/>
+      <span>"m"</span>
+    </div>
+  </div>
 }
 
 // The end of a form: why it wasn't saved, any buttons of its own, and Cancel and Save.

@@ -26,3 +26,4 @@ pub fn sessions(tab: BrowserTab) -> List<Text> { tab.texts(css(".session")) }
 pub fn shares(tab: BrowserTab) -> List<Text> { tab.texts(css(".shares")) }
 pub fn measures(tab: BrowserTab) -> List<Text> { tab.texts(css(".measure")) }
 pub fn warnings(tab: BrowserTab) -> List<Text> { tab.texts(css(".warnings p")) }
+pub fn headings(tab: BrowserTab) -> List<Text> { tab.texts(css(".heading small")) }

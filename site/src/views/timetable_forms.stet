@@ -1,12 +1,12 @@
-// Editing appointments and study hours.
+// Editing appointments, study hours and daily limits.
 import locale
-import ../rules/drafts { AppointmentDraft, HoursDraft, StudyDayDraft }
+import ../rules/drafts { AppointmentDraft, HoursDraft, LimitDraft, StudyDayDraft }
 import ../rules/timetable { Appointment }
 import ../state/clock
 import ../state/commands
 import ../state/dialogs
 import ../state/store
-import ./fields { FormEnd }
+import ./fields { FormEnd, LimitField }
 
 // `start` is where on the calendar the form was opened.
 pub view AppointmentForm(existing: Appointment?, start: Int) {
@@ -56,8 +56,15 @@ pub view AppointmentForm(existing: Appointment?, start: Int) {
 
 pub view StudyHoursForm() {
   var days = store.planner.timetable.study_hours.map(hours => StudyDayDraft(hours))
+  var limits = store.planner.timetable.weekday_limits.map(limit => LimitDraft.from(limit))
 
-  <form on.submit={dialogs.submit(() => commands.set_study_hours(drafts.read_study_hours(@days)))}>
+  fn save() {
+    dialogs.submit(() => {
+      commands.set_study_hours(drafts.read_study_hours(@days), drafts.read_weekday_limits(@limits))
+    })
+  }
+
+  <form on.submit={save()}>
     <hgroup>
       <h2 id="dialog-title">"Study hours"</h2>
       <p>"Your free time is these hours, less your appointments."</p>
@@ -67,8 +74,44 @@ pub view StudyHoursForm() {
         <StudyDay name={locale.weekday_name(weekday + 1, short: true)} day={edit @days[weekday]}/>
       }
     </div>
+    <WeekdayLimits limits={edit @limits}/>
     <FormEnd></FormEnd>
   </form>
+}
+
+view WeekdayLimits(edit limits: List<LimitDraft>) {
+  var every_day = shared_by(@limits)
+
+  <fieldset>
+    <legend>"Daily limits"</legend>
+    <small class="muted">"The most work that a day can take. Blank means no limit."</small>
+    <div class="limits">
+      <div>
+        <b>"Every day"</b>
+        <LimitField
+          label="Limit for every day"
+          limit={edit @every_day}
+          on.input={@limits.fill(@every_day)}
+        />
+      </div>
+      for weekday in 0..7 {
+        name = locale.weekday_name(weekday + 1, short: true)
+        <div>
+          <span>{name}</span>
+          <LimitField
+            label="Limit for {name}"
+            limit={edit @limits[weekday]}
+            on.input={@every_day = shared_by(@limits)}
+          />
+        </div>
+      }
+    </div>
+  </fieldset>
+}
+
+// This is blank unless all seven are alike.
+fn shared_by(limits: [LimitDraft]) -> LimitDraft {
+  if limits.all(it => it == limits[0]) { limits[0] } else { LimitDraft {} }
 }
 
 view StudyDay(name: Str, edit day: StudyDayDraft) {

@@ -1,8 +1,10 @@
 import test_tabs { BrowserTab, css }
-import ../rules/fixtures { at, monday, morning_essay, span }
+import ../rules/fixtures {
+  at, limited_essay, monday, morning_essay, penciled_tuesday, span, tuesday,
+}
 import ../rules/planner { Placement }
 import ./pages {
-  measures, open_with, open_with_essay, open_with_session, sessions, shares, warnings,
+  headings, measures, open_with, open_with_essay, open_with_session, sessions, shares, warnings,
 }
 
 with test_tabs
@@ -99,4 +101,89 @@ test "a session that starts this minute goes back whole" {
   add_call(tab)
   expect sessions(tab) == [] and tab.is_visible("3h of Essay went back to the list.")
   expect tab.is_visible("60 minutes short for Essay, due today at 12pm.")
+}
+
+fn set_limit(tab: BrowserTab, name: Str, hours: Str, minutes: Str = "") {
+  tab.click("Study hours")
+  tab.type("Limit for {name}, hours", hours)
+  tab.type("Limit for {name}, minutes", minutes)
+  tab.click("Save")
+}
+
+test "one entry limits every day, in one step of Undo, and filling keeps to it" {
+  tab = open_with(limited_essay(limit: none).0)
+  tab.click("Study hours")
+  tab.type("Limit for every day, hours", "3")
+  tab.click("Save")
+  expect measures(tab) == ["Work 10h", "Free 15h"]
+  tab.click("Undo")
+  expect headings(tab).all(it => it == "9h open") and tab.is_disabled("Undo")
+  tab.click("Redo")
+  tab.click("Fill the rest")
+  for _ in 0..2 {
+    expect headings(tab)[..5] == ["3h of 3h", "3h of 3h", "3h of 3h", "1h of 3h", "0m of 3h"]
+    expect measures(tab) == ["Work 10h", "Free 15h"] and tab.count(css(".over")) == 0
+    tab.reload()
+  }
+}
+
+test "a blank limit is none, and the entry for every day shows only what all seven share" {
+  tab = open_with(limited_essay().0)
+  tab.click("Study hours")
+  expect tab.value("Limit for every day, hours") == "3"
+  tab.type("Limit for Tue, hours", "")
+  tab.type("Limit for Tue, minutes", "")
+  expect tab.value("Limit for every day, hours") == ""
+  tab.click("Save")
+  expect headings(tab)[..3] == ["0m of 3h", "9h open", "0m of 3h"]
+}
+
+test "a lower limit sends back the latest penciled session" {
+  tab = open_with(penciled_tuesday().0)
+  set_limit(tab, "Tue", "2", "30")
+  expect tab.is_visible("1h of Essay went back to the list.") and headings(tab)[1] == "2h of 2h 30m"
+  tab.click("Undo")
+  expect headings(tab)[1] == "3h of 3h" and tab.is_disabled("Undo")
+}
+
+test "a lower limit never sends back a session that she placed" {
+  var (planner, essay) = penciled_tuesday()
+  afternoon = span(tuesday, 1400, 1500)
+  planner.place(Placement { assignment: essay, span: afternoon }, at(monday, 900))
+  tab = open_with(planner)
+  set_limit(tab, "Tue", "2", "30")
+  expect tab.is_visible("2h of Essay went back to the list.") and headings(tab)[1] == "1h of 2h 30m"
+  set_limit(tab, "Tue", "0")
+  expect sessions(tab) == ["Essay 2–3pm"] and tab.texts(css(".over")) == ["1h over 0m"]
+}
+
+test "new hours that bring a day within its new limit cost it no other session" {
+  tab = open_with(penciled_tuesday().0)
+  tab.click("Study hours")
+  tab.type("Tue, from", "12:00")
+  tab.type("Limit for Tue, hours", "1")
+  tab.click("Save")
+  expect sessions(tab) == ["Essay 2–3pm"] and headings(tab)[1] == "1h of 1h"
+}
+
+test "a limit that's negative or over 24 hours is refused, and nothing is saved" {
+  set_time_limit(120s)
+  tab = open_with(limited_essay().0)
+  saved = tab.stored(:local, "planner")
+  for (hours, minutes, reason) in [
+    ("24", "1", "A limit can't be more than 24 hours."),
+    ("-1", "", "A limit can't be negative."),
+    ("2", "-30", "A limit can't be negative."),
+  ] {
+    tab.click("Study hours")
+    tab.click("Sat")
+    tab.type("Limit for Tue, hours", hours)
+    tab.type("Limit for Tue, minutes", minutes)
+    tab.click("Save")
+    expect tab.is_visible(reason) and tab.stored(:local, "planner") == saved
+    tab.click("Cancel")
+  }
+
+  set_limit(tab, "Tue", "24")
+  expect headings(tab)[1] == "0m of 24h"
 }

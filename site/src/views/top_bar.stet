@@ -81,7 +81,8 @@ view MoreMenu() {
 action ask_to_start_afresh() {
   skip if running
 
-  detail = "This clears every assignment, session and appointment, and resets your study hours."
+  detail =
+    "This clears every assignment, session and appointment, and resets your study hours and limits."
   if await dialog.confirm(
     "Start with an empty week?",
     detail: detail,
