@@ -5,7 +5,7 @@ import ./spans {
   Hours, Minute, Span, clock_time_from, clock_time_of, date_of, day_of, midnight, minutes_a_day,
   time_of, weekday_of,
 }
-import ./timetable { Appointment, Limit }
+import ./timetable { Appointment, DateLimit, Limit }
 import ./work { Assignment, Color, Estimate, Sitting, max_estimate_hours }
 
 // Further off than this, a date is much more likely to be a slip in typing the year.
@@ -176,6 +176,27 @@ pub fn read_weekday_limits(days: [LimitDraft]) -> [Limit?; 7] {
   for weekday, day in days { limits[weekday] = day.read() }
 
   limits
+}
+
+pub type DateChoice = as_weekday | no_limit | own_limit
+
+pub data DateLimitDraft { choice: DateChoice, limit: LimitDraft }
+
+pub fn DateLimitDraft.new(own: DateLimit?) -> DateLimitDraft {
+  setting = own else return DateLimitDraft { choice: :as_weekday, limit: LimitDraft {} }
+  DateLimitDraft {
+    choice: if setting.minutes is none { :no_limit } else { :own_limit },
+    limit: LimitDraft.from(setting.minutes),
+  }
+}
+
+// Returns none if the date is to go by its weekday.
+pub fn DateLimitDraft.read(self) -> DateLimit? {
+  match @choice {
+    :as_weekday => none
+    :own_limit => DateLimit { minutes: @limit.read() }
+    :no_limit => DateLimit { minutes: none }
+  }
 }
 
 fn read_title(typed: Str) -> Text {

@@ -3,7 +3,7 @@ import locale
 import widgets/toasts
 import ../rules/planner { Backup, Placement, Planner, Refusal }
 import ../rules/spans { Hours, Minute, day_of }
-import ../rules/timetable { Appointment, Limit, Timetable }
+import ../rules/timetable { Appointment, DateLimit, Limit, Timetable }
 import ../rules/work { Assignment }
 import ../wording
 import ./clock
@@ -102,6 +102,10 @@ pub fn set_study_hours(study_hours: [Hours?; 7], limits: [Limit?; 7]) {
     it.set_timetable(Timetable { ..it.timetable, study_hours }, now)
     it.set_weekday_limits(limits, now)
   })
+}
+
+pub fn set_date_limit(day: Int, own: DateLimit?) {
+  change_with_notice((it, now) => it.set_date_limit(day, own, now))
 }
 
 // Makes a change that may push sessions off the calendar, and tells her if it does.

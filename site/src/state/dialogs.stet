@@ -11,6 +11,7 @@ pub type Subject =
   | appointment(existing: Appointment?, start: Int)
   | placement(Placement)
   | study_hours
+  | date_limit(day: Int)
   | files
   | help
 
@@ -56,6 +57,7 @@ fn is_outdated(subject: Subject, then: Planner, now: Planner) -> Bool {
     :placement(it) => it.moving is some(id) and then.sessions.get(id) != now.sessions.get(id)
     :study_hours => then.timetable.study_hours != now.timetable.study_hours
       or then.timetable.weekday_limits != now.timetable.weekday_limits
+    :date_limit(day) => then.timetable.date_limits.get(day) != now.timetable.date_limits.get(day)
     :session(_) | :files | :help => false
   }
 }

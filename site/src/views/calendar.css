@@ -24,12 +24,18 @@ h2 { margin: 0 auto 0 0; font-size: 1.15rem; }
 
 .headings, #days { display: grid; grid-auto-columns: minmax(0, 1fr); grid-auto-flow: column; }
 .headings { padding-left: var(--gutter); }
-.heading { padding-bottom: 0.35rem; color: var(--muted-foreground); text-align: center; }
+.heading { position: relative; padding-bottom: 0.35rem; color: var(--muted-foreground); text-align: center; }
 .heading h3 { margin: 0; color: inherit; font: 0.82rem var(--font-sans); }
+.heading button { display: inline; width: auto; padding: 0; }
+.heading button :global(svg) { display: inline; width: 0.7rem; height: 0.7rem; vertical-align: -1px; }
+/* The whole heading takes the press. */
+.heading button::after { content: ""; position: absolute; inset: 0; border-radius: 8px; }
+.heading button:hover::after { background: color-mix(in srgb, var(--foreground) 6%, transparent); }
 .heading b { display: inline-block; min-width: 1.5rem; border-radius: 1rem; color: var(--foreground); line-height: 1.5rem; }
 .heading.today b { background: var(--foreground); color: var(--paper); }
 .heading small { display: block; font-size: 0.7rem; }
 .heading .over { border-radius: 5px; background: color-mix(in srgb, var(--alarm) 14%, transparent); color: var(--alarm); font-weight: 700; }
+.own { width: fit-content; margin: 2px auto 0; padding: 0 0.35rem; border: 1px solid; border-radius: 1rem; color: var(--primary-text); font-size: 0.68rem; line-height: 1rem; }
 
 .grid { position: relative; isolation: isolate; flex: 1; min-height: 29rem; }
 .ruler { position: absolute; inset: 0; z-index: 1; display: grid; grid-auto-rows: minmax(0, 1fr); pointer-events: none; }

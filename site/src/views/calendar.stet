@@ -54,8 +54,27 @@ view Navigation() {
 
 view DayHeading(day: Int) {
   <div class="heading" class.today={day == clock.today}>
-    <h3>"{wording.weekday(day)} " <b>"{date_of(day).day}"</b></h3>
-    if day < clock.today { <small>"past"</small> } else { <DayFigure day={day}/> }
+    if day < clock.today {
+      <h3><DayName day={day}/></h3>
+      <small>"past"</small>
+    } else {
+      <h3>
+        <button
+          class="plain"
+          aria-label="{wording.weekday(day)} {date_of(day).day}, set its limit"
+          data-tip="Set this date's limit"
+          on.click={dialogs.open(:date_limit(day))}
+        >
+          <DayName day={day}/><Icon name={icons.chevron_down}/>
+        </button>
+      </h3>
+      <DayFigure day={day}/>
+      if store.planner.timetable.date_limits.get(day) is some(own) {
+        <p class="own">
+          if own.minutes is none { "No limit" } else { "Own limit" }
+        </p>
+      }
+    }
     for outlook in due_on(day) {
       names = locale.list(outlook.titles)
       <p
@@ -67,6 +86,11 @@ view DayHeading(day: Int) {
       </p>
     }
   </div>
+}
+
+view DayName(day: Int) {
+  "{wording.weekday(day)} "
+  <b>"{date_of(day).day}"</b>
 }
 
 // A day's load against its limit, or with no limit, its open time.

@@ -6,7 +6,7 @@ import ./files { FileCommands }
 import ./help { Help }
 import ./marks { SessionDetails }
 import ./session_form { SessionForm }
-import ./timetable_forms { AppointmentForm, StudyHoursForm }
+import ./timetable_forms { AppointmentForm, DateLimitForm, StudyHoursForm }
 
 pub view OpenDialog() {
   subject = dialogs.subject else return
@@ -21,6 +21,7 @@ pub view OpenDialog() {
     :files => <Panel><FileCommands/></Panel>
     :help => <Panel><Help/></Panel>
     :study_hours => <FormPanel><StudyHoursForm/></FormPanel>
+    :date_limit(day) => <FormPanel><DateLimitForm day={day}/></FormPanel>
   }
 }
 

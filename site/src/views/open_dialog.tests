@@ -1,5 +1,5 @@
 import test_tabs { BrowserTab, css, open_tab }
-import ./pages { open_with_session }
+import ./pages { headings, open_with_session }
 
 with test_tabs
 
@@ -43,4 +43,28 @@ test "of two forms that are open at once, the second is saved only if it spares 
   is_refused = form == other_form
   expect (tab.stored(:local, "planner") == saved_first) == is_refused
   expect tab.is_visible(css("dialog .alert")) == is_refused
+}
+
+test "a form doesn't undo a limit that another tab has set" {
+  set_time_limit(120s)
+  forms = [
+    ("Study hours", "Limit for Tue, hours"),
+    ("Tue 2, set its limit", "Limit, hours"),
+    ("Wed 3, set its limit", "Limit, hours"),
+  ]
+  (mine, theirs) = (each(0, 1), each(0, 1, 2))
+  tab = open_with_session()
+  other = open_tab("/")
+  tab.click(forms[mine].0)
+  tab.type(forms[mine].1, "4")
+  other.click(forms[theirs].0)
+  other.type(forms[theirs].1, "5")
+  other.click("Save")
+  tab.click("Save")
+  expect tab.is_visible(css("dialog .alert")) == (mine == theirs)
+  expect headings(other)[1..3] == match (mine, theirs) {
+    (_, 2) => ["0m of 4h", "0m of 5h"]
+    (1, 0) => ["0m of 4h", "9h open"]
+    else => ["0m of 5h", "9h open"]
+  }
 }

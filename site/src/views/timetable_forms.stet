@@ -1,11 +1,15 @@
 // Editing appointments, study hours and daily limits.
 import locale
-import ../rules/drafts { AppointmentDraft, HoursDraft, LimitDraft, StudyDayDraft }
+import ../rules/drafts {
+  AppointmentDraft, DateChoice, DateLimitDraft, HoursDraft, LimitDraft, StudyDayDraft,
+}
+import ../rules/spans { weekday_of }
 import ../rules/timetable { Appointment }
 import ../state/clock
 import ../state/commands
 import ../state/dialogs
 import ../state/store
+import ../wording
 import ./fields { FormEnd, LimitField }
 
 // `start` is where on the calendar the form was opened.
@@ -128,4 +132,37 @@ view StudyDay(name: Str, edit day: StudyDayDraft) {
     disabled={not @day.is_on}
     value={edit @day.hours.to}
   />
+}
+
+pub view DateLimitForm(day: Int) {
+  var draft = DateLimitDraft(store.planner.timetable.date_limits.get(day))
+
+  weekday = locale.weekday_name(weekday_of(day) + 1)
+  usual = store.planner.timetable.weekday_limits[weekday_of(day)].map(it => wording.length(it))
+
+  <form on.submit={dialogs.submit(() => commands.set_date_limit(day, @draft.read()))}>
+    <hgroup>
+      <h2 id="dialog-title">"Limit for {wording.day_name(day, clock.today)}"</h2>
+      <p>"The most work that this one date can take."</p>
+    </hgroup>
+    <div class="stack" role="radiogroup" aria-labelledby="dialog-title">
+      for choice in DateChoice.all {
+        <label>
+          <input
+            type="radio"
+            name="choice"
+            checked={@draft.choice == choice}
+            on.change={@draft.choice = choice}
+          />
+          match choice {
+            :as_weekday => "As on any {weekday} ({usual else "no limit"})"
+            :no_limit => "No limit"
+            :own_limit => "Its own limit"
+          }
+        </label>
+      }
+    </div>
+    <LimitField label="Limit" limit={edit @draft.limit} on.input={@draft.choice = :own_limit}/>
+    <FormEnd></FormEnd>
+  </form>
 }

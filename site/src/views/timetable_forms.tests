@@ -1,6 +1,6 @@
-import test_tabs { BrowserTab, css }
+import test_tabs { BrowserTab, css, wait }
 import ../rules/fixtures {
-  at, limited_essay, monday, morning_essay, penciled_tuesday, span, tuesday,
+  at, limited_essay, monday, morning_essay, penciled_tuesday, span, tuesday, wednesday,
 }
 import ../rules/planner { Placement }
 import ./pages {
@@ -50,9 +50,9 @@ test "shorter study hours and a day off bring a warning" {
 
 test "a double click on an empty spot starts an appointment there" {
   tab = open_with_essay()
-  wednesday = css(".day:nth-child(3)")
-  tab.point_at(wednesday, 30.0, tab.bounding_box(wednesday).height * 6.7 / 11.0)
-  tab.double_click(wednesday)
+  column = css(".day:nth-child(3)")
+  tab.point_at(column, 30.0, tab.bounding_box(column).height * 6.7 / 11.0)
+  tab.double_click(column)
   expect (tab.value("Date"), tab.value("From"), tab.value("Until"))
     == ("2027-03-03", "14:30", "15:30")
 }
@@ -186,4 +186,75 @@ test "a limit that's negative or over 24 hours is refused, and nothing is saved"
 
   set_limit(tab, "Tue", "24")
   expect headings(tab)[1] == "0m of 24h"
+}
+
+fn choose_for_tuesday(tab: BrowserTab, choice: Str) {
+  tab.click("Tue 2, set its limit")
+  tab.click(choice)
+  tab.click("Save")
+}
+
+test "one date can have its own limit or none, and go back to its weekday's" {
+  set_time_limit(120s)
+  tab = open_with(limited_essay(due: at(wednesday, 1000)).0)
+  tab.click("Tue 2, set its limit")
+  tab.type("Limit, hours", "6")
+  tab.click("Save")
+  tab.reload()
+  expect measures(tab) == ["Work 10h", "Free 10h"] and warnings(tab) == []
+  tab.click("Fill the rest")
+  expect shares(tab) == ["0m done 10h planned 0m unplanned"]
+  expect tab.texts(css(".heading"))[..2] == ["Mon 1 3h of 3h", "Tue 2 6h of 6h Own limit"]
+  tab.click("Later days")
+  expect tab.texts(css(".heading"))[1] == "Tue 9 0m of 3h"
+  tab.click("Today")
+
+  choose_for_tuesday(tab, "No limit")
+  expect measures(tab)[1] == "Free 13h"
+  expect tab.texts(css(".heading"))[1] == "Tue 2 3h open No limit"
+
+  // Tuesday has three sittings of two hours, so two have to go.
+  choose_for_tuesday(tab, "As on any Tuesday (3h)")
+  expect measures(tab)[1] == "Free 7h" and tab.count(css(".own")) == 0
+  expect tab.is_visible("4h of Essay went back to the list.")
+  tab.click("Undo")
+  expect tab.texts(css(".heading"))[1] == "Tue 2 3h open No limit"
+}
+
+test "a date's limit can be set by the keys alone, and outlasts a save of Study hours" {
+  tab = open_with(limited_essay().0)
+  tab.press_in("Mon 1, set its limit", "enter")
+  expect tab.is_checked("As on any Monday (3h)")
+  for key in ["tab", "2", "5", "enter"] { tab.press(key) }
+  expect tab.is_visible("A limit can't be more than 24 hours.")
+  for key in ["backspace", "enter"] { tab.press(key) }
+  expect headings(tab)[0] == "0m of 2h" and tab.is_focused("Mon 1, set its limit")
+  set_limit(tab, "every day", "4")
+  expect headings(tab)[..2] == ["0m of 2h", "0m of 4h"]
+}
+
+test "on a phone, a tap below a day's name opens its limit, and both forms fit" {
+  set_time_limit(120s)
+  tab = open_with(limited_essay().0)
+  tab.resize(360, 700)
+  tab.finger_down(css(".heading:nth-child(2)"), 8.0, 30.0)
+  tab.finger_up()
+  expect tab.is_visible("Limit for tomorrow") and not tab.overflows_horizontally(css("dialog"))
+  tab.click("Cancel")
+  tab.click("Study hours")
+  expect not tab.overflows_horizontally(css("dialog"))
+}
+
+test "a date that has passed has no limit to set, even in a form that was left open" {
+  set_time_limit(120s)
+  tab = open_with(limited_essay().0)
+  tab.click("Mon 1, set its limit")
+  tab.click("No limit")
+  wait(15h)
+  tab.click("Save")
+  expect tab.is_visible("That time has passed.")
+  tab.click("Cancel")
+  expect tab.count(css(".heading button")) == 7
+  tab.click("Earlier days")
+  expect headings(tab).all(it => it == "past") and tab.count(css(".heading button")) == 0
 }
