@@ -1,7 +1,7 @@
 import test_tabs { css, open_blank_tab, wait }
-import ../rules/fixtures { at, dawn, homework, hours, monday, with_essay }
+import ../rules/fixtures { at, dawn, friday, homework, hours, limited_essay, monday, with_essay }
 import ../rules/timetable { Appointment }
-import ./pages { open_with, open_with_session, sessions }
+import ./pages { headings, measures, open_with, open_with_session, sessions, shares }
 
 with test_tabs
 
@@ -73,4 +73,28 @@ test "only a deadline that's short is flagged in red" {
   tab = open_with(planner)
   expect tab.texts(css(".flag.short")) == ["Due: Essay"]
   expect tab.count(css(".due")) == 2 and tab.count(css(".due.short")) == 1
+}
+
+test "a session that she places may put its day over, and filling then goes round that day" {
+  set_time_limit(120s)
+  var (planner, _) = limited_essay()
+  planner.fill(at(monday, 900))
+  planner.add_assignment(homework("Reading", 240, at(friday, 1800)))
+  tab = open_with(planner)
+  filled = sessions(tab)
+  tab.click("Plan Reading")
+  tab.type("Date", "2027-03-02")
+  tab.type("Start", "14:00")
+  tab.type("Length, hours", "4")
+  tab.click("Save")
+  expect tab.is_visible("3h of Essay went back to the list.")
+  expect headings(tab)[1] == "1h over 3h" and tab.texts(css(".over")) == ["1h over 3h"]
+  expect measures(tab) == ["Work 14h", "Free 16h"]
+  tab.click("Undo")
+  expect sessions(tab) == filled and tab.is_disabled("Undo")
+  tab.click("Redo")
+  tab.click("Fill the rest")
+  expect headings(tab)[..5] == ["3h of 3h", "1h over 3h", "3h of 3h", "3h of 3h", "1h of 3h"]
+  expect tab.texts(css(".day:nth-child(2) .session")) == ["Reading 2–6pm"]
+  expect shares(tab)[0] == "0m done 10h planned 0m unplanned"
 }

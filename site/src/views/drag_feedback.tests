@@ -1,6 +1,9 @@
 import test_tabs { BrowserTab, css, open_tab, wait }
-import ../rules/fixtures { at, homework, monday, with_essay }
-import ./pages { open_with, open_with_essay, open_with_session, sessions, shares }
+import ../rules/fixtures { at, friday, homework, monday, with_essay }
+import ../rules/planner { Planner }
+import ./pages {
+  measures, open_with, open_with_essay, open_with_session, sessions, shares, warnings,
+}
 
 with test_tabs
 
@@ -122,6 +125,23 @@ test "a drag warns before the drop if it would squeeze another deadline" {
   expect tab.texts(css(".drag-label")) == ["Essay 2h, which leaves Lab 90 minutes short"]
   tab.pointer_up()
   expect tab.is_visible("90 minutes short for Lab, due today at 6pm.")
+}
+
+test "a drag warns if it would use up the limit that an earlier deadline needs" {
+  var planner = Planner()
+  planner.set_weekday_limits([some(180); 7], at(monday, 900))
+  planner.add_assignment(homework("Quiz", 120, at(monday, 1200)))
+  planner.add_assignment(homework("Project", 120, at(friday, 1800)))
+  tab = open_with(planner)
+  expect warnings(tab) == []
+  carry(tab, ".assignment:last-child h3", 0, 15.1)
+  expect tab.texts(css(".drag-label")) == ["Project 2h, which leaves Quiz 60 minutes short"]
+  tab.pointer_up()
+  expect sessions(tab) == ["Project 3–5pm"]
+  expect measures(tab) == ["Work 2h", "Free 1h", "Work 4h", "Free 15h"]
+  expect warnings(tab) == [
+    "60 minutes short for Quiz, due today at 12pm. You have 2h of work and 1h free. Your daily limits hold back 2h.",
+  ]
 }
 
 test "a drag doesn't warn of gaps" {

@@ -1,8 +1,9 @@
 import json
 import test_tabs { BrowserTab, css, open_blank_tab, open_tab }
-import ../rules/fixtures { monday, pin, span, with_essay }
+import ../rules/fixtures { at, limited_essay, monday, pin, span, with_essay }
 import ../rules/spans { Span }
-import ./pages { open_with_session, sessions, shares }
+import ../rules/timetable { DateLimit }
+import ./pages { headings, measures, open_with, open_with_session, sessions, shares }
 
 with test_tabs
 
@@ -45,24 +46,61 @@ const older_planner = """
   "span":\{"start":30064740,"end":30064860},"is_pinned":true,"worked":120}]],"next_id":3}
   """
 
-test "a planner or a backup from an older version still opens" {
+fn open_text(planner: Str, is_backup: Bool) -> BrowserTab {
   tab = open_blank_tab()
-  if each(true, false) {
-    tab.store(:local, "planner", `{"planner":` + older_planner + `,"is_example":false}`)
+  if is_backup {
     tab.visit("/")
-  } else {
-    tab.visit("/")
-    tab.add_file("backup.json", "application/json", older_planner.bytes)
+    tab.add_file("backup.json", "application/json", planner.bytes)
     open_files(tab)
     tab.type("Replace everything with a backup", "backup.json")
+  } else {
+    tab.store(:local, "planner", `{"planner":` + planner + `,"is_example":false}`)
+    tab.visit("/")
   }
 
+  tab
+}
+
+test "a planner or a backup from an older version still opens" {
+  tab = open_text(older_planner, is_backup: each(true, false))
   expect sessions(tab) == ["Essay 2h done"] and shares(tab) == ["3h done 0m planned 0m unplanned"]
 
   // Nothing says that the hour off the calendar came from this session.
   tab.press_in(css(".session"), "enter")
   tab.click("Missed")
   expect shares(tab) == ["1h done 0m planned 2h unplanned"]
+}
+
+// As it was written before there were limits, with ten hours of an essay due on Friday at six.
+const planner_before_limits = """
+  \{"timetable":\{"study_hours":[\{"from":540,"to":1080},\{"from":540,"to":1080},
+  \{"from":540,"to":1080},\{"from":540,"to":1080},\{"from":540,"to":1080},\{"from":540,"to":1080},
+  \{"from":540,"to":1080}],"appointments":[]},"assignments":[[1,\{"title":"Essay","estimate":600,
+  "due":30071160,"shortest_sitting":30,"credited":0,"color":"blue"}]],"sessions":[],"next_id":2}
+  """
+
+test "a planner or a backup from before limits opens with none" {
+  tab = open_text(planner_before_limits, is_backup: each(true, false))
+  expect measures(tab) == ["Work 10h", "Free 45h"] and headings(tab).all(it => it == "9h open")
+}
+
+test "a backup keeps her limits" {
+  var (planner, _) = limited_essay()
+  now = at(monday, 900)
+  planner.set_date_limit(monday + 5, DateLimit { minutes: none }, now)
+  planner.set_date_limit(monday + 6, DateLimit { minutes: 0 }, now)
+  planner.fill(now)
+  laptop = open_with(planner)
+  open_files(laptop)
+  laptop.click("Download a backup")
+
+  phone = open_tab("/", browser: "phone")
+  phone.add_file("backup.json", "application/json", laptop.downloads()[0].body)
+  open_files(phone)
+  phone.type("Replace everything with a backup", "backup.json")
+  expect measures(phone) == ["Work 10h", "Free 15h"]
+  expect headings(phone)
+    == ["3h of 3h", "3h of 3h", "3h of 3h", "1h of 3h", "0m of 3h", "9h open", "0m of 0m"]
 }
 
 // Restores a backup of the essay and its session, with one piece of its text replaced.

@@ -18,6 +18,10 @@ pub view Help() {
       <b>"Click a session "</b>
       "to say how it went. While one has the focus, the arrow keys move it, Shift with Up or Down stretches it, and Delete removes it."
     </p>
+    <p>
+      <b>"Daily limits "</b>
+      "in Study hours say how much work a day can take. Press a day's heading to give that date its own. Filling and your free time keep to them. You can go over by hand, and that day's penciled sessions then go back to the list."
+    </p>
     <p><b>"Double-click an empty spot "</b>"to add an appointment there."</p>
     <shortcuts.Sheet commands={keys.all}/>
     <footer><button on.click={dialogs.close()}>"Close"</button></footer>

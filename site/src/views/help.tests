@@ -38,5 +38,5 @@ test "shortcuts work, except while she's typing" {
   tab.press("]")
   expect tab.is_visible("Mar 8 – Mar 14, 2027")
   tab.press("?")
-  expect tab.is_visible("How it works")
+  expect tab.is_visible("How it works") and tab.has_text(css("dialog"), "Daily limits")
 }

@@ -1,6 +1,8 @@
 import test_tabs { BrowserTab, css, open_tab, role }
-import ../rules/fixtures { at, homework, monday, morning_essay, pin, span, with_essay }
-import ./pages { measures, open_with, open_with_session, sessions, shares, warnings }
+import ../rules/fixtures {
+  at, homework, limited_essay, monday, morning_essay, pin, span, with_essay,
+}
+import ./pages { headings, measures, open_with, open_with_session, sessions, shares, warnings }
 
 with test_tabs
 
@@ -136,6 +138,22 @@ test "removing it takes back no more than is still done off the calendar" {
   mark_session(tab, "Remove")
   expect tab.is_visible("2h 20m of Essay went back to the list.")
   expect shares(tab) == ["0m done 0m planned 3h unplanned"]
+}
+
+test "a session that has gone by uses up today's limit, as far as she worked it" {
+  var (planner, essay) = limited_essay(estimate: 300, due: at(monday, 1800))
+  pin(edit planner, essay, span(monday, 600, 800))
+  tab = open_with(planner)
+  for (mark, heading, work, free) in [
+    ("", "2h of 3h", "Work 3h", "Free 1h"),
+    ("Half done", "1h of 3h", "Work 4h", "Free 2h"),
+    ("Missed", "0m of 3h", "Work 5h", "Free 3h"),
+  ] {
+    if mark != "" { tab.click(mark) }
+    expect headings(tab)[0] == heading and measures(tab) == [work, free]
+    expect tab.is_visible("120 minutes short for Essay, due today at 6pm.")
+    if mark != "" { tab.click("Undo") }
+  }
 }
 
 test "a session's dialog closes when another tab removes it" {
