@@ -199,6 +199,7 @@ fn cut(need: Need, gaps: [Span], take allowance: Allowance, pace: Pace) -> Cut {
         made.uses_up(gaps[..i], need) and (from == gap.start or made.fills(gap, need))
       }
 
+      if made.unplaced == 0 { break }
       start = if pace is :easy { from.ceil_div(quarter_hour) * quarter_hour } else { from }
       room = made.allowance.longest(start, min(gap.end, need.due))
       minutes = sitting_length(made.unplaced, room, need.shortest, pace) else break

@@ -49,14 +49,6 @@ pub fn Planner.load(self, day: Int) -> Int {
   @sessions.values().sum(it => it.load_on(day))
 }
 
-// Returns the part of a day's load that filling has to work around.
-pub fn Planner.fixed_load(self, day: Int, now: Minute) -> Int {
-  claim result == @sessions.values().sum(it => if it.is_hers(now) { it.weight_on(day) } else { 0 })
-  claim result >= 0
-
-  @sessions.values().sum(it => if it.is_tentative(now) { 0 } else { it.load_on(day) })
-}
-
 // Returns what the limits leave of each day, beside all of the sessions that are there.
 pub fn Planner.allowance_until(self, until: Minute, now: Minute) -> Allowance {
   claim @has_allowance(result, until, now)

@@ -209,11 +209,13 @@ fn minutes_held_back(planner: Planner, due: Minute, now: Minute) -> Int {
   claim never panics
 
   taken = planner.fixed_spans(now)
+  hers = planner.sessions.values()
+    .filter(it => not it.is_tentative(now) and day_of(it.span.start) >= day_of(now))
   var held_back = 0
   for day in day_of(now)..day_of(due) + 1 {
     limit = planner.timetable.limit_on(day) else continue
     gaps = planner.timetable.gaps(max(now, midnight(day)), min(due, midnight(day + 1)), taken)
-    left = max(0, limit - planner.fixed_load(day, now))
+    left = max(0, limit - hers.sum(it => it.load_on(day)))
     held_back += max(0, gaps.sum(gap => gap.minutes()) - left)
   }
 
