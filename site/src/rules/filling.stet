@@ -148,6 +148,8 @@ spec fn Planner.is_within_limit_for(self, id: Int, span: Span, now: Minute) -> B
 
 // A day's load, less what's only penciled in for work that's less urgent than this.
 spec fn Planner.load_ahead_of(self, id: Int, day: Int, now: Minute) -> Int {
+  opaque
+
   @sessions.values().sum(it => {
     if it.is_hers(now) or not @is_more_urgent(id, it.assignment) { it.weight_on(day) } else { 0 }
   })
@@ -251,6 +253,7 @@ fn Planner.take_turn(
     if (old self).has_had_its_turn(id, now) { @has_had_its_turn(id, now) }
   }
 
+  spec allowed = room.allowance
   sittings = if keeping is some(sessions) {
     had = sessions.filter(it => it.assignment == need.assignment).map(it => it.span)
     room.give_back(need, later, had)
@@ -259,6 +262,18 @@ fn Planner.take_turn(
   }
 
   @pencil_in_all(need, sittings, now)
+  proof spends_the_allowance(
+    self,
+    old self,
+    allowed,
+    room.allowance,
+    need.assignment,
+    sittings,
+    until,
+    now,
+  )
+  proof closes_just_the_sittings(self, old self, need.assignment, sittings, now)
+  proof other_turns_stand(self, old self, need.assignment, sittings, now)
   proof only_the_last_is_short(self, old self, need, sittings, now)
   proof no_gap_is_missed(self, need, room, until, now)
 }

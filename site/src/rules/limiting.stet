@@ -16,12 +16,15 @@ spec fn Planner.respects_limit(self, day: Int, now: Minute) -> Bool {
 // Whether a session is only penciled in, and its day would still be over if all the later penciled
 // ones went back. So these are the ones that go, if they go latest first until the day fits.
 spec fn is_one_too_many(session: Session, sessions: [Session], limit: Limit?, now: Minute) -> Bool {
-  day = session.span.start.floor_div(1440)
+  start = session.span.start
   not session.is_hers(now)
     and limit is some(most)
-    and most < sessions.sum(it => {
-      if it.is_hers(now) or it.span.start <= session.span.start { it.weight_on(day) } else { 0 }
-    })
+    and most < load_through(sessions, start.floor_div(1440), start, now)
+}
+
+// A day's load, less the penciled sessions that start after a minute.
+spec fn load_through(sessions: [Session], day: Int, minute: Int, now: Minute) -> Int {
+  sessions.sum(it => if it.is_hers(now) or it.span.start <= minute { it.weight_on(day) } else { 0 })
 }
 
 // The assignments are as they were, and so are the sessions, except for each that's one too many on
@@ -101,6 +104,16 @@ fn Planner.ease(edit self, now: Minute, is_affected: pure fn(Int) -> Bool) {
 
   before = copy self
   @release(it => is_affected(day_of(it.span.start)) and before.is_past_limit(it, now))
+  prove every day: Int {
+    every minute: Int {
+      load_through(@sessions.values(), day, minute, now)
+        <= load_through(before.sessions.values(), day, minute, now)
+    }
+  }
+
+  prove every day: Int { not is_affected(day) or @respects_limit(day, now) } by {
+    if is_affected(day) { easing_is_enough(self, before, day, now) }
+  }
 }
 
 fn Planner.is_past_limit(self, session: Session, now: Minute) -> Bool {

@@ -65,9 +65,12 @@ spec fn beyond_limits(planner: Planner, due: Minute, now: Minute) -> Int {
 spec fn beyond_limit_on(planner: Planner, day: Int, due: Minute, now: Minute) -> Int {
   limit = planner.timetable.most_work(day) else return 0
   hers = planner.sessions.values().sum(it => if it.is_hers(now) { it.weight_on(day) } else { 0 })
-  vacant = range_list(max(now, day * 1440), min(due, day * 1440 + 1440))
-    .count(minute => is_vacant(planner, minute, now))
+  vacant = vacant_between(planner, max(now, day * 1440), min(due, day * 1440 + 1440), now)
   vacant - min(vacant, max(0, limit - hers))
+}
+
+spec fn vacant_between(planner: Planner, from: Int, until: Int, now: Minute) -> Int {
+  range_list(from, until).count(minute => is_vacant(planner, minute, now))
 }
 
 // The minutes before a deadline in which its work could be done if she had no limits, counted one
@@ -162,8 +165,9 @@ fn outlook_for(planner: Planner, due: Minute, now: Minute) -> Outlook {
   // A fixed session is both work to do and time to do it in, even outside her study hours.
   fixed = planned_ahead(planner, due, now, is_tentative: false)
   work = loose_minutes(planner, due, now) + fixed
-  held_back = minutes_held_back(planner, due, now)
-  free = vacant_minutes(planner, due, now) - held_back + fixed
+  taken = planner.fixed_spans(now)
+  held_back = minutes_held_back(planner, taken, due, now)
+  free = vacant_minutes(planner, taken, now, due, now) - held_back + fixed
   Outlook {
     due,
     titles: unfinished_titles(planner, due),
@@ -193,30 +197,44 @@ fn unfinished_titles(planner: Planner, due: Minute) -> List<Text> {
     .map(id => planner.assignments[id].title)
 }
 
-fn vacant_minutes(planner: Planner, due: Minute, now: Minute) -> Int {
-  claim result == range_list(now, due).count(minute => is_vacant(planner, minute, now))
-  claim 0 <= result <= due
+fn vacant_minutes(
+  planner: Planner,
+  taken: [Span],
+  from: Minute,
+  until: Minute,
+  now: Minute,
+) -> Int {
+  proved require now <= from and leaves_vacant(planner, taken, now)
+  claim result == vacant_between(planner, from, until, now)
+  claim 0 <= result <= until
   claim never panics
 
-  taken = planner.fixed_spans(now)
-  proof free_is_vacant(planner, taken, due, now)
-  planner.timetable.gaps(now, due, taken).sum(gap => gap.minutes())
+  proof free_is_vacant(planner, taken, from, until, now)
+  planner.timetable.gaps(from, until, taken).sum(gap => gap.minutes())
 }
 
-fn minutes_held_back(planner: Planner, due: Minute, now: Minute) -> Int {
+fn minutes_held_back(planner: Planner, taken: [Span], due: Minute, now: Minute) -> Int {
+  proved require leaves_vacant(planner, taken, now)
   claim result == beyond_limits(planner, due, now)
-  claim 0 <= result <= range_list(now, due).count(minute => is_vacant(planner, minute, now))
+  claim 0 <= result <= vacant_between(planner, now, due, now)
   claim never panics
 
-  taken = planner.fixed_spans(now)
   hers = planner.sessions.values()
     .filter(it => not it.is_tentative(now) and day_of(it.span.start) >= day_of(now))
   var held_back = 0
   for day in day_of(now)..day_of(due) + 1 {
+    invariant held_back
+      == range_list(day_of(now), day).sum(it => beyond_limit_on(planner, it, due, now))
+    invariant 0 <= held_back <= vacant_between(planner, now, min(due, day * 1440), now)
+
+    (from, until) = (max(now, midnight(day)), min(due, midnight(day + 1)))
+    proof vacant_adds_up(planner, from, until, now)
     limit = planner.timetable.limit_on(day) else continue
-    gaps = planner.timetable.gaps(max(now, midnight(day)), min(due, midnight(day + 1)), taken)
-    left = max(0, limit - hers.sum(it => it.load_on(day)))
-    held_back += max(0, gaps.sum(gap => gap.minutes()) - left)
+    vacant = vacant_minutes(planner, taken, from, until, now)
+    load = hers.sum(it => it.load_on(day))
+    prove load
+      == planner.sessions.values().sum(it => if it.is_hers(now) { it.weight_on(day) } else { 0 })
+    held_back += max(0, vacant - max(0, limit - load))
   }
 
   held_back

@@ -105,30 +105,78 @@ pub fn Planner.place(edit self, placement: Placement, now: Minute) -> ignorable 
   claim identical(@assignments, old @assignments) and identical(@timetable, old @timetable)
 
   if @refusal(placement, now) is some(refusal) { fail refusal }
+  @make_way(placement, now)
   id = placement.moving else @next_id
   @next_id += 1
-  @remove_session(id)
-  @release(session => session.span.overlaps(placement.span))
   @sessions[id] = Session {
     assignment: placement.assignment,
     span: placement.span,
     is_pinned: true,
   }
 
+  prove every minute: Int {
+    load_through(@sessions.values(), placement.span.start.floor_div(1440), minute, now)
+      == placement.span.minutes() + (old self).load_beside(placement, minute, now)
+  }
+
   @ease(now, day => day == day_of(placement.span.start))
   id
 }
 
-// Whether a session would be one too many for the placement's day, counting the placement and not
-// what it replaces.
+// Whether a session would be one too many for the placement's day.
 spec fn Planner.crowds_out(self, placement: Placement, session: Session, now: Minute) -> Bool {
   day = placement.span.start.floor_div(1440)
-  placed = Session { assignment: placement.assignment, span: placement.span, is_pinned: true }
-  others = @sessions.keys()
-    .filter(id => id != placement.moving and @sessions[id].span.is_apart_from(placement.span))
-    .map(id => @sessions[id])
-  session.span.start.floor_div(1440) == day
-    and is_one_too_many(session, others + [placed], @timetable.most_work(day), now)
+  not session.is_hers(now)
+    and session.span.start.floor_div(1440) == day
+    and @timetable.most_work(day) is some(limit)
+    and limit
+      < placement.span.end - placement.span.start + @load_beside(placement, session.span.start, now)
+}
+
+// The load of the placement's day, less what it moves or covers, and the penciled sessions that
+// start after a minute.
+spec fn Planner.load_beside(self, placement: Placement, minute: Int, now: Minute) -> Int {
+  opaque
+
+  span = placement.span
+  moved = if placement.moving is some(id) and @sessions.get(id) is some(it) {
+    weight_beside(it, span, minute, now)
+  } else {
+    0
+  }
+
+  @sessions.values().sum(it => weight_beside(it, span, minute, now)) - moved
+}
+
+spec fn weight_beside(session: Session, span: Span, minute: Int, now: Minute) -> Int {
+  is_counted =
+    session.span.is_apart_from(span) and (session.is_hers(now) or session.span.start <= minute)
+  if is_counted { session.weight_on(span.start.floor_div(1440)) } else { 0 }
+}
+
+// Takes away the session that's being moved, and the penciled ones that are in the way.
+fn Planner.make_way(edit self, placement: Placement, now: Minute) {
+  proved require @allows(placement, now)
+  claim identical(@assignments, old @assignments) and identical(@timetable, old @timetable)
+  claim @next_id == old @next_id and @adds_no_session_to(old self)
+  claim every id, session in old @sessions {
+    @sessions.has(id) == (id != placement.moving and session.span.is_apart_from(placement.span))
+  }
+
+  claim @left_to_plan(placement.assignment) >= placement.span.minutes()
+  claim every minute: Int {
+    load_through(@sessions.values(), placement.span.start.floor_div(1440), minute, now)
+      == (old self).load_beside(placement, minute, now)
+  }
+
+  if placement.moving is some(id) { @sessions.swap_remove(id) }
+  spec others = @sessions.values()
+  prove every minute: Int {
+    (old self).load_beside(placement, minute, now)
+      == others.sum(it => weight_beside(it, placement.span, minute, now))
+  }
+
+  @release(session => session.span.overlaps(placement.span))
 }
 
 // Whatever the session accounted for goes back to the list, with what's left of its mark's credit.

@@ -7,7 +7,7 @@ import ./spans { Minute, Span, day_of }
 import ./timetable { Appointment, DateLimit, Limit, Timetable }
 import ./work { Assignment, Progress, Session }
 
-part backup, editing, filling, limiting, marking, placing, proofs/filling
+part backup, editing, filling, limiting, marking, placing, proofs/filling, proofs/limiting
 
 pub type Planner {
   pub readonly timetable: Timetable,

@@ -62,9 +62,62 @@ spec fn Planner.has_gained(self, before: Planner, assignment: Int, sittings: [Sp
       any id, session in @sessions { not before.sessions.has(id) and session.span == span }
     })
     and @left_to_plan(assignment) == before.left_to_plan(assignment) - spans.total_length(sittings)
+    and @has_gained_load(before, sittings)
     and every id: Int {
       id == assignment or @left_to_plan(id) == before.left_to_plan(id)
     }
+}
+
+spec fn Planner.has_gained_load(self, before: Planner, sittings: [Span]) -> Bool {
+  opaque
+
+  (every day: Int {
+    @total_load(day) == before.total_load(day) + spans.minutes_on(sittings, day)
+  })
+    and every id: Int, day: Int, now: Minute {
+      @load_ahead_of(id, day, now) >= before.load_ahead_of(id, day, now)
+    }
+}
+
+// One assignment's sittings change nothing for those that are waiting or have had their turn.
+proof fn other_turns_stand(
+  after: Planner,
+  before: Planner,
+  assignment: Int,
+  sittings: [Span],
+  now: Minute,
+) {
+  require after.has_gained(before, assignment, sittings)
+  claim every other: cutting.Need {
+    if other.assignment != assignment and before.is_waiting(other, now) {
+      after.is_waiting(other, now)
+    }
+  }
+
+  claim every id: Int {
+    if id != assignment and before.keeps_to_sittings(id, now) { after.keeps_to_sittings(id, now) }
+  }
+
+  claim every id: Int {
+    if id != assignment and before.has_had_its_turn(id, now) { after.has_had_its_turn(id, now) }
+  }
+
+  prove every id: Int, span: Span {
+    if id != assignment and after.would_suit(id, span, now) { before.would_suit(id, span, now) }
+  }
+}
+
+proof fn closes_just_the_sittings(
+  after: Planner,
+  before: Planner,
+  assignment: Int,
+  sittings: [Span],
+  now: Minute,
+) {
+  require after.has_gained(before, assignment, sittings)
+  claim every span: Span {
+    after.is_open(span, now) == (before.is_open(span, now) and span.avoids(sittings))
+  }
 }
 
 proof fn only_the_last_is_short(
@@ -106,4 +159,8 @@ proof fn no_gap_is_missed(
   }
 
   claim planner.has_had_its_turn(need.assignment, now)
+
+  prove every day: Int {
+    planner.load_ahead_of(need.assignment, day, now) == planner.total_load(day)
+  }
 }

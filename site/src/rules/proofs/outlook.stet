@@ -74,16 +74,30 @@ proof fn sums_by_assignment(planner: Planner, sessions: [Session], due: Minute, 
     == if is_due_by(planner, last.assignment, due, now) { ahead(last, now) } else { 0 }
 }
 
-proof fn free_is_vacant(planner: Planner, taken: [Span], until: Minute, now: Minute) {
-  require every minute in now..until {
-    planner.timetable.is_free(minute, taken) == is_vacant(planner, minute, now)
+// From now on, the time that isn't `taken` is free just when it's vacant.
+spec fn leaves_vacant(planner: Planner, taken: [Span], now: Minute) -> Bool {
+  every minute: Minute {
+    minute < now or planner.timetable.is_free(minute, taken) == is_vacant(planner, minute, now)
   }
+}
 
-  claim planner.timetable.count_free(now, until, taken)
-    == range_list(now, until).count(minute => is_vacant(planner, minute, now))
+proof fn free_is_vacant(planner: Planner, taken: [Span], from: Minute, until: Minute, now: Minute) {
+  require now <= from and leaves_vacant(planner, taken, now)
+  claim planner.timetable.count_free(from, until, taken)
+    == vacant_between(planner, from, until, now)
   decreases until
 
-  if until > now { free_is_vacant(planner, taken, until - 1, now) }
+  if until > from { free_is_vacant(planner, taken, from, until - 1, now) }
+}
+
+proof fn vacant_adds_up(planner: Planner, from: Minute, until: Minute, now: Minute) {
+  require now <= from
+  claim vacant_between(planner, now, until, now)
+    == vacant_between(planner, now, min(from, until), now)
+      + vacant_between(planner, from, until, now)
+  decreases until
+
+  if until > from { vacant_adds_up(planner, from, until - 1, now) }
 }
 
 proof fn time_is_vacant_or_set_aside(planner: Planner, due: Minute, now: Minute) {
