@@ -49,23 +49,26 @@ The proofs are about site/src/rules. Below, a session is *yours* if you've place
 
 **An assignment's done, planned and unplanned minutes add up to its estimate.** It's proved that they do after any change, that none is negative, and that marking a session returns exactly the minutes that weren't worked. Neither marking nor finishing can change an estimate or a deadline. It's also proved that no two sessions overlap, and that none is planned past its deadline. A saved planner or a backup is checked as it's read, and isn't loaded if it breaks these rules.
 
-**A wrong mark can be put right.** It's proved that if a marked session is still on the calendar, and nothing else has changed, a later mark is accepted just when it would have been alone, and leaves the same done, planned and unplanned minutes. It's also proved that a mark never lengthens a session that has begun, or takes more from **Done off the calendar** than the earlier one put there. That this outlasts a reload is only tested, as are the minutes that Done and Half done stand for.
+**A wrong mark can be put right.** It's proved that if a marked session is still on the calendar, and nothing else has changed, a later mark is accepted just when it would have been alone, and leaves the same done, planned and unplanned minutes. It's also proved that a mark never lengthens a session that has begun, or takes more from **Done off the calendar** than the earlier one put there, and that removing the session takes back just that, or as much as is still there. That this outlasts a reload is only tested, as are the minutes that Done and Half done stand for.
 
 **Filling never moves a session that you placed, or puts work after its deadline.** It's proved that:
 
 - It leaves your sessions alone. Each one that it adds is between now and its deadline, in your study hours and clear of appointments.
+- Afterward, no day with a penciled session that hasn't begun is over its limit.
 - It pencils in at most one session of an assignment that's shorter than its shortest sitting, and only if that leaves nothing unplanned.
-- It goes in deadline order, and misses no useful gap. If any of an assignment is left out, no stretch of one day's study time as long as its shortest sitting, or as all that's left out, is open before its deadline, even counting what's penciled in for less urgent work as open.
+- It goes in deadline order, and misses no useful gap. If any of an assignment is left out, no stretch of one day's study time as long as its shortest sitting, or as all that's left out, is open before its deadline and within that day's limit, even if what's penciled in for less urgent work is taken away.
 
-That it takes the earliest gaps, prefers two-hour sittings, and loses nothing by its breaks is only tested. So is that an assignment that's all planned stays so, unless more urgent work has minutes to plan.
+That it takes the earliest gaps, prefers two-hour sittings, and loses nothing by its breaks is only tested. So is that an assignment that's all planned stays so, unless more urgent work has minutes to plan or a mark has put a day over its limit, and that a 24h limit fills just as no limit does.
 
-**A shortage warning names the deadline and the exact minutes missing.** It's proved that each deadline with unfinished work is listed once, in order, and names just its unfinished assignments. Its work is proved to be the estimates due by then, less what's done or gone by, and its free time to be a minute-by-minute count. The shortage is the difference. Which work, sessions and minutes count is defined apart from the code, at the top of rules/outlook.stet.
+**A shortage warning names the deadline and the exact minutes missing.** It's proved that each deadline with unfinished work is listed once, in order, and names just its unfinished assignments. Its work is proved to be the estimates due by then, less what's done or gone by, and its free time to be a minute-by-minute count, less what each day's limit holds back. That amount is proved too, and is zero with no limits. The shortage is the difference. Which work, sessions and minutes count is defined apart from the code, at the top of rules/outlook.stet.
 
 **A shortage never hides work that filling can't place.** It's proved that if filling would leave out part of an assignment that isn't overdue, either its deadline's shortage is at least all that's left out of the work due by then, or a warning about gaps names the assignment and its minutes. It's also proved that there's no such warning for overdue work, or where the shortage is that large. That a shortage is never more than what's left out is only tested, on random weeks, as is that the warnings read the same after filling, and agree with the cards then.
 
 **No warning is dropped, or buried under a repeat.** It's proved that the list has each shortage and each warning about gaps that it's given just once, in the order above, and that a deadline is said to count earlier work exactly when some of that is still to do.
 
-**You can place a session exactly when the rules allow it.** It's proved that one is accepted if, and only if, it's between now and the deadline, within one day, clear of appointments and your other sessions, within the estimate, and long enough. A short one is long enough if it takes the last unplanned minutes, or is moved with its length unchanged. Which reason a refusal gives, and where a drop lands, are only tested.
+**You can place a session exactly when the rules allow it.** It's proved that one is accepted if, and only if, it's between now and the deadline, within one day, clear of appointments and your other sessions, within the estimate, and long enough. Limits play no part in that. A short one is long enough if it takes the last unplanned minutes, or is moved with its length unchanged. Which reason a refusal gives, and where a drop lands, are only tested.
+
+**A limit sends back only penciled sessions, and no more than it must.** It's proved that after you place a session or save limits, each day that the change is about is within its limit or has nothing left in pencil. Apart from those that a new session covers, a session goes back if, and only if, it isn't yours and its day would still be over without the penciled ones after it. That Study hours saves its hours before its limits is only tested, as are the headings and reading a typed limit.
 
 **Planned sessions stay clear of appointments.** It's proved that after a change to the timetable or a restored backup, no planned minute from now on is during an appointment, and that no other change puts one there. This isn't checked when the page opens, so editing the browser's storage by hand could break it, as could setting the clock back.
 
@@ -75,7 +78,7 @@ That it takes the earliest gaps, prefers two-hour sittings, and loses nothing by
 
 **Filling, the deadlines' figures and the warnings never panic.** That's proved, unless memory or ids run out. A backup that's near the end of its ids is refused. For all else, the proofs cover the calls that return, and that nothing panics is only tested.
 
-All that the page draws is only tested, as are the clock, dragging, the forms, Undo, saving and the files. The random weeks run for ten days, with days off and hours that reach midnight.
+All that the page draws is only tested, as are the clock, dragging, the forms, Undo, saving and the files. The random weeks run for ten days, with days off, daily limits and hours that reach midnight.
 
 ## Decisions and limits
 
@@ -86,7 +89,7 @@ All that the page draws is only tested, as are the clock, dragging, the forms, U
 - **A session that you mark while it's under way** ends there if you did any of it, and the rest of its time is free again. Work beyond the minutes that have gone by counts as **Done off the calendar**.
 - **A later mark** replaces all of the earlier one, and takes back what that put in **Done off the calendar**, or as much as is still there. It goes by the length that the session had just before its first mark, and time that was freed stays free. Removing the session takes that credit back in the same way. Neither does so for a session that an older version of the page cut short, since it kept no record.
 - **A planned session is shorter than the shortest sitting** only if it took the last unplanned minutes, was interrupted, or you raised the limit afterward. No session or appointment crosses midnight.
-- **Filling** prefers sittings of up to two hours with breaks, and gives those up when a deadline needs the minutes. It takes the earliest gaps and doesn't search, so you may find a fit that it misses. With a two-hour gap and then a one-hour gap, a one-hour quiz takes half of the first, and an essay that needs two hours at a stretch is left out, with a warning. If starting afresh would lose a fit that you already had, it keeps the penciled times where it can. An assignment's last few minutes go ahead of its full sittings if that's the only place for them. If short gaps would leave out more than a shortage says, the warning about gaps says how much.
+- **Filling** prefers sittings of up to two hours with breaks, and gives those up when a deadline needs the minutes. It takes the earliest gaps and doesn't search, so you may find a fit that it misses. With a two-hour gap and then a one-hour gap, a one-hour quiz takes half of the first, and an essay that needs two hours at a stretch is left out, with a warning. If starting afresh would lose a fit that you already had, it keeps the penciled times where it can. In the same way, it may leave a scrap of a day's limit that's too short for a sitting. An assignment's last few minutes go ahead of its full sittings if that's the only place for them. If short gaps would leave out more than a shortage says, the warning about gaps says how much.
 - **A new appointment or an earlier deadline** sends the planned sessions in its way back to the list, even yours, and says so. One that's under way ends at the present minute, however short that leaves it, and only the rest goes back. The page then asks how it went. A restored backup's clashes are cleared in the same way. A deadline can't be moved into the past.
 - **Saving limits** sends sessions back only on the days that it's about: one date from its heading, and from Study hours every date that has no setting of its own. So a day that a mark has put over keeps its penciled sessions through a new appointment, another date's limit or a restored backup. A day off keeps its limit, which counts what you place there.
 - **Plan a session** suggests a time within your limits if there is one, and otherwise the first gap. A drag isn't cut to fit a limit.
