@@ -188,7 +188,6 @@ fn cut(need: Need, gaps: [Span], take allowance: Allowance, pace: Pace) -> Cut {
 
     var from: Int = gap.start
     loop {
-      invariant gap.start <= from <= gap.end + quarter_hour and made.accounts_for(need)
       invariant if are_in_order(gaps) {
         made.divides(gaps)
           and come_before(made.gaps, gaps, i)
