@@ -62,7 +62,6 @@ view DayHeading(day: Int) {
         <button
           class="plain"
           aria-label="{wording.weekday(day)} {date_of(day).day}, set its limit"
-          data-tip="Set this date's limit"
           on.click={dialogs.open(:date_limit(day))}
         >
           <DayName day={day}/><Icon name={icons.chevron_down}/>
