@@ -23,6 +23,8 @@ h3 { margin: 0; font: 650 0.88rem / 1.25 var(--font-sans); overflow-wrap: anywhe
 /* The count is outside the list that scrolls, and stays in view as the page scrolls past that list. */
 .count { position: sticky; top: 0; margin-bottom: 4px; padding-inline: 0.2rem; background: var(--desk); color: var(--alarm); font-size: 0.82rem; font-weight: 600; }
 .warnings { display: grid; gap: 0.3rem; max-height: 9.5rem; overflow-y: auto; border-radius: 10px; }
+/* One or two have no count to say that there's more, so they get room to show in full. */
+.warnings:only-child { max-height: 15rem; }
 .warnings p {
   display: flex;
   align-items: center;

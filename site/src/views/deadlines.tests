@@ -170,6 +170,14 @@ test "so does a warning about gaps, where a limit is too low for a sitting" {
   expect shares(tab) == ["0m done 0m planned 3h unplanned"]
 }
 
+test "on a phone, two warnings show to the end of what her limits hold back" {
+  tab = open_with(limited_essay(limit: 75, shortest_sitting: 90).0)
+  tab.resize(360, 700)
+  (list, last) =
+    (tab.bounding_box(css(".warnings")), tab.bounding_box(css(".warnings p:last-child")))
+  expect warnings(tab).size == 2 and last.y + last.height <= list.y + list.height + 1.0
+}
+
 test "a limit that holds nothing back isn't mentioned" {
   expect warnings(open_with(limited_essay(due: at(monday, 1200)).0))
     == ["420 minutes short for Essay, due today at 12pm. You have 10h of work and 3h free."]
