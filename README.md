@@ -15,9 +15,17 @@ A first visit shows an example week. Press **Missed** there to see a shortage wa
 1. Set your **Study hours**, with any daily limits, and add your appointments and assignments.
 2. Drag an assignment into a gap, once for each session. Drag a session to move it, pull its bottom edge to stretch it, or drag it back to the list. Forms and the arrow keys do the same.
 3. Press **Fill the rest** to pencil in what's left. Move a penciled session and it becomes yours.
-4. Click a session to mark it done, half done or missed. The minutes that you didn't work go back to the list.
+4. Click a session to mark it done, half done or missed. The minutes that you didn't work go back to the list. If it ran over, type all the minutes that you worked.
 
 Every change can be undone. The **⋯** menu has help, a backup, and an export for your calendar.
+
+## A session that ran over
+
+Once a session has ended, **Or the minutes you worked** takes more than its length, up to 24 hours. One that hasn't ended, or that an earlier mark cut short, takes only the length that was planned. **Done** and **Half done** always go by that length.
+
+All of the minutes count as done, and toward the load of the session's day. The block keeps its times, and is shown as done. A later mark, or **Remove**, takes them all back.
+
+**The extra minutes come out of the assignment's unplanned ones.** If it has too few, as it may after filling, the mark is refused, since a mark never changes an estimate or another session. Raise the estimate, or remove another of its sessions, and record it again.
 
 ## Daily limits
 
