@@ -70,6 +70,17 @@ pub fn limited_essay(
   (planner, essay)
 }
 
+// The same essay's only session is on Monday, from six to eight. Returns that session's id too.
+pub fn early_essay(
+  estimate: Int = 300,
+  due: Minute = at(friday, 1800),
+  limit: Limit? = none,
+) -> (Planner, Int, Int) {
+  var (planner, essay) = limited_essay(estimate, due, limit)
+  session = pin(edit planner, essay, span(monday, 600, 800))
+  (planner, essay, session)
+}
+
 // Only filling can pencil a session in, so this edits the saved text.
 pub fn all_in_pencil(planner: Planner) -> Planner {
   text = json.encode(planner).replace(`"is_pinned":true`, `"is_pinned":false`)

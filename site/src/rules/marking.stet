@@ -27,8 +27,9 @@ fn Planner.still_credited(self, session: Session) -> Int {
   min(session.ahead, @assignments[session.assignment].credited)
 }
 
-// Records that she worked for some of a session's minutes, and returns the others to the list.
-// What stays on the calendar can be marked again, which replaces all of this mark.
+// Records the minutes that she worked. Any of the session's that she didn't work go back to the
+// list, and any beyond its length come out of the list. What stays on the calendar can be marked
+// again, which replaces all of this mark.
 pub fn Planner.mark(edit self, id: Int, worked: Int, now: Minute) {
   claim if fails { identical(self, old self) }
   claim if succeeds and (old @sessions).get(id) is some(was) {
@@ -61,7 +62,7 @@ pub fn Planner.mark(edit self, id: Int, worked: Int, now: Minute) {
   // A session that's missed or over keeps its time, and one that's under way ends now.
   claim if succeeds and (old @sessions).get(id) is some(was) {
     if worked == 0 or was.span.end <= now {
-      kept = min(worked, was.span.minutes())
+      kept = if was.freed == 0 { worked } else { min(worked, was.span.minutes()) }
       @sessions.get(id) == Session { ..was, worked: kept, ahead: worked - kept }
     } else if was.span.start < now {
       @sessions.get(id) is some(marked)
@@ -71,23 +72,34 @@ pub fn Planner.mark(edit self, id: Int, worked: Int, now: Minute) {
     }
   }
 
+  // If it's over and wasn't cut short, all of the minutes count toward its own day's load, and none
+  // is put down as done off the calendar.
+  claim if succeeds and (old @sessions).get(id) is some(was) and was.has_run_its_course(now) {
+    @assignments == old @assignments and every day: Int {
+      added = if day == was.span.start.floor_div(1440) { worked } else { 0 }
+      @total_load(day) == (old self).total_load(day) - was.weight_on(day) + added
+    }
+  }
+
   // Work that's done never holds on to time that's still to come.
   claim if succeeds and worked > 0 and @sessions.get(id) is some(marked) { marked.span.end <= now }
 
   // A planned session can always be marked, with anything from none of its minutes to all of them.
   claim if (old @sessions).get(id) is some(was) and was.worked is none {
-    succeeds == (0 <= worked <= was.span.end - was.span.start)
+    succeeds or not (0 <= worked <= was.span.end - was.span.start)
   }
 
-  // A later mark is limited too by what has since been planned or done elsewhere.
+  // Only a session that has run its course takes more than its length, and then up to 24 hours.
+  // Every mark is limited too by what's planned or done elsewhere.
   claim succeeds
     == ((old @sessions).get(id) is some(was)
-      and 0 <= worked <= was.planned_length()
+      and 0 <= worked <= 24 * 60
+      and (worked <= was.planned_length() or was.has_run_its_course(now))
       and worked <= (old self).left_to_plan(was.assignment) + (old self).accounted_for(was))
 
   session = @sessions.get(id) else fail Refusal.gone
   (owner, span, length) = (session.assignment, session.span, session.planned_length())
-  available = min(length, @unplanned(owner) + @accounted_for(session))
+  available = min(session.longest_mark(now), @unplanned(owner) + @accounted_for(session))
   if not (0 <= worked <= available) { fail Refusal.too_long(available) }
   taken_back = @still_credited(session)
 
@@ -95,7 +107,8 @@ pub fn Planner.mark(edit self, id: Int, worked: Int, now: Minute) {
   // knows she'll miss does keep its place, or filling would put the work straight back there.
   if worked == 0 or span.start < now {
     kept = if worked == 0 { span } else { Span { ..span, end: min(span.end, now) } }
-    (freed, ahead) = (length - kept.minutes(), max(0, worked - kept.minutes()))
+    freed = length - kept.minutes()
+    ahead = if freed == 0 { 0 } else { max(0, worked - kept.minutes()) }
     @sessions[id] = Session { ..session, span: kept, worked: worked - ahead, freed, ahead }
     @assignments[owner].credited += ahead - taken_back
   } else {
@@ -112,7 +125,8 @@ spec fn after_marking(planner: Planner, id: Int, worked: Int, now: Minute) -> Pl
 }
 
 // Once a session has been marked, a later mark is accepted or refused just as it would have been
-// alone, and leaves the same minutes. This holds for any planner, and so for any number of marks.
+// alone, and leaves the same minutes, except that a session that was cut short can't have run over.
+// This holds for any planner, and so for any number of marks.
 pub proof fn only_the_last_mark_counts(
   planner: Planner,
   id: Int,
@@ -127,6 +141,7 @@ pub proof fn only_the_last_mark_counts(
     match (after_marking(marked, id, last, now), after_marking(planner, id, last, now)) {
       (some(again), some(alone)) => again.progress(owner) == alone.progress(owner)
       (none, none) => true
+      (none, some(_)) => session.freed > 0 and last > session.planned_length()
       else => false
     }
   }

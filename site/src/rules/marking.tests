@@ -1,4 +1,6 @@
-import ./fixtures { at, dawn, monday, morning_essay, pin, span, split, with_essay }
+import ./fixtures {
+  at, dawn, early_essay, hours, monday, morning_essay, pin, span, split, tuesday, with_essay,
+}
 
 const evening = at(monday, 2000)
 
@@ -11,7 +13,58 @@ test "done, half done and missed each return the right minutes to the list" {
   expect split(planner, essay) == (45, 0, 155)
   planner.mark(id, 0, evening)
   expect split(planner, essay) == (0, 0, 200)
-  expect planner.mark(id, 91, evening) fails :too_long(90)
+  expect planner.mark(id, 201, evening) fails :too_long(200)
+}
+
+test "a session can run over from the minute that it ends, by up to 24 hours in all" {
+  var (planner, essay, id) = early_essay(estimate: 1800)
+  for too_soon in [500, 600, 759] {
+    expect planner.mark(id, 121, at(monday, too_soon)) fails :too_long(120)
+  }
+
+  expect planner.mark(id, 1441, at(monday, 800)) fails :too_long(1440)
+  planner.mark(id, 1440, at(monday, 800))
+  expect split(planner, essay) == (1440, 0, 360) and planner.assignments[essay].credited == 0
+  expect planner.sessions[id].span == span(monday, 600, 800)
+  expect (planner.load(monday), planner.load(tuesday)) == (1440, 0)
+}
+
+test "a session can have run over after any mark that didn't cut it short" {
+  var (planner, essay, id) = early_essay()
+  planner.mark(id, 0, at(monday, each(500, 700, 900)))
+  planner.mark(id, 150, evening)
+  expect split(planner, essay) == (150, 0, 150)
+}
+
+test "a session that a mark cut short can't have run over, even by one minute" {
+  var (planner, _, id) = early_essay()
+  planner.mark(id, 60, at(monday, 759))
+  expect planner.mark(id, 121, evening) fails :too_long(120)
+}
+
+test "a session that an appointment ended can have run over" {
+  var (planner, essay, id) = early_essay()
+  call = Appointment { title: "Call", hours: hours(700, 730), repeat: :once(monday) }
+  planner.replace_appointment(none, call, at(monday, 700))
+  planner.mark(id, 150, evening)
+  expect split(planner, essay) == (150, 0, 150)
+}
+
+test "extra minutes can use up even a limit of 24 hours, but not a day that has none" {
+  (limit, load) = each((some(1440), 1440), (none, 1400 + 540))
+  var (planner, _, id) = early_essay(estimate: 3000, due: at(monday, 1800), limit: limit)
+  planner.mark(id, 1400, at(monday, 900))
+  planner.fill(at(monday, 900))
+  expect planner.load(monday) == load
+}
+
+test "extra minutes come only from the unplanned ones, and send no session back" {
+  var (planner, essay, id) = early_essay(limit: 180)
+  planner.fill(at(monday, 900))
+  expect planner.mark(id, 121, at(monday, 900)) fails :too_long(120)
+  planner.edit_assignment(essay, Assignment { ..planner.assignments[essay], estimate: 330 }, dawn)
+  planner.mark(id, 150, at(monday, 900))
+  expect split(planner, essay) == (150, 180, 0) and planner.load(monday) == 210
 }
 
 test "missed minutes that were planned again can't also be done" {

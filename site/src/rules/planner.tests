@@ -25,6 +25,7 @@ type Step =
   | remove(Pick)
   | mark(Pick, Pick)
   | mark_halfway(Pick, Pick)
+  | run_over(Pick, Length)
   | book(When, Length)
   | book_weekly(Weekday, Weekday, Tick, Length)
   | cancel(Pick)
@@ -114,6 +115,12 @@ fn take_step(edit planner: Planner, edit now: Minute, step: Step) {
       span = planner.sessions[id].span
       now = max(now, span.start + span.minutes() / 2)
       planner.mark(id, worked * 15, now)
+    }
+    :run_over(which, extra) => {
+      id = pick(sessions, which)
+      span = planner.sessions[id].span
+      now = max(now, span.end)
+      planner.mark(id, span.minutes() + extra * extra * 9, now)
     }
     :book(start, size) => {
       repeat = timetable.Repeat.once(monday + start.day)
@@ -222,6 +229,7 @@ fn her_sessions(planner: Planner, now: Int) -> List<Session> {
 }
 
 // Returns what a day's limit leaves beside these sessions, which is negative if they're over it.
+// With no limit, that's the whole day.
 fn spare_on(planner: Planner, day: Int, sessions: [Session]) -> Int {
   limit = match planner.timetable.date_limits.get(day) {
     some(own) => own.minutes
@@ -230,7 +238,8 @@ fn spare_on(planner: Planner, day: Int, sessions: [Session]) -> Int {
 
   load =
     sessions.filter(it => it.span.start / 1440 == day).sum(it => it.worked else it.span.minutes())
-  (limit else 1440) - load
+  most = limit else return 1440
+  most - load
 }
 
 fn work_left(planner: Planner, id: Int, now: Int) -> Int {
@@ -290,7 +299,7 @@ test "no change to appointments, study hours or a deadline changes the work that
   }
 }
 
-type Quarters = Int where 0 <= it <= 4
+type Quarters = Int where 0 <= it <= 7
 
 test "several marks of a session, with reloads between them, count as the last alone" (
   week: Week,
@@ -308,20 +317,30 @@ test "several marks of a session, with reloads between them, count as the last a
   }
 
   session = before.sessions[id]
-  var planner = copy before, now: Minute = max(then, session.span.start + 1)
+  was = before.progress(session.assignment)
+  var planner = copy before, now: Minute = max(then, session.span.start + 1), is_cut_short = false
   for (quarters, delay) in marks {
     worked = session.span.minutes() * quarters / 4
     now += delay * 5
+    extra = worked - session.span.minutes()
+    can_run_over = now >= session.span.end and not is_cut_short
+    if extra > 0 and not (can_run_over and worked <= 1440 and extra <= was.unplanned) {
+      expect planner.mark(id, worked, now) fails :too_long(_)
+      continue
+    }
+
     planner.mark(id, worked, now)
     planner = json.decode<Planner>(json.encode(planner))
-
-    was = before.progress(session.assignment)
+    if worked > 0 and now < session.span.end { is_cut_short = true }
     expect planner.progress(session.assignment) == Progress {
       done: was.done + worked,
       planned: was.planned - session.span.minutes(),
       unplanned: was.unplanned + session.span.minutes() - worked,
     }
   }
+
+  planner.remove_session(id)
+  expect planner.progress(session.assignment).done == was.done
 }
 
 test "if any sitting will do, filling leaves out exactly the worst shortage" (
@@ -549,6 +568,15 @@ test "a limit of 24 hours changes no figure, warning or filling" (week: Week, st
     now,
   )
   var limited = copy free
+
+  // A session that ran over adds more load than it takes time, so its day can reach any limit.
+  for _, session in free.sessions {
+    day = session.span.start / 1440
+    if (session.worked else 0) > session.span.minutes() and day == now / 1440 {
+      limited.set_date_limit(day, DateLimit { minutes: none }, now)
+    }
+  }
+
   limited.set_weekday_limits([some(1440); 7], now)
   expect (outlooks(limited, now), stranded(limited, now))
     == (outlooks(free, now), stranded(free, now))

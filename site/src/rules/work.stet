@@ -19,8 +19,9 @@ pub data Assignment is Json {
 } where 0 <= credited <= estimate
 
 // A session is pinned if the student placed it, and penciled in if the page did. `worked` is none
-// until she marks it, and is 0 if she missed it. `freed` is the minutes that marking has cut off
-// its end, and `ahead` is how many of those its latest mark credited to the assignment.
+// until she marks it, is 0 if she missed it, and is more than its length if it ran over. `freed` is
+// the minutes that marking has cut off its end, and `ahead` is how many of those its latest mark
+// credited to the assignment.
 pub data Session is Json {
   assignment: Int,
   span: Span,
@@ -30,7 +31,8 @@ pub data Session is Json {
   ahead: Int = 0,
 }
   where day_of(span.start) == day_of(span.end - 1)
-    and 0 <= (worked else 0) <= span.minutes()
+    and 0 <= (worked else 0) <= minutes_a_day
+    and ((worked else 0) <= span.minutes() or freed == 0)
     and 0 <= ahead <= freed <= minutes_a_day - span.minutes()
     and (worked is not none or freed == 0)
 
@@ -39,6 +41,18 @@ pub fn Session.planned_length(self) -> Int {
   claim result == @span.end - @span.start + @freed
 
   @span.minutes() + @freed
+}
+
+// Whether a session has ended, and no mark has cut it short. The claims go by this, and not by the
+// code.
+pub spec fn Session.has_run_its_course(self, now: Minute) -> Bool {
+  @span.end <= now and @freed == 0
+}
+
+// Returns the most minutes that a mark can record. A session can have run over only if it has
+// ended, and no mark has cut it short.
+pub fn Session.longest_mark(self, now: Minute) -> Int {
+  if @span.end <= now and @freed == 0 { minutes_a_day } else { @planned_length() }
 }
 
 pub fn Session.is_planned(self) -> Bool { @worked is none }
