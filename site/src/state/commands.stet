@@ -48,12 +48,20 @@ pub fn place(placement: Placement) {
 pub fn mark(id: Int, worked: Int) {
   session = copy (store.planner.sessions.get(id) else return report(:gone))
   returned = store.planner.accounted_for(session) - worked
-  store.change((it, now) => it.mark(id, worked, now)) catch refusal { return report(refusal) }
+  extra = worked - session.planned_length()
+  store.change((it, now) => it.mark(id, worked, now)) catch refusal {
+    if extra <= 0 { return report(refusal) }
+    toasts.show("{wording.reason(refusal)} Raise the estimate to record more.")
+    return
+  }
 
   title = store.planner.assignments[session.assignment].title
   ahead = worked - (store.planner.sessions.get(id)?.worked else 0)
   if returned > 0 {
     toasts.show("{wording.length(returned)} of {title} went back to the list.")
+  } else if extra > 0 {
+    (all, more) = (wording.length(worked), wording.length(extra))
+    toasts.show("{all} of {title} done, {more} more than planned.", kind: :success)
   } else if ahead == 0 {
     toasts.show("{wording.length(worked)} of {title} done.", kind: :success)
   } else if ahead < worked {

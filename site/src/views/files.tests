@@ -1,6 +1,6 @@
 import json
 import test_tabs { BrowserTab, css, open_blank_tab, open_tab }
-import ../rules/fixtures { at, limited_essay, monday, pin, span, with_essay }
+import ../rules/fixtures { at, early_essay, limited_essay, monday, pin, span, with_essay }
 import ../rules/spans { Span }
 import ../rules/timetable { DateLimit }
 import ./pages { headings, measures, open_with, open_with_session, sessions, shares }
@@ -46,8 +46,8 @@ const older_planner = """
   "span":\{"start":30064740,"end":30064860},"is_pinned":true,"worked":120}]],"next_id":3}
   """
 
-fn open_text(planner: Str, is_backup: Bool) -> BrowserTab {
-  tab = open_blank_tab()
+fn open_text(planner: Str, is_backup: Bool, browser: Str = "tab") -> BrowserTab {
+  tab = open_blank_tab(browser: browser)
   if is_backup {
     tab.visit("/")
     tab.add_file("backup.json", "application/json", planner.bytes)
@@ -101,6 +101,20 @@ test "a backup keeps her limits" {
   expect measures(phone) == ["Work 10h", "Free 15h"]
   expect headings(phone)
     == ["3h of 3h", "3h of 3h", "3h of 3h", "1h of 3h", "0m of 3h", "9h open", "0m of 0m"]
+}
+
+test "a backup keeps a session that ran over" {
+  var (planner, _, id) = early_essay()
+  planner.mark(id, 150, at(monday, 900))
+  laptop = open_with(planner)
+  open_files(laptop)
+  laptop.click("Download a backup")
+
+  phone = open_text(laptop.downloads()[0].text(), is_backup: true, browser: "phone")
+  expect shares(phone) == ["2h 30m done 0m planned 2h 30m unplanned"]
+  expect measures(phone) == ["Work 2h 30m", "Free 45h"]
+  phone.click("Essay, today, 6–8am, done")
+  expect phone.value("Or the minutes you worked") == "150"
 }
 
 // Restores a backup of the essay and its session, with one piece of its text replaced.

@@ -19,6 +19,10 @@ pub view Help() {
       "to say how it went. While one has the focus, the arrow keys move it, Shift with Up or Down stretches it, and Delete removes it."
     </p>
     <p>
+      <b>"If a session ran over, "</b>
+      "open it once it has ended and type all the minutes you worked, up to 24 hours. The extra comes out of the assignment's unplanned minutes, and counts toward that day's limit."
+    </p>
+    <p>
       <b>"Daily limits "</b>
       "in Study hours say how much work a day can take. Press a day's heading to give that date its own. Filling and your free time keep to them. You can go over by hand, and that day's penciled sessions then go back to the list."
     </p>

@@ -39,4 +39,5 @@ test "shortcuts work, except while she's typing" {
   expect tab.is_visible("Mar 8 – Mar 14, 2027")
   tab.press("?")
   expect tab.is_visible("How it works") and tab.has_text(css("dialog"), "Daily limits")
+  expect tab.has_text(css("dialog"), "If a session ran over")
 }

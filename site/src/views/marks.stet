@@ -75,7 +75,13 @@ pub view SessionDetails(id: Int) {
     <form class="exactly" on.submit={mark(@worked else return)}>
       <label>
         "Or the minutes you worked"
-        <input type="number" min="0" max={minutes} required value={edit @worked}/>
+        <input
+          type="number"
+          min="0"
+          max={session.longest_mark(clock.now)}
+          required
+          value={edit @worked}
+        />
       </label>
       <button>"Record"</button>
     </form>

@@ -1,6 +1,6 @@
-import test_tabs { BrowserTab, css, open_tab, role }
+import test_tabs { BrowserTab, css, open_tab, role, wait }
 import ../rules/fixtures {
-  at, homework, limited_essay, monday, morning_essay, pin, span, with_essay,
+  at, early_essay, homework, limited_essay, monday, morning_essay, pin, span, tuesday, with_essay,
 }
 import ./pages { headings, measures, open_with, open_with_session, sessions, shares, warnings }
 
@@ -37,7 +37,7 @@ test "a wrong mark can be put right, to the minute" {
   tab = open_after_two_sessions()
   tab.click("Missed")
   tab.click("Essay, today, 6–7:15am, missed")
-  tab.type("Or the minutes you worked", "76")
+  tab.type("Or the minutes you worked", "1441")
   tab.click("Record")
   expect tab.count(role(:dialog)) == 1
   tab.type("Or the minutes you worked", "70")
@@ -154,6 +154,109 @@ test "a session that has gone by uses up today's limit, as far as she worked it"
     expect tab.is_visible("120 minutes short for Essay, due today at 6pm.")
     if mark != "" { tab.click("Undo") }
   }
+}
+
+fn record(tab: BrowserTab, minutes: Int) {
+  tab.press_in(css(".session"), "enter")
+  tab.type("Or the minutes you worked", "{minutes}")
+  tab.click("Record")
+}
+
+test "a session that ran over keeps its times, and all of its minutes are done" {
+  tab = open_with(early_essay().0)
+  record(tab, 150)
+  expect tab.is_visible("2h 30m of Essay done, 30m more than planned.")
+  if each(false, true) { tab.reload() }
+  expect shares(tab) == ["2h 30m done 0m planned 2h 30m unplanned"]
+  expect measures(tab) == ["Work 2h 30m", "Free 45h"] and sessions(tab) == ["Essay 2h 30m done"]
+  tab.click("Essay, today, 6–8am, done")
+  expect tab.value("Or the minutes you worked") == "150"
+  tab.click("Close")
+  tab.click("Fill the rest")
+  expect shares(tab) == ["2h 30m done 2h 30m planned 0m unplanned"]
+}
+
+test "recording a session that ran over is one step of Undo" {
+  tab = open_with(early_essay().0)
+  record(tab, 150)
+  tab.click("Undo")
+  expect tab.is_visible("Essay, today, 6–8am, not marked yet") and tab.is_disabled("Undo")
+  expect shares(tab) == ["0m done 2h planned 3h unplanned"]
+}
+
+test "a later mark, or Remove, takes back the extra minutes too" {
+  (button, notice, left) = each(
+    ("Half done", "1h 30m of Essay went back to the list.", "1h done 0m planned 4h unplanned"),
+    ("Done", "30m of Essay went back to the list.", "2h done 0m planned 3h unplanned"),
+    ("Missed", "2h 30m of Essay went back to the list.", "0m done 0m planned 5h unplanned"),
+    ("Remove", "2h 30m of Essay went back to the list.", "0m done 0m planned 5h unplanned"),
+  )
+  tab = open_with(early_essay().0)
+  record(tab, 150)
+  tab.reload()
+  mark_session(tab, button)
+  expect tab.is_visible(notice) and shares(tab) == [left]
+}
+
+test "the minutes of a session that ran over can be raised or lowered" {
+  tab = open_with(early_essay().0)
+  record(tab, 150)
+  tab.reload()
+  record(tab, 180)
+  expect tab.is_visible("3h of Essay done, 1h more than planned.")
+  expect shares(tab) == ["3h done 0m planned 2h unplanned"]
+  record(tab, 135)
+  expect tab.is_visible("45m of Essay went back to the list.")
+  expect shares(tab) == ["2h 15m done 0m planned 2h 45m unplanned"]
+}
+
+test "the extra minutes count toward the day's limit" {
+  tab = open_with(early_essay(due: at(monday, 1800), limit: 180).0)
+  record(tab, 150)
+  expect headings(tab)[0] == "2h 30m of 3h" and measures(tab) == ["Work 2h 30m", "Free 30m"]
+  expect tab.is_visible("120 minutes short for Essay, due today at 6pm.")
+  record(tab, 200)
+  expect headings(tab)[0] == "20m over 3h" and measures(tab) == ["Work 1h 40m", "Free 0m"]
+  expect tab.is_visible("100 minutes short for Essay, due today at 6pm.")
+}
+
+test "a session that hasn't ended takes no more than its length" {
+  var (planner, essay) = limited_essay(estimate: 300, limit: none)
+  pin(edit planner, essay, each(span(monday, 700, 1000), span(tuesday, 900, 1200)))
+  tab = open_with(planner)
+  saved = tab.stored(:local, "planner")
+  record(tab, 181)
+  expect tab.count(role(:dialog)) == 1 and tab.stored(:local, "planner") == saved
+}
+
+test "a session that ends while its dialog is open can then have run over" {
+  var (planner, essay) = limited_essay(estimate: 300, limit: none)
+  pin(edit planner, essay, span(monday, 701, 901))
+  tab = open_with(planner)
+  record(tab, 150)
+  expect tab.count(role(:dialog)) == 1
+  wait(1m)
+  tab.click("Record")
+  expect tab.is_visible("2h 30m of Essay done, 30m more than planned.")
+}
+
+test "she can record 24 hours, and no more" {
+  tab = open_with(early_essay(estimate: 1800).0)
+  saved = tab.stored(:local, "planner")
+  record(tab, 1441)
+  expect tab.count(role(:dialog)) == 1 and tab.stored(:local, "planner") == saved
+  tab.type("Or the minutes you worked", "1440")
+  tab.click("Record")
+  expect shares(tab) == ["24h done 0m planned 6h unplanned"]
+}
+
+test "she's told what to do if the estimate has no room for the extra minutes" {
+  tab = open_with(early_essay().0)
+  record(tab, 301)
+  expect tab.is_visible(
+    "The estimate leaves only 5h for this session. Raise the estimate to record more."
+  )
+  expect shares(tab) == ["0m done 2h planned 3h unplanned"] and tab.is_disabled("Undo")
 }
 
 test "a session's dialog closes when another tab removes it" {
