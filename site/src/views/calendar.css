@@ -48,14 +48,16 @@ h2 { margin: 0 auto 0 0; font-size: 1.15rem; }
 .study-hours { background: var(--paper); pointer-events: none; }
 .entry { z-index: 2; container-type: size; min-height: 0.6rem; padding: 1px 3px 1px 2px; }
 
-.now, .due { position: absolute; inset-inline: 0; z-index: 3; pointer-events: none; }
-.now { border-top: 2px solid var(--primary-text); }
+.now, .due { position: absolute; inset-inline: 0; pointer-events: none; }
+.now { z-index: 3; border-top: 2px solid var(--primary-text); }
 .now::before { content: ""; position: absolute; top: -5px; left: -4px; width: 8px; height: 8px; border-radius: 50%; background: var(--primary-text); }
 
 .due, .flag { --flag: var(--foreground); }
 .short { --flag: var(--alarm); }
-.due { margin-top: -1px; border-top: 1px solid var(--flag); }
-.due span { position: absolute; top: -0.5rem; right: 0; display: grid; place-items: center; width: 0.95rem; height: 0.95rem; border-radius: 50%; background: var(--flag); color: var(--paper); }
+/* The line goes behind the blocks, so that it never strikes through their words. Its flag stays in front. */
+.due { height: 1px; margin-top: -1px; }
+.due::before { content: ""; position: absolute; inset: 0; z-index: 1; background: var(--flag); }
+.due span { position: absolute; top: calc(1px - 0.5rem); right: 0; z-index: 3; display: grid; place-items: center; width: 0.95rem; height: 0.95rem; border-radius: 50%; background: var(--flag); color: var(--paper); }
 .due :global(svg), .flag :global(svg) { width: 0.58rem; height: 0.58rem; }
 .flag :global(svg) { display: inline; margin-right: 0.15rem; vertical-align: -1px; }
 .flag {

@@ -1,5 +1,7 @@
 import test_tabs { css, open_blank_tab, wait }
-import ../rules/fixtures { at, dawn, friday, homework, hours, limited_essay, monday, with_essay }
+import ../rules/fixtures {
+  at, dawn, friday, homework, hours, limited_essay, monday, pin, span, wednesday, with_essay,
+}
 import ../rules/timetable { Appointment }
 import ./pages { headings, measures, open_with, open_with_session, sessions, shares }
 
@@ -24,6 +26,22 @@ test "blocks, deadlines and the present are drawn at their times" {
   }
 
   expect (tab.bounding_box(css(".session")).height - 1.5 * hour).abs() < 3.0
+}
+
+// A test can't read which of two things is drawn in front, so look at the picture for that.
+test "a deadline that crosses a session shows on both sides of its words" {
+  var (planner, essay) = limited_essay(estimate: 300, limit: none)
+  pin(edit planner, essay, span(wednesday, 1630, 1730))
+  planner.add_assignment(homework("Quiz", 60, at(wednesday, 1700)))
+  tab = open_with(planner)
+  tab.resize(1366, 900)
+  tab.screenshot("crossed-session")
+  expect sessions(tab) == ["Essay 4:30–5:30pm"]
+  block = tab.bounding_box(css(".session"))
+  line = tab.bounding_box(css(".day:nth-child(3) .due"))
+  flag = tab.bounding_box(css(".day:nth-child(3) .due span"))
+  expect line.overlaps(block) and line.x < block.x
+  expect flag.overlaps(line) and flag.x > block.x + 0.8 * block.width
 }
 
 test "the next week has the lecture again, and not the session" {
