@@ -71,7 +71,7 @@ pub view StudyHoursForm() {
   <form on.submit={save()}>
     <hgroup>
       <h2 id="dialog-title">"Study hours"</h2>
-      <p>"Your free time is these hours, less your appointments."</p>
+      <p>"Your free time is these hours, less your appointments, up to any daily limit."</p>
     </hgroup>
     <div class="study-days">
       for weekday in 0..7 {

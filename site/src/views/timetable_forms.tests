@@ -113,6 +113,9 @@ fn set_limit(tab: BrowserTab, name: Str, hours: Str, minutes: Str = "") {
 test "one entry limits every day, in one step of Undo, and filling keeps to it" {
   tab = open_with(limited_essay(limit: none).0)
   tab.click("Study hours")
+  expect tab.is_visible(
+    "Your free time is these hours, less your appointments, up to any daily limit."
+  )
   tab.type("Limit for every day, hours", "3")
   tab.click("Save")
   expect measures(tab) == ["Work 10h", "Free 15h"]
