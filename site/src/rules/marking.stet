@@ -44,12 +44,14 @@ pub fn Planner.mark(edit self, id: Int, worked: Int, now: Minute) {
       == (old self).minutes_done(was.assignment) + planned - (old self).accounted_for(was) + worked
   }
 
-  // The next mark would replace just this one's minutes, and go by the same length.
+  // The next mark would replace just this one's minutes, and go by the same start and length.
   claim if succeeds and (old @sessions).get(id) is some(was) and @sessions.get(id) is some(marked) {
     marked.assignment == was.assignment
       and marked.worked is not none
       and @accounted_for(marked) == worked
       and marked.planned_length() == was.planned_length()
+      and marked.span.start == was.span.start
+      and marked.freed >= was.freed
   }
 
   claim every other: Int {
