@@ -55,9 +55,11 @@ It gives all of the assignment's minutes that would be left out, as its card sho
 
 The proofs are about site/src/rules. Below, a session is *yours* if you've placed, begun or marked it.
 
-**An assignment's done, planned and unplanned minutes add up to its estimate.** It's proved that they do after any change, that none is negative, and that marking a session returns exactly the minutes that weren't worked. Neither marking nor finishing can change an estimate or a deadline. It's also proved that no two sessions overlap, and that none is planned past its deadline. A saved planner or a backup is checked as it's read, and isn't loaded if it breaks these rules.
+**An assignment's done, planned and unplanned minutes add up to its estimate.** It's proved that they do after any change, that none is negative, and that marking a session returns exactly the minutes that weren't worked, or takes exactly the extra ones. Neither marking nor finishing can change an estimate or a deadline. It's also proved that no two sessions overlap, and that none is planned past its deadline. A saved planner or a backup is checked as it's read, and isn't loaded if it breaks these rules.
 
-**A wrong mark can be put right.** It's proved that if a marked session is still on the calendar, and nothing else has changed, a later mark is accepted just when it would have been alone, and leaves the same done, planned and unplanned minutes. It's also proved that a mark never lengthens a session that has begun, or takes more from **Done off the calendar** than the earlier one put there, and that removing the session takes back just that, or as much as is still there. That this outlasts a reload is only tested, as are the minutes that Done and Half done stand for.
+**A wrong mark can be put right.** It's proved that if a marked session is still on the calendar, and nothing else has changed, a later mark is accepted just when it would have been alone, and leaves the same done, planned and unplanned minutes. The one exception is that a session that a mark cut short can't then have run over. It's also proved that a mark never lengthens a session that has begun, or takes more from **Done off the calendar** than the earlier one put there, and that removing the session takes back just that, or as much as is still there. That this outlasts a reload is only tested, as are the minutes that Done and Half done stand for.
+
+**A session that ran over counts in full.** It's proved that a mark for more than the planned length is accepted if, and only if, the session has ended, no mark has cut it short, it's for 24 hours at most, and the estimate has room. The session then keeps its times, all of the minutes are done and in that day's load, and **Done off the calendar** is unchanged. It's also proved that a later mark, or removing the session, takes back all of them. The field, the notices, how the block is shown, Undo, reloads and backups are only tested.
 
 **Filling never moves a session that you placed, or puts work after its deadline.** It's proved that:
 
@@ -66,7 +68,7 @@ The proofs are about site/src/rules. Below, a session is *yours* if you've place
 - It pencils in at most one session of an assignment that's shorter than its shortest sitting, and only if that leaves nothing unplanned.
 - It goes in deadline order, and misses no useful gap. If any of an assignment is left out, no stretch of one day's study time as long as its shortest sitting, or as all that's left out, is open before its deadline and within that day's limit, even if what's penciled in for less urgent work is taken away.
 
-That it takes the earliest gaps, prefers two-hour sittings, and loses nothing by its breaks is only tested. So is that an assignment that's all planned stays so, unless more urgent work has minutes to plan or a mark has put a day over its limit, and that a 24h limit fills just as no limit does.
+That it takes the earliest gaps, prefers two-hour sittings, and loses nothing by its breaks is only tested. So is that an assignment that's all planned stays so, unless more urgent work has minutes to plan or a mark has put a day over its limit, and that a 24h limit fills just as no limit does, unless a session ran over that day.
 
 **A shortage warning names the deadline and the exact minutes missing.** It's proved that each deadline with unfinished work is listed once, in order, and names just its unfinished assignments. Its work is proved to be the estimates due by then, less what's done or gone by, and its free time to be a minute-by-minute count, less what each day's limit holds back. That amount is proved too, and is zero with no limits. The shortage is the difference. Which work, sessions and minutes count is defined apart from the code, at the top of rules/outlook.stet.
 
@@ -95,7 +97,9 @@ All that the page draws is only tested, as are the clock, dragging, the forms, U
 - **A session that has gone by** counts toward the deadlines as worked until you mark it, and the page asks you to. So if you skip one, its shortage appears only once you mark it. On its card it's still planned.
 - **A session that you mark before it starts** leaves the calendar if you did any of it. If it's missed, it keeps that time blocked until you remove it.
 - **A session that you mark while it's under way** ends there if you did any of it, and the rest of its time is free again. Work beyond the minutes that have gone by counts as **Done off the calendar**.
-- **A later mark** replaces all of the earlier one, and takes back what that put in **Done off the calendar**, or as much as is still there. It goes by the length that the session had just before its first mark, and time that was freed stays free. Removing the session takes that credit back in the same way. Neither does so for a session that an older version of the page cut short, since it kept no record.
+- **A later mark** replaces all of the earlier one, and takes back what that put in **Done off the calendar**, or as much as is still there. It goes by the length that the session had just before its first mark, and time that was freed stays free. Removing the session takes that credit back in the same way. Neither does so for a session that an older version of the page cut short, since it kept no record. For the same reason, such a session can be recorded as having run over.
+- **A session that ran over** takes no more of the calendar, so its extra minutes lower free time only through a daily limit. They all count on its own day, even if you worked past midnight. A version of the page from before this feature can't read a planner that has one, so reload any tab that's been open since then.
+- **A deadline's line** goes behind the blocks that it crosses, and its flag stays in front. That's checked only by eye, in the picture that a test saves as crossed-session.png.
 - **A planned session is shorter than the shortest sitting** only if it took the last unplanned minutes, was interrupted, or you raised the limit afterward. No session or appointment crosses midnight.
 - **Filling** prefers sittings of up to two hours with breaks, and gives those up when a deadline needs the minutes. It takes the earliest gaps and doesn't search, so you may find a fit that it misses. With a two-hour gap and then a one-hour gap, a one-hour quiz takes half of the first, and an essay that needs two hours at a stretch is left out, with a warning. If starting afresh would lose a fit that you already had, it keeps the penciled times where it can. In the same way, it may leave a scrap of a day's limit that's too short for a sitting. An assignment's last few minutes go ahead of its full sittings if that's the only place for them. If short gaps would leave out more than a shortage says, the warning about gaps says how much.
 - **A new appointment or an earlier deadline** sends the planned sessions in its way back to the list, even yours, and says so. One that's under way ends at the present minute, however short that leaves it, and only the rest goes back. The page then asks how it went. A restored backup's clashes are cleared in the same way. A deadline can't be moved into the past.
