@@ -53,42 +53,75 @@ It gives all of the assignment's minutes that would be left out, as its card sho
 
 ## The rules that it keeps
 
-The proofs are about site/src/rules. Below, a session is *yours* if you've placed, begun or marked it.
+In these rules, a session is *yours* if you've placed, begun or marked it, and any other is *penciled*.
 
-**An assignment's done, planned and unplanned minutes add up to its estimate.** It's proved that they do after any change, that none is negative, and that marking a session returns exactly the minutes that weren't worked, or takes exactly the extra ones. Neither marking nor finishing can change an estimate or a deadline. It's also proved that no two sessions overlap, and that none is planned past its deadline. A saved planner or a backup is checked as it's read, and isn't loaded if it breaks these rules.
+The proofs cover the planner's rules, in site/src/rules, and not the page around them. So for every rule below, these are only tested: what the page shows, its notices, buttons and forms, dragging, the clock, Undo, saving, reloading and files. Some tests use random weeks, which run for ten days, with days off, daily limits and hours that reach midnight.
 
-**A wrong mark can be put right.** It's proved that if a marked session is still on the calendar, and nothing else has changed, a later mark is accepted just when it would have been alone, and leaves the same done, planned and unplanned minutes. The one exception is that a session that a mark cut short can't then have run over. It's also proved that a mark never lengthens a session that has begun, or takes more from **Done off the calendar** than the earlier one put there, and that removing the session takes back just that, or as much as is still there. That this outlasts a reload is only tested, as are the minutes that Done and Half done stand for.
+**An assignment's done, planned and unplanned minutes add up to its estimate.** It's proved that they do after any change, and that none is negative. It's also proved that:
 
-**A session that ran over counts in full.** It's proved that a mark for more than the planned length is accepted if, and only if, the session has ended, no mark has cut it short, it's for 24 hours at most, and the estimate has room. The session then keeps its times, all of the minutes are done and in that day's load, and **Done off the calendar** is unchanged. It's also proved that a later mark, or removing the session, takes back all of them. The field, the notices, how the block is shown, Undo, reloads and backups are only tested.
+- Marking a session returns exactly the minutes that you didn't work, or takes exactly the extra ones.
+- Neither marking nor finishing changes an estimate or a deadline.
+- No two sessions overlap, and none is planned past its deadline.
+
+A saved planner or a backup is checked as it's read, and isn't loaded if it breaks these rules.
+
+**A wrong mark can be put right,** if the session is still on the calendar and nothing else has changed. It's proved that the new mark then acts as if it were the first: it's accepted in the same cases, and leaves the same done, planned and unplanned minutes. The one exception is that a session that a mark cut short can't then have run over. Once the returned minutes have been planned again, even by filling, a higher mark can be refused.
+
+It's also proved that a mark never lengthens a session that has begun, or takes more from **Done off the calendar** than the earlier mark put there. Removing the session takes back just that, or as much as is still there. How many minutes **Done** and **Half done** stand for is only tested.
+
+**A session that ran over counts in full.** It's proved that you can record more than its length exactly when it has ended, no mark has cut it short, you record 24 hours at most, and the assignment has enough unplanned minutes for the extra. The session then keeps its times, all of the minutes are done and in that day's load, and **Done off the calendar** is unchanged. It's also proved that a later mark, or removing the session, takes them all back.
 
 **Filling never moves a session that you placed, or puts work after its deadline.** It's proved that:
 
 - It leaves your sessions alone. Each one that it adds is between now and its deadline, in your study hours and clear of appointments.
-- Afterward, no day with a penciled session that hasn't begun is over its limit.
-- It pencils in at most one session of an assignment that's shorter than its shortest sitting, and only if that leaves nothing unplanned.
-- It goes in deadline order, and misses no useful gap. If any of an assignment is left out, no stretch of one day's study time as long as its shortest sitting, or as all that's left out, is open before its deadline and within that day's limit, even if what's penciled in for less urgent work is taken away.
+- Afterward, no day with a penciled session is over its limit.
+- At most one of an assignment's penciled sessions is shorter than its shortest sitting, and only if that leaves nothing unplanned.
+- It goes in deadline order, and misses no useful gap. If it leaves out part of an assignment, then no gap before the deadline could take a sitting of it, or all that's left, within that day's limit. That's so even without the penciled sessions of less urgent work. Rearranging the other sessions might still make room.
 
-That it takes the earliest gaps, prefers two-hour sittings, and loses nothing by its breaks is only tested. So is that an assignment that's all planned stays so, unless more urgent work has minutes to plan or a mark has put a day over its limit, and that a 24h limit fills just as no limit does, unless a session ran over that day.
+It's only tested that:
 
-**A shortage warning names the deadline and the exact minutes missing.** It's proved that each deadline with unfinished work is listed once, in order, and names just its unfinished assignments. Its work is proved to be the estimates due by then, less what's done or gone by, and its free time to be a minute-by-minute count, less what each day's limit holds back. That amount is proved too, and is zero with no limits. The shortage is the difference. Which work, sessions and minutes count is defined apart from the code, at the top of rules/outlook.stet.
+- It takes the earliest gaps, prefers two-hour sittings, and loses nothing by its breaks.
+- An assignment that's all planned stays so, unless more urgent work has minutes to plan, or a mark has put a day over its limit.
+- A 24h limit fills just as no limit does, unless a session ran over that day.
 
-**A shortage never hides work that filling can't place.** It's proved that if filling would leave out part of an assignment that isn't overdue, either its deadline's shortage is at least all that's left out of the work due by then, or a warning about gaps names the assignment and its minutes. It's also proved that there's no such warning for overdue work, or where the shortage is that large. That a shortage is never more than what's left out is only tested, on random weeks, as is that the warnings read the same after filling, and agree with the cards then.
+**A shortage warning names the deadline and the exact minutes missing.** It's proved that each deadline with unfinished work is listed once, in order, and names just its unfinished assignments. Its figures are proved too:
 
-**No warning is dropped, or buried under a repeat.** It's proved that the list has each shortage and each warning about gaps that it's given just once, in the order above, and that a deadline is said to count earlier work exactly when some of that is still to do.
+- Its work is the estimates due by then, less what's done or gone by. Overdue work counts only toward its own deadline.
+- Its free time matches a minute-by-minute count, less what your daily limits hold back. With no limits, nothing is held back.
+- Its shortage is the work less the free time.
 
-**You can place a session exactly when the rules allow it.** It's proved that one is accepted if, and only if, it's between now and the deadline, within one day, clear of appointments and your other sessions, within the estimate, and long enough. Limits play no part in that. A short one is long enough if it takes the last unplanned minutes, or is moved with its length unchanged. Which reason a refusal gives, and where a drop lands, are only tested.
+The figures take an unmarked session that has gone by as worked, and ignore the clocks changing, as "Decisions and limits" explains. The top of rules/outlook.stet defines just what counts.
 
-**A limit sends back only penciled sessions, and no more than it must.** It's proved that after you place a session or save limits, each day that the change is about is within its limit or has nothing left in pencil. Apart from those that a new session covers, a session goes back if, and only if, it isn't yours and its day would still be over without the penciled ones after it. That Study hours saves its hours before its limits is only tested, as are the headings and reading a typed limit.
+**A shortage never hides work that filling can't place.** It's proved that if filling would leave out part of an assignment that isn't overdue, you get one of two warnings. Either its deadline's shortage covers all that's left out of the work due by then, or a warning about gaps names the assignment and its minutes. It's also proved that there's no warning about gaps where the shortage covers it all, or for overdue work. It's only tested that a shortage is never more than what's left out, and that after filling the warnings read the same and agree with the cards.
 
-**Planned sessions stay clear of appointments.** It's proved that after a change to the timetable or a restored backup, no planned minute from now on is during an appointment, and that no other change puts one there. This isn't checked when the page opens, so editing the browser's storage by hand could break it, as could setting the clock back.
+**No warning is dropped, or buried under a repeat.** It's proved that putting the warnings in order keeps each one just once, and gives the order above. It's also proved that a deadline is said to count earlier work exactly when some of that is still to do.
 
-**A change spares your other sessions.** It's proved that editing, finishing or deleting an assignment leaves the other assignments and their sessions alone, and that placing, marking or removing a session leaves your others alone. Of an assignment's own sessions that are yours, an edit sends back only those planned past its new deadline, and finishing removes only those that are unmarked. A new timetable sends back one of yours only if it's unmarked and an appointment is in the way of what's left of it.
+**You can place a session exactly when the rules allow it.** It's proved that one is accepted if, and only if, it's:
 
-**An interruption keeps the time that has gone by.** It's proved that no change to appointments, study hours or an assignment takes a minute that has gone by out of a session, and that a session that's sent back while it's under way ends at the present minute, unmarked. The minutes in the notice are only tested.
+- between now and the deadline, and within one day
+- clear of appointments and your other sessions
+- no longer than the assignment's unplanned minutes, plus its own if it's being moved
+- as long as the shortest sitting, unless it takes the last unplanned minutes or is moved with its length unchanged
 
-**Filling, the deadlines' figures and the warnings never panic.** That's proved, unless memory or ids run out. A backup that's near the end of its ids is refused. For all else, the proofs cover the calls that return, and that nothing panics is only tested.
+A marked session can't be moved. Study hours and limits play no part. Which reason a refusal gives is only tested.
 
-All that the page draws is only tested, as are the clock, dragging, the forms, Undo, saving and the files. The random weeks run for ten days, with days off, daily limits and hours that reach midnight.
+**A limit sends back only penciled sessions, and no more than it must.** It's proved that after you place a session or save limits, each day that the change is about is within its limit or has nothing left in pencil. It's also proved that penciled sessions go back latest first, and only until the day fits, apart from any that a new session covers. That **Study hours** saves its hours before its limits is only tested.
+
+**Planned sessions stay clear of appointments.** It's proved that after you change your appointments or study hours, or restore a backup, no planned minute from now on is during an appointment, and that no other change puts one there. This isn't checked when the page opens, so editing the browser's storage by hand could break it, as could setting the clock back.
+
+**A change spares your other sessions.** It's proved that:
+
+- Editing, finishing or deleting an assignment leaves the other assignments and their sessions alone.
+- Placing, marking or removing a session leaves your others alone.
+- Editing an assignment sends back a session of yours only if it's planned past the new deadline.
+- Finishing an assignment keeps its marked sessions. It removes all the unmarked ones.
+- New appointments or study hours send back a session of yours only if it's unmarked, and an appointment is in the way of what's left of it.
+
+**An interruption keeps the time that has gone by.** This is proved for changing appointments or study hours, and for editing an assignment. None of those takes a minute that has gone by out of a session. If one sends back a session that's under way, the session ends at the present minute, unmarked.
+
+Other changes don't keep that time. Finishing an assignment removes its unmarked sessions even if they've gone by, and deleting it removes them all. Moving or removing a session takes the whole of it. Those minutes then leave the day's load, so mark today's sessions before you finish an assignment.
+
+**Filling, the deadlines' figures and the warnings never stop with an internal error (a panic).** That's proved for working them out, unless memory or the planner's ids run out. A backup that has nearly used up its ids is refused. Everywhere else, it's only tested that there's no such error, and the proofs say only what happens when there's none.
 
 ## Decisions and limits
 
