@@ -48,3 +48,40 @@ You settled these earlier, and they're as README.md says:
 - The night that the clocks go forward counts an hour too many. From 10pm to 6am, 8h of work had no warning.
 - A saved planner that can't be read is replaced at her next change, with no way to download it.
 - A browser that's killed can lose a minute of changes. I didn't try this one.
+
+## January 8, 2027, a second review, of commit e4591b1
+
+I found one more bug, on touch screens. The code hasn't changed since the review above, so I looked where that one didn't, and didn't repeat its findings. The date and study hours are as above.
+
+### What I tried
+
+I used the built page in Chromium, and ran a test of the rules that I didn't commit.
+
+- Emulated touch: quick, slow and double taps, and scrolling from a session. Windows down to 320 pixels wide, forced colors, and whether the controls have names.
+- The arrow keys across days and weeks, a held Enter, and double clicks whose second half lands on a dialog's **Remove** or **Delete**.
+- Saved planners and backups made by five earlier builds. All loaded with the same figures.
+- Midnight passing with a form open, both clock changes, a change of time zone with the page open, and ten locales.
+- A tab that was frozen or brought back by Back while another made a change, blocked storage, and a killed browser. A mark made 2s before the kill was lost and one made 7s before was kept, which is within what README.md says.
+- 1,500 random weeks of 40 steps, with odd minutes and limits. Filling twice changed nothing, the warnings were the same before and after it, and no shortage was more than what it left out. Each backup read back the same, and **Plan a session** suggested a time that was allowed whenever an empty gap would do.
+- Making the example at every minute of a week, and dragging in large planners. A move of the pointer took 0.06s with 60 assignments, and 0.16s with 150.
+
+I didn't try another browser, a real phone, a screen reader, or importing the calendar file.
+
+### Bugs
+
+**1. A slow tap on a session moves it, though the finger never moved, and can erase the time that she has worked.**
+
+- *Input.* Use a touch screen, which I emulated at 390 by 800. It's 9:30am, and every day's limit is 3h. Essay is 5h, due Friday at 6pm, and its one session is from 8 to 10am today. Touch that session below the line for the present, and lift the finger 0.4s later without moving it. In the dialog that opens, press **Done**.
+- *Right answer.* The session is still from 8 to 10am when its dialog opens, and Work is still 3h 30m. **Done** then leaves it on the calendar until 9:30, and today reads "1h 30m of 3h". That's what a tap of 0.1s does. The help says that a click opens a session and a drag moves it, and she dragged nothing.
+- *What it did.* The dialog opened, but the session had moved to 9:30–11:30am, with no notice, and Work was 5h. **Done** then said "Done ahead of time, so that slot is free again." The session left the calendar, and today read "0m of 3h".
+- The same tap changes sessions that haven't begun. A penciled one from 10:20 to 11:20am tomorrow became 10:15–11:15am, and a tap on its bottom edge made it 10:20–11:15am. Each was then "placed by you", as was one whose times didn't change, so filling would no longer move it for more urgent work.
+- A tap of 0.2s moved nothing, and each from 0.3s to 1.2s moved the session. A mouse held still for a second moved nothing. Undo takes the move back, if she notices it.
+- The second question in the review above is about a real drag. This needs mending whichever way you answer that.
+
+### For the owner to decide
+
+I saw each of these. None breaks a stated rule.
+
+1. **A session that she moves is a new event in the next calendar file.** I exported, moved a session by a day, and exported again. Its UID had changed, and nothing canceled the old one. A calendar that imports both files should therefore show both times. Should a session keep its UID, or the page tell her to clear the old events?
+2. **A short session can be hidden by the next one.** With study hours of 7am to 11pm, in a window of 1366 by 768, I had sessions of 5, 10 and 120 minutes in a row. One pixel of the first could be clicked, and under four of the second, and neither title could be read. If she misses one that way, it counts as worked until she marks it.
+3. **"This week is an example" stays after she has replaced its work by hand.** I deleted its four assignments, added one and reloaded. The note was still there, and its only button, **Start my own**, offers to clear everything.
