@@ -1,8 +1,10 @@
 import test_tabs { BrowserTab, css, open_tab, wait }
-import ../rules/fixtures { at, friday, homework, monday, with_essay }
+import ../rules/fixtures {
+  all_in_pencil, at, friday, homework, limited_essay, monday, pin, span, tuesday, with_essay,
+}
 import ../rules/planner { Planner }
 import ./pages {
-  measures, open_with, open_with_essay, open_with_session, sessions, shares, warnings,
+  headings, measures, open_with, open_with_essay, open_with_session, sessions, shares, warnings,
 }
 
 with test_tabs
@@ -159,4 +161,54 @@ test "during a drag, the calendar is faded from the deadline on" {
   carry(tab, ".assignment h3", 0, 14.0)
   faded = tab.bounding_boxes(css(".too-late"))
   expect faded.size == 6 and (faded[0].y - tab.bounding_box(css(".due")).y).abs() < 2.0
+}
+
+fn open_on_a_phone(planner: Planner) -> BrowserTab {
+  tab = open_with(planner)
+  tab.resize(390, 800)
+  tab
+}
+
+// Rests a finger on the middle of something, a fraction of the way down it, and lifts it `stray`
+// pixels from there.
+fn touch(
+  tab: BrowserTab,
+  selector: Str,
+  down: F64,
+  rest: Duration,
+  stray: (F64, F64) = (0.0, 0.0),
+) {
+  box = tab.bounding_box(css(selector))
+  (x, y) = (box.width / 2.0, box.height * down)
+  tab.finger_down(css(selector), x, y)
+  wait(rest)
+  if stray != (0.0, 0.0) { tab.finger_move(css(selector), x + stray.0, y + stray.1) }
+  tab.finger_up()
+}
+
+test "a slow tap opens a session that's under way, and leaves it where it is" {
+  set_time_limit(120s)
+  var (planner, essay) = limited_essay(estimate: 300)
+  pin(edit planner, essay, span(monday, 800, 1000))
+  tab = open_on_a_phone(planner)
+  wait(30m)
+  touch(tab, ".session", 0.85, 400ms)
+  expect tab.count(css("dialog")) == 1 and sessions(tab) == ["Essay 8–10am"]
+  expect measures(tab)[0] == "Work 3h 30m" and tab.is_disabled("Undo")
+  tab.click("Done")
+  expect tab.is_visible("Essay, today, 8–9:30am, done") and headings(tab)[0] == "1h 30m of 3h"
+}
+
+test "a slow tap doesn't shift, shorten or pin a penciled session" {
+  set_time_limit(120s)
+  var (planner, essay) = limited_essay(estimate: 300)
+  pin(edit planner, essay, span(tuesday, 1020, 1120))
+  tab = open_on_a_phone(all_in_pencil(planner))
+  for part in [".session", ".stretch"] {
+    for (rest, stray) in [(400ms, 0.0), (400ms, 2.0), (2s, 0.0), (2s, 2.0)] {
+      touch(tab, part, 0.5, rest, stray: (0.0, stray))
+      tab.press("escape")
+      expect tab.is_visible("Essay, tomorrow, 10:20–11:20am, penciled in")
+    }
+  }
 }
