@@ -212,3 +212,44 @@ test "a slow tap doesn't shift, shorten or pin a penciled session" {
     }
   }
 }
+
+type Percent = Int where 5 <= it <= 95
+type Tenths = Int where 0 <= it <= 30
+type FewPixels = Int where -4 <= it <= 4
+
+// A card, and a session in each state, all at times that a drop would round off.
+fn with_everything_to_touch() -> Planner {
+  var (planner, essay) = limited_essay(limit: none)
+  pin(edit planner, essay, span(tuesday, 1020, 1120))
+  planner = all_in_pencil(planner)
+  planner.mark(pin(edit planner, essay, span(monday, 605, 655)), 50, at(monday, 900))
+  for when in [span(monday, 705, 755), span(monday, 820, 1020), span(monday, 1310, 1440)] {
+    pin(edit planner, essay, when)
+  }
+
+  planner
+}
+
+test "a finger that lifts about where it landed changes nothing, wherever and however long it rests" (
+  down: Percent,
+  rest: Tenths,
+  stray: (FewPixels, FewPixels),
+) {
+  set_time_limit(120s)
+  tab = open_on_a_phone(with_everything_to_touch())
+  saved = tab.stored(:local, "planner")
+  for part in [
+    ".assignment h3",
+    "[data-status=done]",
+    "[data-status=unmarked]",
+    "[aria-label*='8:20']",
+    "[aria-label*='1:10']",
+    "[aria-label*='1:10'] .stretch",
+    "[data-status=penciled]",
+    "[data-status=penciled] .stretch",
+  ] {
+    touch(tab, part, F64(down) / 100.0, 100ms * rest, stray: (F64(stray.0), F64(stray.1)))
+    tab.press("escape")
+    expect tab.stored(:local, "planner") == saved
+  }
+}
