@@ -17,6 +17,8 @@ A first visit shows an example week. Press **Missed** there to see a shortage wa
 3. Press **Fill the rest** to pencil in what's left. Move a penciled session and it becomes yours.
 4. Click a session to mark it done, half done or missed. The minutes that you didn't work go back to the list. If it ran over, type all the minutes that you worked.
 
+On a touch screen, rest your finger on a thing before you drag it. A finger or pen that lifts within 6 pixels of where it landed changes nothing, however long it rested and wherever it went in between.
+
 Every change can be undone. The **⋯** menu has help, a backup, and an export for your calendar.
 
 ## A session that ran over

@@ -1,7 +1,7 @@
 // A drag in progress. Nothing changes until the drop, so there's nothing for a cancel to undo.
 import browser
 import page
-import extra/sortable/dragging
+import extra/sortable/dragging { Point }
 import ../rules/aiming { Held }
 import ../rules/outlook
 import ../rules/planner { Placement }
@@ -11,10 +11,16 @@ import ./commands
 import ./store
 import ./week
 
+// How far a resting finger may stray. A quarter of an hour is some ten pixels on a phone.
+const stray_pixels = 6.0
+
 pub type Target = calendar(Minute) | list | nowhere
 
 pub var held: Held? = none
 pub var target = Target.nowhere
+
+// Where the finger or pen landed. It's none for a mouse.
+var touched_at: Point? = none
 
 live drag = dragging.drag<Held>(
   on.lift: lift(value),
@@ -45,7 +51,11 @@ pub live squeezed = if @placement is some(placement) {
 
 pub live assignment = if @held is some(held) { held.assignment_in(store.planner) } else { none }
 
-pub fn begin(thing: Held, event: PointerEvent) { @drag.begin(thing, event.handle) }
+pub fn begin(thing: Held, event: PointerEvent) {
+  if not @drag.begin(thing, event.handle) { return }
+  is_touch = event.touch or event.pen
+  @touched_at = if is_touch { Point { x: event.client_x, y: event.client_y } } else { none }
+}
 
 pub fn cancel() {
   @drag.stop()
@@ -60,13 +70,21 @@ fn lift(thing: Held) {
 }
 
 fn follow() {
-  @target = if minute_under_pointer() is some(minute) {
+  @target = if is_where_it_landed() {
+    :nowhere
+  } else if minute_under_pointer() is some(minute) {
     :calendar(minute)
   } else if place_in("#assignments") is some((x, y)) and is_inside(x, y) {
     :list
   } else {
     :nowhere
   }
+}
+
+// A finger or a pen lifts a thing just by resting on it, so a slow tap ends in a drop too.
+fn is_where_it_landed() -> Bool {
+  landed = @touched_at else return false
+  (@pointer.x - landed.x).hypot(@pointer.y - landed.y) <= stray_pixels
 }
 
 fn minute_under_pointer() -> Minute? {

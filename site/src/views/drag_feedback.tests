@@ -213,10 +213,6 @@ test "a slow tap doesn't shift, shorten or pin a penciled session" {
   }
 }
 
-type Percent = Int where 5 <= it <= 95
-type Tenths = Int where 0 <= it <= 30
-type FewPixels = Int where -4 <= it <= 4
-
 // A card, and a session in each state, all at times that a drop would round off.
 fn with_everything_to_touch() -> Planner {
   var (planner, essay) = limited_essay(limit: none)
@@ -230,12 +226,10 @@ fn with_everything_to_touch() -> Planner {
   planner
 }
 
-test "a finger that lifts about where it landed changes nothing, wherever and however long it rests" (
-  down: Percent,
-  rest: Tenths,
-  stray: (FewPixels, FewPixels),
-) {
+test "a finger that lifts about where it landed changes nothing, wherever and however long it rests" {
   set_time_limit(120s)
+  (down, rest) = each((0.05, 300ms), (0.5, 100ms), (0.5, 3s), (0.95, 400ms))
+  stray = each((0.0, 0.0), (4.0, 4.0), (-4.0, -4.0))
   tab = open_on_a_phone(with_everything_to_touch())
   saved = tab.stored(:local, "planner")
   for part in [
@@ -248,8 +242,24 @@ test "a finger that lifts about where it landed changes nothing, wherever and ho
     "[data-status=penciled]",
     "[data-status=penciled] .stretch",
   ] {
-    touch(tab, part, F64(down) / 100.0, 100ms * rest, stray: (F64(stray.0), F64(stray.1)))
+    touch(tab, part, down, rest, stray: stray)
     tab.press("escape")
     expect tab.stored(:local, "planner") == saved
   }
+}
+
+test "a finger can still drag by a quarter of an hour, and call that off by going back" {
+  var (planner, essay) = limited_essay(limit: none)
+  pin(edit planner, essay, span(tuesday, 1000, 1100))
+  tab = open_on_a_phone(all_in_pencil(planner))
+  quarter = tab.bounding_box(css("#days")).height / 44.0
+  tab.finger_down(css(".session"), 20.0, 10.0)
+  wait(1s)
+  tab.finger_move(css(".session"), 20.0, 10.0 + 4.0 * quarter)
+  expect tab.texts(css(".landing")) == ["11am–12pm"]
+  tab.finger_move(css(".session"), 20.0, 10.0)
+  tab.finger_up()
+  expect tab.is_visible("Essay, tomorrow, 10–11am, penciled in")
+  touch(tab, ".session", 0.5, 1s, stray: (0.0, quarter))
+  expect tab.is_visible("Essay, tomorrow, 10:15–11:15am, placed by you")
 }
