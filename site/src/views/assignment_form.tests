@@ -1,6 +1,11 @@
 import test_tabs { css, open_tab }
-import ../rules/fixtures { dawn, homework, lecture_week, morning_essay }
-import ./pages { measures, open_with, open_with_essay, open_with_session, sessions, shares }
+import ../rules/fixtures {
+  at, dawn, early_essay, homework, lecture_week, limited_essay, monday, morning_essay, pin, span,
+  tuesday,
+}
+import ./pages {
+  headings, measures, open_with, open_with_essay, open_with_session, sessions, shares,
+}
 
 with test_tabs
 
@@ -68,6 +73,34 @@ test "finishing clears an assignment's plans and its deadline" {
   tab.click("Finish Essay")
   expect shares(tab) == ["3h 20m done 0m planned 0m unplanned"]
   expect tab.count(css(".session, .deadline, .due")) == 0
+}
+
+test "finishing keeps today's work in its load, and so keeps a true warning" {
+  var (planner, _, _) = early_essay(estimate: 120, limit: 180)
+  planner.add_assignment(homework("Quiz", 180, at(monday, 1800)))
+  tab = open_with(planner)
+  tab.click("Finish Essay")
+  expect tab.is_visible("Essay, today, 6–8am, done") and tab.is_visible("Essay is finished.")
+  expect shares(tab)[1] == "2h done 0m planned 0m unplanned" and headings(tab)[0] == "2h of 3h"
+  expect tab.is_visible("120 minutes short for Quiz, due today at 6pm.")
+  tab.click("Fill the rest")
+  expect shares(tab)[0] == "0m done 1h planned 2h unplanned"
+  expect tab.is_visible("Penciled in all that fits. There's no room for 2h.")
+}
+
+test "finishing ends a session that's under way and removes one to come, in one step of Undo" {
+  var (planner, essay) = limited_essay(estimate: 300)
+  pin(edit planner, essay, span(monday, 700, 1000))
+  pin(edit planner, essay, span(tuesday, 900, 1000))
+  planner.add_assignment(homework("Quiz", 180, at(monday, 1800)))
+  tab = open_with(planner)
+  tab.click("Finish Essay")
+  expect tab.is_visible("Essay, today, 7–9am, done") and sessions(tab) == ["Essay 2h done"]
+  expect shares(tab)[1] == "5h done 0m planned 0m unplanned" and headings(tab)[0] == "2h of 3h"
+  expect tab.is_visible("120 minutes short for Quiz, due today at 6pm.")
+  tab.click("Undo")
+  expect sessions(tab) == ["Essay 7–10am", "Essay 9–10am"] and tab.is_disabled("Undo")
+  expect shares(tab)[1] == "0m done 4h planned 1h unplanned"
 }
 
 test "deleting closes the form in every tab, and can be undone" {
