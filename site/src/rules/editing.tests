@@ -62,7 +62,7 @@ test "a change to an assignment or a session that has been deleted is refused" {
   deleted = copy planner.assignments[essay]
   planner.remove_assignment(essay)
   expect planner.edit_assignment(essay, deleted, dawn) fails :gone
-  expect planner.finish(essay) fails :gone
+  expect planner.finish(essay, dawn) fails :gone
   expect planner.mark(id, 0, dawn) fails :gone
   expect pin(edit planner, essay, span(monday, 900, 1000)) fails :gone
 }

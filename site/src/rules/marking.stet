@@ -150,7 +150,7 @@ pub proof fn only_the_last_mark_counts(
 }
 
 // Counts all that's left of an assignment as done, and frees the time that was planned for it.
-pub fn Planner.finish(edit self, id: Int) {
+pub fn Planner.finish(edit self, id: Int, now: Minute) {
   claim if succeeds { @unplanned(id) == 0 }
   claim if succeeds {
     every _, it in @sessions { it.assignment != id or not it.is_planned() }
@@ -163,6 +163,17 @@ pub fn Planner.finish(edit self, id: Int) {
   // The sessions that she has marked stay on the calendar.
   claim every other, session in old @sessions {
     session.worked is none or @sessions.get(other) == session
+  }
+
+  // No minute that has gone by leaves its session, or stops counting as worked.
+  claim every other, was in old @sessions {
+    if was.span.start < now {
+      gone_by = min(now, was.span.end) - was.span.start
+      @sessions.get(other) is some(it)
+        and (it.assignment, it.span.start) == (was.assignment, was.span.start)
+        and it.span.end - it.span.start >= gone_by
+        and (it.worked else gone_by) == (was.worked else gone_by)
+    }
   }
 
   if not @assignments.has(id) { fail Refusal.gone }

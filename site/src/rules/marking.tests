@@ -112,7 +112,7 @@ test "finishing keeps the record, and clears the plans" {
   first = pin(edit planner, essay, span(monday, 1300, 1400))
   pin(edit planner, essay, span(monday, 2100, 2200))
   planner.mark(first, 30, evening)
-  planner.finish(essay)
+  planner.finish(essay, evening)
   expect split(planner, essay) == (200, 0, 0) and planner.sessions.keys() == [first]
 }
 

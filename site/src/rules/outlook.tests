@@ -24,7 +24,7 @@ test "a shared deadline has one outlook, which names what's unfinished" {
   var (planner, essay) = with_essay()
   planner.add_assignment(homework("Lab", 100, at(tuesday, 1200)))
   expect outlooks(planner, dawn).map(it => it.titles.join("+")) == ["Essay+Lab"]
-  planner.finish(essay)
+  planner.finish(essay, dawn)
   expect outlooks(planner, dawn).map(it => it.titles.join("+")) == ["Lab"]
 }
 

@@ -154,7 +154,7 @@ fn take_step(edit planner: Planner, edit now: Minute, step: Step) {
     :limit_date(day, cap) => {
       planner.set_date_limit(monday + day, cap.map(it => DateLimit { minutes: limit_of(it) }), now)
     }
-    :finish(which) => planner.finish(pick(assignments, which))
+    :finish(which) => planner.finish(pick(assignments, which), now)
     :pass_time(size) => now += size * 31
     :begin(which) => {
       span = planner.sessions[pick(sessions, which)].span
@@ -296,6 +296,29 @@ test "no change to appointments, study hours or a deadline changes the work that
     for id, _ in before.assignments {
       expect work_left(after, id, now) == work_left(before, id, now)
     }
+  }
+}
+
+// Returns the part of each session that has gone by, with its assignment.
+fn time_gone_by(planner: Planner, now: Int) -> List<(Int, Int, Int)> {
+  begun = planner.sessions_in_order().filter(it => it.span.start < now)
+  begun.map(it => (it.assignment, it.span.start, min(it.span.end, now)))
+}
+
+test "only deleting, moving or removing takes a minute that has gone by out of a session" (
+  week: Week,
+  steps: List<Step>,
+  which: Pick,
+  changes: List<Step>,
+) {
+  set_time_limit(120s)
+  (filled, then) = after_steps(week, steps + [:fill])
+  var before = filled, midway: Minute = then
+  take_step(edit before, edit midway, :begin(which)) catch Refusal(_) { return }
+  for change in changes.filter(it => it is not :delete(_) | :move(_, _) | :remove(_)) {
+    var after = copy before, now: Minute = midway
+    take_step(edit after, edit now, change) catch Refusal(_) { continue }
+    expect time_gone_by(after, now) == time_gone_by(before, now)
   }
 }
 

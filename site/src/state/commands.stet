@@ -96,7 +96,7 @@ pub fn remove_assignment(id: Int) {
 }
 
 pub fn finish(id: Int) {
-  store.change((it, _) => it.finish(id)) catch refusal { return report(refusal) }
+  store.change((it, now) => it.finish(id, now)) catch refusal { return report(refusal) }
   toasts.show("{store.planner.assignments[id].title} is finished.", kind: :success)
 }
 
