@@ -16,6 +16,7 @@ A first visit shows an example week. Press **Missed** there to see a shortage wa
 2. Drag an assignment into a gap, once for each session. Drag a session to move it, pull its bottom edge to stretch it, or drag it back to the list. Forms and the arrow keys do the same.
 3. Press **Fill the rest** to pencil in what's left. Move a penciled session and it becomes yours.
 4. Click a session to mark it done, half done or missed. The minutes that you didn't work go back to the list. If it ran over, type all the minutes that you worked.
+5. Press the tick on a card to finish its assignment. Its unmarked sessions that have begun are marked as **Done** would mark them, and those that haven't are removed.
 
 On a touch screen, rest your finger on a thing before you drag it. A finger or pen that lifts within 6 pixels of where it landed changes nothing, however long it rested and wherever it went in between.
 
@@ -116,12 +117,12 @@ A marked session can't be moved. Study hours and limits play no part. Which reas
 - Editing, finishing or deleting an assignment leaves the other assignments and their sessions alone.
 - Placing, marking or removing a session leaves your others alone.
 - Editing an assignment sends back a session of yours only if it's planned past the new deadline.
-- Finishing an assignment keeps its marked sessions. It removes all the unmarked ones.
+- Finishing an assignment keeps its marked sessions. It marks the unmarked ones that have begun as done, and removes the rest.
 - New appointments or study hours send back a session of yours only if it's unmarked, and an appointment is in the way of what's left of it.
 
 **An interruption keeps the time that has gone by.** This is proved for changing appointments or study hours, and for editing an assignment. None of those takes a minute that has gone by out of a session. If one sends back a session that's under way, the session ends at the present minute, unmarked.
 
-Other changes don't keep that time. Finishing an assignment removes its unmarked sessions even if they've gone by, and deleting it removes them all. Moving or removing a session takes the whole of it. Those minutes then leave the day's load, so mark today's sessions before you finish an assignment.
+**Finishing an assignment keeps that time too.** It's proved that every minute that has gone by stays in its session, and counts as worked unless you've marked it otherwise. It's only tested that no other change takes such a minute, apart from deleting an assignment and moving or removing a session.
 
 **Filling, the deadlines' figures and the warnings never stop with an internal error (a panic).** That's proved for working them out, unless memory or the planner's ids run out. A backup that has nearly used up its ids is refused. Everywhere else, it's only tested that there's no such error, and the proofs say only what happens when there's none.
 

@@ -149,6 +149,13 @@ pub proof fn only_the_last_mark_counts(
   }
 }
 
+// A session that has begun and is unmarked, once she has pressed Done.
+spec fn as_done(session: Session, now: Minute) -> Session {
+  span = Span { ..session.span, end: min(session.span.end, now) }
+  to_come = session.span.end - span.end
+  Session { ..session, span, worked: span.end - span.start, freed: to_come, ahead: to_come }
+}
+
 // Counts all that's left of an assignment as done, and frees the time that was planned for it.
 pub fn Planner.finish(edit self, id: Int, now: Minute) {
   claim if succeeds { @unplanned(id) == 0 }
@@ -157,12 +164,19 @@ pub fn Planner.finish(edit self, id: Int, now: Minute) {
   }
 
   claim succeeds == (old @assignments).has(id)
-  claim @adds_no_session_to(old self) and @changes_only(id, old self)
+  claim @changes_only(id, old self) and every other, _ in @sessions { (old @sessions).has(other) }
   claim @only_credits(old self, 0)
 
-  // The sessions that she has marked stay on the calendar.
-  claim every other, session in old @sessions {
-    session.worked is none or @sessions.get(other) == session
+  // The sessions that she has marked stay on the calendar, and its others are done if they've
+  // begun.
+  claim every other, was in old @sessions {
+    if was.worked is not none or was.assignment != id {
+      @sessions.get(other) == was
+    } else if was.span.start < now {
+      @sessions.get(other) == as_done(was, now)
+    } else {
+      not @sessions.has(other)
+    }
   }
 
   // No minute that has gone by leaves its session, or stops counting as worked.
@@ -177,6 +191,12 @@ pub fn Planner.finish(edit self, id: Int, now: Minute) {
   }
 
   if not @assignments.has(id) { fail Refusal.gone }
+  for other, session in copy @sessions {
+    if session.assignment == id and session.is_planned() and session.span.start < now {
+      @mark(other, session.span.minutes(), now)
+    }
+  }
+
   @release(it => it.assignment == id and it.is_planned())
   rest = @unplanned(id)
   @assignments[id].credited += rest

@@ -1,5 +1,6 @@
 import ./fixtures {
-  at, dawn, early_essay, hours, monday, morning_essay, pin, span, split, tuesday, with_essay,
+  all_in_pencil, at, dawn, early_essay, hours, monday, morning_essay, pin, span, split, tuesday,
+  with_essay,
 }
 
 const evening = at(monday, 2000)
@@ -114,6 +115,18 @@ test "finishing keeps the record, and clears the plans" {
   planner.mark(first, 30, evening)
   planner.finish(essay, evening)
   expect split(planner, essay) == (200, 0, 0) and planner.sessions.keys() == [first]
+}
+
+test "finishing marks what has begun just as Done would, and removes what starts this minute" {
+  var (planner, essay, early) = early_essay()
+  later = pin(edit planner, essay, span(monday, 900, 1000))
+  if each(false, true) { planner = all_in_pencil(planner) }
+  now = at(monday, each(900, 901, 959, 1000))
+  var by_hand = copy planner
+  by_hand.mark(early, 120, now)
+  if now > at(monday, 900) { by_hand.mark(later, 60, now) } else { by_hand.remove_session(later) }
+  planner.finish(essay, now)
+  expect planner.has_same_sessions(by_hand) and split(planner, essay) == (300, 0, 0)
 }
 
 test "a session waits to be marked from the minute that it ends" {
