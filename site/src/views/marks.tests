@@ -250,6 +250,67 @@ test "she can record 24 hours, and no more" {
   expect shares(tab) == ["24h done 0m planned 6h unplanned"]
 }
 
+fn record_early(tab: BrowserTab, minutes: Int) {
+  tab.press_in(css("[aria-label*='6–8am']"), "enter")
+  tab.type("Or the minutes you worked", "{minutes}")
+  tab.click("Record")
+}
+
+test "extra minutes erase the latest penciled sessions, in one step of Undo" {
+  tab = open_with(early_essay().0)
+  tab.click("Fill the rest")
+  filled = sessions(tab)
+  expect filled == ["Essay 6–8am", "Essay 9–11am", "Essay 11:15am–12:15pm"]
+  record_early(tab, 150)
+  expect tab.is_visible("2h 30m of Essay done, 30m more than planned.")
+  expect tab.is_visible("Erased 1h of penciled Essay to make room.")
+  expect tab.is_visible("Essay, today, 9–11am, penciled in")
+  expect shares(tab) == ["2h 30m done 2h planned 30m unplanned"]
+  tab.click("Undo")
+  expect sessions(tab) == filled
+
+  record_early(tab, 301)
+  expect tab.texts(css("dialog .alert"))
+    == ["The estimate leaves only 5h for this session. Raise the estimate to record more."]
+  expect sessions(tab) == filled
+  tab.click("Close")
+  record_early(tab, 300)
+  expect tab.is_visible("Erased 3h of penciled Essay to make room.")
+  expect sessions(tab) == ["Essay 5h done"] and shares(tab) == ["5h done 0m planned 0m unplanned"]
+}
+
+test "a session that was missed by mistake can be done after filling, and the pencil stays erased" {
+  tab = open_with(early_essay().0)
+  tab.click("Missed")
+  tab.click("Fill the rest")
+  expect sessions(tab)[1..] == ["Essay 9–11am", "Essay 11:15am–1:15pm", "Essay 1:30–2:30pm"]
+  tab.press_in("Essay, today, 6–8am, missed", "enter")
+  tab.click("Done")
+  expect tab.is_visible("2h of Essay done.")
+  expect tab.is_visible("Erased 3h of penciled Essay to make room.")
+  expect shares(tab) == ["2h done 2h planned 1h unplanned"]
+  tab.press_in("Essay, today, 6–8am, done", "enter")
+  tab.click("Half done")
+  expect shares(tab) == ["1h done 2h planned 2h unplanned"]
+}
+
+test "a refused mark keeps its dialog open, and says if her other sessions are in the way" {
+  var (planner, essay, _) = early_essay()
+  pin(edit planner, essay, span(tuesday, 900, 1100))
+  planner.fill(at(monday, 900))
+  tab = open_with(planner)
+  saved = tab.stored(:local, "planner")
+  record_early(tab, 181)
+  expect tab.texts(css("dialog .alert")) == [
+    "The estimate leaves only 3h for this session. Raise the estimate to record more, or shorten or remove another of its sessions.",
+  ]
+  expect tab.value("Or the minutes you worked") == "181" and tab.stored(:local, "planner") == saved
+  tab.type("Or the minutes you worked", "180")
+  tab.click("Record")
+  expect tab.is_visible("Erased 1h of penciled Essay to make room.")
+  expect shares(tab) == ["3h done 2h planned 0m unplanned"] and tab.count(role(:dialog)) == 0
+}
+
 test "she's told what to do if the estimate has no room for the extra minutes" {
   tab = open_with(early_essay().0)
   record(tab, 301)
