@@ -92,12 +92,13 @@ pub fn Planner.mark(edit self, id: Int, worked: Int, now: Minute) {
   }
 
   // Only a session that has run its course takes more than its length, and then up to 24 hours.
-  // Every mark is limited too by what's planned or done elsewhere.
+  // Every mark is limited too by what she has placed, begun or done elsewhere, but never by pencil.
   claim succeeds
     == ((old @sessions).get(id) is some(was)
       and 0 <= worked <= 24 * 60
       and (worked <= was.planned_length() or was.has_run_its_course(now))
-      and worked <= (old self).left_to_plan(was.assignment) + (old self).accounted_for(was))
+      and worked
+        <= (old self).left_or_penciled(was.assignment, now) + (old self).accounted_for(was))
 
   session = @sessions.get(id) else fail Refusal.gone
   (owner, span, length) = (session.assignment, session.span, session.planned_length())

@@ -98,6 +98,13 @@ pub spec fn Planner.left_to_plan(self, id: Int) -> Int {
   assignment.estimate - assignment.credited - @sessions.values().sum(it => it.share_of(id))
 }
 
+// An assignment's minutes that are either unplanned, or only penciled in.
+spec fn Planner.left_or_penciled(self, id: Int, now: Minute) -> Int {
+  assignment = @assignments.get(id) else return 0
+  hers = @sessions.values().sum(it => if it.is_hers(now) { it.share_of(id) } else { 0 })
+  assignment.estimate - assignment.credited - hers
+}
+
 spec fn Planner.minutes_done(self, id: Int) -> Int {
   assignment = @assignments.get(id) else return 0
   assignment.credited

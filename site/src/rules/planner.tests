@@ -366,6 +366,42 @@ test "several marks of a session, with reloads between them, count as the last a
   expect planner.progress(session.assignment).done == was.done
 }
 
+test "a mark is refused only if it would be with no pencil, and erases no more than it needs" (
+  week: Week,
+  steps: List<Step>,
+  which: Pick,
+  first: Quarters,
+  size: Length,
+) {
+  set_time_limit(120s)
+  var (before, now) = after_steps(week, steps + [:fill])
+  id = pick(before.sessions.keys(), which) catch Refusal(_) { return }
+  session = copy before.sessions[id]
+  now = max(now, session.span.end)
+  before.mark(id, session.span.minutes() * first / 7, now) catch Refusal(_) { return }
+  before.fill(now)
+
+  worked = size * size * 7
+  var after = copy before, bare = copy before
+  bare.clear_tentative(now)
+  bare.mark(id, worked, now) catch Refusal(_) {
+    expect after.mark(id, worked, now) fails _
+    expect after == before
+    return
+  }
+
+  // The pencil goes back on, earliest first, for as long as the estimate has room for it.
+  var room = bare.progress(session.assignment).unplanned, expected = bare.sessions.values()
+  for penciled in before.sessions_in_order().filter(it => it.is_tentative(now)) {
+    if penciled.assignment == session.assignment { room -= penciled.span.minutes() }
+    if penciled.assignment != session.assignment or room >= 0 { expected.push(penciled) }
+  }
+
+  after.mark(id, worked, now)
+  expect after.sessions_in_order() == expected.sorted_by(it => it.span.start)
+  expect after.assignments == bare.assignments
+}
+
 test "if any sitting will do, filling leaves out exactly the worst shortage" (
   week: Week,
   steps: List<Step>,
