@@ -28,7 +28,11 @@ Once a session has ended, **Or the minutes you worked** takes more than its leng
 
 All of the minutes count as done, and toward the load of the session's day. The block keeps its times, and is shown as done. A later mark, or **Remove**, takes them all back.
 
-**The extra minutes come out of the assignment's unplanned ones.** If it has too few, as it may after filling, the mark is refused, since a mark never changes an estimate or another session. Raise the estimate, or remove another of its sessions, and record it again.
+## When a mark needs more minutes
+
+A session that ran over, or a mark that you raise, takes its extra minutes from the assignment's unplanned ones. **If it has too few, its pencil gives way.** That assignment's penciled sessions that haven't begun are erased, whole and latest first, until there are enough, and the page says how much went. Undo brings them back along with the mark, but a later mark doesn't.
+
+If erasing all of them wouldn't be enough, the mark is refused and nothing is erased. The dialog stays open, and advises raising the estimate. If the assignment has other unmarked sessions that you've placed or begun, it also advises shortening or removing one.
 
 ## Daily limits
 
@@ -38,7 +42,7 @@ In **Study hours**, each weekday can have a limit, in whole minutes from 0 to 24
 
 **Filling** adds nothing that would take a day past its limit, even to save a deadline. Urgent work has first call on a day's minutes.
 
-**You may go over by hand.** A limit never refuses a session, or removes one that you've placed, begun or marked. If you place, move or stretch a session and its day is then over, or save limits that leave a day over, that day's penciled sessions that haven't begun go back to the list. They go whole, latest first, until the day is within its limit or none is left. A mark sends no other session back.
+**You may go over by hand.** A limit never refuses a session, or removes one that you've placed, begun or marked. If you place, move or stretch a session and its day is then over, or save limits that leave a day over, that day's penciled sessions that haven't begun go back to the list. They go whole, latest first, until the day is within its limit or none is left. A mark sends nothing back for a limit.
 
 **Free time** on a day with a limit counts the open study minutes before the deadline only up to the limit, less the load of the sessions that you've placed, begun or marked that day, and never below zero. Your sessions for that deadline's work still count, even beyond the limit. Where this lowers a deadline's free time, its warnings end with how much: "Your daily limits hold back 12h."
 

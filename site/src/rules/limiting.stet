@@ -5,6 +5,11 @@ pub spec fn Planner.total_load(self, day: Int) -> Int {
   @sessions.values().sum(it => it.weight_on(day))
 }
 
+// The part of a day's load that she has placed, begun or marked.
+spec fn Planner.her_load(self, day: Int, now: Minute) -> Int {
+  @sessions.values().sum(it => if it.is_hers(now) { it.weight_on(day) } else { 0 })
+}
+
 // A day is either within its limit, or has nothing left on it that's only penciled in.
 spec fn Planner.respects_limit(self, day: Int, now: Minute) -> Bool {
   limit = @timetable.most_work(day) else return true

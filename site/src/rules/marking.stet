@@ -28,14 +28,32 @@ fn Planner.still_credited(self, session: Session) -> Int {
 }
 
 // Records the minutes that she worked. Any of the session's that she didn't work go back to the
-// list, and any beyond its length come out of the list. What stays on the calendar can be marked
-// again, which replaces all of this mark.
+// list, and any beyond its length come out of the list, or failing that, out of its assignment's
+// pencil. What stays on the calendar can be marked again, which replaces all of this mark but the
+// erasing.
 pub fn Planner.mark(edit self, id: Int, worked: Int, now: Minute) {
   claim if fails { identical(self, old self) }
+
+  // If there are enough unplanned minutes, only those change, and no other session does.
   claim if succeeds and (old @sessions).get(id) is some(was) {
-    @unplanned(was.assignment)
-      == (old self).unplanned(was.assignment) + (old self).accounted_for(was) - worked
+    left = (old self).left_to_plan(was.assignment) + (old self).accounted_for(was) - worked
+    if left >= 0 {
+      @left_to_plan(was.assignment) == left and every other: Int {
+        other == id or @sessions.get(other) == (old @sessions).get(other)
+      }
+    } else {
+      @has_erased_just_enough(old self, was.assignment, @left_to_plan(was.assignment), now)
+    }
   }
+
+  // It never changes another assignment's sessions, or another that she has placed, begun or
+  // marked.
+  claim if (old @sessions).get(id) is some(was) { @changes_only(was.assignment, old self) }
+  claim every other, session in old @sessions {
+    if other != id and session.is_hers(now) { @sessions.get(other) == session }
+  }
+
+  claim every other, session in @sessions { other == id or (old @sessions).get(other) == session }
 
   // No other session's minutes move between planned and done.
   claim if succeeds and (old @sessions).get(id) is some(was) {
@@ -54,11 +72,6 @@ pub fn Planner.mark(edit self, id: Int, worked: Int, now: Minute) {
       and marked.freed >= was.freed
   }
 
-  claim every other: Int {
-    other == id or @sessions.get(other) == (old @sessions).get(other)
-  }
-
-  claim if (old @sessions).get(id) is some(was) { @changes_only(was.assignment, old self) }
   claim @only_credits(old self, (old @sessions).get(id)?.ahead else 0)
 
   // A session that's missed or over keeps its time, and one that's under way ends now.
@@ -79,7 +92,7 @@ pub fn Planner.mark(edit self, id: Int, worked: Int, now: Minute) {
   claim if succeeds and (old @sessions).get(id) is some(was) and was.has_run_its_course(now) {
     @assignments == old @assignments and every day: Int {
       added = if day == was.span.start.floor_div(1440) { worked } else { 0 }
-      @total_load(day) == (old self).total_load(day) - was.weight_on(day) + added
+      @her_load(day, now) == (old self).her_load(day, now) - was.weight_on(day) + added
     }
   }
 
@@ -102,8 +115,19 @@ pub fn Planner.mark(edit self, id: Int, worked: Int, now: Minute) {
 
   session = @sessions.get(id) else fail Refusal.gone
   (owner, span, length) = (session.assignment, session.span, session.planned_length())
-  available = min(session.longest_mark(now), @unplanned(owner) + @accounted_for(session))
-  if not (0 <= worked <= available) { fail Refusal.too_long(available) }
+  longest = session.longest_mark(now)
+  if not (0 <= worked <= longest) { fail Refusal.too_long(longest) }
+
+  available = @unplanned(owner) + @penciled(owner, now) + @accounted_for(session)
+  if worked > available {
+    has_other_plans = @sessions.any((other, it) => {
+      other != id and it.assignment == owner and it.is_planned() and not it.is_tentative(now)
+    })
+
+    fail Refusal.over_estimate(available, has_other_plans)
+  }
+
+  @erase_pencil(owner, worked - @accounted_for(session), now)
   taken_back = @still_credited(session)
 
   // Work that's done ahead of time no longer needs its place on the calendar. A session that she
@@ -120,6 +144,47 @@ pub fn Planner.mark(edit self, id: Int, worked: Int, now: Minute) {
   }
 }
 
+// Returns the minutes of an assignment's penciled sessions that haven't begun.
+fn Planner.penciled(self, id: Int, now: Minute) -> Int {
+  require @assignments.has(id)
+  claim result == @left_or_penciled(id, now) - @left_to_plan(id) and result >= 0
+
+  @sessions.values().sum(it => if it.is_tentative(now) { it.share_of(id) } else { 0 })
+}
+
+// Erases an assignment's penciled sessions, latest first, until it has that many minutes unplanned.
+fn Planner.erase_pencil(edit self, owner: Int, needed: Int, now: Minute) {
+  while @unplanned(owner) < needed {
+    ids = @sessions.keys()
+      .filter(id => @sessions[id].assignment == owner and @sessions[id].is_tentative(now))
+    @remove_session(
+      ids.max_by(id => @sessions[id].span.start) else panic("there's too little pencil")
+    )
+  }
+}
+
+// The assignment's penciled sessions that have gone all came after those that stay, and the
+// earliest of them wouldn't fit in the minutes that are spare.
+spec fn Planner.has_erased_just_enough(
+  self,
+  before: Planner,
+  owner: Int,
+  spare: Int,
+  now: Minute,
+) -> Bool {
+  any id, earliest in before.sessions {
+    not @sessions.has(id)
+      and earliest.assignment == owner
+      and not earliest.is_hers(now)
+      and earliest.span.end - earliest.span.start > spare
+      and every other, it in before.sessions {
+        if it.assignment == owner and not it.is_hers(now) {
+          @sessions.has(other) == (it.span.start < earliest.span.start)
+        }
+      }
+  }
+}
+
 // Returns none if the mark is refused.
 spec fn after_marking(planner: Planner, id: Int, worked: Int, now: Minute) -> Planner? {
   var after = planner
@@ -128,8 +193,9 @@ spec fn after_marking(planner: Planner, id: Int, worked: Int, now: Minute) -> Pl
 }
 
 // Once a session has been marked, a later mark is accepted or refused just as it would have been
-// alone, and leaves the same minutes, except that a session that was cut short can't have run over.
-// This holds for any planner, and so for any number of marks.
+// alone, and leaves the same minutes, except that a session that was cut short can't have run over,
+// and pencil that was erased stays erased. This holds for any planner, and so for any number of
+// marks.
 pub proof fn only_the_last_mark_counts(
   planner: Planner,
   id: Int,
@@ -141,11 +207,15 @@ pub proof fn only_the_last_mark_counts(
   claim if after_marking(planner, id, first, then) is some(marked)
       and marked.sessions.get(id) is some(session) {
     owner = session.assignment
+    room = planner.left_to_plan(owner) + planner.accounted_for(planner.sessions[id])
     match (after_marking(marked, id, last, now), after_marking(planner, id, last, now)) {
-      (some(again), some(alone)) => again.progress(owner) == alone.progress(owner)
+      (some(again), some(alone)) => again.progress(owner).done == alone.progress(owner).done
+        and (max(first, last) > room or again.progress(owner) == alone.progress(owner))
       (none, none) => true
       (none, some(_)) => session.freed > 0 and last > session.planned_length()
-      else => false
+
+      // The first mark may have erased a session that would have begun by now.
+      (some(_), none) => first > room and then < now
     }
   }
 }

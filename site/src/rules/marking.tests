@@ -1,6 +1,6 @@
 import ./fixtures {
-  all_in_pencil, at, dawn, early_essay, hours, monday, morning_essay, pin, span, split, tuesday,
-  with_essay,
+  all_in_pencil, at, dawn, early_essay, homework, hours, monday, morning_essay, pin, span, split,
+  tuesday, with_essay,
 }
 
 const evening = at(monday, 2000)
@@ -14,7 +14,7 @@ test "done, half done and missed each return the right minutes to the list" {
   expect split(planner, essay) == (45, 0, 155)
   planner.mark(id, 0, evening)
   expect split(planner, essay) == (0, 0, 200)
-  expect planner.mark(id, 201, evening) fails :too_long(200)
+  expect planner.mark(id, 201, evening) fails :over_estimate(200, false)
 }
 
 test "a session can run over from the minute that it ends, by up to 24 hours in all" {
@@ -59,21 +59,37 @@ test "extra minutes can use up even a limit of 24 hours, but not a day that has 
   expect planner.load(monday) == load
 }
 
-test "extra minutes come only from the unplanned ones, and send no session back" {
+test "extra minutes that are unplanned erase nothing, even on a day that they put over" {
   var (planner, essay, id) = early_essay(limit: 180)
   planner.fill(at(monday, 900))
-  expect planner.mark(id, 121, at(monday, 900)) fails :too_long(120)
   planner.edit_assignment(essay, Assignment { ..planner.assignments[essay], estimate: 330 }, dawn)
   planner.mark(id, 150, at(monday, 900))
   expect split(planner, essay) == (150, 180, 0) and planner.load(monday) == 210
 }
 
-test "missed minutes that were planned again can't also be done" {
+test "a penciled session gives way to a mark until it has begun, and then it's hers" {
+  var (planner, essay, id) = early_essay(estimate: 180)
+  planner.fill(at(monday, 900))
+  expect planner.mark(id, 121, at(monday, 901)) fails :over_estimate(120, true)
+  expect planner.mark(id, 181, at(monday, 900)) fails :over_estimate(180, false)
+  planner.mark(id, 121, at(monday, 900))
+  expect split(planner, essay) == (121, 0, 59)
+}
+
+test "a refusal tells of no other plans if the rest are marked, or another assignment's" {
+  var (planner, essay, id) = early_essay()
+  planner.mark(pin(edit planner, essay, span(monday, 800, 900)), 60, evening)
+  quiz = planner.add_assignment(homework("Quiz", 60, at(tuesday, 1800)))
+  pin(edit planner, quiz, span(tuesday, 900, 1000))
+  expect planner.mark(id, 241, evening) fails :over_estimate(240, false)
+}
+
+test "missed minutes that she has placed again can't also be done" {
   var (planner, essay) = with_essay()
   id = pin(edit planner, essay, span(monday, 1300, 1430))
   planner.mark(id, 0, evening)
   pin(edit planner, essay, span(monday, 2000, 2300))
-  expect planner.mark(id, 90, evening) fails :too_long(20)
+  expect planner.mark(id, 90, evening) fails :over_estimate(20, true)
 }
 
 test "work done early frees its time, and a session she can't make keeps it blocked" {

@@ -50,6 +50,7 @@ pub type Refusal =
   | too_short(shortest: Int)
   | too_long(available: Int)
   | estimate_too_low(least: Int)
+  | over_estimate(available: Int, has_other_plans: Bool)
 
 // Whether what's still to come of each planned session is clear of appointments. This depends on
 // the time, so it can't be a claim on the type.

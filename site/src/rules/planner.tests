@@ -324,7 +324,7 @@ test "only deleting, moving or removing takes a minute that has gone by out of a
 
 type Quarters = Int where 0 <= it <= 7
 
-test "several marks of a session, with reloads between them, count as the last alone" (
+test "several marks of a session, with reloads between them, count as the last, less what they erased" (
   week: Week,
   steps: List<Step>,
   which: Pick,
@@ -342,14 +342,27 @@ test "several marks of a session, with reloads between them, count as the last a
   session = before.sessions[id]
   was = before.progress(session.assignment)
   var planner = copy before, now: Minute = max(then, session.span.start + 1), is_cut_short = false
+  var erased = 0
   for (quarters, delay) in marks {
     worked = session.span.minutes() * quarters / 4
     now += delay * 5
     extra = worked - session.span.minutes()
     can_run_over = now >= session.span.end and not is_cut_short
-    if extra > 0 and not (can_run_over and worked <= 1440 and extra <= was.unplanned) {
+    if extra > 0 and not (can_run_over and worked <= 1440) {
       expect planner.mark(id, worked, now) fails :too_long(_)
       continue
+    }
+
+    pencil = planner.sessions_in_order()
+      .filter(it => it.assignment == session.assignment and it.is_tentative(now))
+      .map(it => it.span.minutes())
+    if extra > was.unplanned + erased + pencil.sum() {
+      expect planner.mark(id, worked, now) fails :over_estimate(_, _)
+      continue
+    }
+
+    for minutes in pencil.reversed() {
+      if extra > was.unplanned + erased { erased += minutes }
     }
 
     planner.mark(id, worked, now)
@@ -357,8 +370,8 @@ test "several marks of a session, with reloads between them, count as the last a
     if worked > 0 and now < session.span.end { is_cut_short = true }
     expect planner.progress(session.assignment) == Progress {
       done: was.done + worked,
-      planned: was.planned - session.span.minutes(),
-      unplanned: was.unplanned + session.span.minutes() - worked,
+      planned: was.planned - session.span.minutes() - erased,
+      unplanned: was.unplanned + session.span.minutes() - worked + erased,
     }
   }
 

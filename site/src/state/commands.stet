@@ -46,14 +46,11 @@ pub fn place(placement: Placement) {
 }
 
 pub fn mark(id: Int, worked: Int) {
-  session = copy (store.planner.sessions.get(id) else return report(:gone))
-  returned = store.planner.accounted_for(session) - worked
+  before = copy store.planner
+  session = before.sessions.get(id) else fail Refusal.gone
+  returned = before.accounted_for(session) - worked
   extra = worked - session.planned_length()
-  store.change((it, now) => it.mark(id, worked, now)) catch refusal {
-    if extra <= 0 { return report(refusal) }
-    toasts.show("{wording.reason(refusal)} Raise the estimate to record more.")
-    return
-  }
+  store.change((it, now) => it.mark(id, worked, now))
 
   title = store.planner.assignments[session.assignment].title
   ahead = worked - (store.planner.sessions.get(id)?.worked else 0)
@@ -69,6 +66,12 @@ pub fn mark(id: Int, worked: Int) {
     toasts.show("{all} of {title} done, {early} of it ahead of time.", kind: :success)
   } else {
     toasts.show("Done ahead of time, so that slot is free again.", kind: :success)
+  }
+
+  others = before.sessions.keys().filter(other => other != id)
+  erased = others.sum(other => minutes_displaced(before, other, session.assignment))
+  if erased > 0 {
+    toasts.show("Erased {wording.length(erased)} of penciled {title} to make room.")
   }
 }
 

@@ -31,9 +31,14 @@ pub view LimitField(label: Str, edit limit: LimitDraft, ...div) {
   </div>
 }
 
+// Why the open dialog's change was refused.
+pub view Problem() {
+  if dialogs.problem is some(message) { <p class="alert danger" role="alert">{message}</p> }
+}
+
 // The end of a form: why it wasn't saved, any buttons of its own, and Cancel and Save.
 pub view FormEnd(children: view()) {
-  if dialogs.problem is some(message) { <p class="alert danger" role="alert">{message}</p> }
+  <Problem/>
   <footer>
     children()
     <button type="button" on.click={dialogs.close()}>"Cancel"</button>

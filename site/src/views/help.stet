@@ -20,7 +20,7 @@ pub view Help() {
     </p>
     <p>
       <b>"If a session ran over, "</b>
-      "open it once it has ended and type all the minutes you worked, up to 24 hours. The extra comes out of the assignment's unplanned minutes, and counts toward that day's limit."
+      "open it once it has ended and type all the minutes you worked, up to 24 hours. The extra comes out of the assignment's unplanned minutes, then its latest penciled sessions, and counts toward that day's limit."
     </p>
     <p>
       <b>"Daily limits "</b>

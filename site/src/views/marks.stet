@@ -6,6 +6,7 @@ import ../state/commands
 import ../state/dialogs
 import ../state/store
 import ../wording
+import ./fields { Problem }
 
 // Asks about the oldest session that's over and hasn't been marked.
 pub view CheckIn() {
@@ -22,7 +23,10 @@ pub view CheckIn() {
         if waiting.size > 1 { " {waiting.size - 1} more to mark." }
       </small>
     </p>
-    <MarkButtons minutes={session.span.minutes()} on.mark={commands.mark(id, value)}/>
+    <MarkButtons
+      minutes={session.span.minutes()}
+      on.mark={commands.mark(id, value) catch refusal { commands.report(refusal) }}
+    />
   </section>
 }
 
@@ -47,10 +51,7 @@ fn minutes_marked(id: Int) -> Int? {
 pub view SessionDetails(id: Int) {
   var worked: Int? = minutes_marked(id)
 
-  fn mark(minutes: Int) {
-    commands.mark(id, minutes)
-    dialogs.close()
-  }
+  fn mark(minutes: Int) { dialogs.submit(() => commands.mark(id, minutes)) }
 
   fn remove() {
     commands.remove_session(id)
@@ -85,6 +86,7 @@ pub view SessionDetails(id: Int) {
       </label>
       <button>"Record"</button>
     </form>
+    <Problem/>
     <footer>
       <button class="ghost apart" on.click={remove()}>"Remove"</button>
       if session.is_planned() {
