@@ -320,6 +320,39 @@ test "she's told what to do if the estimate has no room for the extra minutes" {
   expect shares(tab) == ["0m done 2h planned 3h unplanned"] and tab.is_disabled("Undo")
 }
 
+test "a session's dialog doesn't overwrite a mark made in another tab" {
+  set_time_limit(120s)
+  first = open_with(early_essay().0)
+  first.click("Done")
+  second = open_tab("/")
+  first.press_in(css(".session"), "enter")
+  record(second, 150)
+  first.click(each("Record", "Done", "Half done", "Missed", "Remove"))
+  expect shares(second) == ["2h 30m done 0m planned 2h 30m unplanned"]
+  expect first.texts(css("dialog .alert"))
+    == ["Another tab has changed this. Close it, and open it again."]
+
+  first.click("Close")
+  first.press_in(css(".session"), "enter")
+  expect first.value("Or the minutes you worked") == "150"
+  first.click("Done")
+  expect shares(second) == ["2h done 0m planned 3h unplanned"]
+}
+
+test "a session's dialog still works after time passes, or another tab changes something else" {
+  first = open_with(early_essay().0)
+  first.click("Done")
+  second = open_tab("/")
+  first.press_in(css(".session"), "enter")
+  second.click("Add assignment")
+  second.type("Title", "Quiz")
+  second.click("Save")
+  second.click("Fill the rest")
+  wait(5m)
+  first.click("Half done")
+  expect shares(second)[0] == "1h done 3h planned 1h unplanned" and first.count(role(:dialog)) == 0
+}
+
 test "a session's dialog closes when another tab removes it" {
   first = open_with_session()
   second = open_tab("/")
