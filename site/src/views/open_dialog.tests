@@ -45,6 +45,32 @@ test "of two forms that are open at once, the second is saved only if it spares 
   expect tab.is_visible(css("dialog .alert")) == is_refused
 }
 
+// Opens a dialog about what a form changes. For a session, that may be the one that marks it.
+fn open_dialog(tab: BrowserTab, form: Form, is_marking: Bool) {
+  if not is_marking { return begin_change(tab, form, 0) }
+  tab.press_in(css(".session"), "enter")
+  tab.type("Or the minutes you worked", "30")
+}
+
+test "no button in a dialog changes anything, once another tab has changed what it's about" {
+  set_time_limit(120s)
+  (form, is_marking) = each(Form.all.map(it => (it, false)) + [(Form.session, true)])
+  tab = open_with_session()
+  other = open_tab("/")
+  open_dialog(tab, form, is_marking)
+  for button in tab.texts(css("dialog button")) {
+    begin_change(other, form, 1)
+    other.click("Save")
+    saved = other.stored(:local, "planner")
+    tab.press_in(button, "enter")
+    expect tab.stored(:local, "planner") == saved
+
+    tab.press("escape")
+    other.click("Undo")
+    open_dialog(tab, form, is_marking)
+  }
+}
+
 test "a form doesn't undo a limit that another tab has set" {
   set_time_limit(120s)
   forms = [
