@@ -147,7 +147,7 @@ A marked session can't be moved. Study hours and limits play no part. Which reas
 - **Plan a session** suggests a time within your limits if there is one, and otherwise the first gap. A drag isn't cut to fit a limit.
 - **Times are on the wall clock.** If your study hours cover the hour when the clocks change, that night's free time is off by an hour, so a shortage is 60 minutes too small in spring, and 60 too large in autumn. Dates have to be within five years of today. A range gives both am and pm where its ends differ, as in 10am–1pm.
 - **Undo** goes back 100 steps, and starts over after a reload or a change in another tab.
-- **A form isn't saved** if another tab has changed what it's about since you opened it.
+- **A form isn't saved** if another tab has changed what it's about since you opened it. A session's dialog refuses its marks and **Remove** in the same way. Time passing, or a change to something else, refuses nothing.
 - **A browser that's killed** can lose the last minute of changes.
 - **If a saved planner can't be read,** the page says so and shows the example. Your next change replaces it, and keeps the old text only under `planner.unread` in the browser's storage. The page doesn't offer that as a download.
 

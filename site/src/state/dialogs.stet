@@ -32,7 +32,8 @@ pub fn close() { @subject = none }
 // Closes the dialog if `save` succeeds, and otherwise has it say why not.
 pub fn submit(save: fn() fails Mistake | Refusal) {
   if @subject is some(subject) and is_outdated(subject, @when_opened, store.planner) {
-    @problem = "Another tab has changed this. Cancel, and open it again."
+    leave = if subject is :session(_) { "Close it" } else { "Cancel" }
+    @problem = "Another tab has changed this. {leave}, and open it again."
     return
   }
 
@@ -51,6 +52,7 @@ pub fn submit(save: fn() fails Mistake | Refusal) {
 // A form saves all of its fields, so an outdated one would undo whatever has changed since.
 fn is_outdated(subject: Subject, then: Planner, now: Planner) -> Bool {
   match subject {
+    :session(id) => then.sessions.get(id) != now.sessions.get(id)
     :assignment(edited) =>
       edited is some(id) and then.assignments.get(id) != now.assignments.get(id)
     :appointment(edited, _) => edited is some(it) and not now.timetable.appointments.has(it)
@@ -58,7 +60,7 @@ fn is_outdated(subject: Subject, then: Planner, now: Planner) -> Bool {
     :study_hours => then.timetable.study_hours != now.timetable.study_hours
       or then.timetable.weekday_limits != now.timetable.weekday_limits
     :date_limit(day) => then.timetable.date_limits.get(day) != now.timetable.date_limits.get(day)
-    :session(_) | :files | :help => false
+    :files | :help => false
   }
 }
 

@@ -53,10 +53,7 @@ pub view SessionDetails(id: Int) {
 
   fn mark(minutes: Int) { dialogs.submit(() => commands.mark(id, minutes)) }
 
-  fn remove() {
-    commands.remove_session(id)
-    dialogs.close()
-  }
+  fn remove() { dialogs.submit(() => commands.remove_session(id)) }
 
   session = store.planner.sessions.get(id) else return
   assignment = store.planner.assignments[session.assignment]
