@@ -1,8 +1,9 @@
 import test_tabs { BrowserTab, css, wait }
 import ../rules/fixtures {
-  at, limited_essay, monday, morning_essay, penciled_tuesday, span, tuesday, wednesday,
+  at, early_essay, limited_essay, monday, morning_essay, penciled_tuesday, span, tuesday, wednesday,
 }
 import ../rules/planner { Placement }
+import ../rules/timetable { DateLimit }
 import ./pages {
   headings, measures, open_with, open_with_essay, open_with_session, sessions, shares, warnings,
 }
@@ -139,6 +140,39 @@ test "a blank limit is none, and the entry for every day shows only what all sev
   expect tab.value("Limit for every day, hours") == ""
   tab.click("Save")
   expect headings(tab)[..3] == ["0m of 3h", "9h open", "0m of 3h"]
+}
+
+fn limit_fields(tab: BrowserTab, label: Str) -> (Text, Text) {
+  (tab.value("{label}, hours"), tab.value("{label}, minutes"))
+}
+
+test "erasing the 3 of a 3h limit leaves no limit, and sends nothing back" {
+  tab = open_with(early_essay(limit: 180).0)
+  tab.click("Fill the rest")
+  filled = sessions(tab)
+  tab.click("Study hours")
+  tab.type("Limit for every day, hours", "")
+  tab.click("Save")
+  expect sessions(tab) == filled and measures(tab) == ["Work 3h", "Free 45h"]
+  expect headings(tab).all(it => it.ends_with(" open"))
+}
+
+test "a limit opens with a part that's zero left blank, and is kept if it's saved untouched" {
+  set_time_limit(120s)
+  (limit, fields) = each((180, ("3", "")), (45, ("", "45")), (150, ("2", "30")), (0, ("0", "")))
+  var (planner, _) = limited_essay(limit: limit)
+  planner.set_date_limit(tuesday, DateLimit { minutes: limit }, at(monday, 900))
+  tab = open_with(planner)
+  tab.click("Study hours")
+  for name in ["every day", "Mon", "Tue", "Wed", "Thu", "Fri", "Sat", "Sun"] {
+    expect limit_fields(tab, "Limit for {name}") == fields
+  }
+
+  tab.click("Save")
+  tab.click("Tue 2, set its limit")
+  expect limit_fields(tab, "Limit") == fields
+  tab.click("Save")
+  expect tab.count(css("dialog")) == 0 and tab.is_disabled("Undo")
 }
 
 test "a lower limit sends back the latest penciled session" {
