@@ -171,6 +171,20 @@ pub fn LimitDraft.read(self) -> Limit? {
   Limit.of(hours * 60 + minutes) else refuse("A limit can't be more than 24 hours.")
 }
 
+spec fn LimitDraft.saves(self, limit: Limit?) -> Bool {
+  saved = @read() catch _ { return false }
+  saved == limit
+}
+
+// A limit's fields are saved as they opened if she leaves them alone. Erasing either of them can't
+// turn it into a limit of zero.
+pub proof fn only_she_sets_a_limit_of_zero(limit: Limit?) {
+  spec opened = LimitDraft.from(limit)
+  claim opened.saves(limit)
+  claim limit == 0 or not LimitDraft { ..opened, hours: none }.saves(0)
+  claim limit == 0 or not LimitDraft { ..opened, minutes: none }.saves(0)
+}
+
 pub fn read_weekday_limits(days: [LimitDraft]) -> [Limit?; 7] {
   var limits: [Limit?; 7] = [none; 7]
   for weekday, day in days { limits[weekday] = day.read() }
