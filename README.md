@@ -36,7 +36,7 @@ If erasing all of them wouldn't be enough, the mark is refused and nothing is er
 
 ## Daily limits
 
-In **Study hours**, each weekday can have a limit, in whole minutes from 0 to 24h. Blank means none, and **Every day** sets all seven. Press a day's heading, today or later, to give that date its own limit or no limit, or to put it back to its weekday's. A date with its own setting says so in its heading.
+In **Study hours**, each weekday can have a limit, in whole minutes from 0 to 24h. Blank means none, a 0 that you type means zero, and **Every day** sets all seven. A limit's fields open with a part that's zero left blank, except that a limit of zero shows 0 in its hours. Press a day's heading, today or later, to give that date its own limit or no limit, or to put it back to its weekday's. A date with its own setting says so in its heading.
 
 **A day's load** is the whole length of its unmarked sessions, gone by or not, plus the worked minutes in its marked ones. Breaks, appointments and **Done off the calendar** don't count. With a limit, the heading reads "2h of 3h" or "1h over 3h" in place of the open time.
 
@@ -113,6 +113,8 @@ The figures take an unmarked session that has gone by as worked, and ignore the 
 A marked session can't be moved. Study hours and limits play no part. Which reason a refusal gives is only tested.
 
 **A limit sends back only penciled sessions, and no more than it must.** It's proved that after you place a session or save limits, each day that the change is about is within its limit or has nothing left in pencil. It's also proved that penciled sessions go back latest first, and only until the day fits, apart from any that a new session covers. That **Study hours** saves its hours before its limits is only tested.
+
+**Erasing a limit doesn't set one of zero.** It's proved that a limit's two fields, as they're first filled in, read back as that limit, and that erasing either can't turn another limit into zero.
 
 **Planned sessions stay clear of appointments.** It's proved that after you change your appointments or study hours, or restore a backup, no planned minute from now on is during an appointment, and that no other change puts one there. This isn't checked when the page opens, so editing the browser's storage by hand could break it, as could setting the clock back.
 

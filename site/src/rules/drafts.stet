@@ -158,9 +158,12 @@ pub fn read_study_hours(days: [StudyDayDraft]) -> [Hours?; 7] {
 // A limit in two fields. Unlike a length's, they take a minus sign, so that `read` can say why not.
 pub data LimitDraft { hours: i32? = none, minutes: i32? = none }
 
+// A part that's zero is left blank, except that a limit of zero has to show something.
 pub fn LimitDraft.from(limit: Limit?) -> LimitDraft {
-  minutes = limit else return LimitDraft {}
-  LimitDraft { hours: i32(minutes / 60), minutes: i32(minutes % 60) }
+  total = limit else return LimitDraft {}
+  (hours, minutes) = (i32(total / 60), i32(total % 60))
+  if minutes == 0 { return LimitDraft { hours } }
+  if hours == 0 { LimitDraft { minutes } } else { LimitDraft { hours, minutes } }
 }
 
 // Returns none if both fields are blank.
