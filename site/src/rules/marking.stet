@@ -27,12 +27,58 @@ fn Planner.still_credited(self, session: Session) -> Int {
   min(session.ahead, @assignments[session.assignment].credited)
 }
 
+// What a mark does to its own session and to the minutes done, whether or not it erases any pencil.
+spec fn Planner.has_recorded(self, before: Planner, id: Int, worked: Int, now: Minute) -> Bool {
+  was = before.sessions.get(id) else return false
+  after = @sessions.get(id)
+
+  // No other session's minutes move between planned and done.
+  planned = if was.worked is none { was.span.minutes() } else { 0 }
+  is_counted = @minutes_done(was.assignment)
+    == before.minutes_done(was.assignment) + planned - before.accounted_for(was) + worked
+
+  // The next mark would replace just this one's minutes, and go by the same start and length.
+  is_replaceable = if after is some(marked) {
+    marked.assignment == was.assignment
+      and marked.worked is not none
+      and @accounted_for(marked) == worked
+      and marked.planned_length() == was.planned_length()
+      and marked.span.start == was.span.start
+      and marked.freed >= was.freed
+  } else {
+    true
+  }
+
+  // A session that's missed or over keeps its time, and one that's under way ends now.
+  has_its_time = if worked == 0 or was.span.end <= now {
+    kept = if was.freed == 0 { worked } else { min(worked, was.span.minutes()) }
+    after == Session { ..was, worked: kept, ahead: worked - kept }
+  } else if was.span.start < now {
+    after is some(marked)
+      and marked.span == Span { ..was.span, end: now }
+      and marked.worked == min(worked, now - was.span.start)
+      and marked.ahead == max(0, worked - (now - was.span.start))
+  } else {
+    // Work that's done never holds on to time that's still to come.
+    after is none
+  }
+
+  // If it's over and wasn't cut short, all of the minutes count toward its own day's load, and none
+  // is put down as done off the calendar.
+  is_in_load = @assignments == before.assignments and every day: Int {
+    added = if day == was.span.start.floor_div(1440) { worked } else { 0 }
+    @her_load(day, now) == before.her_load(day, now) - was.weight_on(day) + added
+  }
+
+  is_counted and is_replaceable and has_its_time and (is_in_load or not was.has_run_its_course(now))
+}
+
 // Records the minutes that she worked. Any of the session's that she didn't work go back to the
 // list, and any beyond its length come out of the list, or failing that, out of its assignment's
 // pencil. What stays on the calendar can be marked again, which replaces all of this mark but the
 // erasing.
 pub fn Planner.mark(edit self, id: Int, worked: Int, now: Minute) {
-  claim if fails { identical(self, old self) }
+  claim if fails { identical(self, old self) } else { @has_recorded(old self, id, worked, now) }
 
   // If there are enough unplanned minutes, only those change, and no other session does.
   claim if succeeds and (old @sessions).get(id) is some(was) {
@@ -46,58 +92,27 @@ pub fn Planner.mark(edit self, id: Int, worked: Int, now: Minute) {
     }
   }
 
-  // It never changes another assignment's sessions, or another that she has placed, begun or
-  // marked.
+  // Of the minutes that pencil can have, it takes just its own. Later on that may leave more of
+  // them, since a session that it erased can't then have begun.
+  claim if succeeds and (old @sessions).get(id) is some(was) {
+    (owner, replaced) = (was.assignment, (old self).accounted_for(was))
+    every time: Minute {
+      had = (old self).left_or_penciled(owner, time) + if was.is_hers(time) { replaced } else { 0 }
+      has = @left_or_penciled(owner, time) + worked
+      has == had
+        or (has > had and time > now and worked > (old self).left_to_plan(owner) + replaced)
+    }
+  }
+
+  // It never changes an estimate, another assignment's sessions, or another session that she has
+  // placed, begun or marked.
+  claim @only_credits(old self, (old @sessions).get(id)?.ahead else 0)
   claim if (old @sessions).get(id) is some(was) { @changes_only(was.assignment, old self) }
   claim every other, session in old @sessions {
     if other != id and session.is_hers(now) { @sessions.get(other) == session }
   }
 
   claim every other, session in @sessions { other == id or (old @sessions).get(other) == session }
-
-  // No other session's minutes move between planned and done.
-  claim if succeeds and (old @sessions).get(id) is some(was) {
-    planned = if was.worked is none { was.span.minutes() } else { 0 }
-    @minutes_done(was.assignment)
-      == (old self).minutes_done(was.assignment) + planned - (old self).accounted_for(was) + worked
-  }
-
-  // The next mark would replace just this one's minutes, and go by the same start and length.
-  claim if succeeds and (old @sessions).get(id) is some(was) and @sessions.get(id) is some(marked) {
-    marked.assignment == was.assignment
-      and marked.worked is not none
-      and @accounted_for(marked) == worked
-      and marked.planned_length() == was.planned_length()
-      and marked.span.start == was.span.start
-      and marked.freed >= was.freed
-  }
-
-  claim @only_credits(old self, (old @sessions).get(id)?.ahead else 0)
-
-  // A session that's missed or over keeps its time, and one that's under way ends now.
-  claim if succeeds and (old @sessions).get(id) is some(was) {
-    if worked == 0 or was.span.end <= now {
-      kept = if was.freed == 0 { worked } else { min(worked, was.span.minutes()) }
-      @sessions.get(id) == Session { ..was, worked: kept, ahead: worked - kept }
-    } else if was.span.start < now {
-      @sessions.get(id) is some(marked)
-        and marked.span == Span { ..was.span, end: now }
-        and marked.worked == min(worked, now - was.span.start)
-        and marked.ahead == max(0, worked - (now - was.span.start))
-    }
-  }
-
-  // If it's over and wasn't cut short, all of the minutes count toward its own day's load, and none
-  // is put down as done off the calendar.
-  claim if succeeds and (old @sessions).get(id) is some(was) and was.has_run_its_course(now) {
-    @assignments == old @assignments and every day: Int {
-      added = if day == was.span.start.floor_div(1440) { worked } else { 0 }
-      @her_load(day, now) == (old self).her_load(day, now) - was.weight_on(day) + added
-    }
-  }
-
-  // Work that's done never holds on to time that's still to come.
-  claim if succeeds and worked > 0 and @sessions.get(id) is some(marked) { marked.span.end <= now }
 
   // A planned session can always be marked, with anything from none of its minutes to all of them.
   claim if (old @sessions).get(id) is some(was) and was.worked is none {
@@ -113,9 +128,11 @@ pub fn Planner.mark(edit self, id: Int, worked: Int, now: Minute) {
       and worked
         <= (old self).left_or_penciled(was.assignment, now) + (old self).accounted_for(was))
 
+  claim never panics
+  claim terminates
+
   session = @sessions.get(id) else fail Refusal.gone
-  (owner, span, length) = (session.assignment, session.span, session.planned_length())
-  longest = session.longest_mark(now)
+  (owner, longest) = (session.assignment, session.longest_mark(now))
   if not (0 <= worked <= longest) { fail Refusal.too_long(longest) }
 
   available = @unplanned(owner) + @penciled(owner, now) + @accounted_for(session)
@@ -128,6 +145,34 @@ pub fn Planner.mark(edit self, id: Int, worked: Int, now: Minute) {
   }
 
   @erase_pencil(owner, worked - @accounted_for(session), now)
+  prove @sessions.get(id) == session
+  @record(id, worked, now)
+}
+
+// Makes a mark that the assignment has enough unplanned minutes for.
+fn Planner.record(edit self, id: Int, worked: Int, now: Minute) {
+  proved require @sessions.get(id) is some(it)
+    and 0 <= worked <= it.longest_mark(now)
+    and worked <= @left_to_plan(it.assignment) + @accounted_for(it)
+
+  spec was = (old @sessions)[id]
+  spec gain = worked - (old self).accounted_for(was)
+  claim @left_to_plan(was.assignment) == (old self).left_to_plan(was.assignment) - gain
+  claim @has_recorded(old self, id, worked, now)
+  claim every time: Minute {
+    @left_or_penciled(was.assignment, time)
+      == (old self).left_or_penciled(was.assignment, time)
+        - if was.is_hers(time) { gain } else { worked }
+  }
+
+  claim every other: Int {
+    other == id or @sessions.get(other) == (old @sessions).get(other)
+  }
+
+  claim @changes_only(was.assignment, old self) and @only_credits(old self, was.ahead)
+
+  session = @sessions[id]
+  (owner, span, length) = (session.assignment, session.span, session.planned_length())
   taken_back = @still_credited(session)
 
   // Work that's done ahead of time no longer needs its place on the calendar. A session that she
@@ -154,13 +199,70 @@ fn Planner.penciled(self, id: Int, now: Minute) -> Int {
 
 // Erases an assignment's penciled sessions, latest first, until it has that many minutes unplanned.
 fn Planner.erase_pencil(edit self, owner: Int, needed: Int, now: Minute) {
+  proved require @assignments.has(owner) and needed <= @left_or_penciled(owner, now)
+  claim @left_to_plan(owner) >= needed
+  claim @only_erases_pencil(old self, owner, now)
+  claim if (old self).left_to_plan(owner) >= needed {
+    identical(self, old self)
+  } else {
+    @has_erased_just_enough(old self, owner, @left_to_plan(owner) - needed, now)
+  }
+
+  claim never panics
+  claim terminates
+
+  spec before = self
   while @unplanned(owner) < needed {
+    decreases @sessions.size
+    invariant @only_erases_pencil(before, owner, now)
+    invariant identical(self, before)
+      or (before.left_to_plan(owner) < needed
+        and @has_erased_just_enough(before, owner, @left_to_plan(owner) - needed, now))
+
     ids = @sessions.keys()
       .filter(id => @sessions[id].assignment == owner and @sessions[id].is_tentative(now))
-    @remove_session(
-      ids.max_by(id => @sessions[id].span.start) else panic("there's too little pencil")
-    )
+    prove every id, it in @sessions {
+      ids.has(id) == (it.assignment == owner and not it.is_hers(now))
+    }
+
+    latest = ids.max_by(id => @sessions[id].span.start) else {
+      prove every it in @sessions.values() { it.is_hers(now) or it.share_of(owner) == 0 }
+      prove @left_to_plan(owner) == @left_or_penciled(owner, now)
+      break
+    }
+
+    spec erased = @sessions[latest]
+    spec left = @left_to_plan(owner)
+    prove every id, it in @sessions {
+      id == latest or it.assignment != owner or it.is_hers(now) or it.span.start < erased.span.start
+    }
+
+    prove every id, it in before.sessions { @sessions.has(id) or it.span.start > erased.span.start }
+    @sessions.swap_remove(latest)
+    prove @left_to_plan(owner) == left + erased.span.end - erased.span.start
+    prove before.sessions.get(latest) == erased
+    prove every other, it in before.sessions {
+      if it.assignment == owner and not it.is_hers(now) {
+        @sessions.has(other) == (it.span.start < erased.span.start)
+      }
+    }
   }
+}
+
+// All that has changed is that some of this assignment's penciled sessions have gone.
+spec fn Planner.only_erases_pencil(self, before: Planner, owner: Int, now: Minute) -> Bool {
+  identical(@assignments, before.assignments)
+    and identical(@timetable, before.timetable)
+    and @adds_no_session_to(before)
+    and (every id, it in before.sessions {
+      @sessions.get(id) == it or (it.assignment == owner and not it.is_hers(now))
+    })
+    and @minutes_done(owner) == before.minutes_done(owner)
+    and (every day: Int { @her_load(day, now) == before.her_load(day, now) })
+    and every time: Minute {
+      gained = @left_or_penciled(owner, time) - before.left_or_penciled(owner, time)
+      gained == 0 or (gained > 0 and time > now)
+    }
 }
 
 // The assignment's penciled sessions that have gone all came after those that stay, and the
@@ -218,6 +320,36 @@ pub proof fn only_the_last_mark_counts(
       (some(_), none) => first > room and then < now
     }
   }
+
+  marked = after_marking(planner, id, first, then) else return
+  session = marked.sessions.get(id) else return
+  (was, owner) = (planner.sessions[id], session.assignment)
+  room = planner.left_to_plan(owner) + planner.accounted_for(was)
+  prove was.assignment == owner and session.planned_length() == was.planned_length()
+  prove marked.accounted_for(session) == first
+  prove if session.has_run_its_course(now) { was.has_run_its_course(now) }
+  prove if was.has_run_its_course(now) and session.freed == 0 { session.has_run_its_course(now) }
+  prove if first <= room { marked.left_to_plan(owner) + first == room }
+  had = planner.left_or_penciled(owner, now) + planner.accounted_for(was)
+  has = marked.left_or_penciled(owner, now) + first
+  prove if was.is_hers(now) { has == had or (has > had and first > room and then < now) }
+  prove if not was.is_hers(now) { has >= was.planned_length() and had >= was.planned_length() }
+  again = after_marking(marked, id, last, now)
+  alone = after_marking(planner, id, last, now)
+  prove (again is not none)
+    == (0 <= last <= 1440
+      and (last <= was.planned_length() or session.has_run_its_course(now))
+      and last <= has)
+  prove (alone is not none)
+    == (0 <= last <= 1440
+      and (last <= was.planned_length() or was.has_run_its_course(now))
+      and last <= had)
+  if again is some(one) and alone is some(other) {
+    prove one.assignments.has(owner) and other.assignments.has(owner)
+    prove one.assignments[owner].estimate == other.assignments[owner].estimate
+    prove one.minutes_done(owner) == other.minutes_done(owner)
+    prove max(first, last) > room or one.left_to_plan(owner) == other.left_to_plan(owner)
+  }
 }
 
 // A session that has begun and is unmarked, once she has pressed Done.
@@ -262,9 +394,33 @@ pub fn Planner.finish(edit self, id: Int, now: Minute) {
   }
 
   if not @assignments.has(id) { fail Refusal.gone }
-  for other, session in copy @sessions {
+  before = copy self
+  for other, session in before.sessions {
+    invariant @changes_only(id, before) and @only_credits(before, 0)
+    invariant every key, _ in @sessions { before.sessions.has(key) }
+    invariant every i, one in @sessions {
+      every j, another in @sessions { i == j or not one.span.overlaps(another.span) }
+    }
+
+    invariant every key, was in before.sessions {
+      if was.assignment == id
+          and was.worked is none
+          and was.span.start < now
+          and not _rest.has(key) {
+        @sessions.get(key) == as_done(was, now)
+      } else {
+        @sessions.get(key) == was
+      }
+    }
+
     if session.assignment == id and session.is_planned() and session.span.start < now {
-      @mark(other, session.span.minutes(), now)
+      prove @sessions.get(other) == session
+      spec unmarked = self
+      @record(other, session.span.minutes(), now)
+      prove @sessions.get(other) == as_done(session, now)
+      prove every key: Int {
+        key == other or @sessions.get(key) == unmarked.sessions.get(key)
+      }
     }
   }
 

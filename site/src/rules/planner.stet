@@ -101,6 +101,8 @@ pub spec fn Planner.left_to_plan(self, id: Int) -> Int {
 
 // An assignment's minutes that are either unplanned, or only penciled in.
 spec fn Planner.left_or_penciled(self, id: Int, now: Minute) -> Int {
+  claim result >= @left_to_plan(id)
+
   assignment = @assignments.get(id) else return 0
   hers = @sessions.values().sum(it => if it.is_hers(now) { it.share_of(id) } else { 0 })
   assignment.estimate - assignment.credited - hers
