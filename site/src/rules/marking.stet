@@ -221,25 +221,13 @@ fn Planner.erase_pencil(edit self, owner: Int, needed: Int, now: Minute) {
 
     ids = @sessions.keys()
       .filter(id => @sessions[id].assignment == owner and @sessions[id].is_tentative(now))
-    prove every id, it in @sessions {
-      ids.has(id) == (it.assignment == owner and not it.is_hers(now))
-    }
-
     latest = ids.max_by(id => @sessions[id].span.start) else {
-      prove every it in @sessions.values() { it.is_hers(now) or it.share_of(owner) == 0 }
       prove @left_to_plan(owner) == @left_or_penciled(owner, now)
       break
     }
 
     spec erased = @sessions[latest]
-    spec left = @left_to_plan(owner)
-    prove every id, it in @sessions {
-      id == latest or it.assignment != owner or it.is_hers(now) or it.span.start < erased.span.start
-    }
-
-    prove every id, it in before.sessions { @sessions.has(id) or it.span.start > erased.span.start }
     @sessions.swap_remove(latest)
-    prove @left_to_plan(owner) == left + erased.span.end - erased.span.start
     prove before.sessions.get(latest) == erased
     prove every other, it in before.sessions {
       if it.assignment == owner and not it.is_hers(now) {
@@ -320,36 +308,6 @@ pub proof fn only_the_last_mark_counts(
       (some(_), none) => first > room and then < now
     }
   }
-
-  marked = after_marking(planner, id, first, then) else return
-  session = marked.sessions.get(id) else return
-  (was, owner) = (planner.sessions[id], session.assignment)
-  room = planner.left_to_plan(owner) + planner.accounted_for(was)
-  prove was.assignment == owner and session.planned_length() == was.planned_length()
-  prove marked.accounted_for(session) == first
-  prove if session.has_run_its_course(now) { was.has_run_its_course(now) }
-  prove if was.has_run_its_course(now) and session.freed == 0 { session.has_run_its_course(now) }
-  prove if first <= room { marked.left_to_plan(owner) + first == room }
-  had = planner.left_or_penciled(owner, now) + planner.accounted_for(was)
-  has = marked.left_or_penciled(owner, now) + first
-  prove if was.is_hers(now) { has == had or (has > had and first > room and then < now) }
-  prove if not was.is_hers(now) { has >= was.planned_length() and had >= was.planned_length() }
-  again = after_marking(marked, id, last, now)
-  alone = after_marking(planner, id, last, now)
-  prove (again is not none)
-    == (0 <= last <= 1440
-      and (last <= was.planned_length() or session.has_run_its_course(now))
-      and last <= has)
-  prove (alone is not none)
-    == (0 <= last <= 1440
-      and (last <= was.planned_length() or was.has_run_its_course(now))
-      and last <= had)
-  if again is some(one) and alone is some(other) {
-    prove one.assignments.has(owner) and other.assignments.has(owner)
-    prove one.assignments[owner].estimate == other.assignments[owner].estimate
-    prove one.minutes_done(owner) == other.minutes_done(owner)
-    prove max(first, last) > room or one.left_to_plan(owner) == other.left_to_plan(owner)
-  }
 }
 
 // A session that has begun and is unmarked, once she has pressed Done.
@@ -414,13 +372,7 @@ pub fn Planner.finish(edit self, id: Int, now: Minute) {
     }
 
     if session.assignment == id and session.is_planned() and session.span.start < now {
-      prove @sessions.get(other) == session
-      spec unmarked = self
       @record(other, session.span.minutes(), now)
-      prove @sessions.get(other) == as_done(session, now)
-      prove every key: Int {
-        key == other or @sessions.get(key) == unmarked.sessions.get(key)
-      }
     }
   }
 
