@@ -30,7 +30,7 @@ All of the minutes count as done, and toward the load of the session's day. The 
 
 ## When a mark needs more minutes
 
-A session that ran over, or a mark that you raise, takes its extra minutes from the assignment's unplanned ones. **If it has too few, its pencil gives way.** That assignment's penciled sessions that haven't begun are erased, whole and latest first, until there are enough, and the page says how much went. Undo brings them back along with the mark, but a later mark doesn't.
+A session that ran over, or a mark that you raise, takes its extra minutes from the assignment's unplanned ones. **If it has too few, its pencil gives way.** That assignment's penciled sessions that haven't begun are erased, whole and latest first, until there are enough, and the page says how much went. One Undo takes off the mark and brings them back, but a later mark doesn't bring them back.
 
 If erasing all of them wouldn't be enough, the mark is refused and nothing is erased. The dialog stays open, and advises raising the estimate. If the assignment has other unmarked sessions that you've placed or begun, it also advises shortening or removing one.
 
@@ -66,17 +66,19 @@ The proofs cover the planner's rules, in site/src/rules, and not the page around
 
 **An assignment's done, planned and unplanned minutes add up to its estimate.** It's proved that they do after any change, and that none is negative. It's also proved that:
 
-- Marking a session returns exactly the minutes that you didn't work, or takes exactly the extra ones.
+- Marking a session returns exactly the minutes that you didn't work, or takes exactly the extra ones, unless it has to erase pencil. Either way, just the minutes that you record become done.
 - Neither marking nor finishing changes an estimate or a deadline.
 - No two sessions overlap, and none is planned past its deadline.
 
 A saved planner or a backup is checked as it's read, and isn't loaded if it breaks these rules.
 
-**A wrong mark can be put right,** if the session is still on the calendar and nothing else has changed. It's proved that the new mark then acts as if it were the first: it's accepted in the same cases, and leaves the same done, planned and unplanned minutes. The one exception is that a session that a mark cut short can't then have run over. Once the returned minutes have been planned again, even by filling, a higher mark can be refused.
+**A wrong mark can be put right,** if the session is still on the calendar and nothing else has changed. It's proved that the new mark then acts as if it were the first: it's accepted in the same cases and leaves the same minutes done, and the same planned and unplanned ones if neither mark erases pencil. There are two exceptions. A session that a mark cut short can't then have run over, and erasing a session that would since have begun can leave room for more. Once you've placed the returned minutes again, or begun a session that has them, a higher mark can be refused.
+
+**Pencil never stands in a mark's way.** It's proved that the estimate refuses a mark only if it has no room beside what you've placed, begun or done, and that a refused mark changes nothing. A mark erases nothing if enough minutes are unplanned. Otherwise it erases that assignment's penciled sessions, whole, latest first and only until there are enough. It never changes an estimate, another assignment's sessions, or another session of yours. The advice that a refusal gives is only tested.
 
 It's also proved that a mark never lengthens a session that has begun, or takes more from **Done off the calendar** than the earlier mark put there. Removing the session takes back just that, or as much as is still there. How many minutes **Done** and **Half done** stand for is only tested.
 
-**A session that ran over counts in full.** It's proved that you can record more than its length exactly when it has ended, no mark has cut it short, you record 24 hours at most, and the assignment has enough unplanned minutes for the extra. The session then keeps its times, all of the minutes are done and in that day's load, and **Done off the calendar** is unchanged. It's also proved that a later mark, or removing the session, takes them all back.
+**A session that ran over counts in full.** It's proved that you can record more than its length exactly when it has ended, no mark has cut it short, you record 24 hours at most, and the assignment has enough unplanned or penciled minutes for the extra. The session then keeps its times, all of the minutes are done and in that day's load, and **Done off the calendar** is unchanged. It's also proved that a later mark, or removing the session, takes them all back.
 
 **Filling never moves a session that you placed, or puts work after its deadline.** It's proved that:
 
@@ -130,7 +132,7 @@ A marked session can't be moved. Study hours and limits play no part. Which reas
 
 **Finishing an assignment keeps that time too.** It's proved that every minute that has gone by stays in its session, and counts as worked unless you've marked it otherwise. It's only tested that no other change takes such a minute, apart from deleting an assignment and moving or removing a session.
 
-**Filling, the deadlines' figures and the warnings never stop with an internal error (a panic).** That's proved for working them out, unless memory or the planner's ids run out. A backup that has nearly used up its ids is refused. Everywhere else, it's only tested that there's no such error, and the proofs say only what happens when there's none.
+**Filling, marking, the deadlines' figures and the warnings never stop with an internal error (a panic).** That's proved for working them out, unless memory or the planner's ids run out. A backup that has nearly used up its ids is refused. Everywhere else, it's only tested that there's no such error, and the proofs say only what happens when there's none.
 
 ## Decisions and limits
 
