@@ -146,10 +146,16 @@ A marked session can't be moved. Study hours and limits play no part. Which reas
 - **A deadline's line** goes behind the blocks that it crosses, and its flag stays in front. That's checked only by eye, in the picture that a test saves as crossed-session.png.
 - **A planned session is shorter than the shortest sitting** only if it took the last unplanned minutes, was interrupted, or you raised the limit afterward. No session or appointment crosses midnight.
 - **Filling** prefers sittings of up to two hours with breaks, and gives those up when a deadline needs the minutes. It takes the earliest gaps and doesn't search, so you may find a fit that it misses. With a two-hour gap and then a one-hour gap, a one-hour quiz takes half of the first, and an essay that needs two hours at a stretch is left out, with a warning. If starting afresh would lose a fit that you already had, it keeps the penciled times where it can. In the same way, it may leave a scrap of a day's limit that's too short for a sitting. An assignment's last few minutes go ahead of its full sittings if that's the only place for them. If short gaps would leave out more than a shortage says, the warning about gaps says how much.
-- **A new appointment or an earlier deadline** sends the planned sessions in its way back to the list, even yours, and says so. One that's under way ends at the present minute, however short that leaves it, and only the rest goes back. The page then asks how it went. A restored backup's clashes are cleared in the same way. A deadline can't be moved into the past.
+- **A new appointment or an earlier deadline** sends the planned sessions in its way back to the list, even yours, and says so. One that's under way ends at the present minute, however short that leaves it and however far off the clash is, and only the rest goes back. The page then asks how it went. A restored backup's clashes are cleared in the same way. A deadline can't be moved into the past.
+- **Moving a session that's under way** takes the whole of it, with the part that has gone by, whether you drag it or use **Reschedule**. Those minutes then count as work to do again, and there's no notice.
+- **Deleting an assignment** removes all of its sessions, so the minutes that you worked in them leave the day's load, and a shortage warning may go with them. Finishing it keeps them.
 - **Saving limits** sends sessions back only on the days that it's about: one date from its heading, and from Study hours every date that has no setting of its own. So a day that a mark has put over keeps its penciled sessions through a new appointment, another date's limit or a restored backup. A day off keeps its limit, which counts what you place there.
 - **Plan a session** suggests a time within your limits if there is one, and otherwise the first gap. A drag isn't cut to fit a limit.
 - **Times are on the wall clock.** If your study hours cover the hour when the clocks change, that night's free time is off by an hour, so a shortage is 60 minutes too small in spring, and 60 too large in autumn. Dates have to be within five years of today. A range gives both am and pm where its ends differ, as in 10am–1pm.
+- **A short session can be hidden by the next one.** One of 5 or 10 minutes may be too thin to read or to click, and it counts as worked until you mark it.
+- **A session that you move is a new event in the next calendar file,** and nothing cancels the old one. A calendar that imports both files may show both times.
+- **"This week is an example"** stays even if you replace the example's assignments by hand. It goes when you start afresh or restore a backup.
+- **A very large planner freezes the page as each minute passes.** With a 4h limit, that was 0.2s for 60 assignments over a term, and 1s for 150 over a school year. For 400 over five years it was 24s, and filling took 45s.
 - **Undo** goes back 100 steps, and starts over after a reload or a change in another tab.
 - **A form isn't saved** if another tab has changed what it's about since you opened it. A session's dialog refuses its marks and **Remove** in the same way. Time passing, or a change to something else, refuses nothing.
 - **A browser that's killed** can lose the last minute of changes.
