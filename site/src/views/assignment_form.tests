@@ -1,10 +1,11 @@
-import test_tabs { css, open_tab }
+import test_tabs { BrowserTab, css, open_tab }
 import ../rules/fixtures {
   at, dawn, early_essay, homework, lecture_week, limited_essay, monday, morning_essay, pin, span,
   tuesday,
 }
 import ./pages {
-  headings, measures, open_with, open_with_essay, open_with_session, sessions, shares,
+  headings, measures, notices, open_with, open_with_essay, open_with_session, sessions, shares,
+  warnings,
 }
 
 with test_tabs
@@ -46,6 +47,16 @@ test "each mistake is explained, and nothing is saved" {
   expect shares(tab).size == 1
 }
 
+test "a length's field takes no minus sign, so the form stays open and nothing is saved" {
+  tab = open_with(early_essay(limit: 180).0)
+  saved = tab.stored(:local, "planner")
+  tab.click("Edit Essay")
+  tab.type("Estimate, hours", "-1")
+  tab.click("Save")
+  expect tab.is_visible("Edit assignment") and tab.count(css("dialog .alert")) == 0
+  expect tab.stored(:local, "planner") == saved
+}
+
 test "an estimate has to cover her sessions, but an earlier deadline returns them" {
   tab = open_with_session()
   tab.click("Edit Essay")
@@ -68,6 +79,21 @@ test "an earlier deadline sends back only the rest of a session that's under way
   expect tab.is_visible("30 minutes short for Essay, due today at 9:30am.")
 }
 
+fn set_shortest_sitting(tab: BrowserTab, minutes: Int) {
+  tab.click("Edit Essay")
+  tab.type("Shortest useful sitting, minutes", "{minutes}")
+  tab.click("Save")
+}
+
+test "raising the shortest sitting sends back all of the pencil, and lowering it doesn't" {
+  tab = open_with(early_essay().0)
+  tab.click("Fill the rest")
+  set_shortest_sitting(tab, 20)
+  expect sessions(tab) == ["Essay 6–8am", "Essay 9–11am", "Essay 11:15am–12:15pm"]
+  set_shortest_sitting(tab, 25)
+  expect sessions(tab) == ["Essay 6–8am"] and tab.is_visible("3h of Essay went back to the list.")
+}
+
 test "finishing clears an assignment's plans and its deadline" {
   tab = open_with_session()
   tab.click("Finish Essay")
@@ -75,10 +101,15 @@ test "finishing clears an assignment's plans and its deadline" {
   expect tab.count(css(".session, .deadline, .due")) == 0
 }
 
-test "finishing keeps today's work in its load, and so keeps a true warning" {
+// The essay's one session has used two of today's three hours, and the quiz needs all three.
+fn open_with_essay_and_quiz() -> BrowserTab {
   var (planner, _, _) = early_essay(estimate: 120, limit: 180)
   planner.add_assignment(homework("Quiz", 180, at(monday, 1800)))
-  tab = open_with(planner)
+  open_with(planner)
+}
+
+test "finishing keeps today's work in its load, and so keeps a true warning" {
+  tab = open_with_essay_and_quiz()
   tab.click("Finish Essay")
   expect tab.is_visible("Essay, today, 6–8am, done") and tab.is_visible("Essay is finished.")
   expect shares(tab)[1] == "2h done 0m planned 0m unplanned" and headings(tab)[0] == "2h of 3h"
@@ -86,6 +117,18 @@ test "finishing keeps today's work in its load, and so keeps a true warning" {
   tab.click("Fill the rest")
   expect shares(tab)[0] == "0m done 1h planned 2h unplanned"
   expect tab.is_visible("Penciled in all that fits. There's no room for 2h.")
+}
+
+test "a lower mark brings back a finished assignment's work and its deadline" {
+  tab = open_with_essay_and_quiz()
+  tab.click("Finish Essay")
+  expect tab.texts(css(".deadline h3")) == ["Quiz"]
+  tab.press_in(css(".session"), "enter")
+  tab.click("Half done")
+  expect shares(tab)[1] == "1h done 0m planned 1h unplanned" and headings(tab)[0] == "1h of 3h"
+  expect tab.texts(css(".deadline h3")) == ["Quiz", "Essay"]
+  expect measures(tab)[2..] == ["Work 4h", "Free 14h"]
+  expect tab.is_visible("60 minutes short for Quiz, due today at 6pm.")
 }
 
 test "finishing ends a session that's under way and removes one to come, in one step of Undo" {
@@ -101,6 +144,18 @@ test "finishing ends a session that's under way and removes one to come, in one 
   tab.click("Undo")
   expect sessions(tab) == ["Essay 7–10am", "Essay 9–10am"] and tab.is_disabled("Undo")
   expect shares(tab)[1] == "0m done 4h planned 1h unplanned"
+}
+
+test "deleting takes the minutes that she worked out of today's load, in one step of Undo" {
+  tab = open_with_essay_and_quiz()
+  tab.click("Done")
+  tab.click("Edit Essay")
+  tab.click("Delete")
+  expect tab.is_visible("Deleted, with its sessions. Undo brings it back.")
+  expect headings(tab)[0] == "0m of 3h" and warnings(tab) == []
+  tab.click("Undo")
+  expect tab.is_visible("Essay, today, 6–8am, done") and headings(tab)[0] == "2h of 3h"
+  expect tab.is_visible("120 minutes short for Quiz, due today at 6pm.")
 }
 
 test "deleting closes the form in every tab, and can be undone" {

@@ -1,5 +1,6 @@
 import test_tabs { css }
-import ./pages { open_with_session, sessions }
+import ../rules/fixtures { early_essay }
+import ./pages { notices, open_with, open_with_session, sessions }
 
 with test_tabs
 
@@ -24,6 +25,19 @@ test "a session keeps the focus when it moves to another day" {
   tab.click("Save")
   tab.press_in(css(".session"), "right")
   expect tab.is_focused("Essay, tomorrow, 9–10am, placed by you")
+}
+
+test "the keys don't move or remove a marked session, but do undo and redo its mark" {
+  tab = open_with(early_essay().0)
+  tab.click("Done")
+  (saved, told) = (tab.stored(:local, "planner"), notices(tab))
+  tab.focus(css(".session"))
+  for key in ["delete", "right"] { tab.press(key) }
+  expect tab.stored(:local, "planner") == saved and notices(tab) == told
+  tab.press("ctrl+z")
+  expect tab.is_visible("Essay, today, 6–8am, not marked yet")
+  tab.press("ctrl+shift+z")
+  expect tab.is_visible("Essay, today, 6–8am, done")
 }
 
 test "shortcuts work, except while she's typing" {

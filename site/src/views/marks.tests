@@ -2,7 +2,9 @@ import test_tabs { BrowserTab, css, open_tab, role, wait }
 import ../rules/fixtures {
   at, early_essay, homework, limited_essay, monday, morning_essay, pin, span, tuesday, with_essay,
 }
-import ./pages { headings, measures, open_with, open_with_session, sessions, shares, warnings }
+import ./pages {
+  headings, measures, notices, open_with, open_with_session, sessions, shares, warnings,
+}
 
 with test_tabs
 
@@ -71,6 +73,18 @@ test "a session that's done before it ends gives back the rest of its time" {
 fn mark_session(tab: BrowserTab, button: Str) {
   tab.press_in(css(".session"), "enter")
   tab.click(button)
+}
+
+test "a session that's marked a day early leaves the calendar, and she's told what became of it" {
+  (button, notice, left) = each(
+    ("Done", "Done ahead of time, so that slot is free again.", "2h done 0m planned 3h unplanned"),
+    ("Half done", "1h of Essay went back to the list.", "1h done 0m planned 4h unplanned"),
+  )
+  var (planner, essay) = limited_essay(estimate: 300, limit: none)
+  pin(edit planner, essay, span(tuesday, 900, 1100))
+  tab = open_with(planner)
+  mark_session(tab, button)
+  expect sessions(tab) == [] and shares(tab) == [left] and notices(tab) == [notice]
 }
 
 test "a later mark replaces all of one that was made while the session was under way" {

@@ -27,3 +27,8 @@ pub fn shares(tab: BrowserTab) -> List<Text> { tab.texts(css(".shares")) }
 pub fn measures(tab: BrowserTab) -> List<Text> { tab.texts(css(".measure")) }
 pub fn warnings(tab: BrowserTab) -> List<Text> { tab.texts(css(".warnings p")) }
 pub fn headings(tab: BrowserTab) -> List<Text> { tab.texts(css(".heading small")) }
+
+// The notices that are showing, without their close buttons.
+pub fn notices(tab: BrowserTab) -> List<Text> {
+  tab.texts(css(".toast")).map(it => it.replace(" ×", ""))
+}

@@ -1,6 +1,8 @@
 import test_tabs { css }
-import ../rules/fixtures { at, homework, lecture_week, monday }
-import ./pages { open_with, open_with_essay, open_with_session, sessions }
+import ../rules/fixtures { at, homework, lecture_week, limited_essay, monday, pin, span }
+import ./pages {
+  headings, measures, notices, open_with, open_with_essay, open_with_session, sessions,
+}
 
 with test_tabs
 
@@ -33,6 +35,20 @@ test "rescheduling holds a session to the same rules as dragging" {
   tab.type("Length, minutes", "70")
   tab.click("Save")
   expect sessions(tab) == ["Essay 8:05–9:15pm"]
+}
+
+test "rescheduling a session that's under way moves the whole of it, with no notice" {
+  var (planner, essay) = limited_essay(estimate: 300)
+  pin(edit planner, essay, span(monday, 700, 1000))
+  tab = open_with(planner)
+  expect measures(tab) == ["Work 3h", "Free 13h"]
+  tab.press_in(css(".session"), "enter")
+  tab.click("Reschedule")
+  tab.type("Date", "2027-03-02")
+  tab.type("Start", "09:00")
+  tab.click("Save")
+  expect tab.is_visible("Essay, tomorrow, 9am–12pm, placed by you") and notices(tab) == []
+  expect measures(tab) == ["Work 5h", "Free 15h"] and headings(tab)[..2] == ["0m of 3h", "3h of 3h"]
 }
 
 test "the calendar turns to a session that's planned out of sight" {

@@ -1,11 +1,13 @@
 import test_tabs { BrowserTab, css, wait }
 import ../rules/fixtures {
-  at, early_essay, limited_essay, monday, morning_essay, penciled_tuesday, span, tuesday, wednesday,
+  at, early_essay, homework, limited_essay, monday, morning_essay, penciled_tuesday, pin, span,
+  tuesday, wednesday,
 }
 import ../rules/planner { Placement }
 import ../rules/timetable { DateLimit }
 import ./pages {
-  headings, measures, open_with, open_with_essay, open_with_session, sessions, shares, warnings,
+  headings, measures, notices, open_with, open_with_essay, open_with_session, sessions, shares,
+  warnings,
 }
 
 with test_tabs
@@ -24,6 +26,22 @@ test "an appointment takes free time, and returns the session that it covers" {
   expect tab.texts(css(".measure")) == ["Work 3h 20m", "Free 6h"]
   tab.click("Later days")
   expect tab.texts(css(".block")) == ["Lecture 10am–12pm"]
+}
+
+test "an appointment that covers two assignments' sessions returns both, with one notice" {
+  var (planner, essay) = limited_essay(estimate: 300, limit: none)
+  pin(edit planner, essay, span(tuesday, 900, 1100))
+  quiz = planner.add_assignment(homework("Quiz", 60, at(tuesday, 1800)))
+  pin(edit planner, quiz, span(tuesday, 1100, 1130))
+  tab = open_with(planner)
+  tab.click("Add appointment")
+  tab.type("Title", "Call")
+  tab.type("Date", "2027-03-02")
+  tab.type("From", "10:45")
+  tab.type("Until", "11:15")
+  tab.click("Save")
+  expect sessions(tab) == []
+  expect notices(tab) == ["2h of Essay and 30m of Quiz went back to the list."]
 }
 
 test "a weekly appointment needs a day, and can be moved or deleted" {
@@ -256,6 +274,19 @@ test "one date can have its own limit or none, and go back to its weekday's" {
   expect tab.is_visible("4h of Essay went back to the list.")
   tab.click("Undo")
   expect tab.texts(css(".heading"))[1] == "Tue 2 3h open No limit"
+}
+
+test "a date's own limit is none if it's left blank, and can't be negative" {
+  tab = open_with(early_essay(limit: 180).0)
+  expect measures(tab)[1] == "Free 13h"
+  choose_for_tuesday(tab, "Its own limit")
+  expect tab.texts(css(".heading"))[1] == "Tue 2 9h open No limit"
+  expect measures(tab)[1] == "Free 19h"
+  saved = tab.stored(:local, "planner")
+  tab.click("Tue 2, set its limit")
+  tab.type("Limit, hours", "-1")
+  tab.click("Save")
+  expect tab.is_visible("A limit can't be negative.") and tab.stored(:local, "planner") == saved
 }
 
 test "a date's limit can be set by the keys alone, and outlasts a save of Study hours" {
