@@ -100,15 +100,20 @@ fn rooms_around(planner: Planner, placement: Placement, minute: Minute, now: Min
   if not (now <= minute < due) { return [] }
 
   day = day_of(minute)
-  var fixed = planner.timetable.appointments.filter(it => it.is_on(day)).map(it => it.hours.on(day))
+  var immovable =
+    planner.timetable.appointments.filter(it => it.is_on(day)).map(it => it.hours.on(day))
   var penciled = List<Span>()
   for id, session in planner.sessions {
     if id == placement.moving { continue }
-    if session.is_tentative(now) { penciled.push(session.span) } else { fixed.push(session.span) }
+    if session.is_penciled(now) {
+      penciled.push(session.span)
+    } else {
+      immovable.push(session.span)
+    }
   }
 
   in_time = Span { start: now, end: due }
-  wide = room_around(minute, shared(whole_day(day), in_time), fixed) else return []
+  wide = room_around(minute, shared(whole_day(day), in_time), immovable) else return []
   study = planner.timetable.study_span(day) else return [wide]
   if not study.has(minute) { return [wide] }
   [room_around(minute, shared(wide, study), penciled) else return [wide], wide]

@@ -70,7 +70,7 @@ pub fn Planner.edit_assignment(edit self, id: Int, edited: Assignment, now: Minu
 
   room = edited.estimate - edited.credited
   if trimmed.in_sessions(id) > room or edited.shortest_sitting > before.shortest_sitting {
-    trimmed.release(it => it.assignment == id and it.is_tentative(now))
+    trimmed.release(it => it.assignment == id and it.is_penciled(now))
   }
 
   if trimmed.in_sessions(id) > room {
@@ -114,7 +114,7 @@ pub fn Planner.remove_assignment(edit self, id: Int) {
   @assignments.swap_remove(id)
 }
 
-// An appointment displaces any planned session. New study hours displace only tentative ones.
+// An appointment displaces any planned session. New study hours displace only penciled ones.
 pub fn Planner.set_timetable(edit self, timetable: Timetable, now: Minute) {
   claim identical(@timetable, timetable) and @has_made_way(old self, now)
   claim @keeps_the_past_of(old self, now)
@@ -128,7 +128,7 @@ fn has_to_go(session: Session, timetable: Timetable, now: Minute) -> Bool {
   claim result == not may_stay(session, timetable, now)
 
   (session.is_planned() and clashes_from(now, session.span, timetable))
-    or (session.is_tentative(now) and not timetable.is_study_time(session.span))
+    or (session.is_penciled(now) and not timetable.is_study_time(session.span))
 }
 
 fn clashes_from(now: Minute, span: Span, timetable: Timetable) -> Bool {

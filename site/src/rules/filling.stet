@@ -30,8 +30,8 @@ pub fn Planner.fill(edit self, now: Minute) {
   claim terminates
 
   planned_before = @planned_in_full(now)
-  penciled = @sessions.values().filter(it => it.is_tentative(now))
-  @clear_tentative(now)
+  penciled = @sessions.values().filter(it => it.is_penciled(now))
+  @erase_penciled_sessions(now)
   spec cleared = self
 
   // Filling doesn't search, so a fresh start may miss a fit that she already had.
@@ -155,7 +155,8 @@ spec fn Planner.load_ahead_of(self, id: Int, day: Int, now: Minute) -> Int {
   })
 }
 
-pub fn Planner.clear_tentative(edit self, now: Minute) {
+// The menu's "Erase penciled sessions", which is also how filling begins.
+pub fn Planner.erase_penciled_sessions(edit self, now: Minute) {
   claim identical(@assignments, old @assignments) and identical(@timetable, old @timetable)
   claim every id, session in old @sessions {
     not session.is_hers(now) or @sessions.get(id) == session
@@ -165,7 +166,7 @@ pub fn Planner.clear_tentative(edit self, now: Minute) {
     session.is_hers(now) and (old @sessions).get(id) == session
   }
 
-  @release(it => it.is_tentative(now))
+  @release(it => it.is_penciled(now))
 }
 
 pub fn Planner.need(self, id: Int) -> cutting.Need {
@@ -198,7 +199,7 @@ fn Planner.room_until(self, until: Minute, now: Minute) -> cutting.Room {
   proved require every _, session in @sessions { session.is_hers(now) }
   claim @has_room(result, until, now)
 
-  taken = @fixed_spans(now)
+  taken = @her_spans(now)
   prove every span: Span {
     if now <= span.start { @timetable.is_all_free(span, taken) == @is_open(span, now) }
   } by {

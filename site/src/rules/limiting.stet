@@ -127,8 +127,8 @@ fn Planner.is_past_limit(self, session: Session, now: Minute) -> Bool {
 
   day = day_of(session.span.start)
   limit = @timetable.limit_on(day) else return false
-  session.is_tentative(now)
+  session.is_penciled(now)
     and limit < @sessions.values().sum(it => {
-      if it.is_tentative(now) and it.span.start > session.span.start { 0 } else { it.load_on(day) }
+      if it.is_penciled(now) and it.span.start > session.span.start { 0 } else { it.load_on(day) }
     })
 }

@@ -135,16 +135,16 @@ pub fn Planner.mark(edit self, id: Int, worked: Int, now: Minute) {
   (owner, longest) = (session.assignment, session.longest_mark(now))
   if not (0 <= worked <= longest) { fail Refusal.too_long(longest) }
 
-  available = @unplanned(owner) + @penciled(owner, now) + @accounted_for(session)
+  available = @unplanned(owner) + @penciled_minutes(owner, now) + @accounted_for(session)
   if worked > available {
     has_other_plans = @sessions.any((other, it) => {
-      other != id and it.assignment == owner and it.is_planned() and not it.is_tentative(now)
+      other != id and it.assignment == owner and it.is_planned() and not it.is_penciled(now)
     })
 
     fail Refusal.over_estimate(available, has_other_plans)
   }
 
-  @erase_pencil(owner, worked - @accounted_for(session), now)
+  @erase_pencil_for_mark(owner, worked - @accounted_for(session), now)
   prove @sessions.get(id) == session
   @record(id, worked, now)
 }
@@ -190,15 +190,15 @@ fn Planner.record(edit self, id: Int, worked: Int, now: Minute) {
 }
 
 // Returns the minutes of an assignment's penciled sessions that haven't begun.
-fn Planner.penciled(self, id: Int, now: Minute) -> Int {
+fn Planner.penciled_minutes(self, id: Int, now: Minute) -> Int {
   require @assignments.has(id)
   claim result == @left_or_penciled(id, now) - @left_to_plan(id) and result >= 0
 
-  @sessions.values().sum(it => if it.is_tentative(now) { it.share_of(id) } else { 0 })
+  @sessions.values().sum(it => if it.is_penciled(now) { it.share_of(id) } else { 0 })
 }
 
 // Erases an assignment's penciled sessions, latest first, until it has that many minutes unplanned.
-fn Planner.erase_pencil(edit self, owner: Int, needed: Int, now: Minute) {
+fn Planner.erase_pencil_for_mark(edit self, owner: Int, needed: Int, now: Minute) {
   proved require @assignments.has(owner) and needed <= @left_or_penciled(owner, now)
   claim @left_to_plan(owner) >= needed
   claim @only_erases_pencil(old self, owner, now)
@@ -220,7 +220,7 @@ fn Planner.erase_pencil(edit self, owner: Int, needed: Int, now: Minute) {
         and @has_erased_just_enough(before, owner, @left_to_plan(owner) - needed, now))
 
     ids = @sessions.keys()
-      .filter(id => @sessions[id].assignment == owner and @sessions[id].is_tentative(now))
+      .filter(id => @sessions[id].assignment == owner and @sessions[id].is_penciled(now))
     latest = ids.max_by(id => @sessions[id].span.start) else {
       prove @left_to_plan(owner) == @left_or_penciled(owner, now)
       break

@@ -162,12 +162,12 @@ fn outlook_for(planner: Planner, due: Minute, now: Minute) -> Outlook {
   proof work_is_unplanned_or_ahead(planner, due, now)
   proof time_is_vacant_or_set_aside(planner, due, now)
 
-  // A fixed session is both work to do and time to do it in, even outside her study hours.
-  fixed = planned_ahead(planner, due, now, is_tentative: false)
-  work = loose_minutes(planner, due, now) + fixed
-  taken = planner.fixed_spans(now)
+  // A session of hers is both work to do and time to do it in, even outside her study hours.
+  hers = planned_ahead(planner, due, now, is_penciled: false)
+  work = unplanned_or_penciled(planner, due, now) + hers
+  taken = planner.her_spans(now)
   held_back = minutes_held_back(planner, taken, due, now)
-  free = vacant_minutes(planner, taken, now, due, now) - held_back + fixed
+  free = vacant_minutes(planner, taken, now, due, now) - held_back + hers
   Outlook {
     due,
     titles: unfinished_titles(planner, due),
@@ -220,7 +220,7 @@ fn minutes_held_back(planner: Planner, taken: [Span], due: Minute, now: Minute) 
   claim never panics
 
   hers = planner.sessions.values()
-    .filter(it => not it.is_tentative(now) and day_of(it.span.start) >= day_of(now))
+    .filter(it => not it.is_penciled(now) and day_of(it.span.start) >= day_of(now))
   var held_back = 0
   for day in day_of(now)..day_of(due) + 1 {
     invariant held_back
@@ -240,8 +240,8 @@ fn minutes_held_back(planner: Planner, taken: [Span], due: Minute, now: Minute) 
   held_back
 }
 
-// Returns the work that has no fixed place yet. Penciled work counts, since filling can move it.
-fn loose_minutes(planner: Planner, due: Minute, now: Minute) -> Int {
+// Returns the work that's in no session of hers. Filling plans all of this afresh.
+fn unplanned_or_penciled(planner: Planner, due: Minute, now: Minute) -> Int {
   claim result == unplanned_by(planner, due, now) + ahead_by(planner, due, now, false)
   claim 0 <= result <= 2 * most_minutes
   claim never panics
@@ -251,18 +251,18 @@ fn loose_minutes(planner: Planner, due: Minute, now: Minute) -> Int {
   })
 
   prove 0 <= unplanned <= 60_000 * planner.assignments.keys().size
-  unplanned + planned_ahead(planner, due, now, is_tentative: true)
+  unplanned + planned_ahead(planner, due, now, is_penciled: true)
 }
 
 // Planned minutes that have gone by are taken to have been worked, until she says otherwise.
-fn planned_ahead(planner: Planner, due: Minute, now: Minute, is_tentative: Bool) -> Int {
-  claim result == ahead_by(planner, due, now, not is_tentative)
+fn planned_ahead(planner: Planner, due: Minute, now: Minute, is_penciled: Bool) -> Int {
+  claim result == ahead_by(planner, due, now, not is_penciled)
   claim 0 <= result <= most_minutes
   claim never panics
 
   sessions = planner.sessions.values().filter(it => {
     it.is_planned()
-      and it.is_tentative(now) == is_tentative
+      and it.is_penciled(now) == is_penciled
       and counts_toward(planner.assignments[it.assignment].due, due, now)
   })
 

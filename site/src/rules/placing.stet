@@ -42,7 +42,7 @@ pub fn Planner.refusal(self, placement: Placement, now: Minute) -> Refusal? {
   if day_of(span.start) != day_of(span.end - 1) { return :past_midnight }
   if @timetable.clash(span) is some(appointment) { return :clash(appointment.title) }
   for id, other in @sessions {
-    if id != placement.moving and not other.is_tentative(now) and other.span.overlaps(span) {
+    if id != placement.moving and not other.is_penciled(now) and other.span.overlaps(span) {
       return :clash(@assignments[other.assignment].title)
     }
   }
@@ -66,7 +66,7 @@ fn Planner.minutes_moved(self, placement: Placement) -> Int? {
   session.span.minutes()
 }
 
-// Pins a session there, and returns its id. Tentative sessions in its way go back to the list,
+// Pins a session there, and returns its id. Penciled sessions in its way go back to the list,
 // and then those that its day has no minutes left for.
 pub fn Planner.place(edit self, placement: Placement, now: Minute) -> ignorable Int {
   claim if fails { identical(self, old self) }

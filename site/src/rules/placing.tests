@@ -11,7 +11,7 @@ test "an assignment is split into sessions, and only the last may be short" {
   expect split(planner, essay) == (0, 200, 0)
 }
 
-test "a session can't go in the past, past its deadline, or over anything fixed" {
+test "a session can't go in the past, past its deadline, or over an appointment or a session of hers" {
   var (planner, essay) = with_essay()
   pin(edit planner, essay, span(monday, 1300, 1400))
   overnight = Span.lasting(at(monday, 2330), 60)

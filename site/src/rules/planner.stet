@@ -172,8 +172,8 @@ pub fn Planner.is_finished(self, id: Int) -> Bool {
   @progress(id).remaining() == 0
 }
 
-// Returns the times of the sessions that filling has to work around.
-pub fn Planner.fixed_spans(self, now: Minute) -> List<Span> {
+// Returns the times of her sessions that haven't ended, which filling has to work around.
+pub fn Planner.her_spans(self, now: Minute) -> List<Span> {
   claim every span in result {
     any session in @sessions.values() { session.is_hers(now) and session.span == span }
   }
@@ -182,7 +182,7 @@ pub fn Planner.fixed_spans(self, now: Minute) -> List<Span> {
     if session.is_hers(now) and session.span.end > now { result.has(session.span) }
   }
 
-  @sessions.values().filter(it => it.span.end > now and not it.is_tentative(now)).map(it => it.span)
+  @sessions.values().filter(it => it.span.end > now and not it.is_penciled(now)).map(it => it.span)
 }
 
 pub fn Planner.total_unplanned(self) -> Int { @assignments.keys().sum(id => @unplanned(id)) }

@@ -354,7 +354,7 @@ test "several marks of a session, with reloads between them, count as the last, 
     }
 
     pencil = planner.sessions_in_order()
-      .filter(it => it.assignment == session.assignment and it.is_tentative(now))
+      .filter(it => it.assignment == session.assignment and it.is_penciled(now))
       .map(it => it.span.minutes())
     if extra > was.unplanned + erased + pencil.sum() {
       expect planner.mark(id, worked, now) fails :over_estimate(_, _)
@@ -396,7 +396,7 @@ test "a mark is refused only if it would be with no pencil, and erases no more t
 
   worked = size * size * 7
   var after = copy before, bare = copy before
-  bare.clear_tentative(now)
+  bare.erase_penciled_sessions(now)
   bare.mark(id, worked, now) catch Refusal(_) {
     expect after.mark(id, worked, now) fails _
     expect after == before
@@ -405,7 +405,7 @@ test "a mark is refused only if it would be with no pencil, and erases no more t
 
   // The pencil goes back on, earliest first, for as long as the estimate has room for it.
   var room = bare.progress(session.assignment).unplanned, expected = bare.sessions.values()
-  for penciled in before.sessions_in_order().filter(it => it.is_tentative(now)) {
+  for penciled in before.sessions_in_order().filter(it => it.is_penciled(now)) {
     if penciled.assignment == session.assignment { room -= penciled.span.minutes() }
     if penciled.assignment != session.assignment or room >= 0 { expected.push(penciled) }
   }
@@ -509,7 +509,7 @@ fn longest_gap_for(planner: Planner, id: Int, now: Int) -> Int {
 
 // Fills a minute at a time with no breaks, and returns what's left out of each assignment in turn.
 fn left_out_without_breaks(take planner: Planner, ids: [Int], now: Minute) -> List<Int> {
-  planner.clear_tentative(now)
+  planner.erase_penciled_sessions(now)
   var taken = planner.sessions.values(), left_out = List<Int>()
   for id in ids {
     assignment = planner.assignments[id]
@@ -553,7 +553,7 @@ fn expect_a_fair_filling(take planner: Planner, now: Minute) {
   planner.fill(now)
 
   sessions = planner.sessions.values()
-  for session in sessions.filter(it => it.is_tentative(now)) {
+  for session in sessions.filter(it => it.is_penciled(now)) {
     expect spare_on(planner, session.span.start / 1440, sessions) >= 0
   }
 
@@ -565,7 +565,7 @@ fn expect_a_fair_filling(take planner: Planner, now: Minute) {
       expect longest_gap_for(planner, id, now) < min(left, assignment.shortest_sitting)
     }
 
-    added = planner.sessions_in_order().filter(it => it.assignment == id and it.is_tentative(now))
+    added = planner.sessions_in_order().filter(it => it.assignment == id and it.is_penciled(now))
     short = added.count(it => it.span.minutes() < assignment.shortest_sitting)
     expect short == 0 or (short == 1 and left == 0)
   }
@@ -712,8 +712,8 @@ test "she can drop an assignment wherever filling finds room for a full sitting"
 ) {
   var (planner, now) = after_steps(week, steps)
   planner.fill(now)
-  penciled = planner.sessions.values().filter(it => it.is_tentative(now))
-  planner.clear_tentative(now)
+  penciled = planner.sessions.values().filter(it => it.is_penciled(now))
+  planner.erase_penciled_sessions(now)
   for session in penciled {
     id = session.assignment
     if session.span.minutes() < planner.assignments[id].shortest_sitting { continue }

@@ -1,4 +1,4 @@
-// The fixed shape of the student's week: when and how long she's willing to study, and her
+// The shape of the student's week: when and how long she's willing to study, and her
 // appointments.
 import json { Json }
 import ./spans {
@@ -188,9 +188,9 @@ fn Timetable.next_edge(self, after: Minute, taken: [Span]) -> Int {
     if appointment.is_on(day) { edge = nearer_edge(appointment.hours.on(day), after, edge) }
   }
 
-  spec fixed_edge = edge
+  spec timetable_edge = edge
   for i, span in taken {
-    invariant after < edge <= fixed_edge
+    invariant after < edge <= timetable_edge
     invariant if @is_free(after, taken) { edge == midnight(day + 1) or not @is_free(edge, taken) }
     invariant every it in taken[..i] { has_no_edge(it, after, edge) }
 

@@ -8,7 +8,7 @@ pub type Estimate = Int where 1 <= it <= max_estimate_hours * 60
 pub type Sitting = Int where 1 <= it <= minutes_a_day
 pub type Color = blue | green | amber | violet | teal | pink
 
-// `credited` is the work that was done outside any session on the calendar.
+// `credited` is the work that was done outside any session: the form's "Done off the calendar".
 pub data Assignment is Json {
   title: Text,
   estimate: Estimate,
@@ -18,9 +18,9 @@ pub data Assignment is Json {
   color: Color = :blue,
 } where 0 <= credited <= estimate
 
-// A session is pinned if the student placed it, and penciled in if the page did. `worked` is none
-// until she marks it, is 0 if she missed it, and is more than its length if it ran over. `freed` is
-// the minutes that marking has cut off its end, and `ahead` is how many of those its latest mark
+// A session is pinned if the student placed it, and isn't if filling did. `worked` is none until
+// she marks it, is 0 if she missed it, and is more than its length if it ran over. `freed` is the
+// minutes that marking has cut off its end, and `ahead` is how many of those its latest mark
 // credited to the assignment.
 pub data Session is Json {
   assignment: Int,
@@ -64,8 +64,9 @@ pub spec fn Session.is_hers(self, now: Minute) -> Bool {
   @is_pinned or @span.start < now or @worked is not none
 }
 
-// Whether the page may still take this session back, to make room for something else.
-pub fn Session.is_tentative(self, now: Minute) -> Bool {
+// Whether this session is only in pencil, so that the page may still take it back. Every session
+// is either penciled or hers. The code goes by this, and the claims check it against `is_hers`.
+pub fn Session.is_penciled(self, now: Minute) -> Bool {
   @is_planned() and not @is_pinned and @span.start >= now
 }
 
@@ -90,6 +91,8 @@ pub fn Session.load_on(self, day: Int) -> Int {
   if day_of(@span.start) == day { @share_of(@assignment) } else { 0 }
 }
 
+// How a session is drawn. One that filling placed is drawn in pencil until it ends, though it's
+// hers once it has begun.
 pub table Status | label: Str {
   pinned         | "placed by you"
   penciled       | "penciled in"

@@ -30,7 +30,7 @@ pub fn fill() {
   }
 }
 
-pub fn clear_tentative() { store.change((it, now) => it.clear_tentative(now)) }
+pub fn erase_penciled_sessions() { store.change((it, now) => it.erase_penciled_sessions(now)) }
 
 pub fn start_afresh() { store.replace_with(Planner()) }
 

@@ -71,7 +71,7 @@ view TimetableButtons() {
 view MoreMenu() {
   <Menu class="ghost icon" aria-label="More">
     view label() { <Icon name={icons.ellipsis}/> }
-    <MenuItem on.click={commands.clear_tentative()}>"Erase penciled sessions"</MenuItem>
+    <MenuItem on.click={commands.erase_penciled_sessions()}>"Erase penciled sessions"</MenuItem>
     <MenuItem on.click={dialogs.open(:files)}>"Export and backup"</MenuItem>
     <MenuItem on.click={ask_to_start_afresh()}>"Start afresh"</MenuItem>
     <MenuItem on.click={dialogs.open(:help)}>"Help and shortcuts"</MenuItem>
