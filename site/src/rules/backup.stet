@@ -10,7 +10,7 @@ pub data Backup { written: Planner, planner: Planner }
 // Returns none if the text isn't a backup.
 pub fn Backup.read(text: Str, now: Minute) -> Backup? {
   // The proofs about appointments and about panics rely on these.
-  claim if result is some(it) { it.planner.has_made_way(it.written, now) }
+  claim if result is some(it) { it.planner.has_adapted_to_timetable(it.written, now) }
   claim if result is some(it) { it.planner.next_id <= most_ids_used }
   claim if result is some(it) { it.planner.keeps_the_past_of(it.written, now) }
 

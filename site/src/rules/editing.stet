@@ -66,11 +66,11 @@ pub fn Planner.edit_assignment(edit self, id: Int, edited: Assignment, now: Minu
     fail Refusal.in_the_past
   }
 
-  trimmed.release(it => is_late(it, id, edited.due))
+  trimmed.send_back(it => is_late(it, id, edited.due))
 
   room = edited.estimate - edited.credited
   if trimmed.in_sessions(id) > room or edited.shortest_sitting > before.shortest_sitting {
-    trimmed.release(it => it.assignment == id and it.is_penciled(now))
+    trimmed.send_back(it => it.assignment == id and it.is_penciled(now))
   }
 
   if trimmed.in_sessions(id) > room {
@@ -110,18 +110,18 @@ pub fn Planner.remove_assignment(edit self, id: Int) {
   claim not @assignments.has(id)
   claim @adds_no_session_to(old self) and @changes_only(id, old self)
 
-  @release(it => it.assignment == id)
+  @send_back(it => it.assignment == id)
   @assignments.swap_remove(id)
 }
 
 // An appointment displaces any planned session. New study hours displace only penciled ones.
 pub fn Planner.set_timetable(edit self, timetable: Timetable, now: Minute) {
-  claim identical(@timetable, timetable) and @has_made_way(old self, now)
+  claim identical(@timetable, timetable) and @has_adapted_to_timetable(old self, now)
   claim @keeps_the_past_of(old self, now)
 
   @timetable = timetable
   @interrupt(now, it => has_to_go(it, timetable, now))
-  @release(it => has_to_go(it, timetable, now))
+  @send_back(it => has_to_go(it, timetable, now))
 }
 
 fn has_to_go(session: Session, timetable: Timetable, now: Minute) -> Bool {
@@ -142,7 +142,8 @@ spec fn may_stay(session: Session, timetable: Timetable, now: Minute) -> Bool {
   not is_in_the_way(session, timetable, now) and (session.is_hers(now) or is_in_hours)
 }
 
-spec fn Planner.has_made_way(self, before: Planner, now: Minute) -> Bool {
+// Just the sessions that may not stay in the new timetable have been sent back.
+spec fn Planner.has_adapted_to_timetable(self, before: Planner, now: Minute) -> Bool {
   @is_clear_from(now)
     and @only_sends_back(before, now)
     and identical(@assignments, before.assignments)
@@ -162,7 +163,7 @@ pub fn Planner.replace_appointment(
   after: Appointment?,
   now: Minute,
 ) {
-  claim if fails { identical(self, old self) } else { @has_made_way(old self, now) }
+  claim if fails { identical(self, old self) } else { @has_adapted_to_timetable(old self, now) }
   claim @keeps_the_past_of(old self, now)
   claim identical(@timetable, Timetable { ..old @timetable, appointments: @timetable.appointments })
   claim if succeeds and after is some(added) { @timetable.appointments.has(added) }

@@ -6,7 +6,7 @@ test "at any time of the week the example fits, until last night's session is mi
     var planner = example(now)
     planner.fill(now)
     expect planner.assignments.keys().all(id => planner.unplanned(id) == 0)
-    planner.mark(planner.unmarked(now)[0], 0, now)
+    planner.mark(planner.waiting_for_marks(now)[0], 0, now)
     expect outlooks(planner, now).map(it => it.missing > 0) == [true, false, false, false]
   }
 }

@@ -166,7 +166,7 @@ pub fn Planner.erase_penciled_sessions(edit self, now: Minute) {
     session.is_hers(now) and (old @sessions).get(id) == session
   }
 
-  @release(it => it.is_penciled(now))
+  @send_back(it => it.is_penciled(now))
 }
 
 pub fn Planner.need(self, id: Int) -> cutting.Need {

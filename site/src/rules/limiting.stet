@@ -34,7 +34,7 @@ spec fn load_through(sessions: [Session], day: Int, minute: Int, now: Minute) ->
 
 // The assignments are as they were, and so are the sessions, except for each that's one too many on
 // these days.
-spec fn Planner.has_eased(
+spec fn Planner.has_sent_back_past_limits(
   self,
   before: Planner,
   is_affected: fn(Int) -> Bool,
@@ -72,12 +72,12 @@ pub fn Planner.allowance_until(self, until: Minute, now: Minute) -> Allowance {
 // A date that has its own setting keeps that, and its sessions.
 pub fn Planner.set_weekday_limits(edit self, weekday_limits: [Limit?; 7], now: Minute) {
   claim identical(@timetable, Timetable { ..old @timetable, weekday_limits })
-  claim @has_eased(old self, day => not @timetable.date_limits.has(day), now)
+  claim @has_sent_back_past_limits(old self, day => not @timetable.date_limits.has(day), now)
   claim every day: Int { @timetable.date_limits.has(day) or @respects_limit(day, now) }
 
   @timetable.weekday_limits = weekday_limits
   dates = copy @timetable.date_limits
-  @ease(now, day => not dates.has(day))
+  @send_back_past_limits(now, day => not dates.has(day))
 }
 
 // With none for `own`, the date goes back to its weekday's limit.
@@ -90,7 +90,7 @@ pub fn Planner.set_date_limit(edit self, date: Int, own: DateLimit?, now: Minute
   }
 
   claim if succeeds {
-    @has_eased(old self, day => day == date, now) and @respects_limit(date, now)
+    @has_sent_back_past_limits(old self, day => day == date, now) and @respects_limit(date, now)
   }
 
   if date < day_of(now) { fail Refusal.in_the_past }
@@ -99,16 +99,17 @@ pub fn Planner.set_date_limit(edit self, date: Int, own: DateLimit?, now: Minute
     none => @timetable.date_limits.swap_remove(date)
   }
 
-  @ease(now, day => day == date)
+  @send_back_past_limits(now, day => day == date)
 }
 
 // Sends back penciled sessions, latest first, until each of these days is within its limit.
-fn Planner.ease(edit self, now: Minute, is_affected: pure fn(Int) -> Bool) {
-  claim identical(@timetable, old @timetable) and @has_eased(old self, is_affected, now)
+fn Planner.send_back_past_limits(edit self, now: Minute, is_affected: pure fn(Int) -> Bool) {
+  claim identical(@timetable, old @timetable)
+    and @has_sent_back_past_limits(old self, is_affected, now)
   claim every day: Int { not is_affected(day) or @respects_limit(day, now) }
 
   before = copy self
-  @release(it => is_affected(day_of(it.span.start)) and before.is_past_limit(it, now))
+  @send_back(it => is_affected(day_of(it.span.start)) and before.is_past_limit(it, now))
   prove every day: Int {
     every minute: Int {
       load_through(@sessions.values(), day, minute, now)
@@ -117,7 +118,7 @@ fn Planner.ease(edit self, now: Minute, is_affected: pure fn(Int) -> Bool) {
   }
 
   prove every day: Int { not is_affected(day) or @respects_limit(day, now) } by {
-    if is_affected(day) { easing_is_enough(self, before, day, now) }
+    if is_affected(day) { sending_back_is_enough(self, before, day, now) }
   }
 }
 

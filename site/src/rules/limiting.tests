@@ -56,7 +56,7 @@ test "a date's own setting outranks its weekday's, until it's put back" {
   expect planner.set_date_limit(monday, none, at(tuesday, 0)) fails :in_the_past
 }
 
-test "a session that she places, moves or stretches may go over, and penciled ones make way" {
+test "a session that she places, moves or stretches may go over, and penciled ones go back" {
   var (planner, essay) = penciled_tuesday()
   id = pin(edit planner, essay, span(wednesday, 1600, 1700))
   expect planner.load(tuesday) == 180

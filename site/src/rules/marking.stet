@@ -376,13 +376,13 @@ pub fn Planner.finish(edit self, id: Int, now: Minute) {
     }
   }
 
-  @release(it => it.assignment == id and it.is_planned())
+  @send_back(it => it.assignment == id and it.is_planned())
   rest = @unplanned(id)
   @assignments[id].credited += rest
 }
 
 // Returns the ids of the sessions that are over and haven't been marked, oldest first.
-pub fn Planner.unmarked(self, now: Minute) -> List<Int> {
+pub fn Planner.waiting_for_marks(self, now: Minute) -> List<Int> {
   ids = @sessions.keys().filter(id => @sessions[id].is_planned() and @sessions[id].span.end <= now)
   ids.sorted_by(id => @sessions[id].span.start)
 }

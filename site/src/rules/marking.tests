@@ -149,6 +149,6 @@ test "a session waits to be marked from the minute that it ends" {
   var (planner, essay) = with_essay()
   later = pin(edit planner, essay, span(monday, 1500, 1600))
   earlier = pin(edit planner, essay, span(monday, 1300, 1400))
-  expect planner.unmarked(at(monday, 1559)) == [earlier]
-  expect planner.unmarked(at(monday, 1600)) == [earlier, later]
+  expect planner.waiting_for_marks(at(monday, 1559)) == [earlier]
+  expect planner.waiting_for_marks(at(monday, 1600)) == [earlier, later]
 }

@@ -105,7 +105,7 @@ pub fn Planner.place(edit self, placement: Placement, now: Minute) -> ignorable 
   claim identical(@assignments, old @assignments) and identical(@timetable, old @timetable)
 
   if @refusal(placement, now) is some(refusal) { fail refusal }
-  @make_way(placement, now)
+  @remove_moved_and_covered(placement, now)
   id = placement.moving else @next_id
   @next_id += 1
   @sessions[id] = Session {
@@ -119,7 +119,7 @@ pub fn Planner.place(edit self, placement: Placement, now: Minute) -> ignorable 
       == placement.span.minutes() + (old self).load_beside(placement, minute, now)
   }
 
-  @ease(now, day => day == day_of(placement.span.start))
+  @send_back_past_limits(now, day => day == day_of(placement.span.start))
   id
 }
 
@@ -155,7 +155,7 @@ spec fn weight_beside(session: Session, span: Span, minute: Int, now: Minute) ->
 }
 
 // Takes away the session that's being moved, and the penciled ones that are in the way.
-fn Planner.make_way(edit self, placement: Placement, now: Minute) {
+fn Planner.remove_moved_and_covered(edit self, placement: Placement, now: Minute) {
   proved require @allows(placement, now)
   claim identical(@assignments, old @assignments) and identical(@timetable, old @timetable)
   claim @next_id == old @next_id and @adds_no_session_to(old self)
@@ -176,7 +176,7 @@ fn Planner.make_way(edit self, placement: Placement, now: Minute) {
       == others.sum(it => weight_beside(it, placement.span, minute, now))
   }
 
-  @release(session => session.span.overlaps(placement.span))
+  @send_back(session => session.span.overlaps(placement.span))
 }
 
 // Whatever the session accounted for goes back to the list, with what's left of its mark's credit.
@@ -201,12 +201,4 @@ pub fn Planner.remove_session(edit self, id: Int) {
   session = @sessions.swap_remove(id) else return
   taken_back = @still_credited(session)
   if taken_back > 0 { @assignments[session.assignment].credited -= taken_back }
-}
-
-fn Planner.release(edit self, is_unwanted: pure fn(Session) -> Bool) {
-  spec before = @sessions.values()
-  @sessions.retain((_, session) => not is_unwanted(session))
-  prove every id: Int {
-    @sessions.values().sum(it => it.share_of(id)) <= before.sum(it => it.share_of(id))
-  }
 }

@@ -93,6 +93,18 @@ pub fn Planner.add_assignment(edit self, assignment: Assignment) -> ignorable In
   id
 }
 
+// Takes whole sessions off the calendar, which sends their minutes back to the list. There's no
+// count to update, since the unplanned minutes are whatever the sessions leave of an estimate.
+fn Planner.send_back(edit self, is_unwanted: pure fn(Session) -> Bool) {
+  spec before = @sessions.values()
+  @sessions.retain((_, session) => not is_unwanted(session))
+
+  // So no assignment can have gone over its estimate.
+  prove every id: Int {
+    @sessions.values().sum(it => it.share_of(id)) <= before.sum(it => it.share_of(id))
+  }
+}
+
 // An assignment's minutes that are neither done nor planned.
 pub spec fn Planner.left_to_plan(self, id: Int) -> Int {
   assignment = @assignments.get(id) else return 0

@@ -10,7 +10,7 @@ import ./fields { Problem }
 
 // Asks about the oldest session that's over and hasn't been marked.
 pub view CheckIn() {
-  waiting = store.planner.unmarked(clock.now)
+  waiting = store.planner.waiting_for_marks(clock.now)
   id = waiting.first() else return
   session = store.planner.sessions[id]
   assignment = store.planner.assignments[session.assignment]

@@ -2,7 +2,7 @@
 part of planner
 
 // The latest penciled session that stays wasn't one too many, and nothing in pencil comes after it.
-proof fn easing_is_enough(after: Planner, before: Planner, day: Int, now: Minute) {
+proof fn sending_back_is_enough(after: Planner, before: Planner, day: Int, now: Minute) {
   require every minute: Int {
     load_through(after.sessions.values(), day, minute, now)
       <= load_through(before.sessions.values(), day, minute, now)
