@@ -1,6 +1,7 @@
-// Where a dragged thing would land.
+// Where a dragged thing would land, and what that would cost her.
 import ./allowance { Allowance }
 import ./cutting
+import ./outlook { Outlook, outlook_for, outlooks }
 import ./planner { Placement, Planner }
 import ./spans { Minute, Span, day_of, whole_day }
 import ./work { Assignment }
@@ -40,6 +41,15 @@ pub fn suggest(planner: Planner, id: Int, now: Minute) -> Placement {
   }
 
   Placement { assignment: id, span: Span.lasting(snap(now + snap_minutes), need.shortest) }
+}
+
+// Returns the first deadline that a placement would leave short, or shorter than it is.
+pub fn squeezed_by(planner: Planner, placement: Placement, now: Minute) -> Outlook? {
+  var placed = copy planner
+  placed.place(placement, now) catch _ { return none }
+  outlooks(placed, now).first_where(it => {
+    it.missing > 0 and it.missing > outlook_for(planner, it.due, now).missing
+  })
 }
 
 // A new session is cut to suit the gap that it's over.

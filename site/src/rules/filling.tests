@@ -2,7 +2,7 @@ import ./fixtures {
   all_in_pencil, at, dawn, friday, homework, hours, lecture_week, limited_essay, monday, pin, span,
   split, tuesday, wednesday, week_with, with_essay,
 }
-import ./outlook { stranded }
+import ./warnings { gap_warnings }
 
 fn times(planner: Planner, id: Int) -> List<Span> {
   own = planner.sessions.values().filter(it => it.assignment == id)
@@ -33,7 +33,7 @@ test "work isn't left out for the sake of an earlier assignment's break" {
   notes = planner.add_assignment(homework("Notes", 15, at(monday, 1100), shortest_sitting: 10))
   lab = planner.add_assignment(homework("Lab", 120, at(monday, 1300), shortest_sitting: 25))
   email = planner.add_assignment(homework("Email", 5, at(monday, 1800)))
-  expect stranded(planner, dawn).is_empty()
+  expect gap_warnings(planner, dawn).is_empty()
   planner.fill(dawn)
   expect times(planner, quiz) == [span(monday, 900, 910)]
   expect times(planner, notes) == [span(monday, 1045, 1100)]
@@ -56,7 +56,7 @@ test "an assignment's last minutes take an earlier gap, before less urgent work 
   var planner = lecture_week()
   mural = planner.add_assignment(homework("Mural", 150, at(monday, 1400), shortest_sitting: 90))
   quiz = planner.add_assignment(homework("Quiz", 60, at(tuesday, 1400)))
-  expect stranded(planner, dawn).is_empty()
+  expect gap_warnings(planner, dawn).is_empty()
   planner.fill(dawn)
   expect times(planner, mural) == [span(monday, 900, 930), span(monday, 1200, 1400)]
   expect times(planner, quiz) == [span(monday, 930, 1000), span(monday, 1400, 1430)]
@@ -98,7 +98,7 @@ test "filling again doesn't take away the place of work that had one" {
   moving = planner.sessions.keys().first_where(id => planner.sessions[id].span == long)
   planner.place(Placement { assignment: essay, span: long, moving }, dawn)
   lab = planner.add_assignment(homework("Lab", 240, at(tuesday, 1800), shortest_sitting: 60))
-  expect stranded(planner, dawn).is_empty()
+  expect gap_warnings(planner, dawn).is_empty()
   planner.fill(dawn)
   expect times(planner, quiz) == [span(monday, 900, 1000)]
   expect times(planner, essay) == [long, span(monday, 1330, 1400)]

@@ -1,13 +1,14 @@
 // For each deadline, the work that remains against the free time that remains.
-import ./planner { Placement, Planner }
+import ./planner { Planner }
 import ./spans { Minute, Span, day_of, midnight }
-import ./work { Assignment, Session }
+import ./work { Session }
 
 part proofs/outlook
 
 // `titles` names the unfinished assignments that are due then. `work` includes whatever is due
 // earlier, since that needs the same hours, and `has_earlier_work` says whether that adds to it.
-// `held_back` is how much more would be `free` if she had no daily limits.
+// `held_back` is how much more would be `free` if she had no daily limits, and `missing` is the
+// shortage.
 pub data Outlook {
   key due: Minute,
   titles: List<Text>,
@@ -21,7 +22,7 @@ pub data Outlook {
 // The spec functions from here to `outlooks` say what the figures mean. They mustn't call the code
 // that works the figures out, or a slip there would change both.
 
-spec fn shortage(planner: Planner, due: Minute, now: Minute) -> Int {
+pub spec fn shortage(planner: Planner, due: Minute, now: Minute) -> Int {
   opaque
 
   max(0, work_due_by(planner, due, now) - free_time(planner, due, now))
@@ -134,7 +135,7 @@ pub fn outlooks(planner: Planner, now: Minute) -> List<Outlook> {
   found
 }
 
-fn outlook_for(planner: Planner, due: Minute, now: Minute) -> Outlook {
+pub fn outlook_for(planner: Planner, due: Minute, now: Minute) -> Outlook {
   claim never panics
   claim result.work == work_due_by(planner, due, now)
   claim result.has_earlier_work == any id, assignment in planner.assignments {
@@ -272,103 +273,4 @@ fn planned_ahead(planner: Planner, due: Minute, now: Minute, is_penciled: Bool) 
 // Overdue work can't be planned, so it takes no time from the deadlines after it.
 fn counts_toward(own_deadline: Minute, deadline: Minute, now: Minute) -> Bool {
   own_deadline == deadline or now < own_deadline < deadline
-}
-
-// Returns the assignments that filling can't finish planning, where short gaps leave out more than
-// the deadline's shortage says. Each comes with all of its minutes that would be left out.
-pub fn stranded(planner: Planner, now: Minute) -> List<(Assignment, Int)> {
-  spec after = after_filling(planner, now)
-
-  // Whatever filling leaves out is either covered by its deadline's shortage, or named in full.
-  claim every id, assignment in planner.assignments {
-    left_out(after, id, now) == 0
-      or left_out_by(after, assignment.due, now) <= shortage(planner, assignment.due, now)
-      or result.has((assignment, left_out(after, id, now)))
-  }
-
-  // The gaps are never blamed for overdue work, or for what a lack of time explains.
-  claim every (assignment, minutes) in result {
-    minutes > 0
-      and assignment.due > now
-      and left_out_by(after, assignment.due, now) > shortage(planner, assignment.due, now)
-  }
-
-  // A warning gives all of its assignment's minutes that are left out.
-  claim every named in result {
-    any id, assignment in planner.assignments { named == (assignment, left_out(after, id, now)) }
-  }
-
-  claim never panics except [planner.add_under_next_id]
-
-  left_over = unplanned_work(after_filling(planner, now), now)
-  left_over.filter(((assignment, minutes)) => {
-    due = assignment.due
-    minutes > 0 and minutes_due_by(left_over, due) > outlook_for(planner, due, now).missing
-  })
-}
-
-// Pairs each assignment with its unplanned minutes, soonest deadline first. Overdue work has none
-// here, since no gap could take it.
-fn unplanned_work(planner: Planner, now: Minute) -> List<(Assignment, Int)> {
-  claim every id, assignment in planner.assignments {
-    result.has((assignment, left_out(planner, id, now)))
-  }
-
-  claim every pair in result {
-    any id, assignment in planner.assignments { pair == (assignment, left_out(planner, id, now)) }
-  }
-
-  claim every due: Minute {
-    result.sum(((assignment, minutes)) => if assignment.due <= due { minutes } else { 0 })
-      == left_out_by(planner, due, now)
-  }
-
-  claim result.size == planner.assignments.size
-  claim every (assignment, minutes) in result { 0 <= minutes <= assignment.estimate }
-
-  ids = planner.by_deadline()
-  pairs = ids.map(id => {
-    assignment = planner.assignments[id]
-    (assignment, if assignment.due > now { planner.unplanned(id) } else { 0 })
-  })
-
-  prove pairs == ids.map(id => (planner.assignments[id], left_out(planner, id, now)))
-  pairs
-}
-
-fn minutes_due_by(work: [(Assignment, Int)], due: Minute) -> Int {
-  work.sum(((assignment, minutes)) => if assignment.due <= due { minutes } else { 0 })
-}
-
-fn after_filling(planner: Planner, now: Minute) -> Planner {
-  claim identical(result.assignments, planner.assignments)
-
-  // So when a warning blames the gaps, none that's long enough was there for that assignment.
-  claim every id, _ in result.assignments { result.has_had_its_turn(id, now) }
-
-  var filled = planner
-  filled.fill(now)
-  filled
-}
-
-// An assignment's minutes that have no place, unless it's overdue.
-spec fn left_out(planner: Planner, id: Int, now: Minute) -> Int {
-  assignment = planner.assignments[id]
-  if assignment.due <= now { return 0 }
-  assignment.estimate - assignment.credited - planner.sessions.values().sum(it => it.share_of(id))
-}
-
-spec fn left_out_by(planner: Planner, due: Minute, now: Minute) -> Int {
-  planner.assignments.keys().sum(id => {
-    if planner.assignments[id].due <= due { left_out(planner, id, now) } else { 0 }
-  })
-}
-
-// Returns the first deadline that a placement would leave short, or shorter than it is.
-pub fn squeezed_by(planner: Planner, placement: Placement, now: Minute) -> Outlook? {
-  var placed = copy planner
-  placed.place(placement, now) catch _ { return none }
-  outlooks(placed, now).first_where(it => {
-    it.missing > 0 and it.missing > outlook_for(planner, it.due, now).missing
-  })
 }

@@ -81,28 +81,4 @@ test "her sessions use up a day's limit, and count beyond it only for their own 
   expect limited(planner, dawn) == [(0, 180), (420, 900)]
 }
 
-fn gap_warnings(planner: Planner, now: Minute) -> List<Text> {
-  stranded(planner, now).map(((assignment, minutes)) => "{minutes} of {assignment.title}")
-}
-
-test "work whose only gap is too short is named in full, and not just its shortage" {
-  var (planner, _) = with_essay()
-  planner.add_assignment(homework("Quiz", 47, at(monday, 932), shortest_sitting: 39))
-  expect figures(planner, dawn)[0] == (47, 32, 15)
-  expect gap_warnings(planner, dawn) == ["47 of Quiz"]
-
-  // At its deadline it's overdue.
-  expect gap_warnings(planner, at(monday, 932)).is_empty()
-}
-
-test "what's left out of a shared deadline is added up before it's compared with the shortage" {
-  var (planner, _) = with_essay()
-  planner.add_assignment(homework("Lab", 70, at(monday, 1300), shortest_sitting: 70))
-  planner.add_assignment(homework("Quiz", 80, at(monday, 1300), shortest_sitting: 80))
-  planner.add_assignment(homework("Talk", 90, at(monday, 1300), shortest_sitting: 90))
-  expect figures(planner, dawn)[0] == (240, 120, 120)
-  expect gap_warnings(planner, dawn) == ["70 of Lab", "80 of Quiz", "90 of Talk"]
-}
-
-expect stranded(Planner(), dawn).is_empty()
 expect figures(Planner(), dawn).is_empty()

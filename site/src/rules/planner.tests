@@ -2,8 +2,9 @@
 import random
 import ./aiming
 import ./fixtures { at, dawn, homework, hours, lecture_week, monday, week_with }
-import ./outlook { outlooks, stranded }
+import ./outlook { outlooks }
 import ./spans { Hours, Weekday }
+import ./warnings { gap_warnings }
 
 type Pick = Int where 0 <= it < 8
 type Length = Int where 1 <= it <= 12
@@ -424,7 +425,7 @@ test "if any sitting will do, filling leaves out exactly the worst shortage" (
     planner.edit_assignment(id, Assignment { ..planner.assignments[id], shortest_sitting: 1 }, now)
   }
 
-  expect stranded(planner, now).is_empty()
+  expect gap_warnings(planner, now).is_empty()
   worst = outlooks(planner, now).filter(it => it.due > now).map(it => it.missing).max() else 0
   planner.fill(now)
   ahead = planner.assignments.keys().filter(id => planner.assignments[id].due > now)
@@ -437,7 +438,7 @@ test "what filling leaves out is either exactly the shortage, or has a warning o
 ) {
   var (planner, now) = after_steps(week, steps)
   shortages = Map.of(outlooks(planner, now), it => (it.due, it.missing))
-  warned = stranded(planner, now)
+  warned = gap_warnings(planner, now)
   planner.fill(now)
 
   ahead = planner.by_deadline().filter(id => planner.assignments[id].due > now)
@@ -459,9 +460,9 @@ test "filling changes no warning, and filling again changes no session" (
   steps: List<Step>,
 ) {
   var (planner, now) = after_steps(week, steps)
-  before = (outlooks(planner, now), stranded(planner, now))
+  before = (outlooks(planner, now), gap_warnings(planner, now))
   planner.fill(now)
-  expect (outlooks(planner, now), stranded(planner, now)) == before
+  expect (outlooks(planner, now), gap_warnings(planner, now)) == before
 
   once = planner.sessions_in_order()
   planner.fill(now)
@@ -650,8 +651,8 @@ test "a limit of 24 hours changes no figure, warning or filling" (week: Week, st
   }
 
   limited.set_weekday_limits([some(1440); 7], now)
-  expect (outlooks(limited, now), stranded(limited, now))
-    == (outlooks(free, now), stranded(free, now))
+  expect (outlooks(limited, now), gap_warnings(limited, now))
+    == (outlooks(free, now), gap_warnings(free, now))
   free.fill(now)
   limited.fill(now)
   expect limited.has_same_sessions(free)
@@ -678,7 +679,7 @@ fn exactly_full_day(seed: u32) -> Planner {
 fn expect_no_ground_lost(planner: Planner, now: Minute) {
   var filled = copy planner
   filled.fill(now)
-  expect stranded(filled, now) == stranded(planner, now)
+  expect gap_warnings(filled, now) == gap_warnings(planner, now)
   for id in planner.by_deadline().filter(id => planner.assignments[id].due > now) {
     if planner.progress(id).unplanned > 0 { break }
     expect filled.progress(id).unplanned == 0

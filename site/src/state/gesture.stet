@@ -3,7 +3,6 @@ import browser
 import page
 import extra/sortable/dragging { Point }
 import ../rules/aiming { Held }
-import ../rules/outlook
 import ../rules/planner { Placement }
 import ../rules/spans { Minute, day_of, midnight }
 import ./clock
@@ -44,7 +43,7 @@ pub live refusal = if @placement is some(placement) {
 }
 
 pub live squeezed = if @placement is some(placement) {
-  outlook.squeezed_by(store.planner, placement, clock.now)
+  aiming.squeezed_by(store.planner, placement, clock.now)
 } else {
   none
 }

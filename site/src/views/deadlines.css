@@ -38,4 +38,4 @@ h3 { margin: 0; font: 650 0.88rem / 1.25 var(--font-sans); overflow-wrap: anywhe
 }
 .warnings b, .warnings :global(svg) { flex: none; color: var(--tone); }
 .shortage { --tone: var(--alarm); }
-.stranded { --tone: var(--caution); }
+.gaps { --tone: var(--caution); }

@@ -51,17 +51,15 @@ view Measure(label: Str, minutes: Int, scale: Int, ...p) {
 }
 
 pub view Warnings() {
-  live stranded = outlook.stranded(store.planner, clock.now)
-  live in_order = warnings.in_order(store.outlooks, @stranded, clock.now)
+  live about_gaps = warnings.gap_warnings(store.planner, clock.now)
+  live in_order = warnings.in_order(store.outlooks, @about_gaps, clock.now)
   live short_titles = store.outlooks.filter(it => it.missing > 0).flat_map(it => it.titles)
-  live stranded_titles = @stranded.map(((assignment, _)) => assignment.title)
+  live gap_titles = @about_gaps.map(((assignment, _)) => assignment.title)
 
   // This announcement leaves out the minutes, which can change as each one passes.
   <p class="sr-only" role="alert">
     if not @short_titles.is_empty() { "There isn't enough time for {locale.list(@short_titles)}. " }
-    if not @stranded_titles.is_empty() {
-      "Filling can't place all of {locale.list(@stranded_titles)}."
-    }
+    if not @gap_titles.is_empty() { "Filling can't place all of {locale.list(@gap_titles)}." }
   </p>
   if not @in_order.is_empty() { <WarningList all={@in_order}/> }
 }
@@ -85,7 +83,7 @@ view Gaps(assignment: Assignment, minutes: Int) {
   sitting = wording.length(assignment.shortest_sitting)
   deadline = copy store.outlooks.first_where(it => it.due == assignment.due)
 
-  <p class="stranded">
+  <p class="gaps">
     <Icon name={icons.scissors}/>
     <span>
       <b>"Filling can't place {minutes.with_noun("minute", "minutes")} of {assignment.title}. "</b>

@@ -268,7 +268,7 @@ fn announcement(tab: BrowserTab) -> Text { tab.texts(css(".sr-only[role=alert]")
 
 test "a screen reader is told about gaps, without the minutes" {
   tab = open_with(essay_in_three_gaps(180, shortest_sitting: 90))
-  expect tab.count(css(".shortage")) == 0 and tab.count(css(".stranded")) == 1
+  expect tab.count(css(".shortage")) == 0 and tab.count(css(".gaps")) == 1
   expect announcement(tab) == "Filling can't place all of Essay."
   expect announcement(open_with(four_short_days()))
     == "There isn't enough time for Lab, Quiz, Reading, and Essay. Filling can't place all of Essay."
