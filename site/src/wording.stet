@@ -64,6 +64,7 @@ pub fn reason(refusal: Refusal) -> Text {
     :too_long(available) => "The estimate leaves only {length(available)} for this session."
     :estimate_too_low(least) =>
       "The estimate has to cover the {length(least)} that you've done or placed."
+    :mark_out_of_range(longest) => "You can record from 0m to {length(longest)} for this session."
     :over_estimate(available, has_other_plans) => {
       or_else = if has_other_plans { ", or shorten or remove another of its sessions" } else { "" }
       "{reason(:too_long(available))} Raise the estimate to record more{or_else}."

@@ -30,3 +30,8 @@ test "a range's start is read rightly, if a bare time takes its am or pm from th
     }
   }
 }
+
+test "only a refusal that's about the estimate blames it" {
+  expect reason(:too_long(120)) == "The estimate leaves only 2h for this session."
+  expect reason(:mark_out_of_range(120)) == "You can record from 0m to 2h for this session."
+}

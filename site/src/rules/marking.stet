@@ -133,7 +133,7 @@ pub fn Planner.mark(edit self, id: Int, worked: Int, now: Minute) {
 
   session = @sessions.get(id) else fail Refusal.gone
   (owner, longest) = (session.assignment, session.longest_mark(now))
-  if not (0 <= worked <= longest) { fail Refusal.too_long(longest) }
+  if not (0 <= worked <= longest) { fail Refusal.mark_out_of_range(longest) }
 
   available = @unplanned(owner) + @penciled_minutes(owner, now) + @accounted_for(session)
   if worked > available {

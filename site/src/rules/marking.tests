@@ -20,10 +20,10 @@ test "done, half done and missed each return the right minutes to the list" {
 test "a session can run over from the minute that it ends, by up to 24 hours in all" {
   var (planner, essay, id) = early_essay(estimate: 1800)
   for too_soon in [500, 600, 759] {
-    expect planner.mark(id, 121, at(monday, too_soon)) fails :too_long(120)
+    expect planner.mark(id, 121, at(monday, too_soon)) fails :mark_out_of_range(120)
   }
 
-  expect planner.mark(id, 1441, at(monday, 800)) fails :too_long(1440)
+  expect planner.mark(id, 1441, at(monday, 800)) fails :mark_out_of_range(1440)
   planner.mark(id, 1440, at(monday, 800))
   expect split(planner, essay) == (1440, 0, 360) and planner.assignments[essay].credited == 0
   expect planner.sessions[id].span == span(monday, 600, 800)
@@ -40,7 +40,7 @@ test "a session can have run over after any mark that didn't cut it short" {
 test "a session that a mark cut short can't have run over, even by one minute" {
   var (planner, _, id) = early_essay()
   planner.mark(id, 60, at(monday, 759))
-  expect planner.mark(id, 121, evening) fails :too_long(120)
+  expect planner.mark(id, 121, evening) fails :mark_out_of_range(120)
 }
 
 test "a session that an appointment ended can have run over" {
@@ -112,7 +112,7 @@ test "a later mark leaves other credited work alone, and the time that was freed
   planner.mark(id, 0, evening)
   expect split(planner, essay) == (45, 0, 255)
   expect planner.sessions[id].span == span(monday, 700, 900)
-  expect planner.mark(id, 181, evening) fails :too_long(180)
+  expect planner.mark(id, 181, evening) fails :mark_out_of_range(180)
 }
 
 test "removing a marked session leaves other credited work alone" {

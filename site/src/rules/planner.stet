@@ -40,7 +40,8 @@ pub type Planner {
 
 pub Planner is Json
 
-// Why a change can't be made.
+// Why a change can't be made. `too_short` and `too_long` are about a session that she's placing,
+// and the last two are about a mark. `available` is what the estimate leaves for the session.
 pub type Refusal =
   | gone
   | in_the_past
@@ -50,6 +51,7 @@ pub type Refusal =
   | too_short(shortest: Int)
   | too_long(available: Int)
   | estimate_too_low(least: Int)
+  | mark_out_of_range(longest: Int)
   | over_estimate(available: Int, has_other_plans: Bool)
 
 // Whether what's still to come of each planned session is clear of appointments. This depends on

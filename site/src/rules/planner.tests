@@ -350,7 +350,7 @@ test "several marks of a session, with reloads between them, count as the last, 
     extra = worked - session.span.minutes()
     can_run_over = now >= session.span.end and not is_cut_short
     if extra > 0 and not (can_run_over and worked <= 1440) {
-      expect planner.mark(id, worked, now) fails :too_long(_)
+      expect planner.mark(id, worked, now) fails :mark_out_of_range(_)
       continue
     }
 

@@ -241,6 +241,14 @@ test "a session that hasn't ended takes no more than its length" {
   saved = tab.stored(:local, "planner")
   record(tab, 181)
   expect tab.count(role(:dialog)) == 1 and tab.stored(:local, "planner") == saved
+  expect tab.count(css("dialog .alert")) == 0
+}
+
+test "minutes that are out of range are stopped by their field, so the planner gives no reason" {
+  tab = open_with(early_essay().0)
+  record(tab, each(-1, 1441))
+  expect tab.count(role(:dialog)) == 1 and tab.count(css("dialog .alert")) == 0
+  expect tab.is_disabled("Undo")
 }
 
 test "a session that ends while its dialog is open can then have run over" {
