@@ -7,7 +7,15 @@ import ./spans { Minute, Span, day_of }
 import ./timetable { Appointment, DateLimit, Limit, Timetable }
 import ./work { Assignment, Progress, Session }
 
-part backup, editing, filling, limiting, marking, placing, proofs/filling, proofs/limiting
+part backup
+part editing
+part filling
+part limiting
+part marking
+part placing
+part proofs/filling
+part proofs/limiting
+part proofs/marking
 
 pub type Planner {
   pub readonly timetable: Timetable,
