@@ -1,5 +1,5 @@
-// The changes that the student can ask for, and what she's told about each.
-import locale
+// The changes that the student can ask for. A notice that compares the planner before and after is
+// worked out in notices.stet.
 import widgets/toasts
 import ../rules/planner { Backup, Placement, Planner, Refusal }
 import ../rules/spans { Hours, Minute, day_of }
@@ -7,6 +7,7 @@ import ../rules/timetable { Appointment, DateLimit, Limit, Timetable }
 import ../rules/work { Assignment }
 import ../wording
 import ./clock
+import ./notices
 import ./store
 import ./week
 
@@ -37,7 +38,7 @@ pub fn start_afresh() { store.replace_with(Planner()) }
 pub fn restore(backup: Backup) {
   store.replace_with(backup.planner)
   toasts.show("Restored. Undo brings back what you had.", kind: :success)
-  report_displaced(backup.written)
+  notices.report_sent_back(backup.written, store.planner, clock.now)
 }
 
 pub fn place(placement: Placement) {
@@ -47,43 +48,17 @@ pub fn place(placement: Placement) {
 
 pub fn mark(id: Int, worked: Int) {
   before = copy store.planner
-  session = before.sessions.get(id) else fail Refusal.gone
-  returned = before.accounted_for(session) - worked
-  extra = worked - session.planned_length()
+  if not before.sessions.has(id) { fail Refusal.gone }
   store.change((it, now) => it.mark(id, worked, now))
-
-  title = store.planner.assignments[session.assignment].title
-  ahead = worked - (store.planner.sessions.get(id)?.worked else 0)
-  if returned > 0 {
-    toasts.show("{wording.length(returned)} of {title} went back to the list.")
-  } else if extra > 0 {
-    (all, more) = (wording.length(worked), wording.length(extra))
-    toasts.show("{all} of {title} done, {more} more than planned.", kind: :success)
-  } else if ahead == 0 {
-    toasts.show("{wording.length(worked)} of {title} done.", kind: :success)
-  } else if ahead < worked {
-    (all, early) = (wording.length(worked), wording.length(ahead))
-    toasts.show("{all} of {title} done, {early} of it ahead of time.", kind: :success)
-  } else {
-    toasts.show("Done ahead of time, so that slot is free again.", kind: :success)
-  }
-
-  others = before.sessions.keys().filter(other => other != id)
-  erased = others.sum(other => minutes_displaced(before, other, session.assignment))
-  if erased > 0 {
-    toasts.show("Erased {wording.length(erased)} of penciled {title} to make room.")
-  }
+  notices.report_mark(before, store.planner, id, worked)
+  notices.report_erased(before, store.planner, id)
 }
 
 pub fn remove_session(id: Int) {
   session = copy (store.planner.sessions.get(id) else return)
   returned = store.planner.accounted_for(session)
   store.change((it, _) => it.remove_session(id))
-
-  title = store.planner.assignments[session.assignment].title
-  if returned > 0 {
-    toasts.show("{wording.length(returned)} of {title} went back to the list.")
-  }
+  notices.report_returned([(store.planner.assignments[session.assignment].title, returned)])
 }
 
 pub fn report(refusal: Refusal) { toasts.show(wording.reason(refusal)) }
@@ -123,27 +98,5 @@ pub fn set_date_limit(day: Int, own: DateLimit?) {
 fn change_with_notice<E>(make: pure fn(edit Planner, Minute) fails E) fails E {
   before = copy store.planner
   store.change(make)
-  report_displaced(before)
-}
-
-fn report_displaced(before: Planner) {
-  var returned = List<Text>()
-  for id, assignment in before.assignments {
-    minutes = before.sessions.keys().sum(session => minutes_displaced(before, session, id))
-    if minutes > 0 {
-      returned.push("{wording.length(minutes)} of {assignment.title}")
-    }
-  }
-
-  if not returned.is_empty() {
-    toasts.show("{locale.list(returned)} went back to the list.")
-  }
-}
-
-fn minutes_displaced(before: Planner, session: Int, assignment: Int) -> Int {
-  share = before.sessions[session].share_of(assignment)
-  after = store.planner.sessions.get(session) else return share
-
-  // If a session that hasn't begun is shorter, that's because she asked for it.
-  if after.span.start < clock.now { share - after.share_of(assignment) } else { 0 }
+  notices.report_sent_back(before, store.planner, clock.now)
 }

@@ -308,8 +308,7 @@ test "a session that was missed by mistake can be done after filling, and the pe
   expect sessions(tab)[1..] == ["Essay 9–11am", "Essay 11:15am–1:15pm", "Essay 1:30–2:30pm"]
   tab.press_in("Essay, today, 6–8am, missed", "enter")
   tab.click("Done")
-  expect tab.is_visible("2h of Essay done.")
-  expect tab.is_visible("Erased 3h of penciled Essay to make room.")
+  expect notices(tab)[..2] == ["Erased 3h of penciled Essay to make room.", "2h of Essay done."]
   expect shares(tab) == ["2h done 2h planned 1h unplanned"]
   tab.press_in("Essay, today, 6–8am, done", "enter")
   tab.click("Half done")

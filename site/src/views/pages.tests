@@ -28,7 +28,7 @@ pub fn measures(tab: BrowserTab) -> List<Text> { tab.texts(css(".measure")) }
 pub fn warnings(tab: BrowserTab) -> List<Text> { tab.texts(css(".warnings p")) }
 pub fn headings(tab: BrowserTab) -> List<Text> { tab.texts(css(".heading small")) }
 
-// The notices that are showing, without their close buttons.
+// The notices that are showing, newest first, without their close buttons.
 pub fn notices(tab: BrowserTab) -> List<Text> {
   tab.texts(css(".toast")).map(it => it.replace(" ×", ""))
 }
