@@ -1,7 +1,7 @@
 // How the page writes times and lengths of time.
 import locale
 import ./rules/planner { Refusal }
-import ./rules/spans { Span, date_of, day_of, time_of, weekday_of }
+import ./rules/spans { Span, Weekday, date_of, day_of, time_of, weekday_of }
 
 pub fn length(minutes: Int) -> Text {
   if minutes < 60 { return "{minutes}m" }
@@ -31,7 +31,12 @@ pub fn range(span: Span) -> Text {
   }
 }
 
-pub fn weekday(day: Int) -> Text { locale.weekday_name(weekday_of(day) + 1, short: true) }
+// The locale counts Monday as 1.
+pub fn weekday_name(of_week: Weekday, short: Bool = true) -> Text {
+  locale.weekday_name(of_week + 1, short: short)
+}
+
+pub fn weekday(day: Int) -> Text { weekday_name(weekday_of(day)) }
 
 // Names a day as it would be in the middle of a sentence.
 pub fn day_name(day: Int, today: Int) -> Text {

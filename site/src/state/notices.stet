@@ -8,7 +8,8 @@ import ../wording
 
 // Takes each assignment's title and minutes, and says nothing if there are no minutes.
 pub fn report_returned(returned: [(Text, Int)]) {
-  parts = returned.filter(((_, minutes)) => minutes > 0)
+  parts = returned
+    .filter(((_, minutes)) => minutes > 0)
     .map(((title, minutes)) => "{wording.length(minutes)} of {title}")
   if not parts.is_empty() { toasts.show("{locale.list(parts)} went back to the list.") }
 }

@@ -6,28 +6,30 @@ pub view LengthField(label: Str, edit length: LengthDraft) {
   <fieldset>
     <legend>{label}</legend>
     <div class="length">
-      <div class="input">
-        <input inputmode="numeric" aria-label="{label}, hours" value={edit @length.hours}/>
-        <span>"h"</span>
-      </div>
-      <div class="input">
-        <input inputmode="numeric" aria-label="{label}, minutes" value={edit @length.minutes}/>
-        <span>"m"</span>
-      </div>
+      <UnitBox label={label} unit={:hours} value={edit @length.hours}/>
+      <UnitBox label={label} unit={:minutes} value={edit @length.minutes}/>
     </div>
   </fieldset>
 }
 
 pub view LimitField(label: Str, edit limit: LimitDraft, ...div) {
   <div class="length" ...>
-    <div class="input">
-      <input inputmode="numeric" aria-label="{label}, hours" value={edit @limit.hours}/>
-      <span>"h"</span>
-    </div>
-    <div class="input">
-      <input inputmode="numeric" aria-label="{label}, minutes" value={edit @limit.minutes}/>
-      <span>"m"</span>
-    </div>
+    <UnitBox label={label} unit={:hours} value={edit @limit.hours}/>
+    <UnitBox label={label} unit={:minutes} value={edit @limit.minutes}/>
+  </div>
+}
+
+table Unit | symbol: Str {
+  hours    | "h"
+  minutes  | "m"
+}
+
+// A number with its unit. The caller ties it to a value, whose type decides what can be typed: a
+// limit takes a minus sign, and a length doesn't.
+view UnitBox(label: Str, unit: Unit, ...input) {
+  <div class="input">
+    <input inputmode="numeric" aria-label="{label}, {unit.name}" .../>
+    <span>{unit.symbol}</span>
   </div>
 }
 

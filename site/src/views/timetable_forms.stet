@@ -1,5 +1,4 @@
 // Editing appointments, study hours and daily limits.
-import locale
 import ../rules/drafts {
   AppointmentDraft, DateChoice, DateLimitDraft, HoursDraft, LimitDraft, StudyDayDraft,
 }
@@ -41,7 +40,7 @@ pub view AppointmentForm(existing: Appointment?, start: Int) {
         for weekday in 0..7 {
           <label>
             <input type="checkbox" checked={edit @draft.is_on[weekday]}/>
-            {locale.weekday_name(weekday + 1, short: true)}
+            {wording.weekday_name(weekday)}
           </label>
         }
       </div>
@@ -75,7 +74,7 @@ pub view StudyHoursForm() {
     </hgroup>
     <div class="study-days">
       for weekday in 0..7 {
-        <StudyDay name={locale.weekday_name(weekday + 1, short: true)} day={edit @days[weekday]}/>
+        <StudyDay name={wording.weekday_name(weekday)} day={edit @days[weekday]}/>
       }
     </div>
     <WeekdayLimits limits={edit @limits}/>
@@ -99,7 +98,7 @@ view WeekdayLimits(edit limits: List<LimitDraft>) {
         />
       </div>
       for weekday in 0..7 {
-        name = locale.weekday_name(weekday + 1, short: true)
+        name = wording.weekday_name(weekday)
         <div>
           <span>{name}</span>
           <LimitField
@@ -137,7 +136,7 @@ view StudyDay(name: Str, edit day: StudyDayDraft) {
 pub view DateLimitForm(day: Int) {
   var draft = DateLimitDraft(store.planner.timetable.date_limits.get(day))
 
-  weekday = locale.weekday_name(weekday_of(day) + 1)
+  weekday = wording.weekday_name(weekday_of(day), short: false)
   usual = store.planner.timetable.weekday_limits[weekday_of(day)].map(it => wording.length(it))
 
   <form on.submit={dialogs.submit(() => commands.set_date_limit(day, @draft.read()))}>
