@@ -1,4 +1,6 @@
-// What's typed in a form, and how it's checked and turned into a record.
+// What's typed in a form, and how it's checked and turned into a record. A draft's `from`
+// fills it in from a value, and `read` turns it back into one. `new` is for a thing that she's
+// adding.
 import time { Date, TimeOfDay }
 import unicode
 import ./spans {
@@ -72,7 +74,7 @@ pub fn AssignmentDraft.read(self, now: Minute, present_due: Minute?) -> Assignme
 
 pub data SessionDraft { date: Date?, start: TimeOfDay?, length: LengthDraft }
 
-pub fn SessionDraft.new(span: Span) -> SessionDraft {
+pub fn SessionDraft.from(span: Span) -> SessionDraft {
   SessionDraft {
     date: date_of(day_of(span.start)),
     start: time_of(span.start),
@@ -85,15 +87,15 @@ pub fn SessionDraft.read(self, now: Minute) -> Span {
   Span.lasting(read_minute(@date, @start, now), @length.total())
 }
 
-pub data HoursDraft { from: TimeOfDay?, to: TimeOfDay? }
+pub data HoursDraft { start: TimeOfDay?, end: TimeOfDay? }
 
-fn HoursDraft.new(hours: Hours) -> HoursDraft {
-  HoursDraft { from: time_of(hours.from), to: time_of(hours.to) }
+fn HoursDraft.from(hours: Hours) -> HoursDraft {
+  HoursDraft { start: time_of(hours.from), end: time_of(hours.to) }
 }
 
 fn HoursDraft.read(self) -> Hours {
-  from = clock_time_from(@from else refuse("Choose a time to start."))
-  typed_end = clock_time_from(@to else refuse("Choose a time to end."))
+  from = clock_time_from(@start else refuse("Choose a time to start."))
+  typed_end = clock_time_from(@end else refuse("Choose a time to end."))
   to = if typed_end == 0 { minutes_a_day } else { typed_end }
   if to <= from {
     refuse("The end has to be after the start, and no later than midnight.")
@@ -110,19 +112,23 @@ pub data AppointmentDraft {
   date: Date?,
 }
 
-// A new appointment lasts for an hour from `start`.
-pub fn AppointmentDraft.new(existing: Appointment?, start: Minute) -> AppointmentDraft {
-  (day, from) = (day_of(start), clock_time_of(start))
-  hours = Hours { from, to: min(from + 60, minutes_a_day) }
-  appointment = existing else Appointment { title: "", hours, repeat: :once(day) }
+// `day` is the one that she opened it on.
+pub fn AppointmentDraft.from(appointment: Appointment, day: Int) -> AppointmentDraft {
   monday = day - weekday_of(day)
   AppointmentDraft {
     title: appointment.title,
-    hours: HoursDraft(appointment.hours),
+    hours: HoursDraft.from(appointment.hours),
     is_weekly: appointment.repeat is :weekly(_),
     is_on: List.filled_by(7, weekday => appointment.is_on(monday + weekday)),
     date: date_of(day),
   }
+}
+
+// A new appointment lasts for an hour from `start`.
+pub fn AppointmentDraft.new(start: Minute) -> AppointmentDraft {
+  (day, from) = (day_of(start), clock_time_of(start))
+  hours = Hours { from, to: min(from + 60, minutes_a_day) }
+  AppointmentDraft.from(Appointment { title: "", hours, repeat: :once(day) }, day)
 }
 
 pub fn AppointmentDraft.read(self, now: Minute) -> Appointment {
@@ -142,8 +148,11 @@ pub fn AppointmentDraft.read(self, now: Minute) -> Appointment {
 
 pub data StudyDayDraft { is_on: Bool, hours: HoursDraft }
 
-pub fn StudyDayDraft.new(hours: Hours?) -> StudyDayDraft {
-  StudyDayDraft { is_on: hours is not none, hours: HoursDraft(hours else timetable.usual_hours) }
+pub fn StudyDayDraft.from(hours: Hours?) -> StudyDayDraft {
+  StudyDayDraft {
+    is_on: hours is not none,
+    hours: HoursDraft.from(hours else timetable.usual_hours),
+  }
 }
 
 pub fn read_study_hours(days: [StudyDayDraft]) -> [Hours?; 7] {
@@ -199,7 +208,7 @@ pub type DateChoice = as_weekday | no_limit | own_limit
 
 pub data DateLimitDraft { choice: DateChoice, limit: LimitDraft }
 
-pub fn DateLimitDraft.new(own: DateLimit?) -> DateLimitDraft {
+pub fn DateLimitDraft.from(own: DateLimit?) -> DateLimitDraft {
   setting = own else return DateLimitDraft { choice: :as_weekday, limit: LimitDraft {} }
   DateLimitDraft {
     choice: if setting.minutes is none { :no_limit } else { :own_limit },

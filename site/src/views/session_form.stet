@@ -9,7 +9,7 @@ import ../wording
 import ./fields { FormEnd, LengthField }
 
 pub view SessionForm(suggested: Placement) {
-  var draft = SessionDraft(suggested.span)
+  var draft = SessionDraft.from(suggested.span)
 
   fn save() {
     dialogs.submit(() => commands.place(Placement { ..suggested, span: @draft.read(clock.now) }))

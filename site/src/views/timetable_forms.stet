@@ -2,7 +2,7 @@
 import ../rules/drafts {
   AppointmentDraft, DateChoice, DateLimitDraft, HoursDraft, LimitDraft, StudyDayDraft,
 }
-import ../rules/spans { weekday_of }
+import ../rules/spans { day_of, weekday_of }
 import ../rules/timetable { Appointment }
 import ../state/clock
 import ../state/commands
@@ -13,7 +13,7 @@ import ./fields { FormEnd, LimitField }
 
 // `start` is where on the calendar the form was opened.
 pub view AppointmentForm(existing: Appointment?, start: Int) {
-  var draft = AppointmentDraft(existing, start)
+  var draft = first_draft(existing, start)
 
   fn save() {
     dialogs.submit(() => commands.replace_appointment(existing, @draft.read(clock.now)))
@@ -29,8 +29,8 @@ pub view AppointmentForm(existing: Appointment?, start: Int) {
     </h2>
     <label>"Title" <input autofocus maxlength="80" value={edit @draft.title}/></label>
     <div class="pair">
-      <label>"From" <input type="time" value={edit @draft.hours.from}/></label>
-      <label>"Until" <input type="time" value={edit @draft.hours.to}/></label>
+      <label>"From" <input type="time" value={edit @draft.hours.start}/></label>
+      <label>"Until" <input type="time" value={edit @draft.hours.end}/></label>
     </div>
     <label>
       <input type="checkbox" role="switch" checked={edit @draft.is_weekly}/>"Every week"
@@ -57,8 +57,12 @@ pub view AppointmentForm(existing: Appointment?, start: Int) {
   </form>
 }
 
+fn first_draft(existing: Appointment?, start: Int) -> AppointmentDraft {
+  AppointmentDraft.from(existing else return AppointmentDraft(start), day_of(start))
+}
+
 pub view StudyHoursForm() {
-  var days = store.planner.timetable.study_hours.map(hours => StudyDayDraft(hours))
+  var days = store.planner.timetable.study_hours.map(hours => StudyDayDraft.from(hours))
   var limits = store.planner.timetable.weekday_limits.map(limit => LimitDraft.from(limit))
 
   fn save() {
@@ -123,18 +127,18 @@ view StudyDay(name: Str, edit day: StudyDayDraft) {
     type="time"
     aria-label="{name}, from"
     disabled={not @day.is_on}
-    value={edit @day.hours.from}
+    value={edit @day.hours.start}
   />
   <input
     type="time"
     aria-label="{name}, until"
     disabled={not @day.is_on}
-    value={edit @day.hours.to}
+    value={edit @day.hours.end}
   />
 }
 
 pub view DateLimitForm(day: Int) {
-  var draft = DateLimitDraft(store.planner.timetable.date_limits.get(day))
+  var draft = DateLimitDraft.from(store.planner.timetable.date_limits.get(day))
 
   weekday = wording.weekday_name(weekday_of(day), short: false)
   usual = store.planner.timetable.weekday_limits[weekday_of(day)].map(it => wording.length(it))
