@@ -1,215 +1,14 @@
-// Uses a planner at random for over a week, and compares it with a count of one minute at a time.
+// Compares the planner with a count of one minute at a time.
 import random
 import ./aiming
-import ./fixtures { at, dawn, homework, hours, lecture_week, monday, week_with }
+import ./fixtures { dawn, monday }
 import ./outlook { outlooks }
-import ./spans { Hours, Weekday }
+import ./random/crowded_days { crowded_day, crowded_limited_days, exactly_full_day }
+import ./random/model { is_booked, is_for_study, spare_on, work_left }
+import ./random/steps {
+  Length, Pick, Step, StudyDay, Week, When, after_steps, pick, take_step, work_of,
+}
 import ./warnings { gap_warnings }
-
-type Pick = Int where 0 <= it < 8
-type Length = Int where 1 <= it <= 12
-type DayNumber = Int where 0 <= it < 10
-type Tick = Int where 0 <= it <= 28
-type When { day: DayNumber, tick: Tick }
-type StudyDay = usual | off | from_midnight | until_midnight | all_day | brief
-type Cap = unlimited | nothing | all_hours | minutes(Length)
-type Week = [StudyDay; 7]
-
-type Step =
-  | add(Length, When, Length)
-  | revise(Pick, Length, When, Length)
-  | delete(Pick)
-  | place(Pick, When, Length)
-  | place_before_midnight(Pick, DayNumber, Length)
-  | move(Pick, When)
-  | pin(Pick)
-  | remove(Pick)
-  | mark(Pick, Pick)
-  | mark_halfway(Pick, Pick)
-  | run_over(Pick, Length)
-  | book(When, Length)
-  | book_weekly(Weekday, Weekday, Tick, Length)
-  | cancel(Pick)
-  | study(Weekday, StudyDay)
-  | limit_week(Cap)
-  | limit_weekday(Weekday, Cap)
-  | limit_date(DayNumber, Cap?)
-  | finish(Pick)
-  | pass_time(Length)
-  | begin(Pick)
-  | book_soon(Length, Length)
-  | hurry(Pick, Pick)
-  | pass_day
-  | fill
-
-fn hours_of(day: StudyDay) -> Hours? {
-  match day {
-    :usual => hours(900, 1800)
-    :off => none
-    :from_midnight => hours(0, 215)
-    :until_midnight => hours(2140, 2400)
-    :all_day => hours(0, 2400)
-    :brief => hours(1307, 1400)
-  }
-}
-
-fn limit_of(cap: Cap) -> Limit? {
-  match cap {
-    :unlimited => none
-    :nothing => 0
-    :all_hours => 1440
-    :minutes(size) => size * 29
-  }
-}
-
-// The odd multiples keep times from lining up with the hours. The last tick is midnight.
-fn time_at(when: When) -> Minute { (monday + when.day) * 1440 + min(when.tick * 53, 1440) }
-
-fn hours_at(tick: Tick, size: Length) -> Hours {
-  from = min(tick * 53, 1439)
-  Hours { from, to: min(from + size * 19, 1440) }
-}
-
-fn work_of(size: Length, due: When, sitting: Length) -> Assignment {
-  homework("Work", size * size * 23, time_at(due), shortest_sitting: sitting * 13)
-}
-
-fn pick(ids: [Int], choice: Pick) -> Int {
-  if ids.is_empty() { fail Refusal.gone }
-  ids[choice % ids.size]
-}
-
-fn take_step(edit planner: Planner, edit now: Minute, step: Step) {
-  (assignments, sessions) = (planner.assignments.keys(), planner.sessions.keys())
-  match step {
-    :add(size, due, sitting) => planner.add_assignment(work_of(size, due, sitting))
-    :revise(which, size, due, sitting) => {
-      planner.edit_assignment(pick(assignments, which), work_of(size, due, sitting), now)
-    }
-    :delete(which) => planner.remove_assignment(pick(assignments, which))
-    :place(which, start, size) => {
-      span = Span.lasting(time_at(start), size * 17)
-      planner.place(Placement { assignment: pick(assignments, which), span }, now)
-    }
-    :place_before_midnight(which, day, size) => {
-      span = Span.lasting((monday + day + 1) * 1440 - size * 17, size * 17)
-      planner.place(Placement { assignment: pick(assignments, which), span }, now)
-    }
-    :move(which, start) => {
-      id = pick(sessions, which)
-      session = planner.sessions[id]
-      span = Span.lasting(time_at(start), session.span.minutes())
-      planner.place(Placement { assignment: session.assignment, span, moving: id }, now)
-    }
-    :pin(which) => {
-      id = pick(sessions, which)
-      session = planner.sessions[id]
-      planner.place(
-        Placement { assignment: session.assignment, span: session.span, moving: id },
-        now,
-      )
-    }
-    :remove(which) => planner.remove_session(pick(sessions, which))
-    :mark(which, worked) => planner.mark(pick(sessions, which), worked * 15, now)
-    :mark_halfway(which, worked) => {
-      id = pick(sessions, which)
-      span = planner.sessions[id].span
-      now = max(now, span.start + span.minutes() / 2)
-      planner.mark(id, worked * 15, now)
-    }
-    :run_over(which, extra) => {
-      id = pick(sessions, which)
-      span = planner.sessions[id].span
-      now = max(now, span.end)
-      planner.mark(id, span.minutes() + extra * extra * 9, now)
-    }
-    :book(start, size) => {
-      repeat = timetable.Repeat.once(monday + start.day)
-      visit = Appointment { title: "Visit", hours: hours_at(start.tick, size), repeat }
-      planner.replace_appointment(none, visit, now)
-    }
-    :book_weekly(one, other, tick, size) => {
-      club = Appointment {
-        title: "Club",
-        hours: hours_at(tick, size),
-        repeat: :weekly([one, other]),
-      }
-
-      planner.replace_appointment(none, club, now)
-    }
-    :cancel(which) => {
-      canceled = copy (planner.timetable.appointments.get(which) else fail Refusal.gone)
-      planner.replace_appointment(canceled, none, now)
-    }
-    :study(weekday, day) => {
-      var changed = copy planner.timetable
-      changed.study_hours[weekday] = hours_of(day)
-      planner.set_timetable(changed, now)
-    }
-    :limit_week(cap) => planner.set_weekday_limits([limit_of(cap); 7], now)
-    :limit_weekday(weekday, cap) => {
-      var limits = copy planner.timetable.weekday_limits
-      limits[weekday] = limit_of(cap)
-      planner.set_weekday_limits(limits, now)
-    }
-    :limit_date(day, cap) => {
-      planner.set_date_limit(monday + day, cap.map(it => DateLimit { minutes: limit_of(it) }), now)
-    }
-    :finish(which) => planner.finish(pick(assignments, which), now)
-    :pass_time(size) => now += size * 31
-    :begin(which) => {
-      span = planner.sessions[pick(sessions, which)].span
-      now = max(now, span.start + span.minutes() / 2)
-    }
-    :book_soon(delay, size) => {
-      from = min(now % 1440 + (delay - 1) * 7, 1439)
-      soon = Hours { from, to: min(from + size * 19, 1440) }
-      call = Appointment { title: "Call", hours: soon, repeat: :once(now / 1440) }
-      planner.replace_appointment(none, call, now)
-    }
-    :hurry(which, delay) => {
-      id = pick(assignments, which)
-      due = now + (delay - 2) * 11
-      planner.edit_assignment(id, Assignment { ..planner.assignments[id], due }, now)
-    }
-    :pass_day => now += 1440
-    :fill => planner.fill(now)
-  }
-}
-
-fn after_steps(week: Week, steps: [Step]) -> (Planner, Minute) {
-  var planner = lecture_week(), now: Minute = dawn
-  for weekday, day in week { take_step(edit planner, edit now, :study(weekday, day)) }
-  planner.add_assignment(homework("Essay", 500, time_at(When { day: 2, tick: 10 })))
-  planner.add_assignment(homework("Lab", 300, time_at(When { day: 1, tick: 13 })))
-  planner.add_assignment(
-    homework("Project", 1900, time_at(When { day: 9, tick: 28 }), shortest_sitting: 70)
-  )
-  for step in steps {
-    // A refusal is a fair answer to a random step.
-    take_step(edit planner, edit now, step) catch Refusal(_) { continue }
-  }
-
-  (planner, now)
-}
-
-fn is_booked(planner: Planner, minute: Int) -> Bool {
-  (day, time) = (minute / 1440, minute % 1440)
-  planner.timetable.appointments.any(it => {
-    is_today = match it.repeat {
-      :once(only_day) => only_day == day
-      :weekly(weekdays) => weekdays.any(weekday => weekday == (day - monday) % 7)
-    }
-
-    is_today and it.hours.from <= time < it.hours.to
-  })
-}
-
-// Whether she would study in this minute, if it had no session.
-fn is_for_study(planner: Planner, minute: Int) -> Bool {
-  study = planner.timetable.study_hours[(minute / 1440 - monday) % 7] else return false
-  study.from <= minute % 1440 < study.to and not is_booked(planner, minute)
-}
 
 // Whether work that's due by `due` could be done in this minute, if she had no limits.
 fn is_usable(planner: Planner, minute: Int, due: Int, now: Int) -> Bool {
@@ -227,26 +26,6 @@ fn is_usable(planner: Planner, minute: Int, due: Int, now: Int) -> Bool {
 fn her_sessions(planner: Planner, now: Int) -> List<Session> {
   planner.sessions.values()
     .filter(it => it.is_pinned or it.worked is not none or it.span.start < now)
-}
-
-// Returns what a day's limit leaves beside these sessions, which is negative if they're over it.
-// With no limit, that's the whole day.
-fn spare_on(planner: Planner, day: Int, sessions: [Session]) -> Int {
-  limit = match planner.timetable.date_limits.get(day) {
-    some(own) => own.minutes
-    none => planner.timetable.weekday_limits[(day - monday) % 7]
-  }
-
-  load =
-    sessions.filter(it => it.span.start / 1440 == day).sum(it => it.worked else it.span.minutes())
-  most = limit else return 1440
-  most - load
-}
-
-fn work_left(planner: Planner, id: Int, now: Int) -> Int {
-  own = planner.sessions.values().filter(it => it.assignment == id)
-  behind_her = own.sum(it => it.worked else (now - it.span.start).clamp(0, it.span.minutes()))
-  planner.assignments[id].estimate - planner.assignments[id].credited - behind_her
 }
 
 test "each deadline's figures match a count of every minute" (week: Week, steps: List<Step>) {
@@ -580,46 +359,10 @@ test "filling keeps to the shortest sittings, and leaves out only what has no ga
   expect_a_fair_filling(planner, now)
 }
 
-// Random steps seldom make a day so nearly full that a break decides what fits.
 test "filling does the same on a crowded day" (seed: u32) {
   set_time_limit(120s)
   var dice = random.new(seed)
-  for _ in 0..20 {
-    var booked = List<(Int, Hours)>()
-    for _ in 0..dice.below(6) {
-      from = 540 + dice.below(500)
-      booked.push((monday, Hours { from, to: from + 1 + dice.below(40) }))
-    }
-
-    var planner = week_with(booked)
-    for _ in 0..2 + dice.below(4) {
-      due = at(monday, 1800) - dice.below(200)
-      planner.add_assignment(homework("Work", 1 + dice.below(250), due, 1 + dice.below(90)))
-    }
-
-    expect_a_fair_filling(planner, dawn)
-  }
-}
-
-// Two days of short gaps, whose limits are near the time that they have open.
-fn crowded_limited_days(edit dice: random.Rng) -> Planner {
-  var booked = List<(Int, Hours)>()
-  for _ in 0..dice.below(12) {
-    from = 540 + dice.below(500)
-    booked.push((monday + dice.below(2), Hours { from, to: from + 1 + dice.below(60) }))
-  }
-
-  var planner = week_with(booked)
-  for day in monday..monday + 2 {
-    planner.set_date_limit(day, DateLimit { minutes: dice.below(450) }, dawn)
-  }
-
-  for _ in 0..2 + dice.below(4) {
-    due = at(monday + dice.below(2), 1800) - dice.below(400)
-    planner.add_assignment(homework("Work", 1 + dice.below(250), due, 1 + dice.below(70)))
-  }
-
-  planner
+  for _ in 0..20 { expect_a_fair_filling(crowded_day(edit dice), dawn) }
 }
 
 test "filling does the same on crowded days with limits, and loses no ground later" (seed: u32) {
@@ -656,24 +399,6 @@ test "a limit of 24 hours changes no figure, warning or filling" (week: Week, st
   free.fill(now)
   limited.fill(now)
   expect limited.has_same_sessions(free)
-}
-
-// Shares out a day's gaps among three assignments, so that they fit with no minute to spare.
-fn exactly_full_day(seed: u32) -> Planner {
-  var dice = random.new(seed), booked = List<(Int, Hours)>(), estimates = [0, 0, 0], from = 540
-  while from <= 900 {
-    gap = 20 * (1 + dice.below(7))
-    estimates[dice.below(3)] += gap
-    booked.push((monday, Hours { from: from + gap, to: from + gap + 20 }))
-    from += gap + 20
-  }
-
-  var planner = week_with(booked)
-  for estimate in estimates.filter(it => it > 0) {
-    planner.add_assignment(homework("Work", estimate, monday * 1440 + from, 20 + dice.below(100)))
-  }
-
-  planner
 }
 
 fn expect_no_ground_lost(planner: Planner, now: Minute) {
