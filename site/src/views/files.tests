@@ -12,6 +12,26 @@ fn open_files(tab: BrowserTab) {
   tab.click("Export and backup")
 }
 
+fn download_backup(tab: BrowserTab) -> Text {
+  open_files(tab)
+  tab.click("Download a backup")
+  tab.downloads()[0].text()
+}
+
+// Chooses a file that has this text, in the dialog that's open.
+fn choose_backup(tab: BrowserTab, text: Str) {
+  tab.add_file("backup.json", "application/json", text.bytes)
+  tab.type("Replace everything with a backup", "backup.json")
+}
+
+// Restores a backup over the example, in a browser of its own.
+fn restore(text: Str) -> BrowserTab {
+  tab = open_tab("/", browser: "phone")
+  open_files(tab)
+  choose_backup(tab, text)
+  tab
+}
+
 test "the calendar file has her session" {
   tab = open_with_session()
   open_files(tab)
@@ -22,17 +42,10 @@ test "the calendar file has her session" {
 }
 
 test "a backup restores in another browser, and any other file is refused" {
-  laptop = open_with_session()
-  open_files(laptop)
-  laptop.click("Download a backup")
-
-  phone = open_tab("/", browser: "phone")
-  phone.add_file("notes.json", "application/json", `{}`.bytes)
-  phone.add_file("backup.json", "application/json", laptop.downloads()[0].body)
-  open_files(phone)
-  phone.type("Replace everything with a backup", "notes.json")
+  backup = download_backup(open_with_session())
+  phone = restore(`{}`)
   expect phone.is_visible("That isn't a backup of this planner.")
-  phone.type("Replace everything with a backup", "backup.json")
+  choose_backup(phone, backup)
   expect sessions(phone) == ["Essay 1–2:30pm"]
   phone.click("Undo")
   expect shares(phone).size == 4
@@ -46,18 +59,11 @@ const older_planner = """
   "span":\{"start":30064740,"end":30064860},"is_pinned":true,"worked":120}]],"next_id":3}
   """
 
-fn open_text(planner: Str, is_backup: Bool, browser: Str = "tab") -> BrowserTab {
-  tab = open_blank_tab(browser: browser)
-  if is_backup {
-    tab.visit("/")
-    tab.add_file("backup.json", "application/json", planner.bytes)
-    open_files(tab)
-    tab.type("Replace everything with a backup", "backup.json")
-  } else {
-    tab.store(:local, "planner", `{"planner":` + planner + `,"is_example":false}`)
-    tab.visit("/")
-  }
-
+fn open_text(planner: Str, is_backup: Bool) -> BrowserTab {
+  if is_backup { return restore(planner) }
+  tab = open_blank_tab()
+  tab.store(:local, "planner", `{"planner":` + planner + `,"is_example":false}`)
+  tab.visit("/")
   tab
 }
 
@@ -90,14 +96,7 @@ test "a backup keeps her limits" {
   planner.set_date_limit(monday + 5, DateLimit { minutes: none }, now)
   planner.set_date_limit(monday + 6, DateLimit { minutes: 0 }, now)
   planner.fill(now)
-  laptop = open_with(planner)
-  open_files(laptop)
-  laptop.click("Download a backup")
-
-  phone = open_tab("/", browser: "phone")
-  phone.add_file("backup.json", "application/json", laptop.downloads()[0].body)
-  open_files(phone)
-  phone.type("Replace everything with a backup", "backup.json")
+  phone = restore(download_backup(open_with(planner)))
   expect measures(phone) == ["Work 10h", "Free 15h"]
   expect headings(phone)
     == ["3h of 3h", "3h of 3h", "3h of 3h", "1h of 3h", "0m of 3h", "9h open", "0m of 0m"]
@@ -106,11 +105,7 @@ test "a backup keeps her limits" {
 test "a backup keeps a session that ran over" {
   var (planner, _, id) = early_essay()
   planner.mark(id, 150, at(monday, 900))
-  laptop = open_with(planner)
-  open_files(laptop)
-  laptop.click("Download a backup")
-
-  phone = open_text(laptop.downloads()[0].text(), is_backup: true, browser: "phone")
+  phone = restore(download_backup(open_with(planner)))
   expect shares(phone) == ["2h 30m done 0m planned 2h 30m unplanned"]
   expect measures(phone) == ["Work 2h 30m", "Free 45h"]
   phone.click("Essay, today, 6–8am, done")
@@ -121,11 +116,7 @@ test "a backup keeps a session that ran over" {
 fn restore_edited(piece: Str, edited: Str, when: Span = span(monday, 1300, 1430)) -> BrowserTab {
   var (planner, essay) = with_essay()
   pin(edit planner, essay, when)
-  tab = open_tab("/")
-  tab.add_file("backup.json", "application/json", json.encode(planner).replace(piece, edited).bytes)
-  open_files(tab)
-  tab.type("Replace everything with a backup", "backup.json")
-  tab
+  restore(json.encode(planner).replace(piece, edited))
 }
 
 test "a restored session that's under an appointment goes back to the list" {

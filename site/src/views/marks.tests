@@ -8,6 +8,19 @@ import ./pages {
 
 with test_tabs
 
+// Opens the first session on the calendar, types any minutes, and presses a button.
+fn mark_session(tab: BrowserTab, button: Str, minutes: Int? = none) {
+  open_session(tab)
+  if minutes is some(worked) { tab.type("Or the minutes you worked", "{worked}") }
+  tab.click(button)
+}
+
+fn record(tab: BrowserTab, minutes: Int) { mark_session(tab, "Record", minutes: minutes) }
+
+fn open_session(tab: BrowserTab) {
+  tab.press_in(css(".session", text: sessions(tab)[0]), "enter")
+}
+
 fn open_after_two_sessions() -> BrowserTab {
   var (planner, essay) = with_essay()
   pin(edit planner, essay, span(monday, 600, 715))
@@ -70,11 +83,6 @@ test "a session that's done before it ends gives back the rest of its time" {
   expect shares(tab)[1] == "1h 30m done 0m planned 1h 50m unplanned"
 }
 
-fn mark_session(tab: BrowserTab, button: Str) {
-  tab.press_in(css(".session"), "enter")
-  tab.click(button)
-}
-
 test "a session that's marked a day early leaves the calendar, and she's told what became of it" {
   (button, notice, left) = each(
     ("Done", "Done ahead of time, so that slot is free again.", "2h done 0m planned 3h unplanned"),
@@ -108,7 +116,7 @@ test "a later mark replaces all of one that was made while the session was under
 test "typed minutes go by the length that the session had before its first mark" {
   tab = open_with(morning_essay().0)
   mark_session(tab, "Done")
-  tab.press_in(css(".session"), "enter")
+  open_session(tab)
   expect tab.value("Or the minutes you worked") == "180"
   expect tab.is_visible("Marks go by the 3h that was planned.")
   tab.type("Or the minutes you worked", "181")
@@ -168,12 +176,6 @@ test "a session that has gone by uses up today's limit, as far as she worked it"
     expect tab.is_visible("120 minutes short for Essay, due today at 6pm.")
     if mark != "" { tab.click("Undo") }
   }
-}
-
-fn record(tab: BrowserTab, minutes: Int) {
-  tab.press_in(css(".session"), "enter")
-  tab.type("Or the minutes you worked", "{minutes}")
-  tab.click("Record")
 }
 
 test "a session that ran over keeps its times, and all of its minutes are done" {
@@ -272,18 +274,12 @@ test "she can record 24 hours, and no more" {
   expect shares(tab) == ["24h done 0m planned 6h unplanned"]
 }
 
-fn record_early(tab: BrowserTab, minutes: Int) {
-  tab.press_in(css("[aria-label*='6–8am']"), "enter")
-  tab.type("Or the minutes you worked", "{minutes}")
-  tab.click("Record")
-}
-
 test "extra minutes erase the latest penciled sessions, in one step of Undo" {
   tab = open_with(early_essay().0)
   tab.click("Fill the rest")
   filled = sessions(tab)
   expect filled == ["Essay 6–8am", "Essay 9–11am", "Essay 11:15am–12:15pm"]
-  record_early(tab, 150)
+  record(tab, 150)
   expect tab.is_visible("2h 30m of Essay done, 30m more than planned.")
   expect tab.is_visible("Erased 1h of penciled Essay to make room.")
   expect tab.is_visible("Essay, today, 9–11am, penciled in")
@@ -291,12 +287,7 @@ test "extra minutes erase the latest penciled sessions, in one step of Undo" {
   tab.click("Undo")
   expect sessions(tab) == filled
 
-  record_early(tab, 301)
-  expect tab.texts(css("dialog .alert"))
-    == ["The estimate leaves only 5h for this session. Raise the estimate to record more."]
-  expect sessions(tab) == filled
-  tab.click("Close")
-  record_early(tab, 300)
+  record(tab, 300)
   expect tab.is_visible("Erased 3h of penciled Essay to make room.")
   expect sessions(tab) == ["Essay 5h done"] and shares(tab) == ["5h done 0m planned 0m unplanned"]
 }
@@ -321,7 +312,7 @@ test "a refused mark keeps its dialog open, and says if her other sessions are i
   planner.fill(at(monday, 900))
   tab = open_with(planner)
   saved = tab.stored(:local, "planner")
-  record_early(tab, 181)
+  record(tab, 181)
   expect tab.texts(css("dialog .alert")) == [
     "The estimate leaves only 3h for this session. Raise the estimate to record more, or shorten or remove another of its sessions.",
   ]
@@ -332,13 +323,20 @@ test "a refused mark keeps its dialog open, and says if her other sessions are i
   expect shares(tab) == ["3h done 2h planned 0m unplanned"] and tab.count(role(:dialog)) == 0
 }
 
-test "she's told what to do if the estimate has no room for the extra minutes" {
-  tab = open_with(early_essay().0)
+test "if the estimate has no room, even without its pencil, she's told what to do and nothing changes" {
+  (is_filled, left) =
+    each((false, "0m done 2h planned 3h unplanned"), (true, "0m done 5h planned 0m unplanned"))
+  var (planner, _, _) = early_essay()
+  if is_filled { planner.fill(at(monday, 900)) }
+  tab = open_with(planner)
+  before = sessions(tab)
   record(tab, 301)
-  expect tab.is_visible(
-    "The estimate leaves only 5h for this session. Raise the estimate to record more."
-  )
-  expect shares(tab) == ["0m done 2h planned 3h unplanned"] and tab.is_disabled("Undo")
+  expect tab.texts(css("dialog .alert"))
+    == ["The estimate leaves only 5h for this session. Raise the estimate to record more."]
+  expect sessions(tab) == before and shares(tab) == [left] and tab.is_disabled("Undo")
+  tab.click("Close")
+  record(tab, 300)
+  expect shares(tab) == ["5h done 0m planned 0m unplanned"]
 }
 
 test "a session's dialog doesn't overwrite a mark made in another tab" {
@@ -346,7 +344,7 @@ test "a session's dialog doesn't overwrite a mark made in another tab" {
   first = open_with(early_essay().0)
   first.click("Done")
   second = open_tab("/")
-  first.press_in(css(".session"), "enter")
+  open_session(first)
   record(second, 150)
   first.click(each("Record", "Done", "Half done", "Missed", "Remove"))
   expect shares(second) == ["2h 30m done 0m planned 2h 30m unplanned"]
@@ -354,7 +352,7 @@ test "a session's dialog doesn't overwrite a mark made in another tab" {
     == ["Another tab has changed this. Close it, and open it again."]
 
   first.click("Close")
-  first.press_in(css(".session"), "enter")
+  open_session(first)
   expect first.value("Or the minutes you worked") == "150"
   first.click("Done")
   expect shares(second) == ["2h done 0m planned 3h unplanned"]
@@ -364,7 +362,7 @@ test "a session's dialog still works after time passes, or another tab changes s
   first = open_with(early_essay().0)
   first.click("Done")
   second = open_tab("/")
-  first.press_in(css(".session"), "enter")
+  open_session(first)
   second.click("Add assignment")
   second.type("Title", "Quiz")
   second.click("Save")
