@@ -1,4 +1,4 @@
-import ./fixtures { at, dawn, homework, limited_essay, monday, pin, span, tuesday, with_essay }
+import ./fixtures { at, dawn, homework, monday, pin, span, tuesday, unplanned_essay, with_essay }
 
 fn landing(planner: Planner, held: Held, minute: Minute) -> Span? {
   aim(planner, held, minute, dawn)?.span
@@ -52,7 +52,7 @@ test "with no gap left, the form starts from a shortest sitting soon" {
 }
 
 test "the form starts from a time within her limits if there is one, and a drop ignores them" {
-  var (planner, essay) = limited_essay(due: at(tuesday, 1800), limit: 60)
+  var (planner, essay) = unplanned_essay(due: at(tuesday, 1800), limit: 60)
   expect landing(planner, :assignment(essay), at(monday, 900)) == span(monday, 900, 1100)
   pin(edit planner, essay, span(monday, 900, 1000))
   expect suggest(planner, essay, dawn).span == span(tuesday, 900, 1000)

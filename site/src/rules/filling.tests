@@ -1,6 +1,6 @@
 import ./fixtures {
-  all_in_pencil, at, dawn, friday, homework, hours, lecture_week, limited_essay, monday, pin, span,
-  split, tuesday, wednesday, week_with, with_essay,
+  all_in_pencil, at, dawn, friday, homework, hours, lecture_week, monday, pin, span, split, tuesday,
+  unplanned_essay, wednesday, week_with, with_essay,
 }
 import ./warnings { gap_warnings }
 
@@ -144,21 +144,21 @@ test "overdue work isn't planned" {
 fn loads(planner: Planner) -> List<Int> { List.filled_by(5, i => planner.load(monday + i)) }
 
 test "a limit spreads the work over the days, and breaks don't count toward it" {
-  var (planner, essay) = limited_essay()
+  var (planner, essay) = unplanned_essay(limit: 180)
   planner.fill(dawn)
   expect loads(planner) == [180, 180, 180, 60, 0]
   expect times(planner, essay)[..2] == [span(monday, 900, 1100), span(monday, 1115, 1215)]
 }
 
 test "no day goes past its limit, even to save a deadline" {
-  var (planner, essay) = limited_essay(due: at(wednesday, 1000))
+  var (planner, essay) = unplanned_essay(due: at(wednesday, 1000), limit: 180)
   pin(edit planner, essay, span(monday, 600, 700))
   planner.fill(at(monday, 900))
   expect loads(planner) == [180, 180, 60, 0, 0] and split(planner, essay) == (0, 420, 180)
 }
 
 test "urgent work has first call on a day's minutes" {
-  var (planner, essay) = limited_essay()
+  var (planner, essay) = unplanned_essay(limit: 180)
   planner.fill(dawn)
   quiz = planner.add_assignment(homework("Quiz", 160, at(monday, 1800)))
   planner.fill(dawn)
@@ -169,20 +169,22 @@ test "urgent work has first call on a day's minutes" {
 }
 
 test "a two-hour sitting is given up if it would waste the rest of a day's limit" {
-  var (planner, essay) = limited_essay(estimate: 360, due: at(tuesday, 1800), shortest_sitting: 90)
+  var (planner, essay) =
+    unplanned_essay(estimate: 360, due: at(tuesday, 1800), limit: 180, shortest_sitting: 90)
   planner.fill(dawn)
   expect times(planner, essay) == [span(monday, 900, 1200), span(tuesday, 900, 1200)]
 }
 
 test "an assignment's last minutes go back to a day whose limit is too low for a sitting" {
-  var (planner, essay) = limited_essay(estimate: 200, due: at(tuesday, 1800), shortest_sitting: 90)
+  var (planner, essay) =
+    unplanned_essay(estimate: 200, due: at(tuesday, 1800), limit: 180, shortest_sitting: 90)
   planner.set_date_limit(monday, DateLimit { minutes: 20 }, dawn)
   planner.fill(dawn)
   expect times(planner, essay) == [span(monday, 900, 920), span(tuesday, 900, 1200)]
 }
 
 test "filling doesn't keep penciled times that are over a limit, and then settles" {
-  var (pinned, essay) = limited_essay(estimate: 240, due: at(monday, 1800))
+  var (pinned, essay) = unplanned_essay(estimate: 240, due: at(monday, 1800), limit: 180)
   pin(edit pinned, essay, span(monday, 1400, 1800))
   lab = pinned.add_assignment(homework("Lab", 60, at(friday, 1800)))
   pin(edit pinned, lab, span(friday, 900, 1000))

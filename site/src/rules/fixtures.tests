@@ -48,21 +48,18 @@ pub fn pin(edit planner: Planner, assignment: Int, when: Span) -> ignorable Int 
 
 // She studies from seven to six. Her three-hour essay is due today at noon, and is all in one
 // session, from seven to ten. Returns the ids of the essay and of that session too.
-pub fn morning_essay(is_pinned: Bool = true) -> (Planner, Int, Int) {
+pub fn morning_essay() -> (Planner, Int, Int) {
   var planner = Planner(timetable: Timetable { study_hours: [some(hours(700, 1800)); 7] })
-  terms = homework("Essay", 180, at(monday, 1200))
-  essay = planner.add_assignment(Assignment { ..terms, shortest_sitting: 180 })
-  if is_pinned { pin(edit planner, essay, span(monday, 700, 1000)) } else { planner.fill(dawn) }
-  planner.edit_assignment(essay, terms, dawn)
-  session = planner.sessions.keys()[0]
+  essay = planner.add_assignment(homework("Essay", 180, at(monday, 1200)))
+  session = pin(edit planner, essay, span(monday, 700, 1000))
   (planner, essay, session)
 }
 
-// She studies from nine to six, with the same limit every day, and has one essay to write.
-pub fn limited_essay(
+// She studies from nine to six, and has one essay with no sessions yet. Any limit is every day's.
+pub fn unplanned_essay(
   estimate: Int = 600,
   due: Minute = at(friday, 1800),
-  limit: Limit? = 180,
+  limit: Limit? = none,
   shortest_sitting: Int = 30,
 ) -> (Planner, Int) {
   var planner = Planner(timetable: Timetable { ..Timetable.usual(), weekday_limits: [limit; 7] })
@@ -76,7 +73,7 @@ pub fn early_essay(
   due: Minute = at(friday, 1800),
   limit: Limit? = none,
 ) -> (Planner, Int, Int) {
-  var (planner, essay) = limited_essay(estimate, due, limit)
+  var (planner, essay) = unplanned_essay(estimate, due, limit)
   session = pin(edit planner, essay, span(monday, 600, 800))
   (planner, essay, session)
 }
@@ -89,7 +86,7 @@ pub fn all_in_pencil(planner: Planner) -> Planner {
 
 // The essay's only sessions are penciled in on Tuesday, from nine to eleven and from two to three.
 pub fn penciled_tuesday() -> (Planner, Int) {
-  var (planner, essay) = limited_essay()
+  var (planner, essay) = unplanned_essay(limit: 180)
   pin(edit planner, essay, span(tuesday, 900, 1100))
   pin(edit planner, essay, span(tuesday, 1400, 1500))
   (all_in_pencil(planner), essay)

@@ -1,6 +1,6 @@
 import ./fixtures {
-  all_in_pencil, at, dawn, hours, limited_essay, monday, morning_essay, penciled_tuesday, pin, span,
-  tuesday, wednesday,
+  all_in_pencil, at, dawn, hours, monday, morning_essay, penciled_tuesday, pin, span, tuesday,
+  unplanned_essay, wednesday,
 }
 
 fn all_times(planner: Planner) -> List<Span> { planner.sessions_in_order().map(it => it.span) }
@@ -76,7 +76,7 @@ test "what a session replaces doesn't count against its day" {
 }
 
 test "a day that a mark puts over keeps its sessions, until a change that's about that day" {
-  var (pinned, essay) = limited_essay()
+  var (pinned, essay) = unplanned_essay(limit: 180)
   early = pin(edit pinned, essay, span(monday, 600, 800))
   pin(edit pinned, essay, span(monday, 1400, 1600))
   var planner = all_in_pencil(pinned)
@@ -94,7 +94,7 @@ test "a day that a mark puts over keeps its sessions, until a change that's abou
 }
 
 test "a saved limit has to be from 0 to 24 hours" {
-  saved = json.encode(limited_essay().0)
+  saved = json.encode(unplanned_essay(limit: 180).0)
   for (limit, is_read) in [(-1, false), (0, true), (1440, true), (1441, false)] {
     expect (json.try_decode<Planner>(saved.replace("[180,", "[{limit},")) is not none) == is_read
   }

@@ -1,5 +1,5 @@
 import ./fixtures {
-  at, dawn, homework, limited_essay, monday, pin, span, tuesday, wednesday, with_essay,
+  at, dawn, homework, monday, pin, span, tuesday, unplanned_essay, wednesday, with_essay,
 }
 
 // Returns each deadline's work, free time and shortage.
@@ -67,7 +67,7 @@ fn limited(planner: Planner, now: Minute) -> List<(Int, Int)> {
 }
 
 test "a day counts for the less of its limit and its open time before the deadline" {
-  var (planner, _) = limited_essay(due: at(wednesday, 1000))
+  var (planner, _) = unplanned_essay(due: at(wednesday, 1000), limit: 180)
   expect limited(planner, dawn) == [(420, 720)]
   planner.fill(dawn)
   expect limited(planner, dawn) == [(420, 720)]
@@ -75,7 +75,7 @@ test "a day counts for the less of its limit and its open time before the deadli
 }
 
 test "her sessions use up a day's limit, and count beyond it only for their own work" {
-  var (planner, essay) = limited_essay(due: at(tuesday, 1800))
+  var (planner, essay) = unplanned_essay(due: at(tuesday, 1800), limit: 180)
   planner.add_assignment(homework("Quiz", 30, at(monday, 1200)))
   pin(edit planner, essay, span(monday, 1900, 2300))
   expect limited(planner, dawn) == [(0, 180), (420, 900)]

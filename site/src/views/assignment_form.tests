@@ -1,7 +1,7 @@
 import test_tabs { BrowserTab, css, open_tab }
 import ../rules/fixtures {
-  at, dawn, early_essay, homework, lecture_week, limited_essay, monday, morning_essay, pin, span,
-  tuesday,
+  at, dawn, early_essay, homework, lecture_week, monday, morning_essay, pin, span, tuesday,
+  unplanned_essay,
 }
 import ./pages {
   headings, measures, notices, open_with, open_with_essay, open_with_session, sessions, shares,
@@ -132,7 +132,7 @@ test "a lower mark brings back a finished assignment's work and its deadline" {
 }
 
 test "finishing ends a session that's under way and removes one to come, in one step of Undo" {
-  var (planner, essay) = limited_essay(estimate: 300)
+  var (planner, essay) = unplanned_essay(estimate: 300, limit: 180)
   pin(edit planner, essay, span(monday, 700, 1000))
   pin(edit planner, essay, span(tuesday, 900, 1000))
   planner.add_assignment(homework("Quiz", 180, at(monday, 1800)))

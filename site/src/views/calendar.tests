@@ -1,6 +1,6 @@
 import test_tabs { css, open_blank_tab, wait }
 import ../rules/fixtures {
-  at, dawn, friday, homework, hours, limited_essay, monday, pin, span, wednesday, with_essay,
+  at, dawn, friday, homework, hours, monday, pin, span, unplanned_essay, wednesday, with_essay,
 }
 import ../rules/timetable { Appointment }
 import ./pages { headings, measures, open_with, open_with_session, sessions, shares }
@@ -30,7 +30,7 @@ test "blocks, deadlines and the present are drawn at their times" {
 
 // A test can't read which of two things is drawn in front, so look at the picture for that.
 test "a deadline that crosses a session shows on both sides of its words" {
-  var (planner, essay) = limited_essay(estimate: 300, limit: none)
+  var (planner, essay) = unplanned_essay(estimate: 300)
   pin(edit planner, essay, span(wednesday, 1630, 1730))
   planner.add_assignment(homework("Quiz", 60, at(wednesday, 1700)))
   tab = open_with(planner)
@@ -95,7 +95,7 @@ test "only a deadline that's short is flagged in red" {
 
 test "a session that she places may put its day over, and filling then goes round that day" {
   set_time_limit(120s)
-  var (planner, _) = limited_essay()
+  var (planner, _) = unplanned_essay(limit: 180)
   planner.fill(at(monday, 900))
   planner.add_assignment(homework("Reading", 240, at(friday, 1800)))
   tab = open_with(planner)

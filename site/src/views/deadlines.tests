@@ -1,6 +1,6 @@
 import test_tabs { BrowserTab, css, open_tab, wait }
 import ../rules/fixtures {
-  at, homework, hours, lecture_week, limited_essay, monday, pin, span, tuesday, wednesday,
+  at, homework, hours, lecture_week, monday, pin, span, tuesday, unplanned_essay, wednesday,
   week_with, with_essay,
 }
 import ../rules/planner { Planner }
@@ -154,7 +154,7 @@ test "a shortage that's shared with earlier work isn't blamed on the gaps" {
 }
 
 test "a shortage ends with how much her limits hold back" {
-  tab = open_with(limited_essay(due: at(wednesday, 1000)).0)
+  tab = open_with(unplanned_essay(due: at(wednesday, 1000), limit: 180).0)
   fill_with_warnings(tab, [
     "180 minutes short for Essay, due Wed, Mar 3 at 10am. You have 10h of work and 7h free. Your daily limits hold back 12h.",
   ])
@@ -162,7 +162,7 @@ test "a shortage ends with how much her limits hold back" {
 }
 
 test "so does a warning about gaps, where a limit is too low for a sitting" {
-  tab = open_with(limited_essay(estimate: 180, limit: 60, shortest_sitting: 90).0)
+  tab = open_with(unplanned_essay(estimate: 180, limit: 60, shortest_sitting: 90).0)
   expect measures(tab) == ["Work 3h", "Free 5h"]
   fill_with_warnings(tab, [
     "Filling can't place 180 minutes of Essay. There's time, but the gaps left for it are too short for 1h 30m sittings. Your daily limits hold back 40h.",
@@ -171,7 +171,7 @@ test "so does a warning about gaps, where a limit is too low for a sitting" {
 }
 
 test "on a phone, two warnings show to the end of what her limits hold back" {
-  tab = open_with(limited_essay(limit: 75, shortest_sitting: 90).0)
+  tab = open_with(unplanned_essay(limit: 75, shortest_sitting: 90).0)
   tab.resize(360, 700)
   (list, last) =
     (tab.bounding_box(css(".warnings")), tab.bounding_box(css(".warnings p:last-child")))
@@ -179,7 +179,7 @@ test "on a phone, two warnings show to the end of what her limits hold back" {
 }
 
 test "a limit that holds nothing back isn't mentioned" {
-  expect warnings(open_with(limited_essay(due: at(monday, 1200)).0))
+  expect warnings(open_with(unplanned_essay(due: at(monday, 1200), limit: 180).0))
     == ["420 minutes short for Essay, due today at 12pm. You have 10h of work and 3h free."]
 }
 

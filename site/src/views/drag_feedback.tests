@@ -1,6 +1,6 @@
 import test_tabs { BrowserTab, css, open_tab, wait }
 import ../rules/fixtures {
-  all_in_pencil, at, friday, homework, limited_essay, monday, pin, span, tuesday, with_essay,
+  all_in_pencil, at, friday, homework, monday, pin, span, tuesday, unplanned_essay, with_essay,
 }
 import ../rules/planner { Planner }
 import ./pages {
@@ -188,7 +188,7 @@ fn touch(
 
 test "a slow tap opens a session that's under way, and leaves it where it is" {
   set_time_limit(120s)
-  var (planner, essay) = limited_essay(estimate: 300)
+  var (planner, essay) = unplanned_essay(estimate: 300, limit: 180)
   pin(edit planner, essay, span(monday, 800, 1000))
   tab = open_on_a_phone(planner)
   wait(30m)
@@ -201,7 +201,7 @@ test "a slow tap opens a session that's under way, and leaves it where it is" {
 
 test "a slow tap doesn't shift, shorten or pin a penciled session" {
   set_time_limit(120s)
-  var (planner, essay) = limited_essay(estimate: 300)
+  var (planner, essay) = unplanned_essay(estimate: 300, limit: 180)
   pin(edit planner, essay, span(tuesday, 1020, 1120))
   tab = open_on_a_phone(all_in_pencil(planner))
   for part in [".session", ".stretch"] {
@@ -215,7 +215,7 @@ test "a slow tap doesn't shift, shorten or pin a penciled session" {
 
 // A card, and a session in each state, all at times that a drop would round off.
 fn with_everything_to_touch() -> Planner {
-  var (planner, essay) = limited_essay(limit: none)
+  var (planner, essay) = unplanned_essay()
   pin(edit planner, essay, span(tuesday, 1020, 1120))
   planner = all_in_pencil(planner)
   planner.mark(pin(edit planner, essay, span(monday, 605, 655)), 50, at(monday, 900))
@@ -249,7 +249,7 @@ test "a finger that lifts about where it landed changes nothing, wherever and ho
 }
 
 test "a finger can still drag by a quarter of an hour, and call that off by going back" {
-  var (planner, essay) = limited_essay(limit: none)
+  var (planner, essay) = unplanned_essay()
   pin(edit planner, essay, span(tuesday, 1000, 1100))
   tab = open_on_a_phone(all_in_pencil(planner))
   quarter = tab.bounding_box(css("#days")).height / 44.0

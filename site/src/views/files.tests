@@ -1,6 +1,6 @@
 import json
 import test_tabs { BrowserTab, css, open_blank_tab, open_tab }
-import ../rules/fixtures { at, early_essay, limited_essay, monday, pin, span, with_essay }
+import ../rules/fixtures { at, early_essay, monday, pin, span, unplanned_essay, with_essay }
 import ../rules/spans { Span }
 import ../rules/timetable { DateLimit }
 import ./pages { headings, measures, open_with, open_with_session, sessions, shares }
@@ -91,7 +91,7 @@ test "a planner or a backup from before limits opens with none" {
 }
 
 test "a backup keeps her limits" {
-  var (planner, _) = limited_essay()
+  var (planner, _) = unplanned_essay(limit: 180)
   now = at(monday, 900)
   planner.set_date_limit(monday + 5, DateLimit { minutes: none }, now)
   planner.set_date_limit(monday + 6, DateLimit { minutes: 0 }, now)

@@ -1,6 +1,6 @@
 import test_tabs { BrowserTab, css, open_tab, role, wait }
 import ../rules/fixtures {
-  at, early_essay, homework, limited_essay, monday, morning_essay, pin, span, tuesday, with_essay,
+  at, early_essay, homework, monday, morning_essay, pin, span, tuesday, unplanned_essay, with_essay,
 }
 import ./pages {
   headings, measures, notices, open_with, open_with_session, sessions, shares, warnings,
@@ -88,7 +88,7 @@ test "a session that's marked a day early leaves the calendar, and she's told wh
     ("Done", "Done ahead of time, so that slot is free again.", "2h done 0m planned 3h unplanned"),
     ("Half done", "1h of Essay went back to the list.", "1h done 0m planned 4h unplanned"),
   )
-  var (planner, essay) = limited_essay(estimate: 300, limit: none)
+  var (planner, essay) = unplanned_essay(estimate: 300)
   pin(edit planner, essay, span(tuesday, 900, 1100))
   tab = open_with(planner)
   mark_session(tab, button)
@@ -163,7 +163,7 @@ test "removing it takes back no more than is still done off the calendar" {
 }
 
 test "a session that has gone by uses up today's limit, as far as she worked it" {
-  var (planner, essay) = limited_essay(estimate: 300, due: at(monday, 1800))
+  var (planner, essay) = unplanned_essay(estimate: 300, due: at(monday, 1800), limit: 180)
   pin(edit planner, essay, span(monday, 600, 800))
   tab = open_with(planner)
   for (mark, heading, work, free) in [
@@ -237,7 +237,7 @@ test "the extra minutes count toward the day's limit" {
 }
 
 test "a session that hasn't ended takes no more than its length" {
-  var (planner, essay) = limited_essay(estimate: 300, limit: none)
+  var (planner, essay) = unplanned_essay(estimate: 300)
   pin(edit planner, essay, each(span(monday, 700, 1000), span(tuesday, 900, 1200)))
   tab = open_with(planner)
   saved = tab.stored(:local, "planner")
@@ -254,7 +254,7 @@ test "minutes that are out of range are stopped by their field, so the planner g
 }
 
 test "a session that ends while its dialog is open can then have run over" {
-  var (planner, essay) = limited_essay(estimate: 300, limit: none)
+  var (planner, essay) = unplanned_essay(estimate: 300)
   pin(edit planner, essay, span(monday, 701, 901))
   tab = open_with(planner)
   record(tab, 150)

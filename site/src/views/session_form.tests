@@ -1,5 +1,5 @@
 import test_tabs { css }
-import ../rules/fixtures { at, homework, lecture_week, limited_essay, monday, pin, span }
+import ../rules/fixtures { at, homework, lecture_week, monday, pin, span, unplanned_essay }
 import ./pages {
   headings, measures, notices, open_with, open_with_essay, open_with_session, sessions,
 }
@@ -38,7 +38,7 @@ test "rescheduling holds a session to the same rules as dragging" {
 }
 
 test "rescheduling a session that's under way moves the whole of it, with no notice" {
-  var (planner, essay) = limited_essay(estimate: 300)
+  var (planner, essay) = unplanned_essay(estimate: 300, limit: 180)
   pin(edit planner, essay, span(monday, 700, 1000))
   tab = open_with(planner)
   expect measures(tab) == ["Work 3h", "Free 13h"]

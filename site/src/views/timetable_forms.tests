@@ -1,7 +1,7 @@
 import test_tabs { BrowserTab, css, wait }
 import ../rules/fixtures {
-  at, early_essay, homework, limited_essay, monday, morning_essay, penciled_tuesday, pin, span,
-  tuesday, wednesday,
+  all_in_pencil, at, early_essay, homework, monday, morning_essay, penciled_tuesday, pin, span,
+  tuesday, unplanned_essay, wednesday,
 }
 import ../rules/planner { Placement }
 import ../rules/timetable { DateLimit }
@@ -29,7 +29,7 @@ test "an appointment takes free time, and returns the session that it covers" {
 }
 
 test "an appointment that covers two assignments' sessions returns both, with one notice" {
-  var (planner, essay) = limited_essay(estimate: 300, limit: none)
+  var (planner, essay) = unplanned_essay(estimate: 300)
   pin(edit planner, essay, span(tuesday, 900, 1100))
   quiz = planner.add_assignment(homework("Quiz", 60, at(tuesday, 1800)))
   pin(edit planner, quiz, span(tuesday, 1100, 1130))
@@ -85,7 +85,8 @@ fn add_call(tab: BrowserTab, from: Str = "09:30", until: Str = "10:30") {
 }
 
 test "an appointment sends back only the rest of a session that's under way" {
-  tab = open_with(morning_essay(is_pinned: each(true, false)).0)
+  (placed, _, _) = morning_essay()
+  tab = open_with(each(placed, all_in_pencil(placed)))
   add_call(tab)
   expect sessions(tab) == ["Essay 7–9am"] and tab.is_visible("1h of Essay went back to the list.")
   expect shares(tab) == ["0m done 2h planned 1h unplanned"]
@@ -130,7 +131,7 @@ fn set_limit(tab: BrowserTab, name: Str, hours: Str, minutes: Str = "") {
 }
 
 test "one entry limits every day, in one step of Undo, and filling keeps to it" {
-  tab = open_with(limited_essay(limit: none).0)
+  tab = open_with(unplanned_essay().0)
   tab.click("Study hours")
   expect tab.is_visible(
     "Your free time is these hours, less your appointments, up to any daily limit."
@@ -150,7 +151,7 @@ test "one entry limits every day, in one step of Undo, and filling keeps to it" 
 }
 
 test "a blank limit is none, and the entry for every day shows only what all seven share" {
-  tab = open_with(limited_essay().0)
+  tab = open_with(unplanned_essay(limit: 180).0)
   tab.click("Study hours")
   expect tab.value("Limit for every day, hours") == "3"
   tab.type("Limit for Tue, hours", "")
@@ -178,7 +179,7 @@ test "erasing the 3 of a 3h limit leaves no limit, and sends nothing back" {
 test "a limit opens with a part that's zero left blank, and is kept if it's saved untouched" {
   set_time_limit(120s)
   (limit, fields) = each((180, ("3", "")), (45, ("", "45")), (150, ("2", "30")), (0, ("0", "")))
-  var (planner, _) = limited_essay(limit: limit)
+  var (planner, _) = unplanned_essay(limit: limit)
   planner.set_date_limit(tuesday, DateLimit { minutes: limit }, at(monday, 900))
   tab = open_with(planner)
   tab.click("Study hours")
@@ -223,7 +224,7 @@ test "new hours that bring a day within its new limit cost it no other session" 
 
 test "a limit that's negative or over 24 hours is refused, and nothing is saved" {
   set_time_limit(120s)
-  tab = open_with(limited_essay().0)
+  tab = open_with(unplanned_essay(limit: 180).0)
   saved = tab.stored(:local, "planner")
   for (hours, minutes, reason) in [
     ("24", "1", "A limit can't be more than 24 hours."),
@@ -251,7 +252,7 @@ fn choose_for_tuesday(tab: BrowserTab, choice: Str) {
 
 test "one date can have its own limit or none, and go back to its weekday's" {
   set_time_limit(120s)
-  tab = open_with(limited_essay(due: at(wednesday, 1000)).0)
+  tab = open_with(unplanned_essay(due: at(wednesday, 1000), limit: 180).0)
   tab.click("Tue 2, set its limit")
   tab.type("Limit, hours", "6")
   tab.click("Save")
@@ -290,7 +291,7 @@ test "a date's own limit is none if it's left blank, and can't be negative" {
 }
 
 test "a date's limit can be set by the keys alone, and outlasts a save of Study hours" {
-  tab = open_with(limited_essay().0)
+  tab = open_with(unplanned_essay(limit: 180).0)
   tab.press_in("Mon 1, set its limit", "enter")
   expect tab.is_checked("As on any Monday (3h)")
   for key in ["tab", "2", "5", "enter"] { tab.press(key) }
@@ -303,7 +304,7 @@ test "a date's limit can be set by the keys alone, and outlasts a save of Study 
 
 test "on a phone, a tap below a day's name opens its limit, and both forms fit" {
   set_time_limit(120s)
-  tab = open_with(limited_essay().0)
+  tab = open_with(unplanned_essay(limit: 180).0)
   tab.resize(360, 700)
   tab.finger_down(css(".heading:nth-child(2)"), 8.0, 30.0)
   tab.finger_up()
@@ -315,7 +316,7 @@ test "on a phone, a tap below a day's name opens its limit, and both forms fit" 
 
 test "a date that has passed has no limit to set, even in a form that was left open" {
   set_time_limit(120s)
-  tab = open_with(limited_essay().0)
+  tab = open_with(unplanned_essay(limit: 180).0)
   tab.click("Mon 1, set its limit")
   tab.click("No limit")
   wait(15h)
