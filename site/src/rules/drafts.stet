@@ -1,6 +1,5 @@
-// What's typed in a form, and how it's checked and turned into a record. A draft's `from`
-// fills it in from a value, and `read` turns it back into one. `new` is for a thing that she's
-// adding.
+// What's typed in a form, and how it's checked and turned into a record. A draft's `from` fills it
+// in from a value, and `read` turns it back into one. `new` is for a thing that she's adding.
 import time { Date, TimeOfDay }
 import unicode
 import ./spans {

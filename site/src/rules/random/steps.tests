@@ -1,5 +1,5 @@
-// Uses a planner at random for over a week. Each of the other files here that's named for a rule
-// starts its tests from `after_steps`, or from crowded_days.tests.
+// Uses a planner at random for over a week. The files here that are named for a rule start their
+// tests from `after_steps`, or from crowded_days.tests.
 import ../fixtures { dawn, homework, hours, lecture_week, monday }
 import ../planner { Placement, Planner, Refusal }
 import ../spans { Hours, Minute, Span, Weekday }
